@@ -1,0 +1,141 @@
+// Which days a repeat rule falls on, as RFC 5545 (3.3.10) defines it. This module knows nothing
+// about times of day, time zones or exceptions.
+import time { Date, DayNumber, Month }
+
+// The last day that a calendar can name, 31 December 9999.
+pub const final_day: DayNumber = 2_932_896
+
+pub type Frequency = daily | weekly | monthly | yearly
+pub type Positive = Int where it >= 1
+
+// Monday is 1, and Sunday is 7.
+pub type Weekday = Int where 1 <= it <= 7
+
+// A place in a sequence of days: 1 is the first, and -1 is the last.
+pub type Ordinal = Int where -366 <= it <= 366 and it != 0
+
+// Every Friday, or with an ordinal, just the second or the last Friday.
+pub data WeekdayChoice { weekday: Weekday, ordinal: Ordinal? = none }
+
+// A rule divides time into periods (days, weeks, months or years), and uses one period in every
+// `interval`. Each list that isn't empty narrows the days of that period, and then `positions`
+// chooses among those that are left.
+pub data Rule {
+  frequency: Frequency,
+  interval: Positive = 1,
+  months: List<Month> = [],
+  month_days: List<Ordinal> = [],
+  weekdays: List<WeekdayChoice> = [],
+  positions: List<Ordinal> = [],
+  week_start: Weekday = 1,
+}
+
+// Fills in what the rule leaves to its first date, such as the weekday of "every week".
+pub fn Rule.starting_on(take self, first: Date) -> Rule {
+  var rule = self
+  if not rule.weekdays.is_empty() or not rule.month_days.is_empty() { return rule }
+
+  match rule.frequency {
+    :daily => {}
+    :weekly => rule.weekdays = [WeekdayChoice { weekday: first.weekday() }]
+    :monthly => rule.month_days = [first.day]
+    :yearly => {
+      rule.month_days = [first.day]
+      if rule.months.is_empty() { rule.months = [first.month] }
+    }
+  }
+
+  rule
+}
+
+// Whether the rule falls on `date`, in a series that began on `first`.
+pub fn Rule.falls_on(self, first: Date, date: Date) -> Bool {
+  @allows(date)
+    and (@period_of(date) - @period_of(first)) % @interval == 0
+    and (@positions.is_empty() or @is_at_chosen_position(date))
+}
+
+fn Rule.allows(self, date: Date) -> Bool {
+  month_size = time.days_in_month(date.year, date.month)
+  (@months.is_empty() or @months.has(date.month))
+    and (@month_days.is_empty()
+      or @month_days.has(date.day)
+      or @month_days.has(date.day - month_size - 1))
+    and (@weekdays.is_empty() or @weekdays.any(choice => @is_chosen_weekday(choice, date)))
+}
+
+fn Rule.is_chosen_weekday(self, choice: WeekdayChoice, date: Date) -> Bool {
+  if choice.weekday != date.weekday() { return false }
+  ordinal = choice.ordinal else return true
+  (before, after) = if @counts_weekdays_by_year() {
+    rest_of_year(date)
+  } else {
+    rest_of_month(date)
+  }
+
+  is_at(ordinal, before / 7, after / 7)
+}
+
+// Whether "the second Friday" means of the year, and not of the month.
+pub fn Rule.counts_weekdays_by_year(self) -> Bool { @frequency is :yearly and @months.is_empty() }
+
+fn Rule.is_at_chosen_position(self, date: Date) -> Bool {
+  (days_before, days_after) = @rest_of_period(date)
+  before = @count_allowed(date, -days_before, 0)
+  after = @count_allowed(date, 1, days_after + 1)
+  @positions.any(ordinal => is_at(ordinal, before, after))
+}
+
+// Counts the allowed days that are at least `from`, and less than `to`, days after `date`.
+fn Rule.count_allowed(self, date: Date, from: Int, to: Int) -> Int {
+  var count = 0
+  for offset in from..to {
+    if date.plus_days(offset) is some(other) and @allows(other) { count += 1 }
+  }
+
+  count
+}
+
+// Whether the ordinal names an item that has so many others before and after it.
+fn is_at(ordinal: Ordinal, before: Int, after: Int) -> Bool {
+  ordinal - 1 == before or -ordinal - 1 == after
+}
+
+// Numbers the periods, so that each is one more than the one before it.
+fn Rule.period_of(self, date: Date) -> Int {
+  match @frequency {
+    :daily => date.day_number()
+    :weekly => (date.day_number() - @days_into_week(date)).floor_div(7)
+    :monthly => date.year * 12 + date.month
+    :yearly => date.year
+  }
+}
+
+fn Rule.days_into_week(self, date: Date) -> Int { (date.weekday() - @week_start).floor_mod(7) }
+
+// Returns how many days of the date's period come before it, and how many come after it.
+fn Rule.rest_of_period(self, date: Date) -> (Int, Int) {
+  match @frequency {
+    :daily => (0, 0)
+    :weekly => (@days_into_week(date), 6 - @days_into_week(date))
+    :monthly => rest_of_month(date)
+    :yearly => rest_of_year(date)
+  }
+}
+
+fn rest_of_month(date: Date) -> (Int, Int) {
+  (date.day - 1, time.days_in_month(date.year, date.month) - date.day)
+}
+
+fn rest_of_year(date: Date) -> (Int, Int) {
+  year_size = if time.days_in_month(date.year, 2) == 29 { 366 } else { 365 }
+  (date.day_of_year() - 1, year_size - date.day_of_year())
+}
+
+// **Short months.** A monthly event keeps to the day of the month that it began on, in every month
+// that has that day. So one on the 31st skips the shorter months.
+pub proof fn monthly_keeps_its_day(first: Date, date: Date, interval: Positive) {
+  claim Rule { frequency: :monthly, interval }.starting_on(first).falls_on(first, date)
+    == (date.day == first.day
+      and ((date.year - first.year) * 12 + date.month - first.month) % interval == 0)
+}
