@@ -1,0 +1,92 @@
+// The days of one series: its first day, the rule that gives the others, and where they end.
+// Nothing is expanded ahead of time, so a series with no end costs no more than a short one.
+import time { Date, DayNumber }
+import ./repeat { Positive, Rule, final_day }
+
+pub type Limit = endless | count(Positive) | until(DayNumber)
+
+// `first` is always one of the days, even if the rule wouldn't fall on it. No day is after `last`.
+pub type Schedule {
+  pub readonly first: DayNumber,
+  pub readonly last: DayNumber,
+  pub readonly rule: Rule?,
+  pub readonly limit: Limit,
+} where first <= last
+
+pub fn Schedule.once(day: DayNumber) -> Schedule {
+  claim every other: DayNumber { result.has(other) == (other == day) }
+
+  Schedule { first: day, last: day, rule: none, limit: :count(1) }
+}
+
+pub fn Schedule.repeating(first: DayNumber, rule: Rule, limit: Limit) -> Schedule {
+  // A series with no end has every day that its rule falls on.
+  claim if limit is :endless {
+    every day: DayNumber {
+      result.has(day)
+        == (day == first
+          or (day > first
+            and rule.starting_on(Date.from_day_number(first))
+              .falls_on(Date.from_day_number(first), Date.from_day_number(day))))
+    }
+  }
+
+  filled = rule.starting_on(Date.from_day_number(first))
+  unlimited = Schedule { first, last: final_day, rule: filled, limit }
+  last = match limit {
+    :count(count) => unlimited.last_of(count)
+    :until(day) => unlimited.last_by(max(day, first))
+    :endless => unlimited.last_by(final_day)
+  }
+
+  Schedule { ..unlimited, last }
+}
+
+// The day that completes the count, or the last day if the calendar ends before that.
+fn Schedule.last_of(self, count: Positive) -> DayNumber {
+  var day = @first
+  for _ in 1..count { day = @first_from(day + 1) else break }
+  day
+}
+
+// Finding the true last day once spares every later search the empty years after it.
+fn Schedule.last_by(self, day: DayNumber) -> DayNumber {
+  require day >= @first
+
+  @last_up_to(day) else panic("the first day is always in a schedule")
+}
+
+pub fn Schedule.has(self, day: DayNumber) -> Bool {
+  if day == @first { return true }
+  @first < day <= @last
+    and @rule is some(rule)
+    and rule.falls_on(Date.from_day_number(@first), Date.from_day_number(day))
+}
+
+// The earliest of its days that's `from` or later.
+pub fn Schedule.first_from(self, from: Int) -> DayNumber? {
+  claim if result is some(found) { found >= from and @has(found) }
+  claim every day: DayNumber {
+    if day >= from and @has(day) { result is some(found) and found <= day }
+  }
+
+  for day in max(from, @first)..@last + 1 {
+    if @has(day) { return day }
+  }
+
+  none
+}
+
+// The latest of its days that's `to` or earlier.
+pub fn Schedule.last_up_to(self, to: Int) -> DayNumber? {
+  claim if result is some(found) { found <= to and @has(found) }
+  claim every day: DayNumber {
+    if day <= to and @has(day) { result is some(found) and found >= day }
+  }
+
+  for day in reverse @first..min(to, @last) + 1 {
+    if @has(day) { return day }
+  }
+
+  none
+}
