@@ -1,6 +1,5 @@
+import ./helpers { day_of }
 import ./repeat { Frequency, WeekdayChoice }
-
-fn day_of(text: Str) -> DayNumber { (Date.parse(text) else panic("not a date")).day_number() }
 
 fn all_days(schedule: Schedule) -> List<DayNumber> {
   var days = List<DayNumber>(), from: Int = schedule.first

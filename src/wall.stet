@@ -1,0 +1,35 @@
+// Times as a wall clock shows them, and the moments that they stand for in a time zone.
+import time { Date, DayNumber }
+import zone { LocalTime, Zone }
+
+const day_seconds = 86_400
+
+pub type SecondOfDay = Int where 0 <= it < day_seconds
+
+// `day` counts from 1 January 1970. It isn't a Date, since an event on the last day of the year
+// 9999 ends after it.
+pub data WallTime { day: Int, second: SecondOfDay = 0 }
+pub WallTime is Ordered
+
+pub fn WallTime.at(moment: Moment, zone: Zone) -> WallTime {
+  seconds = moment.seconds() + zone.offset_at(moment).seconds
+  WallTime { day: seconds.floor_div(day_seconds), second: seconds.floor_mod(day_seconds) }
+}
+
+// As RFC 5545 (3.3.5) says, a time that the clocks show twice means the first of them, and a time
+// that they skip is read with the offset from before the change.
+pub fn WallTime.moment_in(self, zone: Zone) -> Moment {
+  as_utc = Moment.from_seconds(@day * day_seconds + @second)
+
+  // These two differ only outside the years 0 to 9999.
+  nearest = LocalTime { date: time.date(as_utc), time: time.time_of_day(as_utc) }
+  beyond = as_utc - nearest.date.at(nearest.time)
+  match zone.to_moment(nearest) {
+    :unique(moment) | :ambiguous(moment, _) | :skipped(_, moment) => moment + beyond
+  }
+}
+
+// None outside the years 0 to 9999.
+pub fn WallTime.date(self) -> Date? { Date.from_day_number(try DayNumber.of(@day)) }
+
+pub fn WallTime.plus_days(self, days: Int) -> WallTime { WallTime { ..self, day: @day + days } }
