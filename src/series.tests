@@ -1,0 +1,108 @@
+import ./helpers { utc, wall_time, zone_named }
+import ./repeat { Frequency, Rule }
+import ./schedule { Limit }
+
+// A one-hour meeting.
+fn meeting(start: Str, frequency: Frequency, limit: Limit, zone: Str = "UTC") -> Series {
+  first = wall_time(start)
+  Series.new(Plan {
+    schedule: Schedule.repeating(DayNumber(first.day), Rule { frequency }, limit),
+    second: first.second,
+    zone: Frozen.of(zone_named(zone)),
+    length: Length { time: 1h },
+    details: Frozen.of(Details {}),
+  })
+}
+
+fn Series.move(edit self, original: WallTime, start: Moment) {
+  span = Span { start, end: start + 1h }
+  @set_exception(original, Exception { span, details: @plan.details })
+}
+
+fn Series.browse(self) -> List<Position> {
+  var positions: List<Position> = [@first()]
+  while @after(positions[positions.size - 1]) is some(position) { positions.push(position) }
+  positions
+}
+
+fn Series.listing(self) -> List<Text> {
+  @browse().map(position => {
+    found = @occurrence(position)
+    moved = if found.moved_from is none { "" } else { " moved" }
+    canceled = if found.is_canceled { " canceled" } else { "" }
+    "{zone.format("%m-%d %R", found.span.start)}{moved}{canceled}"
+  })
+}
+
+test "a moved date appears once, at its new time, even past other dates" {
+  var series = meeting("2027-01-05 09:00", :weekly, :count(3))
+  series.move(wall_time("2027-01-05 09:00"), utc("2027-01-14 15:00"))
+  series.move(wall_time("2027-01-19 09:00"), utc("2027-01-01 08:00"))
+  expect series.listing() == ["01-01 08:00 moved", "01-12 09:00", "01-14 15:00 moved"]
+}
+
+test "dates that are moved onto another's time are all kept" {
+  var series = meeting("2027-01-05 09:00", :daily, :count(3))
+  series.move(wall_time("2027-01-05 09:00"), utc("2027-01-06 09:00"))
+  series.move(wall_time("2027-01-07 09:00"), utc("2027-01-06 09:00"))
+  expect series.listing() == ["01-06 09:00 moved", "01-06 09:00", "01-06 09:00 moved"]
+}
+
+test "canceling marks a date wherever it is, and doesn't invent one" {
+  var series = meeting("2027-01-05 09:00", :weekly, :count(3))
+  series.move(wall_time("2027-01-12 09:00"), utc("2027-01-13 09:00"))
+  for start in ["2027-01-05 09:00", "2027-01-12 09:00", "2027-01-20 09:00"] {
+    series.cancel(wall_time(start))
+  }
+
+  expect series.listing() == ["01-05 09:00 canceled", "01-13 09:00 moved canceled", "01-19 09:00"]
+}
+
+test "an added date isn't listed twice" {
+  var series = meeting("2027-01-05 09:00", :weekly, :count(1))
+  for start in ["2027-01-05 09:00", "2027-01-05 16:00", "2027-01-05 16:00"] {
+    series.add_date(wall_time(start))
+  }
+
+  expect series.listing() == ["01-05 09:00", "01-05 16:00"]
+}
+
+test "a meeting keeps its local time when the clocks change" {
+  expect meeting("2027-03-09 09:00", :weekly, :count(2), "America/New_York").listing()
+    == ["03-09 14:00", "03-16 13:00"]
+}
+
+type Nearby = Int where -2 <= it <= 8
+type Change = move(Nearby, Nearby) | cancel(Nearby) | add(Nearby)
+
+test "browsing agrees with a list of every date, in both directions" (changes: List<Change>) {
+  var series = meeting("1970-01-01 00:00", :daily, :count(6))
+
+  // From each date's original day to the day that it's on now, and whether it's canceled.
+  var dates = Map<Int, (Int, Bool)>()
+  for day in 0..6 { dates[day] = (day, false) }
+  for change in changes {
+    match change {
+      :move(day, to) => {
+        series.move(WallTime { day }, Moment.epoch() + 24h * to)
+        dates[day] = (to, false)
+      }
+      :cancel(day) => {
+        series.cancel(WallTime { day })
+        if edit dates.get(day) is some(date) { date.1 = true }
+      }
+      :add(day) => {
+        series.add_date(WallTime { day })
+        if not dates.has(day) { dates[day] = (day, false) }
+      }
+    }
+  }
+
+  positions = series.browse()
+  found = positions.map(position => series.occurrence(position))
+  expect found.map(
+    it => (it.span.start.seconds() / 86_400, it.position.original.day, it.is_canceled)
+  ) == dates.map((original, date) => (date.0, original, date.1)).sorted()
+  for at, position in positions { expect series.before(position) == positions.get(at - 1) }
+  expect series.last() == positions.last()
+}
