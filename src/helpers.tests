@@ -1,7 +1,11 @@
-// Short ways to write dates and times in tests.
+// Short ways to write dates, times and series in tests.
 import time { Date, DayNumber }
 import tzdata
 import zone { Zone }
+import ./occurrence { Details, Span }
+import ./repeat { Frequency, Rule }
+import ./schedule { Limit, Schedule }
+import ./series { Exception, Length, Plan, Series }
 import ./wall { WallTime }
 
 pub fn day_of(date: Str) -> DayNumber { (Date.parse(date) else panic("not a date")).day_number() }
@@ -12,3 +16,20 @@ pub fn utc(text: Str) -> Moment { time.parse("{text}:00Z") else panic("not a tim
 pub fn wall_time(text: Str) -> WallTime { WallTime.at(utc(text), Zone.new_utc()) }
 
 pub fn zone_named(name: Str) -> Zone { tzdata.load(name) else panic("no such zone") }
+
+// A one-hour meeting.
+pub fn meeting(start: Str, frequency: Frequency, limit: Limit, zone: Str = "UTC") -> Series {
+  first = wall_time(start)
+  Series.new(Plan {
+    schedule: Schedule.repeating(DayNumber(first.day), Rule { frequency }, limit),
+    second: first.second,
+    zone: Frozen.of(zone_named(zone)),
+    length: Length { time: 1h },
+    details: Frozen.of(Details {}),
+  })
+}
+
+pub fn move(edit series: Series, original: WallTime, start: Moment, length: Duration = 1h) {
+  span = Span { start, end: start + length }
+  series.set_exception(original, Exception { span, details: series.plan.details })
+}

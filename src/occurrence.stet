@@ -10,6 +10,11 @@ pub data Details { title: Text = "", place: Text = "", guests: List<Guest> = [] 
 // zone.
 pub data Span { start: Moment, end: Moment, is_all_day: Bool = false } where start <= end
 
+// `to` is just after the period. An event with no length is in the period that it starts in.
+pub fn Span.overlaps(self, from: Moment, to: Moment) -> Bool {
+  @start < to and (@end > from or @start >= from)
+}
+
 // Where an occurrence stands in its series. Both times are on the series' own clock. `original` is
 // when it was first planned for, so it identifies the occurrence, and tells apart two that have
 // been moved to the same time.

@@ -4,7 +4,7 @@ import time { DayNumber }
 import zone { Zone }
 import ./occurrence { Details, Occurrence, Position, Span }
 import ./schedule { Schedule }
-import ./wall { SecondOfDay, WallTime }
+import ./wall { SecondOfDay, WallTime, margin_days }
 
 // `days` are days of the calendar, which aren't always 24 hours long.
 pub data Length { days: Size = 0, time: Duration = 0s } where time >= 0s
@@ -224,4 +224,22 @@ pub fn Series.first(self) -> Position {
 
 pub fn Series.last(self) -> Position {
   @before(Position.unmoved(WallTime { day: Int.max_value() })) else panic("a series has a date")
+}
+
+// Visits each occurrence that falls at least partly between `from` and `to`, in no set order.
+pub fn Series.each_between(self, from: Moment, to: Moment, visit: fn(Occurrence)) {
+  for original, placed in @exceptions {
+    if placed.exception.span.overlaps(from, to) {
+      visit(@occurrence(Position { at: placed.at, original }))
+    }
+  }
+
+  earliest = WallTime.at(from - @plan.length.time, @plan.zone).day - @plan.length.days - margin_days
+  latest = WallTime.at(to, @plan.zone).day + margin_days
+  for day in max(earliest, @plan.schedule.first)..=min(latest, @plan.schedule.last) {
+    start = @plan.start_on(day)
+    if not @plan.has(start) or @exceptions.has(start) { continue }
+    found = @occurrence(Position.unmoved(start))
+    if found.span.overlaps(from, to) { visit(found) }
+  }
 }

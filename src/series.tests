@@ -1,23 +1,4 @@
-import ./helpers { utc, wall_time, zone_named }
-import ./repeat { Frequency, Rule }
-import ./schedule { Limit }
-
-// A one-hour meeting.
-fn meeting(start: Str, frequency: Frequency, limit: Limit, zone: Str = "UTC") -> Series {
-  first = wall_time(start)
-  Series.new(Plan {
-    schedule: Schedule.repeating(DayNumber(first.day), Rule { frequency }, limit),
-    second: first.second,
-    zone: Frozen.of(zone_named(zone)),
-    length: Length { time: 1h },
-    details: Frozen.of(Details {}),
-  })
-}
-
-fn Series.move(edit self, original: WallTime, start: Moment) {
-  span = Span { start, end: start + 1h }
-  @set_exception(original, Exception { span, details: @plan.details })
-}
+import ./helpers { meeting, move, utc, wall_time }
 
 fn Series.browse(self) -> List<Position> {
   var positions: List<Position> = [@first()]
@@ -36,21 +17,21 @@ fn Series.listing(self) -> List<Text> {
 
 test "a moved date appears once, at its new time, even past other dates" {
   var series = meeting("2027-01-05 09:00", :weekly, :count(3))
-  series.move(wall_time("2027-01-05 09:00"), utc("2027-01-14 15:00"))
-  series.move(wall_time("2027-01-19 09:00"), utc("2027-01-01 08:00"))
+  move(edit series, wall_time("2027-01-05 09:00"), utc("2027-01-14 15:00"))
+  move(edit series, wall_time("2027-01-19 09:00"), utc("2027-01-01 08:00"))
   expect series.listing() == ["01-01 08:00 moved", "01-12 09:00", "01-14 15:00 moved"]
 }
 
 test "dates that are moved onto another's time are all kept" {
   var series = meeting("2027-01-05 09:00", :daily, :count(3))
-  series.move(wall_time("2027-01-05 09:00"), utc("2027-01-06 09:00"))
-  series.move(wall_time("2027-01-07 09:00"), utc("2027-01-06 09:00"))
+  move(edit series, wall_time("2027-01-05 09:00"), utc("2027-01-06 09:00"))
+  move(edit series, wall_time("2027-01-07 09:00"), utc("2027-01-06 09:00"))
   expect series.listing() == ["01-06 09:00 moved", "01-06 09:00", "01-06 09:00 moved"]
 }
 
 test "canceling marks a date wherever it is, and doesn't invent one" {
   var series = meeting("2027-01-05 09:00", :weekly, :count(3))
-  series.move(wall_time("2027-01-12 09:00"), utc("2027-01-13 09:00"))
+  move(edit series, wall_time("2027-01-12 09:00"), utc("2027-01-13 09:00"))
   for start in ["2027-01-05 09:00", "2027-01-12 09:00", "2027-01-20 09:00"] {
     series.cancel(wall_time(start))
   }
@@ -84,7 +65,7 @@ test "browsing agrees with a list of every date, in both directions" (changes: L
   for change in changes {
     match change {
       :move(day, to) => {
-        series.move(WallTime { day }, Moment.epoch() + 24h * to)
+        move(edit series, WallTime { day }, Moment.epoch() + 24h * to)
         dates[day] = (to, false)
       }
       :cancel(day) => {
@@ -104,5 +85,12 @@ test "browsing agrees with a list of every date, in both directions" (changes: L
     it => (it.span.start.seconds() / 86_400, it.position.original.day, it.is_canceled)
   ) == dates.map((original, date) => (date.0, original, date.1)).sorted()
   for at, position in positions { expect series.before(position) == positions.get(at - 1) }
+  for day in -2..=8 {
+    var on_day = List<Position>()
+    start = Moment.epoch() + 24h * day
+    series.each_between(start, start + 24h, it => on_day.push(it.position))
+    expect on_day.sorted() == positions.filter(position => position.at.day == day)
+  }
+
   expect series.last() == positions.last()
 }

@@ -33,3 +33,6 @@ pub fn WallTime.moment_in(self, zone: Zone) -> Moment {
 pub fn WallTime.date(self) -> Date? { Date.from_day_number(try DayNumber.of(@day)) }
 
 pub fn WallTime.plus_days(self, days: Int) -> WallTime { WallTime { ..self, day: @day + days } }
+
+// Clocks can jump, so a search by wall time for a moment looks this much further on each side.
+pub const margin_days = 2

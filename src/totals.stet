@@ -1,0 +1,37 @@
+// Every count of hours that the program shows is added up here.
+import ./occurrence { Occurrence }
+
+pub type Totals {
+  pub readonly count: Int = 0,
+  pub readonly canceled: Int = 0,
+  pub readonly seconds: Int = 0,
+}
+
+pub fn Totals.new() -> Totals { Totals {} }
+
+// Adds an occurrence, and the part of its time that's between `from` and `to`.
+pub fn Totals.add(edit self, occurrence: Occurrence, from: Moment, to: Moment) {
+  // **Canceled hours.** A canceled occurrence is only counted as canceled.
+  claim if occurrence.is_canceled { self == Totals { ..old self, canceled: old @canceled + 1 } }
+  claim if not occurrence.is_canceled { @count == old @count + 1 and @canceled == old @canceled }
+
+  // Any other that has a time adds its whole length if it fits, and never more than that.
+  spec length = (occurrence.span.end - occurrence.span.start).seconds()
+  claim old @seconds <= @seconds <= old @seconds + length
+  claim if not occurrence.is_canceled
+      and not occurrence.span.is_all_day
+      and from <= occurrence.span.start
+      and occurrence.span.end <= to {
+    @seconds == old @seconds + length
+  }
+
+  if occurrence.is_canceled {
+    @canceled += 1
+    return
+  }
+
+  @count += 1
+  start = max(occurrence.span.start, from)
+  end = min(occurrence.span.end, to)
+  if start < end and not occurrence.span.is_all_day { @seconds += (end - start).seconds() }
+}
