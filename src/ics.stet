@@ -125,6 +125,16 @@ pub fn Block.find(self, name: Str) -> read Property? {
   @properties.first_where(property => property.name == name)
 }
 
+// The items of every property with this name, for those such as EXDATE that hold a list.
+pub fn Block.each_item<E>(self, name: Str, visit: fn(Property, Str) fails E) {
+  for property in @properties {
+    if property.name != name { continue }
+    for item in property.value.split(',') {
+      if not item.is_blank() { visit(property, item) }
+    }
+  }
+}
+
 pub fn Property.parameter(self, name: Str) -> Str? {
   (try @parameters.first_where(parameter => parameter.0 == name)).1
 }
@@ -144,4 +154,9 @@ pub fn Property.text(self) -> Text {
   }
 
   text
+}
+
+// Text that's the same for blocks with the same values, wherever they are.
+pub fn Block.fingerprint(self) -> Text {
+  @properties.map(property => "{property.name}:{property.value}").join("\n")
 }

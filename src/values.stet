@@ -1,6 +1,8 @@
 // The dates, times, lengths and repeat rules in an iCalendar file's properties (RFC 5545, 3.3).
-import time { Date, Month, TimeOfDay }
-import ./repeat { Frequency, Ordinal, Positive, Rule, Weekday, WeekdayChoice }
+import time { Date, DayNumber, Month, TimeOfDay }
+import zone { Zone }
+import ./repeat { Frequency, Ordinal, Positive, Rule, Weekday, WeekdayChoice, final_day }
+import ./schedule { Schedule }
 import ./series { Length }
 import ./wall { WallTime }
 
@@ -77,6 +79,38 @@ fn try_length(text: Str) -> Length? {
 
 // A rule as it's written, before `until` is put on the event's own clock.
 pub data Recurrence { rule: Rule, count: Positive? = none, until: Stamp? = none }
+
+// The days of an event that starts at `start` in this zone. A rule that has both a count and an
+// end date stops at whichever comes first.
+pub fn Recurrence.schedule(self, start: WallTime, zone: Zone) -> Schedule {
+  first = DayNumber(start.day)
+  until = @until else return Schedule.repeating(
+    first,
+    @rule,
+    if @count is some(count) { :count(count) } else { :endless },
+  )
+
+  last = DayNumber(last_day_by(until, start, zone).clamp(first, final_day))
+  if @count is some(count) {
+    counted = Schedule.repeating(first, @rule, :count(count))
+    if counted.last <= last { return counted }
+  }
+
+  Schedule.repeating(first, @rule, :until(last))
+}
+
+// The last day on which an event at the time of `start` begins no later than `until`.
+fn last_day_by(until: Stamp, start: WallTime, zone: Zone) -> Int {
+  match until.basis {
+    :date => until.wall.day
+    :floating | :named(_) => until.wall.day - if start.second > until.wall.second { 1 } else { 0 }
+    :utc => {
+      end = until.wall.moment_in(Zone.new_utc())
+      day = WallTime.at(end, zone).day
+      day - if WallTime { ..start, day }.moment_in(zone) > end { 1 } else { 0 }
+    }
+  }
+}
 
 // Reads an RRULE for an event that starts at `start`.
 pub fn parse_recurrence(text: Str, start: WallTime) -> Recurrence {

@@ -1,4 +1,4 @@
-import ./helpers { wall_time }
+import ./helpers { day_of, wall_time, zone_named }
 
 test "a stamp says whose clock it's on" {
   wall = wall_time("2027-01-06 09:30")
@@ -64,4 +64,20 @@ test "a rule that can't be followed exactly is refused" {
     "FREQ=YEARLY;BYWEEKNO=20",
   )
   expect parse_recurrence(text, wall_time("2027-01-06 09:30")) fails Unreadable { .. }
+}
+
+fn last_day(ending: Str) -> DayNumber {
+  start = wall_time("2027-01-06 20:00")
+  parse_recurrence("FREQ=DAILY;{ending}", start)
+    .schedule(start, zone_named("America/New_York")).last
+}
+
+test "a series ends with the last date that starts by its UNTIL" {
+  expect last_day("UNTIL=20270110") == day_of("2027-01-10")
+  expect last_day("UNTIL=20270110T200000") == day_of("2027-01-10")
+  expect last_day("UNTIL=20270110T195959") == day_of("2027-01-09")
+  expect last_day("UNTIL=20270111T010000Z") == day_of("2027-01-10")
+  expect last_day("UNTIL=20270111T005959Z") == day_of("2027-01-09")
+  expect last_day("UNTIL=20270110;COUNT=2") == day_of("2027-01-07")
+  expect last_day("UNTIL=20270110;COUNT=20") == day_of("2027-01-10")
 }
