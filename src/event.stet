@@ -1,0 +1,214 @@
+// One VEVENT block, read on its own. It may be a whole event, or a change to one date of another.
+import zone { Zone }
+import ./ics { Block, Document, Problem, Property }
+import ./occurrence { Guest }
+import ./series { Length }
+import ./values { Basis, Recurrence, Unreadable, parse_length, parse_recurrence, parse_stamp }
+import ./wall { WallTime }
+import ./zones { Zones }
+
+// A stamp whose zone has been found.
+pub data Time { wall: WallTime, basis: Basis, zone: Frozen<Zone> }
+
+pub fn Time.moment(self) -> Moment { @wall.moment_in(@zone) }
+
+// The length is none if it's the event's usual one.
+pub data AddedDate { start: Time, length: Length? = none }
+
+// Of two copies of an event, the greater revision is the newer.
+pub data Revision { sequence: Int, modified: WallTime? }
+
+// What's optional here is what a change may leave out, to keep what its series has.
+pub data Event {
+  line: Int,
+  revision: Revision,
+  start: Time,
+  length: Length? = none,
+  title: Text? = none,
+  place: Text? = none,
+  guests: List<Guest> = [],
+  is_canceled: Bool = false,
+  // The original start of the date that this changes.
+  replaces: Time? = none,
+  recurrence: Recurrence? = none,
+  canceled_dates: List<Time> = [],
+  added_dates: List<AddedDate> = [],
+}
+
+// Copies of an event, and changes to its dates, have the same identity.
+pub fn identity(block: Block) -> Text {
+  if block.find("UID") is some(uid) and not uid.value.is_blank() {
+    uid.text()
+  } else {
+    block.fingerprint()
+  }
+}
+
+// `problems` are those of the block that's being read.
+pub type Reader { zones: Zones, problems: List<Problem> = [] }
+
+// `local` is the user's time zone.
+pub fn Reader.new(take local: Zone) -> Reader { Reader { zones: Zones.new(local) } }
+
+pub fn Reader.begin_file(edit self, document: Document) { @zones.begin_file(document) }
+
+// Reads as much as it can, and reports the rest. There's no event if it has no start, or if it's
+// cut short, since the missing part might have canceled it.
+pub fn Reader.read_event(edit self, block: Block) -> (Event?, List<Problem>) {
+  event = some(@event(block)) catch e {
+    @problems.push(Problem { line: block.line, message: "{e.reason}, so the event is left out." })
+    none
+  }
+
+  (event, replace(edit @problems, []))
+}
+
+fn Reader.report(edit self, property: Property, reason: Str, outcome: Str) {
+  @problems.push(Problem { line: property.line, message: "{reason}, so {outcome}." })
+}
+
+fn Reader.event(edit self, block: Block) -> Event {
+  if not block.is_complete { fail Unreadable { reason: "Its end is missing" } }
+  start = block.find("DTSTART")
+    else block.find("RECURRENCE-ID")
+    else fail Unreadable { reason: "It has no start" }
+  var event = Event {
+    line: block.line,
+    revision: @revision(block),
+    start: @time(start, start.value),
+    title: block.find("SUMMARY")?.text(),
+    place: block.find("LOCATION")?.text(),
+    is_canceled: block.find("STATUS")?.keyword() is some("CANCELLED" | "CANCELED"),
+  }
+
+  // Outlook may write an all-day event as one that starts at midnight.
+  if block.find("X-MICROSOFT-CDO-ALLDAYEVENT")?.keyword() == "TRUE"
+      and event.start.wall.second == 0 {
+    event.start = Time { wall: event.start.wall, basis: :date, zone: @zones.local }
+  }
+
+  for property in block.properties { @add_property(property, edit event) }
+  block.each_item("EXDATE", (property, item) => {
+    event.canceled_dates.push(@time(property, item)) catch e {
+      @report(property, e.reason, "that date isn't canceled")
+    }
+  })
+
+  block.each_item("RDATE", (property, item) => {
+    event.added_dates.push(@added_date(property, item)) catch e {
+      @report(property, e.reason, "that date isn't added")
+    }
+  })
+
+  event
+}
+
+fn Reader.add_property(edit self, property: Property, edit event: Event) {
+  match property.name {
+    "ATTENDEE" | "ORGANIZER" => event.guests.push(guest_of(property))
+    "DTEND" | "DURATION" => {
+      event.length = @length(event.start, property, property.value) catch e {
+        return @report(property, e.reason, "its end is ignored")
+      }
+    }
+    "RECURRENCE-ID" => {
+      event.replaces = @time(property, property.value)
+      if property.parameter("RANGE") is not none {
+        @report(property, "This program can't change a range of dates", "only its first is changed")
+      }
+    }
+    "RRULE" if event.recurrence is none => {
+      event.recurrence = parse_recurrence(property.value, event.start.wall) catch e {
+        return @report(property, e.reason, "its repeats aren't shown")
+      }
+    }
+    "RRULE" | "EXRULE" => @report(
+      property,
+      "This program follows only one rule for an event",
+      "this {property.name} is ignored",
+    )
+    else => {}
+  }
+}
+
+fn Reader.revision(edit self, block: Block) -> Revision {
+  var revision = Revision { sequence: 0, modified: none }
+  if block.find("SEQUENCE") is some(property) {
+    if property.value.trim().to_int() is some(sequence) {
+      revision.sequence = sequence
+    } else {
+      @report(property, "SEQUENCE isn't a number", "it's ignored")
+    }
+  }
+
+  property = block.find("LAST-MODIFIED") else block.find("DTSTAMP") else return revision
+  revision.modified = parse_stamp(property.value).wall catch e {
+    @report(property, e.reason, "it's ignored")
+    return revision
+  }
+
+  revision
+}
+
+fn Reader.time(edit self, property: Property, text: Str) -> Time {
+  stamp = parse_stamp(text, property.parameter("TZID"))
+  zone = match stamp.basis {
+    :date | :floating => @zones.local
+    :utc => @zones.utc
+    :named(name) => @zones.named(name) catch e {
+      @report(property, e.reason, "your own is used")
+      return Time { wall: stamp.wall, basis: :floating, zone: @zones.local }
+    }
+  }
+
+  Time { wall: stamp.wall, basis: stamp.basis, zone }
+}
+
+// `text` is an end or a duration.
+fn Reader.length(edit self, start: Time, property: Property, text: Str) -> Length {
+  length = if text.upper_ascii().has('P') {
+    parse_length(text)
+  } else {
+    length_between(start, @time(property, text))
+  }
+
+  if start.basis is not :date { return length }
+
+  // Some apps end a one-day event on its own day, and not on the next.
+  Length { days: max(length.days + length.time.round_up(24h) / 24h, 1) }
+}
+
+fn length_between(start: Time, end: Time) -> Length {
+  zone = if end.basis is :floating | :date { start.zone } else { end.zone }
+  time = if start.basis is :date {
+    end.wall.moment_in(Zone.new_utc()) - start.wall.moment_in(Zone.new_utc())
+  } else {
+    end.wall.moment_in(zone) - start.moment()
+  }
+
+  if time < 0s { fail Unreadable { reason: "It ends before it starts" } }
+  Length { time }
+}
+
+// Reads a start, which may have a slash and an end or a duration after it.
+fn Reader.added_date(edit self, property: Property, text: Str) -> AddedDate {
+  (first, rest) = text.cut('/')
+  start = @time(property, first)
+  AddedDate { start, length: if rest is some(end) { @length(start, property, end) } else { none } }
+}
+
+fn guest_of(property: Property) -> Guest {
+  value = property.value.trim()
+  address = if value.lower_ascii().starts_with("mailto:") {
+    value["mailto:".size..]
+  } else {
+    property.parameter("EMAIL") else ""
+  }
+
+  Guest { name: property.parameter("CN") else "", address }
+}
+
+pub fn Revision.is_before(self, other: Revision) -> Bool {
+  if @sequence != other.sequence { return @sequence < other.sequence }
+  @modified is some(mine) and other.modified is some(theirs) and mine < theirs
+}
