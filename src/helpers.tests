@@ -2,7 +2,7 @@
 import time { Date, DayNumber }
 import tzdata
 import zone { Zone }
-import ./occurrence { Details, Span }
+import ./occurrence { Details, Position, Span }
 import ./repeat { Frequency, Rule }
 import ./schedule { Limit, Schedule }
 import ./series { Exception, Length, Plan, Series }
@@ -32,4 +32,21 @@ pub fn meeting(start: Str, frequency: Frequency, limit: Limit, zone: Str = "UTC"
 pub fn move(edit series: Series, original: WallTime, start: Moment, length: Duration = 1h) {
   span = Span { start, end: start + length }
   series.set_exception(original, Exception { span, details: series.plan.details })
+}
+
+// Every position of a series that ends.
+pub fn browse(series: Series) -> List<Position> {
+  var positions: List<Position> = [series.first()]
+  while series.after(positions[positions.size - 1]) is some(position) { positions.push(position) }
+  positions
+}
+
+// A line for each date, with its start in UTC.
+pub fn listing(series: Series) -> List<Text> {
+  browse(series).map(position => {
+    found = series.occurrence(position)
+    moved = if found.moved_from is none { "" } else { " moved" }
+    canceled = if found.is_canceled { " canceled" } else { "" }
+    "{zone.format("%m-%d %R", found.span.start)}{moved}{canceled}"
+  })
 }

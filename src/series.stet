@@ -14,6 +14,8 @@ pub data Plan {
   schedule: Schedule,
   second: SecondOfDay,
   zone: Frozen<Zone>,
+  // None if the series is on the user's own clock.
+  zone_name: Text? = none,
   length: Length,
   details: Frozen<Details>,
   is_all_day: Bool = false,
@@ -81,10 +83,11 @@ pub fn Series.set_exception(edit self, original: WallTime, take exception: Excep
   @exceptions[original] = Placed { at: WallTime.at(exception.span.start, @plan.zone), exception }
 }
 
-// Adds a date that's like the plan's others, unless the series has it already.
-pub fn Series.add_date(edit self, start: WallTime) {
+// Adds a date with the plan's details, unless the series has it already.
+pub fn Series.add_date(edit self, start: WallTime, length: Length) {
   if @has_original(start) { return }
-  @set_exception(start, Exception { span: @plan.span_from(start), details: @plan.details })
+  span = span_of(start, @plan.zone, length, @plan.is_all_day)
+  @set_exception(start, Exception { span, details: @plan.details })
 }
 
 // Cancels the occurrence that was first planned for this time, wherever it's been moved to.

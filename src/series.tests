@@ -1,32 +1,17 @@
-import ./helpers { meeting, move, utc, wall_time }
-
-fn Series.browse(self) -> List<Position> {
-  var positions: List<Position> = [@first()]
-  while @after(positions[positions.size - 1]) is some(position) { positions.push(position) }
-  positions
-}
-
-fn Series.listing(self) -> List<Text> {
-  @browse().map(position => {
-    found = @occurrence(position)
-    moved = if found.moved_from is none { "" } else { " moved" }
-    canceled = if found.is_canceled { " canceled" } else { "" }
-    "{zone.format("%m-%d %R", found.span.start)}{moved}{canceled}"
-  })
-}
+import ./helpers { browse, listing, meeting, move, utc, wall_time }
 
 test "a moved date appears once, at its new time, even past other dates" {
   var series = meeting("2027-01-05 09:00", :weekly, :count(3))
   move(edit series, wall_time("2027-01-05 09:00"), utc("2027-01-14 15:00"))
   move(edit series, wall_time("2027-01-19 09:00"), utc("2027-01-01 08:00"))
-  expect series.listing() == ["01-01 08:00 moved", "01-12 09:00", "01-14 15:00 moved"]
+  expect listing(series) == ["01-01 08:00 moved", "01-12 09:00", "01-14 15:00 moved"]
 }
 
 test "dates that are moved onto another's time are all kept" {
   var series = meeting("2027-01-05 09:00", :daily, :count(3))
   move(edit series, wall_time("2027-01-05 09:00"), utc("2027-01-06 09:00"))
   move(edit series, wall_time("2027-01-07 09:00"), utc("2027-01-06 09:00"))
-  expect series.listing() == ["01-06 09:00 moved", "01-06 09:00", "01-06 09:00 moved"]
+  expect listing(series) == ["01-06 09:00 moved", "01-06 09:00", "01-06 09:00 moved"]
 }
 
 test "canceling marks a date wherever it is, and doesn't invent one" {
@@ -36,20 +21,20 @@ test "canceling marks a date wherever it is, and doesn't invent one" {
     series.cancel(wall_time(start))
   }
 
-  expect series.listing() == ["01-05 09:00 canceled", "01-13 09:00 moved canceled", "01-19 09:00"]
+  expect listing(series) == ["01-05 09:00 canceled", "01-13 09:00 moved canceled", "01-19 09:00"]
 }
 
 test "an added date isn't listed twice" {
   var series = meeting("2027-01-05 09:00", :weekly, :count(1))
   for start in ["2027-01-05 09:00", "2027-01-05 16:00", "2027-01-05 16:00"] {
-    series.add_date(wall_time(start))
+    series.add_date(wall_time(start), series.plan.length)
   }
 
-  expect series.listing() == ["01-05 09:00", "01-05 16:00"]
+  expect listing(series) == ["01-05 09:00", "01-05 16:00"]
 }
 
 test "a meeting keeps its local time when the clocks change" {
-  expect meeting("2027-03-09 09:00", :weekly, :count(2), "America/New_York").listing()
+  expect listing(meeting("2027-03-09 09:00", :weekly, :count(2), "America/New_York"))
     == ["03-09 14:00", "03-16 13:00"]
 }
 
@@ -73,13 +58,13 @@ test "browsing agrees with a list of every date, in both directions" (changes: L
         if edit dates.get(day) is some(date) { date.1 = true }
       }
       :add(day) => {
-        series.add_date(WallTime { day })
+        series.add_date(WallTime { day }, series.plan.length)
         if not dates.has(day) { dates[day] = (day, false) }
       }
     }
   }
 
-  positions = series.browse()
+  positions = browse(series)
   found = positions.map(position => series.occurrence(position))
   expect found.map(
     it => (it.span.start.seconds() / 86_400, it.position.original.day, it.is_canceled)

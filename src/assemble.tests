@@ -1,0 +1,104 @@
+import ./event { Reader }
+import ./helpers { listing, zone_named }
+import ./ics
+
+// Each event is its file and its properties, which have spaces between them. The user is in Berlin.
+fn series_of(events: [(Size, Str)]) -> Series {
+  var reader = Reader.new(zone_named("Europe/Berlin")), sources = List<Source>()
+  for (file, properties) in events {
+    document = ics.parse("BEGIN:VEVENT {properties} END:VEVENT".replace(" ", "\n"))
+    (event, problems) = reader.read_event(document.blocks[0])
+    expect problems == []
+    sources.push(Source { file, event: event else panic("it was left out") })
+  }
+
+  assemble(sources)
+}
+
+// At 01:00 UTC on the 6th, 13th and 20th.
+const weekly =
+  "DTSTART;TZID=America/New_York:20270105T200000 DURATION:PT1H RRULE:FREQ=WEEKLY;COUNT=3"
+
+const moved = "RECURRENCE-ID:20270113T010000Z DTSTART:20270115T120000Z"
+
+test "a change finds its date, however that's written" {
+  id = each(
+    ":20270113T010000Z",
+    ":20270112T200000",
+    ";TZID=America/New_York:20270112T200000",
+    ";TZID=Asia/Tokyo:20270113T100000",
+    ";VALUE=DATE:20270112",
+    ";TZID=America/New_York:20270112T000000",
+    ";TZID=America/New_York:20270112T190000",
+  )
+  expect listing(series_of([(0, "RECURRENCE-ID{id} DTSTART:20270115T120000Z"), (0, weekly)]))
+    == ["01-06 01:00", "01-15 12:00 moved", "01-20 01:00"]
+}
+
+test "EXDATE cancels a date by its start or its day, and not by another time" {
+  dates = "EXDATE:20270106T010000Z,20270113T020000Z EXDATE;VALUE=DATE:20270119"
+  expect listing(series_of([(0, "{weekly} {dates}")]))
+    == ["01-06 01:00 canceled", "01-13 01:00", "01-20 01:00 canceled"]
+}
+
+test "a date whose time the clocks skip can be canceled" {
+  daily = "DTSTART;TZID=America/New_York:20270313T023000 RRULE:FREQ=DAILY;COUNT=2"
+  date = each(":20270314T073000Z", ";TZID=America/New_York:20270314T023000")
+  expect listing(series_of([(0, "{daily} EXDATE{date}")]))
+    == ["03-13 07:30", "03-14 07:30 canceled"]
+}
+
+test "a change keeps what it leaves out" {
+  series =
+    series_of([(0, "{weekly} SUMMARY:Budget LOCATION:Attic"), (0, "{moved} LOCATION:Cellar")])
+  found = series.occurrence(series.after(series.first()) else panic("it has three dates"))
+  expect found.details.value == Details { title: "Budget", place: "Cellar" }
+  expect found.span.end - found.span.start == 1h
+}
+
+test "a change may only cancel, and a date that's moved and deleted is canceled" {
+  stub = "RECURRENCE-ID:20270106T010000Z STATUS:CANCELLED"
+  expect listing(series_of([(0, "{weekly} EXDATE:20270113T010000Z"), (0, stub), (0, moved)]))
+    == ["01-06 01:00 canceled", "01-15 12:00 moved canceled", "01-20 01:00"]
+}
+
+test "of two exports the newer wins, in either order" {
+  older = "SEQUENCE:1 DTSTAMP:20270101T000000Z"
+  newer = each("SEQUENCE:2", "SEQUENCE:1 DTSTAMP:20270102T000000Z")
+  texts = [
+    "{weekly} {older}",
+    "{moved} {older}",
+    "RECURRENCE-ID:20270120T010000Z DTSTART:20270121T120000Z {older}",
+    "{weekly.replace("COUNT=3", "COUNT=2")} {newer}",
+    "{moved.replace("0115", "0116")} {newer}",
+  ]
+  var events = List.filled_by(texts.size, at => (Size(at / 3), texts[at][..]))
+  if each(false, true) { events.reverse() }
+  expect listing(series_of(events)) == ["01-06 01:00", "01-16 12:00 moved"]
+}
+
+test "changes without their series are shown by themselves" {
+  expect listing(series_of([(0, "RECURRENCE-ID:20270106T010000Z STATUS:CANCELLED"), (0, moved)]))
+    == ["01-06 01:00 canceled", "01-15 12:00 moved"]
+}
+
+test "an added date can be moved" {
+  expect listing(series_of([
+    (0, "DTSTART:20270106T010000Z RDATE:20270113T010000Z,20270106T010000Z"),
+    (0, moved),
+  ])) == ["01-06 01:00", "01-15 12:00 moved"]
+}
+
+test "an all-day series reads times in UTC as days" {
+  until = each("20270107", "20270107T235959Z", "20270107T000000Z", "20270106T230000Z")
+  date = each("20270106", "20270106T000000Z", "20270105T230000Z", "20270106T050000Z")
+  expect listing(series_of([(0, "DTSTART:20270106 RRULE:FREQ=DAILY;UNTIL={until} EXDATE:{date}")]))
+    == ["01-05 23:00 canceled", "01-06 23:00"]
+}
+
+test "a guest is listed once" {
+  series = series_of([
+    (0, "{weekly} ORGANIZER;CN=Ann:mailto:Ann@example.com ATTENDEE:mailto:ann@example.com"),
+  ])
+  expect series.plan.details.guests == [Guest { name: "Ann", address: "Ann@example.com" }]
+}
