@@ -2,6 +2,7 @@
 import time { Date, DayNumber }
 import tzdata
 import zone { Zone }
+import ./archive { Archive, Loader }
 import ./occurrence { Details, Position, Span }
 import ./repeat { Frequency, Rule }
 import ./schedule { Limit, Schedule }
@@ -49,4 +50,21 @@ pub fn listing(series: Series) -> List<Text> {
     canceled = if found.is_canceled { " canceled" } else { "" }
     "{zone.format("%m-%d %R", found.span.start)}{moved}{canceled}"
   })
+}
+
+pub const office: [u8] = embed "../examples/office.ics"
+
+// The time at which the tests look at their calendars.
+pub fn today() -> Moment { utc("2027-01-06 12:00") }
+
+// A calendar file with these events, whose properties have spaces between them.
+pub fn calendar(events: [Str]) -> Text {
+  blocks = events.map(properties => "BEGIN:VEVENT {properties} END:VEVENT ").join("")
+  "BEGIN:VCALENDAR {blocks}END:VCALENDAR".replace(" ", "\r\n")
+}
+
+pub fn archive_of(contents: [u8], zone: Str = "UTC") -> Archive {
+  var loader = Loader.new(zone_named(zone))
+  loader.add_file("test.ics", contents)
+  loader.finish(today())
 }

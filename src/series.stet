@@ -246,3 +246,9 @@ pub fn Series.each_between(self, from: Moment, to: Moment, visit: fn(Occurrence)
     if found.span.overlaps(from, to) { visit(found) }
   }
 }
+
+// Visits the usual details, and those of each exception.
+pub fn Series.each_details(self, visit: fn(Details)) {
+  visit(@plan.details)
+  for _, placed in @exceptions { visit(placed.exception.details) }
+}

@@ -1,0 +1,135 @@
+// All of the series in a set of calendar files, and the search through them.
+import text_search
+import unicode
+import zone { Zone }
+import ./assemble { Source, assemble, newest_copy }
+import ./event { Reader, identity }
+import ./history
+import ./ics { Block, Document, Problem }
+import ./series { Series }
+
+// `search_text` has every title, place and guest of its dates, without case or accents.
+pub data Entry { series: Series, has_problems: Bool, search_text: Text }
+
+pub data FileProblem { file: Size, problem: Problem }
+
+// `zone` is the user's, in which all times are shown.
+pub data Archive {
+  zone: Frozen<Zone>,
+  file_names: List<Text>,
+  entries: List<Entry>,
+  problems: List<FileProblem>,
+}
+
+// The indexes of the entries that have every word of the query.
+pub fn Archive.search(self, query: Str) -> List<Size> {
+  folded = text_search.fold(query)
+  words = unicode.words(folded)
+  var found = List<Size>()
+  for index, entry in @entries {
+    if words.all(word => entry.search_text.contains(word)) { found.push(index) }
+  }
+
+  found
+}
+
+// The events that have one identity.
+data Group { sources: List<Source> = [], has_problems: Bool = false }
+
+// Collects the files, since a series may be spread over several.
+pub type Loader {
+  zone: Frozen<Zone>,
+  reader: Reader,
+  file_names: List<Text> = [],
+  groups: Map<Text, Group> = Map(),
+  problems: List<FileProblem> = [],
+}
+
+pub data NotACalendar {}
+
+pub fn Loader.new(zone: Zone) -> Loader {
+  Loader { zone: Frozen.of(zone), reader: Reader.new(zone) }
+}
+
+pub fn Loader.add_file(edit self, name: Str, contents: [u8]) {
+  document = ics.parse(contents)
+  if not document.blocks.any(block => block.name == "VCALENDAR") { fail NotACalendar {} }
+
+  file = @file_names.size
+  @file_names.push(name)
+  @reader.begin_file(document)
+  for problem in document.problems { @problems.push(FileProblem { file, problem }) }
+  for block in document.blocks {
+    if block.name == "VEVENT" { @add_event(file, block, is_in_cancellation(document, block)) }
+  }
+}
+
+// Whether the calendar around the event is a notice that it's canceled.
+fn is_in_cancellation(document: Document, block: Block) -> Bool {
+  block.parent is some(parent) and document.blocks[parent].find("METHOD")?.keyword() == "CANCEL"
+}
+
+fn Loader.add_event(edit self, file: Size, block: Block, is_canceled: Bool) {
+  (found, problems) = @reader.read_event(block)
+  for problem in problems { @problems.push(FileProblem { file, problem }) }
+  edit group = @groups.get_or_insert(identity(block), Group {})
+  if not problems.is_empty() { group.has_problems = true }
+  var event = found else return
+  if is_canceled { event.is_canceled = true }
+  group.sources.push(Source { file, event })
+}
+
+// Puts the series that are due soonest first, and then those that were held most recently.
+pub fn Loader.finish(take self, now: Moment) -> Archive {
+  var entries = List<Entry>(), problems = take @problems
+  for _, group in @groups {
+    if group.sources.is_empty() { continue }
+    series = assemble(group.sources)
+    clashes = clashing_copies(group.sources)
+    has_problems = group.has_problems or not clashes.is_empty()
+    entries.push(Entry { has_problems, search_text: search_text_of(series), series })
+    problems.append(clashes)
+  }
+
+  entries.sort_by_int(entry => distance_rank(entry.series, now))
+  problems.sort_by(found => (found.file, found.problem.line))
+  Archive { zone: @zone, file_names: @file_names, entries, problems }
+}
+
+// An older copy is rightly dropped. But one in the same file that's just as new, at another time,
+// may be a different event that was given the same UID.
+fn clashing_copies(sources: [Source]) -> List<FileProblem> {
+  kept = newest_copy(sources) else return []
+  message = "The event at line {kept.event.line} has the same UID, so this one is left out."
+  sources
+    .filter(
+      source => source.file == kept.file
+        and source.event.replaces is none
+        and source.event.start.wall != kept.event.start.wall
+        and not source.event.revision.is_before(kept.event.revision)
+    )
+    .map(source => FileProblem {
+      file: source.file,
+      problem: Problem { line: source.event.line, message },
+    })
+}
+
+fn search_text_of(series: Series) -> Text {
+  var parts = Set<Text>()
+  series.each_details(details => {
+    parts.add(details.title)
+    parts.add(details.place)
+    for guest in details.guests { parts.add("{guest.name} {guest.address}") }
+  })
+
+  text_search.fold(parts.keys().join("\n"))
+}
+
+// Longer than any time between two dates, in seconds.
+const age_of_calendar = 1 << 40
+
+fn distance_rank(series: Series, now: Moment) -> Int {
+  if history.next_due(series, now) is some(next) { return (next.span.start - now).seconds() }
+  last = history.last_held(series, now) else return 2 * age_of_calendar
+  age_of_calendar + (now - last.span.start).seconds()
+}
