@@ -48,7 +48,7 @@ pub type Loader {
 pub data NotACalendar {}
 
 pub fn Loader.new(zone: Zone) -> Loader {
-  Loader { zone: Frozen.of(zone), reader: Reader.new(zone) }
+  Loader { zone: Frozen.of(zone), reader: Reader.new(copy zone) }
 }
 
 pub fn Loader.add_file(edit self, name: Str, contents: [u8]) {

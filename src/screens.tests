@@ -1,0 +1,40 @@
+// Types at the program's screens, with no terminal.
+import extra/term_ui as ui
+import extra/tui { Frame }
+import ./app { App }
+import ./helpers { archive_of, today }
+import ./view
+
+pub const up = "\x1b[A"
+pub const down = "\x1b[B"
+pub const escape = "\x1b"
+
+pub data Screen { app: App, session: ui.Session }
+
+pub fn Screen.new(calendar: [u8], size: (Int, Int) = (80, 24), zone: Str = "UTC") -> Screen {
+  var screen = Screen {
+    app: App.new(archive_of(calendar, zone), today()),
+    session: ui.Session.new(size),
+  }
+
+  _ = screen.frame()
+  screen
+}
+
+pub fn Screen.frame(edit self) -> Frame {
+  @session.render((edit provider) => with ui.View = edit provider { view.show(edit @app) })
+}
+
+pub fn Screen.press(edit self, keys: Str) {
+  @session.send_keys(keys)
+  _ = @frame()
+}
+
+// The rows, with single spaces between their words.
+pub fn Screen.rows(edit self) -> List<Text> { @frame().text().lines().map(line => squeezed(line)) }
+
+pub fn Screen.shows(edit self, text: Str) -> Bool { @rows().any(row => row.contains(text)) }
+
+pub fn Screen.selection(edit self) -> Text { squeezed(ui.highlighted_text(@frame())) }
+
+fn squeezed(text: Str) -> Text { text.words().list().join(" ") }

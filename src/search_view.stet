@@ -1,0 +1,92 @@
+// The first screen: a search box, and each series that matches with its last and next dates.
+import extra/term_ui as ui
+import ./app { App }
+import ./archive { Entry }
+import ./history
+import ./occurrence { Occurrence }
+import ./rule_words
+import ./styles
+import ./words
+
+const columns = [
+  ui.TableColumn { title: "Title", width: :weighted(2) },
+  ui.TableColumn { title: "Place", width: :weighted(1) },
+  ui.TableColumn { title: "Last held", width: :fixed(22) },
+  ui.TableColumn { title: "Next", width: :fixed(21) },
+]
+
+pub fn show(edit app: App) {
+  search_box(edit app)
+  ui.separator()
+  if app.matches.is_empty() {
+    ui.label(
+      if app.archive.entries.is_empty() {
+        "These files have no events."
+      } else {
+        "Nothing matches."
+      }
+    )
+    ui.spacer()
+  } else {
+    app.selected = ui.table_list(
+      "matches",
+      columns,
+      app.matches.size,
+      app.selected,
+      takes_focus: false,
+      (row, column) => {
+        ui.label(cell_text(app, app.archive.entries[app.matches[row]], column))
+      },
+    )
+  }
+
+  ui.separator()
+  ui.column(height: :fixed(2), () => {
+    if app.selected_entry() is some(index) { preview(app.archive.entries[index]) }
+  })
+
+  if app.query.is_empty() {
+    if ui.is_pressed(:escape) { ui.quit() }
+  } else if ui.is_pressed(:escape) {
+    app.search("")
+  }
+
+  ui.label(
+    "↑↓ choose  Esc {if app.query.is_empty() { "quit" } else { "clear" }}",
+    style: styles.muted,
+  )
+}
+
+fn search_box(edit app: App) {
+  ui.row(gap: 1, () => {
+    ui.label("Search:", style: styles.heading)
+    var typed = app.query
+    _ = ui.text_input("search", edit typed, placeholder: "title, place or guest")
+    if typed != app.query { app.search(typed) }
+    ui.label(
+      "{app.matches.size.with_commas()} of {app.archive.entries.size.with_commas()}",
+      style: styles.muted,
+    )
+  })
+}
+
+fn cell_text(app: App, entry: Entry, column: Size) -> Text {
+  plan = entry.series.plan
+  match column {
+    0 => "{if plan.schedule.rule is none { " " } else { "↻" }} {words.title(plan.details)}"
+    1 => plan.details.place
+    2 => when(app, history.last_held(entry.series, app.now))
+    _ if plan.is_canceled => "canceled"
+    else => when(app, history.next_due(entry.series, app.now))
+  }
+}
+
+fn when(app: App, occurrence: Occurrence?) -> Text {
+  if occurrence is some(found) { words.start(found.span, app.archive.zone) } else { "–" }
+}
+
+fn preview(entry: Entry) {
+  plan = entry.series.plan
+  ui.label(rule_words.describe(plan))
+  if not plan.details.guests.is_empty() { ui.label("With {words.guests(plan.details)}") }
+}

@@ -1,0 +1,7 @@
+// Color only adds to what the words say, so every screen also works without it.
+import extra/tui { Style }
+
+pub const plain = Style {}
+pub const heading = Style { bold: true }
+pub const muted = Style { dim: true }
+pub const warning = Style { color: :yellow }
