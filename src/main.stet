@@ -43,7 +43,7 @@ fn load(files: [cli.File]) -> Archive {
 fn run_on_screen(edit app: App) -> ui.Ending {
   (ending, received) = terminal.full_screen(time_to_stop, screen => with ScreenIo = screen.io() {
     ui.run(edit app, (edit draft, edit provider) => with ui.View = edit provider {
-      if ui.every("clock", clock_interval) { draft.now = Clock.now() }
+      if ui.every("clock", clock_interval) { draft.set_time(Clock.now()) }
       view.show(edit draft)
     })
   })

@@ -3,7 +3,6 @@ import extra/term_ui as ui
 import ./app { App }
 import ./archive { Entry }
 import ./history
-import ./occurrence { Occurrence }
 import ./rule_words
 import ./styles
 import ./words
@@ -52,7 +51,7 @@ pub fn show(edit app: App) {
   }
 
   ui.label(
-    "↑↓ choose  Esc {if app.query.is_empty() { "quit" } else { "clear" }}",
+    "↑↓ choose  Enter open  Esc {if app.query.is_empty() { "quit" } else { "clear" }}",
     style: styles.muted,
   )
 }
@@ -61,7 +60,10 @@ fn search_box(edit app: App) {
   ui.row(gap: 1, () => {
     ui.label("Search:", style: styles.heading)
     var typed = app.query
-    _ = ui.text_input("search", edit typed, placeholder: "title, place or guest")
+    if ui.text_input("search", edit typed, placeholder: "title, place or guest") {
+      app.open_selected()
+    }
+
     if typed != app.query { app.search(typed) }
     ui.label(
       "{app.matches.size.with_commas()} of {app.archive.entries.size.with_commas()}",
@@ -75,18 +77,14 @@ fn cell_text(app: App, entry: Entry, column: Size) -> Text {
   match column {
     0 => "{if plan.schedule.rule is none { " " } else { "↻" }} {words.title(plan.details)}"
     1 => plan.details.place
-    2 => when(app, history.last_held(entry.series, app.now))
+    2 => words.start_if_any(history.last_held(entry.series, app.now), app.archive.zone)
     _ if plan.is_canceled => "canceled"
-    else => when(app, history.next_due(entry.series, app.now))
+    else => words.start_if_any(history.next_due(entry.series, app.now), app.archive.zone)
   }
-}
-
-fn when(app: App, occurrence: Occurrence?) -> Text {
-  if occurrence is some(found) { words.start(found.span, app.archive.zone) } else { "–" }
 }
 
 fn preview(entry: Entry) {
   plan = entry.series.plan
   ui.label(rule_words.describe(plan))
-  if not plan.details.guests.is_empty() { ui.label("With {words.guests(plan.details)}") }
+  ui.label(words.place_and_guests(plan.details))
 }

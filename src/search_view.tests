@@ -8,7 +8,7 @@ test "typing narrows the list, which says when each was last held and is next du
   expect screen.shows("1 of 7") and not screen.shows("Stand-up")
   expect screen.selection() == "↻ Budget meeting Room 4 Fri 18 Dec 2026 14:00 Tue 12 Jan 2027 10:00"
   expect screen.shows("Every week on Tuesday at 10:00, with no end.")
-  expect screen.shows("With Ann Lee, José Núñez")
+  expect screen.shows("Room 4, with Ann Lee, José Núñez")
 }
 
 test "the arrows choose while the search box keeps the letters" {

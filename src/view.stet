@@ -2,9 +2,16 @@
 import extra/term_ui as ui
 import ./app { App }
 import ./search_view
+import ./series_view
 
 // This runs again after every key or timer, so the screens change the state only inside a handler,
 // such as `if ui.is_pressed(…)`.
 pub fn show(edit app: App) {
-  ui.column(height: :fill, padding: (1, 0), () => search_view.show(edit app))
+  ui.column(height: :fill, padding: (1, 0), () => {
+    if app.series_page is some(page) {
+      series_view.show(edit app, page)
+    } else {
+      search_view.show(edit app)
+    }
+  })
 }

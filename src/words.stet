@@ -1,6 +1,7 @@
 // How dates, times and an event's details are written on the screens.
 import zone { Zone }
-import ./occurrence { Details, Guest, Span }
+import ./occurrence { Details, Guest, Occurrence, Span }
+import ./totals { Totals }
 
 pub fn title(details: Details) -> Text {
   if details.title.is_empty() { "(no title)" } else { details.title }
@@ -23,5 +24,53 @@ pub fn start(span: Span, local: Zone) -> Text {
     date(span, local)
   } else {
     "{date(span, local)} {local.format("%R", span.start)}"
+  }
+}
+
+pub fn start_if_any(occurrence: Occurrence?, local: Zone) -> Text {
+  if occurrence is some(found) { start(found.span, local) } else { "–" }
+}
+
+// Such as "09:00–10:30", with the date of the end if that's on a later day.
+pub fn times(span: Span, local: Zone) -> Text {
+  from = local.format("%R", span.start)
+  if span.start == span.end { return from }
+
+  // An event that ends at midnight isn't on the day that starts then.
+  final_second = span.end - 1s
+  is_one_day = local.to_local(final_second).date == local.to_local(span.start).date
+  if span.is_all_day {
+    return if is_one_day {
+      "all day"
+    } else {
+      "all day, to {local.format("%a %-d %b", final_second)}"
+    }
+  }
+
+  "{from}–{local.format(if is_one_day { "%R" } else { "%R %a %-d %b" }, span.end)}"
+}
+
+// None if it's as planned.
+pub fn status(occurrence: Occurrence, local: Zone) -> Text? {
+  if occurrence.is_canceled { return "canceled" }
+  "moved from {start(try occurrence.moved_from, local).replace("  ", " ")}"
+}
+
+// Such as "7 dates, 10 h 30 min (+2 canceled)".
+pub fn total_hours(sum: Totals, one: Str, several: Str) -> Text {
+  (hours, minutes) = (sum.seconds / 3600, sum.seconds / 60 % 60)
+  var text = "{sum.count.with_commas()} {if sum.count == 1 { one } else { several }}, {hours.with_commas()} h"
+  if minutes > 0 { text.add(" {minutes} min") }
+  if sum.canceled > 0 { text.add(" (+{sum.canceled.with_commas()} canceled)") }
+  text
+}
+
+// Empty if there's neither.
+pub fn place_and_guests(details: Details) -> Text {
+  if details.guests.is_empty() { return details.place }
+  if details.place.is_empty() {
+    "With {guests(details)}"
+  } else {
+    "{details.place}, with {guests(details)}"
   }
 }

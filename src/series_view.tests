@@ -1,0 +1,88 @@
+import zone
+import ./helpers { calendar, office, utc }
+import ./screens { Screen, down, end, escape, home, left, page_down, right, up }
+
+fn opened(query: Str, size: (Int, Int) = (80, 24)) -> Screen {
+  var screen = Screen.new(office, size)
+  screen.press("{query}\r")
+  screen
+}
+
+test "a series shows its rule, its hours and what became of each date" {
+  var screen = opened("budget", (90, 15))
+  screen.press(up.repeat(4))
+  expect screen.rows()[..5] == [
+    "Budget meeting",
+    "Every week on Tuesday at 10:00, with no end.",
+    "Room 4, with Ann Lee, José Núñez",
+    "Last held Fri 18 Dec 2026 14:00 So far 8 dates, 11 h 30 min (+2 canceled)",
+    "Next Tue 12 Jan 2027 10:00 To come no end",
+  ]
+  expect screen.rows()[6..12] == [
+    "Tue 15 Dec 2026 10:00–11:30",
+    "last Fri 18 Dec 2026 14:00–15:00 moved from Tue 22 Dec 2026 10:00 · Boardroom",
+    "Tue 29 Dec 2026 10:00–11:30 canceled",
+    "Tue 5 Jan 2027 10:00–11:30 canceled",
+    "next Tue 12 Jan 2027 10:00–11:30",
+    "Tue 19 Jan 2027 10:00–11:30",
+  ]
+}
+
+test "the 31st skips shorter months" {
+  var screen = opened("payroll")
+  expect screen.rows()
+      .filter(row => row.ends_with("16:00–17:00"))
+      .map(row => row.cut_text("31 ").1?.first_bytes(3) else "")
+    == ["Aug", "Oct", "Dec", "Jan", "Mar", "May", "Jul", "Aug"]
+  expect screen.shows("To come 5 dates, 5 h")
+}
+
+test "a series with no end scrolls on a week at a time" {
+  var screen = opened("budget", (60, 12))
+  for week in 1..=120 {
+    screen.press(down)
+    expect screen.selection()
+      .starts_with(zone.format("%a %-d %b %Y", utc("2027-01-12 10:00") + 24h * 7 * week))
+  }
+}
+
+test "a page moves by the rows on the screen, so it passes over no date unseen" {
+  var screen = opened("budget", (80, 12))
+  screen.press(page_down)
+  expect screen.selection().starts_with("Tue 9 Feb 2027") and screen.shows("Tue 19 Jan 2027")
+}
+
+test "the keys that jump" {
+  var screen = opened("supplier")
+  for (key, date) in [
+    (home, "Tue 13 Oct 2026"),
+    (up, "Tue 13 Oct 2026"),
+    (right, "Tue 9 Nov 2027"),
+    (right, "Tue 14 Dec 2027"),
+    (left, "Tue 8 Dec 2026"),
+    ("t", "Tue 12 Jan 2027"),
+    (end, "Tue 14 Dec 2027"),
+    (down, "Tue 14 Dec 2027"),
+  ] {
+    screen.press(key)
+    expect screen.selection().contains(date)
+  }
+}
+
+test "events of more than a day say when they end" {
+  var party = opened("party"), audit = opened("audit")
+  expect party.selection() == "last Fri 18 Dec 2026 19:00–01:00 Sat 19 Dec"
+  expect audit.selection() == "next Mon 11 Jan 2027 all day, to Wed 13 Jan"
+}
+
+test "the summary follows the clock" {
+  var screen = opened("budget")
+  screen.app.set_time(utc("2027-01-12 10:00"))
+  expect screen.shows("Last held Tue 12 Jan 2027 10:00 So far 9 dates, 13 h (+2 canceled)")
+}
+
+test "Esc goes back to the search as it was" {
+  var screen = opened("ann{down}")
+  screen.press(escape)
+  expect screen.shows("Search: ann") and screen.selection().contains("Payroll check")
+}
