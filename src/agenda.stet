@@ -1,0 +1,108 @@
+// Everything that's on one day, laid out in rows and lanes.
+//
+// A row begins at each start and end of an event, as well as on the hour. So two events share a
+// row only if they really overlap, however short they are.
+import time { Date }
+import ./archive { Archive }
+import ./lanes { Extent, Slot, arrange }
+import ./occurrence { Occurrence, Span }
+import ./totals { Totals }
+import ./wall { WallTime }
+
+// `entry` is an index of the archive's entries.
+pub data Item { entry: Size, occurrence: Occurrence, extent: Extent, slot: Slot }
+
+pub type Row = all_day | from(Moment)
+
+// The items are in the order of their rows.
+pub data Agenda { date: Date, rows: List<Row>, items: List<Item>, totals: Totals }
+
+// These hours have rows even if they're empty. The others do if an event comes that early or late.
+const office_opens = 8 * 3600
+const office_closes = 18 * 3600
+
+pub fn Agenda.new(archive: Archive, date: Date) -> Agenda {
+  midnight = WallTime { day: date.day_number() }
+  day = Span {
+    start: midnight.moment_in(archive.zone),
+    end: midnight.plus_days(1).moment_in(archive.zone),
+  }
+
+  office_hours = Span {
+    start: WallTime { ..midnight, second: office_opens }.moment_in(archive.zone),
+    end: WallTime { ..midnight, second: office_closes }.moment_in(archive.zone),
+  }
+
+  found = occurrences_on(archive, day)
+  all_day_count = found.count(((_, it)) => it.span.is_all_day)
+  marks =
+    row_starts(found[all_day_count..].map(((_, it)) => clipped(it.span, day)), day, office_hours)
+  extents = List.filled_by(found.size, at => {
+    if at < all_day_count { return Extent { top: at, bottom: at + 1 } }
+    span = clipped(found[at].1.span, day)
+    top = all_day_count + marks.partition_point(mark => mark < span.start)
+    Extent {
+      top,
+      bottom: max(all_day_count + marks.partition_point(mark => mark < span.end), top + 1),
+    }
+  })
+
+  slots = arrange(extents)
+  var items = List<Item>(), totals = Totals.new()
+  for at, (entry, occurrence) in found {
+    totals.add(occurrence, day.start, day.end)
+    items.push(Item { entry, occurrence, extent: extents[at], slot: slots[at] })
+  }
+
+  rows = List.filled(all_day_count, Row.all_day) + marks.map(mark => Row.from(mark))
+  Agenda { date, rows, items, totals }
+}
+
+// All-day events come first, and then the others by their start, with longer ones first.
+fn occurrences_on(archive: Archive, day: Span) -> List<(Size, Occurrence)> {
+  var found = List<(Size, Occurrence)>()
+  for index, entry in archive.entries {
+    entry.series.each_between(day.start, day.end, occurrence => found.push((index, occurrence)))
+  }
+
+  found.sort_by(
+    ((_, it)) => (
+      not it.span.is_all_day,
+      it.span.start,
+      it.is_canceled,
+      it.span.start - it.span.end,
+    )
+  )
+  found
+}
+
+fn clipped(span: Span, day: Span) -> Span {
+  Span { start: max(span.start, day.start), end: min(span.end, day.end) }
+}
+
+fn row_starts(spans: [Span], day: Span, office_hours: Span) -> List<Moment> {
+  var marks: List<Moment> = [office_hours.start]
+  var first = office_hours.start
+  var last = office_hours.end
+  for span in spans {
+    marks.push(span.start)
+    if span.end < day.end { marks.push(span.end) }
+    first = min(first, span.start)
+    last = max(last, span.end)
+  }
+
+  // The half hours inside an event give it room for more than its title.
+  var mark = day.start, is_hour = true
+  while mark < last {
+    if mark >= first and (is_hour or spans.any(span => span.start < mark < span.end)) {
+      marks.push(mark)
+    }
+
+    mark += 30m
+    is_hour = not is_hour
+  }
+
+  marks.sort()
+  marks.dedup()
+  marks
+}
