@@ -1,9 +1,14 @@
 // The state of the interface, and what the user can do to it. It's copied for every key, so the
 // archive is shared.
+import ./agenda { Agenda }
 import ./archive { Archive }
 import ./history
 import ./series_page { SeriesPage }
 
+// `selected` is an index of the agenda's items, or 0 if it has none.
+pub data DayPage { agenda: Frozen<Agenda>, selected: Size }
+
+// The day is shown if there is one, or else the series, or else the search.
 pub data App {
   archive: Frozen<Archive>,
   now: Moment,
@@ -12,6 +17,7 @@ pub data App {
   matches: Frozen<List<Size>>,
   selected: Size = 0,
   series_page: SeriesPage? = none,
+  day_page: DayPage? = none,
 }
 
 pub fn App.new(take archive: Archive, now: Moment) -> App {
@@ -29,6 +35,39 @@ pub fn App.selected_entry(self) -> Size? { @matches.get(@selected) }
 pub fn App.open_selected(edit self) {
   entry = @selected_entry() else return
   @series_page = SeriesPage.new(entry, @archive.entries[entry].series, @now)
+}
+
+// Opens the day on which the selected date starts.
+pub fn App.open_date(edit self) {
+  page = @series_page else return
+  start = @archive.entries[page.entry].series.occurrence(page.selected).span.start
+  agenda = Agenda.new(@archive, @archive.zone.to_local(start).date)
+
+  // It's missing only if the user's zone puts it outside the years 0 to 9999.
+  selected = agenda.items.find_where(
+    item => item.entry == page.entry and item.occurrence.position == page.selected
+  ) else 0
+  @day_page = DayPage { agenda: Frozen.of(agenda), selected }
+}
+
+pub fn App.step_event(edit self, steps: Int) {
+  edit page = @day_page else return
+  if 0 <= page.selected + steps < page.agenda.items.size { page.selected += steps }
+}
+
+pub fn App.step_day(edit self, days: Int) {
+  date = @day_page?.agenda.date.plus_days(days) else return
+  @day_page = DayPage { agenda: Frozen.of(Agenda.new(@archive, date)), selected: 0 }
+}
+
+// Leaves the day for the series of its selected event, at that date.
+pub fn App.open_event(edit self) {
+  day = @day_page else return
+  item = day.agenda.items.get(day.selected) else return
+  var page = SeriesPage.new(item.entry, @archive.entries[item.entry].series, @now)
+  page.jump_to(item.occurrence.position)
+  @series_page = page
+  @day_page = none
 }
 
 pub fn App.set_time(edit self, now: Moment) {

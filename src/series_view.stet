@@ -46,7 +46,7 @@ pub fn show(edit app: App, take shown: SeriesPage) {
         ""
       }
 
-      style = Style { ..row_style(found), reverse: position == page.selected }
+      style = Style { ..styles.of(found), reverse: position == page.selected }
       ui.row(style: style, () => ui.label("{mark.pad_end(4)}  {row_text(app, series, found)}"))
     }
 
@@ -54,8 +54,9 @@ pub fn show(edit app: App, take shown: SeriesPage) {
   })
 
   ui.separator()
-  ui.label("↑↓ date  ←→ year  t today  Esc back  q quit", style: styles.muted)
+  ui.label("↑↓ date  ←→ year  t today  Enter its day  Esc back  q quit", style: styles.muted)
   app.series_page = page
+  if ui.is_pressed(:enter) { app.open_date() }
   if ui.is_pressed(:escape) { app.series_page = none }
   if ui.is_pressed(:char('q')) { ui.quit() }
 }
@@ -81,16 +82,6 @@ fn summary_line(first_name: Str, first: Str, second_name: Str, second: Str) {
 }
 
 fn totals_text(totals: Totals) -> Text { words.total_hours(totals, "date", "dates") }
-
-fn row_style(found: Occurrence) -> Style {
-  if found.is_canceled {
-    styles.canceled
-  } else if found.moved_from is none {
-    styles.plain
-  } else {
-    styles.moved
-  }
-}
 
 // The date and time, and then whatever sets this date apart from the usual ones.
 fn row_text(app: App, series: Series, found: Occurrence) -> Text {

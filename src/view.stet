@@ -1,6 +1,7 @@
 // Chooses the screen to show.
 import extra/term_ui as ui
 import ./app { App }
+import ./day_view
 import ./search_view
 import ./series_view
 
@@ -8,7 +9,9 @@ import ./series_view
 // such as `if ui.is_pressed(…)`.
 pub fn show(edit app: App) {
   ui.column(height: :fill, padding: (1, 0), () => {
-    if app.series_page is some(page) {
+    if app.day_page is some(day) {
+      day_view.show(edit app, day)
+    } else if app.series_page is some(page) {
       series_view.show(edit app, page)
     } else {
       search_view.show(edit app)

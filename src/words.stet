@@ -58,11 +58,16 @@ pub fn status(occurrence: Occurrence, local: Zone) -> Text? {
 
 // Such as "7 dates, 10 h 30 min (+2 canceled)".
 pub fn total_hours(sum: Totals, one: Str, several: Str) -> Text {
-  (hours, minutes) = (sum.seconds / 3600, sum.seconds / 60 % 60)
-  var text = "{sum.count.with_commas()} {if sum.count == 1 { one } else { several }}, {hours.with_commas()} h"
-  if minutes > 0 { text.add(" {minutes} min") }
+  noun = if sum.count == 1 { one } else { several }
+  var text = "{sum.count.with_commas()} {noun}, {hours_and_minutes(sum.seconds)}"
   if sum.canceled > 0 { text.add(" (+{sum.canceled.with_commas()} canceled)") }
   text
+}
+
+fn hours_and_minutes(seconds: Int) -> Text {
+  (hours, minutes) = (seconds / 3600, seconds / 60 % 60)
+  if minutes == 0 { return "{hours.with_commas()} h" }
+  if hours == 0 { "{minutes} min" } else { "{hours.with_commas()} h {minutes} min" }
 }
 
 // Empty if there's neither.

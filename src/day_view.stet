@@ -1,0 +1,45 @@
+// One whole day, with the details of the selected event below it.
+import zone { Zone }
+import extra/term_ui as ui
+import ./app { App, DayPage }
+import ./occurrence { Occurrence }
+import ./styles
+import ./timeline
+import ./words
+
+pub fn show(edit app: App, page: DayPage) {
+  local = app.archive.zone
+  agenda = page.agenda
+  ui.row(gap: 3, () => {
+    ui.label(zone.format("%A %-d %B %Y", agenda.date.start_of_day()), style: styles.heading)
+    ui.label(words.total_hours(agenda.totals, "event", "events"))
+  })
+
+  ui.separator()
+  ui.canvas((edit frame) => timeline.draw(edit frame, agenda, page.selected, local))
+  ui.separator()
+  ui.column(height: :fixed(2), () => {
+    if agenda.items.get(page.selected) is some(item) {
+      details(item.occurrence, local)
+    } else {
+      ui.label("Nothing is on this day.")
+    }
+  })
+
+  ui.label("↑↓ event  ←→ day  Enter its series  Esc back  q quit", style: styles.muted)
+
+  if ui.is_pressed(:up) { app.step_event(-1) }
+  if ui.is_pressed(:down) { app.step_event(1) }
+  if ui.is_pressed(:left) { app.step_day(-1) }
+  if ui.is_pressed(:right) { app.step_day(1) }
+  if ui.is_pressed(:enter) { app.open_event() }
+  if ui.is_pressed(:escape) { app.day_page = none }
+  if ui.is_pressed(:char('q')) { ui.quit() }
+}
+
+fn details(found: Occurrence, local: Zone) {
+  var parts: List<Text> = [words.title(found.details), words.times(found.span, local)]
+  if words.status(found, local) is some(status) { parts.push(status) }
+  ui.label(parts.join(" · "), style: styles.heading)
+  ui.label(words.place_and_guests(found.details))
+}
