@@ -8,7 +8,7 @@ import ./series_page { SeriesPage }
 // `selected` is an index of the agenda's items, or 0 if it has none.
 pub data DayPage { agenda: Frozen<Agenda>, selected: Size }
 
-// The day is shown if there is one, or else the series, or else the search.
+// Each screen covers those before it: the search, a series, a day and the problems.
 pub data App {
   archive: Frozen<Archive>,
   now: Moment,
@@ -18,6 +18,7 @@ pub data App {
   selected: Size = 0,
   series_page: SeriesPage? = none,
   day_page: DayPage? = none,
+  shows_problems: Bool = false,
 }
 
 pub fn App.new(take archive: Archive, now: Moment) -> App {

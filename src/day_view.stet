@@ -3,6 +3,7 @@ import zone { Zone }
 import extra/term_ui as ui
 import ./app { App, DayPage }
 import ./occurrence { Occurrence }
+import ./problems_view
 import ./styles
 import ./timeline
 import ./words
@@ -26,7 +27,7 @@ pub fn show(edit app: App, page: DayPage) {
     }
   })
 
-  ui.label("↑↓ event  ←→ day  Enter its series  Esc back  q quit", style: styles.muted)
+  problems_view.footer(edit app, "↑↓ event  ←→ day  Enter its series  Esc back  q quit")
 
   if ui.is_pressed(:up) { app.step_event(-1) }
   if ui.is_pressed(:down) { app.step_event(1) }

@@ -3,6 +3,7 @@ import extra/term_ui as ui
 import ./app { App }
 import ./archive { Entry }
 import ./history
+import ./problems_view
 import ./rule_words
 import ./styles
 import ./words
@@ -50,9 +51,9 @@ pub fn show(edit app: App) {
     app.search("")
   }
 
-  ui.label(
+  problems_view.footer(
+    edit app,
     "↑↓ choose  Enter open  Esc {if app.query.is_empty() { "quit" } else { "clear" }}",
-    style: styles.muted,
   )
 }
 
@@ -75,7 +76,7 @@ fn search_box(edit app: App) {
 fn cell_text(app: App, entry: Entry, column: Size) -> Text {
   plan = entry.series.plan
   match column {
-    0 => "{if plan.schedule.rule is none { " " } else { "↻" }} {words.title(plan.details)}"
+    0 => "{marker(entry)} {words.title(plan.details)}"
     1 => plan.details.place
     2 => words.start_if_any(history.last_held(entry.series, app.now), app.archive.zone)
     _ if plan.is_canceled => "canceled"
@@ -83,8 +84,16 @@ fn cell_text(app: App, entry: Entry, column: Size) -> Text {
   }
 }
 
+fn marker(entry: Entry) -> Str {
+  if entry.has_problems { "!" } else if entry.series.plan.schedule.rule is none { " " } else { "↻" }
+}
+
 fn preview(entry: Entry) {
   plan = entry.series.plan
   ui.label(rule_words.describe(plan))
-  ui.label(words.place_and_guests(plan.details))
+  if entry.has_problems {
+    problems_view.warning()
+  } else {
+    ui.label(words.place_and_guests(plan.details))
+  }
 }

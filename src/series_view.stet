@@ -5,6 +5,7 @@ import extra/tui { Style }
 import ./app { App }
 import ./history
 import ./occurrence { Occurrence }
+import ./problems_view
 import ./rule_words
 import ./series { Series }
 import ./series_page { SeriesPage, nearest }
@@ -22,6 +23,7 @@ pub fn show(edit app: App, take shown: SeriesPage) {
   next = history.next_due(series, app.now)
 
   heading(series)
+  if archive.entries[page.entry].has_problems { problems_view.warning() }
   summary_line(
     "Last held",
     words.start_if_any(last, archive.zone),
@@ -54,7 +56,7 @@ pub fn show(edit app: App, take shown: SeriesPage) {
   })
 
   ui.separator()
-  ui.label("↑↓ date  ←→ year  t today  Enter its day  Esc back  q quit", style: styles.muted)
+  problems_view.footer(edit app, "↑↓ date  ←→ year  t today  Enter its day  Esc back  q quit")
   app.series_page = page
   if ui.is_pressed(:enter) { app.open_date() }
   if ui.is_pressed(:escape) { app.series_page = none }

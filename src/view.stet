@@ -2,6 +2,7 @@
 import extra/term_ui as ui
 import ./app { App }
 import ./day_view
+import ./problems_view
 import ./search_view
 import ./series_view
 
@@ -9,7 +10,9 @@ import ./series_view
 // such as `if ui.is_pressed(…)`.
 pub fn show(edit app: App) {
   ui.column(height: :fill, padding: (1, 0), () => {
-    if app.day_page is some(day) {
+    if app.shows_problems {
+      problems_view.show(edit app)
+    } else if app.day_page is some(day) {
       day_view.show(edit app, day)
     } else if app.series_page is some(page) {
       series_view.show(edit app, page)
