@@ -8,53 +8,37 @@ import ./rule_words
 import ./styles
 import ./words
 
-const columns = [
-  ui.TableColumn { title: "Title", width: :weighted(2) },
-  ui.TableColumn { title: "Place", width: :weighted(1) },
-  ui.TableColumn { title: "Last held", width: :fixed(22) },
-  ui.TableColumn { title: "Next", width: :fixed(21) },
-]
+type Field = title | place | last_held | next
+
+const wide_fields: List<Field> = [:title, :place, :last_held, :next]
+
+// A narrow table leaves out places and times of day, to keep room for the titles.
+const narrow_fields: List<Field> = [:title, :last_held, :next]
+const min_wide_columns = 72
 
 pub fn show(edit app: App) {
   search_box(edit app)
   ui.separator()
-  if app.matches.is_empty() {
-    ui.label(
-      if app.archive.entries.is_empty() {
-        "These files have no events."
-      } else {
-        "Nothing matches."
-      }
-    )
-    ui.spacer()
-  } else {
-    app.selected = ui.table_list(
-      "matches",
-      columns,
-      app.matches.size,
-      app.selected,
-      takes_focus: false,
-      (row, column) => {
-        ui.label(cell_text(app, app.archive.entries[app.matches[row]], column))
-      },
-    )
-  }
+  ui.with_size((columns, _) => {
+    if app.archive.entries.is_empty() {
+      ui.label("These files have no events.")
+    } else if app.matches.is_empty() {
+      ui.label("Nothing matches.")
+    } else {
+      match_table(edit app, columns >= min_wide_columns)
+    }
+  })
 
   ui.separator()
   ui.column(height: :fixed(2), () => {
     if app.selected_entry() is some(index) { preview(app.archive.entries[index]) }
   })
 
-  if app.query.is_empty() {
-    if ui.is_pressed(:escape) { ui.quit() }
-  } else if ui.is_pressed(:escape) {
-    app.search("")
+  escape_help = if app.query.is_empty() { "quit" } else { "clear" }
+  problems_view.footer(edit app, "↑↓ choose  Enter open  Esc {escape_help}")
+  if ui.is_pressed(:escape) {
+    if app.query.is_empty() { ui.quit() } else { app.search("") }
   }
-
-  problems_view.footer(
-    edit app,
-    "↑↓ choose  Enter open  Esc {if app.query.is_empty() { "quit" } else { "clear" }}",
-  )
 }
 
 fn search_box(edit app: App) {
@@ -73,15 +57,43 @@ fn search_box(edit app: App) {
   })
 }
 
-fn cell_text(app: App, entry: Entry, column: Size) -> Text {
-  plan = entry.series.plan
-  match column {
-    0 => "{marker(entry)} {words.title(plan.details)}"
-    1 => plan.details.place
-    2 => words.start_if_any(history.last_held(entry.series, app.now), app.archive.zone)
-    _ if plan.is_canceled => "canceled"
-    else => words.start_if_any(history.next_due(entry.series, app.now), app.archive.zone)
+fn match_table(edit app: App, is_wide: Bool) {
+  fields = if is_wide { wide_fields } else { narrow_fields }
+  columns = fields.map(field => column_of(field, is_wide))
+  app.selected = ui.table_list(
+    "matches",
+    columns,
+    app.matches.size,
+    app.selected,
+    takes_focus: false,
+    (row, column) => {
+      ui.label(cell_text(app, app.archive.entries[app.matches[row]], fields[column], is_wide))
+    },
+  )
+}
+
+fn column_of(field: Field, is_wide: Bool) -> ui.TableColumn {
+  date_width = ui.Length.fixed(if is_wide { 22 } else { 16 })
+  match field {
+    :title => ui.TableColumn { title: "  Title", width: :weighted(2) }
+    :place => ui.TableColumn { title: "Place", width: :weighted(1) }
+    :last_held => ui.TableColumn { title: "Last held", width: date_width }
+    :next => ui.TableColumn { title: "Next", width: date_width }
   }
+}
+
+fn cell_text(app: App, entry: Entry, field: Field, is_wide: Bool) -> Text {
+  plan = entry.series.plan
+  found = match field {
+    :title => return "{marker(entry)} {words.title(plan.details)}"
+    :place => return plan.details.place
+    :last_held => history.last_held(entry.series, app.now)
+    :next if plan.is_canceled => return "canceled"
+    :next => history.next_due(entry.series, app.now)
+  }
+
+  if not is_wide and found is some(date) { return words.date(date.span, app.archive.zone) }
+  words.start_if_any(found, app.archive.zone)
 }
 
 fn marker(entry: Entry) -> Str {

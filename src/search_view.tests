@@ -33,6 +33,12 @@ test "times are shown in the user's zone" {
   expect screen.selection().ends_with("Tue 12 Jan 2027 06:00")
 }
 
+test "a narrow screen keeps the titles and dates" {
+  var screen = Screen.new(office, (56, 12))
+  screen.press("budget")
+  expect screen.selection() == "↻ Budget meeting Fri 18 Dec 2026 Tue 12 Jan 2027"
+}
+
 test "a calendar may be empty" {
   var screen = Screen.new(calendar([]))
   screen.press("{down}\r")

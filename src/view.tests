@@ -1,0 +1,40 @@
+import ./helpers { calendar, office }
+import ./screens { Screen }
+
+const odd_events: [Str; 5] = [
+  "SUMMARY:first DTSTART:00000101T000000Z DURATION:PT1H RRULE:FREQ=YEARLY;COUNT=2",
+  "SUMMARY:last DTSTART:99991230T233000Z DURATION:P3650000D RRULE:FREQ=DAILY",
+  "SUMMARY:\x1b[2J会議\u{202e} DTSTART:20270106 DTEND:99991231",
+  "DTSTART:20270106T120000 RRULE:FREQ=WEEKLY STATUS:CANCELLED",
+  "DTSTART:20270106T120000 RRULE:FREQ=SOMETIMES EXDATE:20270106T120000",
+]
+
+type Columns = Int where 0 <= it <= 100
+type Rows = Int where 0 <= it <= 30
+
+test "any keys work on a screen of any size" (
+  choices: [u8; 24],
+  columns: Columns,
+  rows: Rows,
+  is_odd: Bool,
+  is_east: Bool,
+) {
+  contents = if is_odd { calendar(odd_events).into_bytes() } else { copy office }
+  var screen =
+    Screen.new(contents, (columns, rows), if is_east { "Pacific/Auckland" } else { "America/Lima" })
+  for choice in choices {
+    events = screen.session.active_events()
+    screen.session.send_event(events[choice % events.size])
+    _ = screen.frame()
+  }
+}
+
+test "each odd event can be opened, and the days around it" {
+  var screen = Screen.new(calendar(odd_events), zone: each("Pacific/Auckland", "America/Lima"))
+  screen.press("{screens.down.repeat(each(0..5))}\r")
+  for key in [screens.home, screens.right, screens.end] {
+    screen.press("{key}\r{screens.left}{screens.right}{screens.right}")
+    expect screen.shows("Enter its series")
+    screen.press(screens.escape)
+  }
+}
