@@ -52,7 +52,7 @@ pub fn Rule.starting_on(take self, first: Date) -> Rule {
 pub fn Rule.falls_on(self, first: Date, date: Date) -> Bool {
   @allows(date)
     and (@period_of(date) - @period_of(first)) % @interval == 0
-    and (@positions.is_empty() or @is_at_chosen_position(date))
+    and (@positions.is_empty() or @positions.any(position => @is_at_position(position, date)))
 }
 
 fn Rule.allows(self, date: Date) -> Bool {
@@ -73,32 +73,24 @@ fn Rule.is_chosen_weekday(self, choice: WeekdayChoice, date: Date) -> Bool {
     rest_of_month(date)
   }
 
-  is_at(ordinal, before / 7, after / 7)
+  (if ordinal > 0 { before } else { after }) / 7 + 1 == ordinal.abs()
 }
 
 // Whether "the second Friday" means of the year, and not of the month.
 pub fn Rule.counts_weekdays_by_year(self) -> Bool { @frequency is :yearly and @months.is_empty() }
 
-fn Rule.is_at_chosen_position(self, date: Date) -> Bool {
+// Whether the date has this place among the allowed days of its period. It counts outward from the
+// date and stops early, since most dates are soon ruled out.
+fn Rule.is_at_position(self, position: Ordinal, date: Date) -> Bool {
   (days_before, days_after) = @rest_of_period(date)
-  before = @count_allowed(date, -days_before, 0)
-  after = @count_allowed(date, 1, days_after + 1)
-  @positions.any(ordinal => is_at(ordinal, before, after))
-}
-
-// Counts the allowed days that are at least `from`, and less than `to`, days after `date`.
-fn Rule.count_allowed(self, date: Date, from: Int, to: Int) -> Int {
-  var count = 0
-  for offset in from..to {
-    if date.plus_days(offset) is some(other) and @allows(other) { count += 1 }
+  (direction, days) = if position > 0 { (-1, days_before) } else { (1, days_after) }
+  var place = 1
+  for distance in 1..=days {
+    if date.plus_days(direction * distance) is some(other) and @allows(other) { place += 1 }
+    if place > position.abs() { return false }
   }
 
-  count
-}
-
-// Whether the ordinal names an item that has so many others before and after it.
-fn is_at(ordinal: Ordinal, before: Int, after: Int) -> Bool {
-  ordinal - 1 == before or -ordinal - 1 == after
+  place == position.abs()
 }
 
 // Numbers the periods, so that each is one more than the one before it.
