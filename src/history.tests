@@ -1,4 +1,4 @@
-import ./helpers { meeting, move, utc, wall_time }
+import ./helpers { browse, meeting, move, utc, wall_time }
 import ./series { Plan }
 
 fn last_and_next(series: Series, now: Str) -> (Moment?, Moment?) {
@@ -50,4 +50,32 @@ test "a canceled series was never held and isn't due" {
   move(edit series, wall_time("2027-01-05 09:00"), utc("2027-01-06 09:00"))
   expect last_and_next(series, "2027-01-15 12:00") == (none, none)
   expect hours(series, utc("2027-01-15 12:00")).so_far.parts() == (0, 2, 0s)
+}
+
+type Hour = Int where -48 <= it <= 240
+type Day = Int where 0 <= it < 8
+
+test "last, next and the hours agree with a list of every date" (
+  moves: List<(Day, Hour)>,
+  cancellations: List<Day>,
+  hour: Hour,
+) {
+  var series = meeting("2027-11-03 01:00", :daily, :count(8), "America/New_York")
+  first = wall_time("2027-11-03 01:00")
+  for (day, to) in moves {
+    move(edit series, first.plus_days(day), utc("2027-11-03 05:00") + 1h * to)
+  }
+
+  for day in cancellations { series.cancel(first.plus_days(day)) }
+
+  now = utc("2027-11-03 05:00") + 1h * hour
+  starts = browse(series)
+    .filter(position => not cancellations.any(day => position.original == first.plus_days(day)))
+    .map(position => series.occurrence(position).span.start)
+  (held, due) = (starts.filter(start => start <= now), starts.filter(start => start > now))
+  expect last_held(series, now)?.span.start == held.max()
+  expect next_due(series, now)?.span.start == due.min()
+
+  found = hours(series, now)
+  expect found.so_far.seconds == 3600 * held.size and found.to_come?.seconds == 3600 * due.size
 }

@@ -1,6 +1,5 @@
-// Types into the built program, PROGRAM, on a terminal of its own, and checks what it draws.
-//
-// Keep this to starting, a key or two and quitting. Test whole screens with a ui.Session.
+// Types into the built program, PROGRAM, on a terminal of its own, and checks what it draws. It
+// loads the example and an archive far larger than an office's. Whole screens are tested in src/.
 import exec
 import io
 import net
@@ -10,13 +9,39 @@ import extra/tui
 
 const office: [u8] = embed "../examples/office.ics"
 
+// Twenty years of events, of which one in twenty repeats with no end.
+fn large_calendar(size: Int) -> Text {
+  var text = "BEGIN:VCALENDAR\r\n"
+  for at in 0..size {
+    date = "{2008 + at / 20 % 20}{(1 + at % 12).zero_pad(2)}{(1 + at % 28).zero_pad(2)}"
+    text.add("BEGIN:VEVENT\r\nUID:{at}\r\nSUMMARY:Visit {at.zero_pad(6)}\r\nDURATION:PT45M\r\n")
+    text.add("DTSTART;TZID=Europe/Berlin:{date}T{(7 + at % 11).zero_pad(2)}0000\r\n")
+    if at % 20 == 0 { text.add("RRULE:FREQ=WEEKLY\r\n") }
+    text.add("END:VEVENT\r\n")
+  }
+
+  text + "END:VCALENDAR\r\n"
+}
+
 // Plays the program's output on `screen`, which is a terminal emulator, until that shows `text`.
 fn wait_for(terminal: net.Conn, edit screen: tui.Pane, text: Str) {
   while not screen.frame(0).text().contains(text) {
-    output = tasks.limit_waits(10s, () => terminal.next()) catch _ { none }
+    output = tasks.limit_waits(30s, () => terminal.next()) catch _ { none }
     _ = screen.push(output else panic("it didn't show {text}, but {screen.frame(0).text()}"))
   }
 }
+
+// Each step is some keys, and text that they bring to the screen.
+const steps: [(Str, Str); 8] = [
+  ("", "100,007 of 100,007"),
+  ("payroll", " 1 of 100,007"),
+  ("\r", "on the 31st at 16:00, skipping shorter months, 8 times."),
+  ("\x1b[H\x1b[B\r", "Saturday 31 October 2026"),
+  ("\x1b[C", "Sunday 1 November 2026"),
+  ("\x1b", "Enter its day"),
+  ("\x1b", "Search: payroll"),
+  ("\x15visit 099980\r", "with no end."),
+]
 
 fn main() {
   program = settings.program("PROGRAM") else panic("PROGRAM isn't set")
@@ -29,17 +54,19 @@ fn main() {
   }
 
   io.save("office.ics", office)
-  :started(child) = exec.start("{program} office.ics", options) else panic("it didn't start")
+  io.save("large.ics", large_calendar(100_000))
+  :started(child) =
+    exec.start("{program} office.ics large.ics", options) else panic("it didn't start")
   terminal = Exec.stream(child, :input) else panic("it has no terminal")
   var screen = tui.Pane.new(80, 24, 0)
-  wait_for(terminal, edit screen, "7 of 7")
-  terminal.add("payroll".bytes)
-  wait_for(terminal, edit screen, "1 of 7")
-  terminal.add("\x1b".bytes)
-  wait_for(terminal, edit screen, "7 of 7")
-  terminal.add("\x1b".bytes)
+  for (keys, text) in steps {
+    terminal.add(keys.bytes)
+    wait_for(terminal, edit screen, text)
+  }
+
+  terminal.add("q".bytes)
 
   // Read to the end, since it can't end while the terminal's buffer is full.
-  while tasks.limit_waits(10s, () => terminal.next()) is not none {}
+  while tasks.limit_waits(30s, () => terminal.next()) is not none {}
   if not exec.wait_for_end(child) is :exited(0) { panic("it didn't end cleanly") }
 }
