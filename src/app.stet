@@ -41,8 +41,7 @@ pub fn App.open_selected(edit self) {
 // Opens the day on which the selected date starts.
 pub fn App.open_date(edit self) {
   page = @series_page else return
-  start = @archive.entries[page.entry].series.occurrence(page.selected).span.start
-  agenda = Agenda.new(@archive, @archive.zone.to_local(start).date)
+  agenda = Agenda.new(@archive, @archive.zone.to_local(page.selected.start).date)
 
   // It's missing only if the user's zone puts it outside the years 0 to 9999.
   selected = agenda.items.find_where(

@@ -3,37 +3,61 @@
 import ./occurrence { Occurrence, Position }
 import ./series { Series }
 import ./totals { Totals }
-import ./wall { WallTime, margin_days }
+import ./wall { distant_future, distant_past }
+
+spec fn takes_place(series: Series, position: Position) -> Bool {
+  series.lists(position) and not series.is_canceled(position.original)
+}
 
 pub fn last_held(series: Series, now: Moment) -> Occurrence? {
+  // It's the latest occurrence that has started and wasn't canceled, if there's any.
   claim if result is some(found) {
-    series.lists(found.position)
-      and not series.is_canceled(found.position.original)
-      and found.span.start <= now
+    takes_place(series, found.position) and found.span.start <= now
+  }
+
+  claim every other: Position {
+    if takes_place(series, other) and other < Position.behind(now) {
+      result is some(found) and found.span.start >= other.start
+    }
   }
 
   if series.plan.is_canceled { return none }
-  var position = Position.unmoved(WallTime.at(now, series.plan.zone).plus_days(margin_days))
+  var position = Position.behind(now)
   loop {
+    invariant position.start <= now
+    invariant every other: Position {
+      if takes_place(series, other) and other < Position.behind(now) { other < position }
+    }
+
     position = try series.before(position)
     found = series.occurrence(position)
-    if not found.is_canceled and found.span.start <= now { return found }
+    if not found.is_canceled { return found }
   }
 }
 
 pub fn next_due(series: Series, now: Moment) -> Occurrence? {
+  // It's the earliest occurrence that's still to start and isn't canceled, if there's any.
   claim if result is some(found) {
-    series.lists(found.position)
-      and not series.is_canceled(found.position.original)
-      and found.span.start > now
+    takes_place(series, found.position) and found.span.start > now
+  }
+
+  claim every other: Position {
+    if takes_place(series, other) and other.start > now {
+      result is some(found) and found.span.start <= other.start
+    }
   }
 
   if series.plan.is_canceled { return none }
-  var position = Position.unmoved(WallTime.at(now, series.plan.zone).plus_days(-margin_days))
+  var position = Position.behind(now)
   loop {
+    invariant position >= Position.behind(now)
+    invariant every other: Position {
+      if takes_place(series, other) and other.start > now { other > position }
+    }
+
     position = try series.after(position)
     found = series.occurrence(position)
-    if not found.is_canceled and found.span.start > now { return found }
+    if not found.is_canceled and position.start > now { return found }
   }
 }
 
@@ -43,9 +67,7 @@ pub data Hours { so_far: Totals, to_come: Totals? }
 pub fn hours(series: Series, now: Moment) -> Hours {
   is_endless = series.plan.schedule.limit is :endless
   var so_far = Totals.new(), to_come = Totals.new()
-  beginning = series.occurrence(series.first()).span.start - 24h * margin_days
-  horizon = if is_endless { now } else { series.occurrence(series.last()).span.start }
-  series.each_between(beginning, horizon + 24h * margin_days, found => {
+  series.each_between(distant_past, if is_endless { now + 1s } else { distant_future }, found => {
     edit totals = if found.span.start <= now { so_far } else { to_come }
     totals.add(found, found.span.start, found.span.end)
   })

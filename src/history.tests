@@ -79,3 +79,12 @@ test "last, next and the hours agree with a list of every date" (
   found = hours(series, now)
   expect found.so_far.seconds == 3600 * held.size and found.to_come?.seconds == 3600 * due.size
 }
+
+test "dates keep their real order in the hour that the clocks repeat" {
+  var series = meeting("2027-11-06 01:30", :daily, :count(2), "America/New_York")
+
+  // This is at 01:10, but after the clocks have gone back, so it's the later of the two.
+  move(edit series, wall_time("2027-11-06 01:30"), utc("2027-11-07 06:10"))
+  expect last_and_next(series, "2027-11-07 00:00") == (none, utc("2027-11-07 05:30"))
+  expect last_and_next(series, "2027-11-08 00:00") == (utc("2027-11-07 06:10"), none)
+}

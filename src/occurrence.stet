@@ -15,13 +15,19 @@ pub fn Span.overlaps(self, from: Moment, to: Moment) -> Bool {
   @start < to and (@end > from or @start >= from)
 }
 
-// Where an occurrence stands in its series. Both times are on the series' own clock. `original` is
-// when it was first planned for, so it identifies the occurrence, and tells apart two that have
-// been moved to the same time.
-pub data Position { at: WallTime, original: WallTime }
+// Where an occurrence stands in its series. `original` is when it was first planned for, on the
+// series' own clock. It identifies the occurrence, and tells apart two that start together.
+pub data Position { start: Moment, original: WallTime }
 pub Position is Ordered
 
-pub fn Position.unmoved(at: WallTime) -> Position { Position { at, original: at } }
+// Places to search from, just before and just after the occurrences that start at this moment.
+pub fn Position.ahead_of(start: Moment) -> Position {
+  Position { start, original: WallTime { day: Int.min_value() } }
+}
+
+pub fn Position.behind(start: Moment) -> Position {
+  Position { start, original: WallTime { day: Int.max_value() } }
+}
 
 pub data Occurrence {
   position: Position,

@@ -4,7 +4,7 @@ import time { DayNumber }
 import zone { Zone }
 import ./occurrence { Details, Occurrence, Position, Span }
 import ./schedule { Schedule }
-import ./wall { SecondOfDay, WallTime, margin_days }
+import ./wall { SecondOfDay, WallTime, distant_future, distant_past, max_days_from_utc, utc_day }
 
 // `days` are days of the calendar, which aren't always 24 hours long.
 pub data Length { days: Size = 0, time: Duration = 0s } where time >= 0s
@@ -29,6 +29,10 @@ pub fn Plan.has(self, start: WallTime) -> Bool {
   start.second == @second and DayNumber.of(start.day) is some(day) and @schedule.has(day)
 }
 
+pub fn Plan.position_of(self, original: WallTime) -> Position {
+  Position { start: original.moment_in(@zone), original }
+}
+
 pub fn Plan.span_from(self, start: WallTime) -> Span { span_of(start, @zone, @length, @is_all_day) }
 
 pub fn span_of(start: WallTime, zone: Zone, length: Length, is_all_day: Bool) -> Span {
@@ -45,25 +49,22 @@ pub fn span_of(start: WallTime, zone: Zone, length: Length, is_all_day: Bool) ->
 // A date that's been moved, edited, canceled or added.
 pub data Exception { span: Span, details: Frozen<Details>, is_canceled: Bool = false }
 
-// `at` is the exception's start, on the plan's clock.
-data Placed { at: WallTime, exception: Exception }
-
 // An exception is kept under its original start, and takes the place of what the plan has then.
-pub type Series { pub readonly plan: Plan, exceptions: Map<WallTime, Placed> }
+pub type Series { pub readonly plan: Plan, exceptions: Map<WallTime, Exception> }
 
 pub fn Series.new(take plan: Plan) -> Series { Series { plan, exceptions: Map() } }
 
 // Whether the series has an occurrence at this position.
 pub spec fn Series.lists(self, position: Position) -> Bool {
-  if @exceptions.get(position.original) is some(placed) {
-    position.at == placed.at
+  if @exceptions.get(position.original) is some(exception) {
+    position.start == exception.span.start
   } else {
-    position.at == position.original and @plan.has(position.at)
+    @plan.has(position.original) and position == @plan.position_of(position.original)
   }
 }
 
 pub spec fn Series.is_canceled(self, original: WallTime) -> Bool {
-  @plan.is_canceled or (@exceptions.get(original) is some(placed) and placed.exception.is_canceled)
+  @plan.is_canceled or (@exceptions.get(original) is some(exception) and exception.is_canceled)
 }
 
 // **Moved once.** No occurrence is listed at two times.
@@ -75,12 +76,12 @@ pub proof fn appears_once(series: Series, one: Position, other: Position) {
 
 pub fn Series.set_exception(edit self, original: WallTime, take exception: Exception) {
   // It's listed at its new time, and the other occurrences stay where they were.
-  claim @lists(Position { at: WallTime.at((old exception).span.start, @plan.zone), original })
+  claim @lists(Position { start: (old exception).span.start, original })
   claim every other: Position {
     other.original == original or @lists(other) == (old self).lists(other)
   }
 
-  @exceptions[original] = Placed { at: WallTime.at(exception.span.start, @plan.zone), exception }
+  @exceptions[original] = exception
 }
 
 // Adds a date with the plan's details, unless the series has it already.
@@ -94,8 +95,8 @@ pub fn Series.add_date(edit self, start: WallTime, length: Length) {
 pub fn Series.cancel(edit self, original: WallTime) {
   claim if (old self).has_original(original) { @is_canceled(original) }
 
-  if edit @exceptions.get(original) is some(placed) {
-    placed.exception.is_canceled = true
+  if edit @exceptions.get(original) is some(exception) {
+    exception.is_canceled = true
   } else if @plan.has(original) {
     span = @plan.span_from(original)
     @set_exception(original, Exception { span, details: @plan.details, is_canceled: true })
@@ -110,12 +111,10 @@ pub fn Series.has_original(self, start: WallTime) -> Bool {
 pub fn Series.occurrence(self, position: Position) -> Occurrence {
   claim result.position == position
   claim result.is_canceled == @is_canceled(position.original)
-  claim if @exceptions.get(position.original) is some(placed) {
-    result.span == placed.exception.span
-  }
+  claim if @lists(position) { result.span.start == position.start }
 
   planned = @plan.span_from(position.original)
-  placed = @exceptions.get(position.original) else return Occurrence {
+  exception = @exceptions.get(position.original) else return Occurrence {
     position,
     span: planned,
     details: @plan.details,
@@ -124,10 +123,10 @@ pub fn Series.occurrence(self, position: Position) -> Occurrence {
 
   Occurrence {
     position,
-    span: placed.exception.span,
-    details: placed.exception.details,
-    is_canceled: @plan.is_canceled or placed.exception.is_canceled,
-    moved_from: if placed.exception.span.start == planned.start { none } else { planned },
+    span: exception.span,
+    details: exception.details,
+    is_canceled: @plan.is_canceled or exception.is_canceled,
+    moved_from: if exception.span.start == planned.start { none } else { planned },
   }
 }
 
@@ -139,7 +138,7 @@ pub fn Series.after(self, from: Position) -> Position? {
   }
 
   var nearest = @planned_after(from)
-  for original, placed in @exceptions {
+  for original, exception in @exceptions {
     invariant if nearest is some(found) { found > from and @lists(found) }
     invariant every other: Position {
       if other > from and @lists(other) and not _rest.has(other.original) {
@@ -147,7 +146,7 @@ pub fn Series.after(self, from: Position) -> Position? {
       }
     }
 
-    position = Position { at: placed.at, original }
+    position = Position { start: exception.span.start, original }
     if position > from and not (nearest is some(best) and best < position) { nearest = position }
   }
 
@@ -162,7 +161,7 @@ pub fn Series.before(self, from: Position) -> Position? {
   }
 
   var nearest = @planned_before(from)
-  for original, placed in @exceptions {
+  for original, exception in @exceptions {
     invariant if nearest is some(found) { found < from and @lists(found) }
     invariant every other: Position {
       if other < from and @lists(other) and not _rest.has(other.original) {
@@ -170,7 +169,7 @@ pub fn Series.before(self, from: Position) -> Position? {
       }
     }
 
-    position = Position { at: placed.at, original }
+    position = Position { start: exception.span.start, original }
     if position < from and not (nearest is some(best) and best > position) { nearest = position }
   }
 
@@ -181,24 +180,31 @@ spec fn Series.is_as_planned(self, position: Position) -> Bool {
   @lists(position) and not @exceptions.has(position.original)
 }
 
+// A change of the clocks could put the plan's days out of order, so this looks a few days further
+// than the first that it finds.
 fn Series.planned_after(self, from: Position) -> Position? {
   claim if result is some(found) { found > from and @is_as_planned(found) }
   claim every other: Position {
     if other > from and @is_as_planned(other) { result is some(found) and found <= other }
   }
 
-  var earliest = from.at.day
+  var nearest: Position? = none, earliest = utc_day(from.start) - max_days_from_utc
   while @plan.schedule.first_from(earliest) is some(day) {
+    invariant if nearest is some(found) { found > from and @is_as_planned(found) }
     invariant every other: Position {
-      if other > from and @is_as_planned(other) { other.at.day >= earliest }
+      if other > from and @is_as_planned(other) and other.original.day < earliest {
+        nearest is some(found) and found <= other
+      }
     }
 
-    position = Position.unmoved(@plan.start_on(day))
-    if position > from and not @exceptions.has(position.original) { return position }
+    if nearest is some(best) and day > utc_day(best.start) + max_days_from_utc { break }
+    position = @plan.position_of(@plan.start_on(day))
+    is_nearer = position > from and not (nearest is some(best) and best < position)
+    if is_nearer and not @exceptions.has(position.original) { nearest = position }
     earliest = day + 1
   }
 
-  none
+  nearest
 }
 
 fn Series.planned_before(self, from: Position) -> Position? {
@@ -207,42 +213,47 @@ fn Series.planned_before(self, from: Position) -> Position? {
     if other < from and @is_as_planned(other) { result is some(found) and found >= other }
   }
 
-  var latest = from.at.day
+  var nearest: Position? = none, latest = utc_day(from.start) + max_days_from_utc
   while @plan.schedule.last_up_to(latest) is some(day) {
+    invariant if nearest is some(found) { found < from and @is_as_planned(found) }
     invariant every other: Position {
-      if other < from and @is_as_planned(other) { other.at.day <= latest }
+      if other < from and @is_as_planned(other) and other.original.day > latest {
+        nearest is some(found) and found >= other
+      }
     }
 
-    position = Position.unmoved(@plan.start_on(day))
-    if position < from and not @exceptions.has(position.original) { return position }
+    if nearest is some(best) and day < utc_day(best.start) - max_days_from_utc { break }
+    position = @plan.position_of(@plan.start_on(day))
+    is_nearer = position < from and not (nearest is some(best) and best > position)
+    if is_nearer and not @exceptions.has(position.original) { nearest = position }
     latest = day - 1
   }
 
-  none
+  nearest
 }
 
 pub fn Series.first(self) -> Position {
-  @after(Position.unmoved(WallTime { day: Int.min_value() })) else panic("a series has a date")
+  @after(Position.ahead_of(distant_past)) else panic("a series has a date")
 }
 
 pub fn Series.last(self) -> Position {
-  @before(Position.unmoved(WallTime { day: Int.max_value() })) else panic("a series has a date")
+  @before(Position.behind(distant_future)) else panic("a series has a date")
 }
 
 // Visits each occurrence that falls at least partly between `from` and `to`, in no set order.
 pub fn Series.each_between(self, from: Moment, to: Moment, visit: fn(Occurrence)) {
-  for original, placed in @exceptions {
-    if placed.exception.span.overlaps(from, to) {
-      visit(@occurrence(Position { at: placed.at, original }))
+  for original, exception in @exceptions {
+    if exception.span.overlaps(from, to) {
+      visit(@occurrence(Position { start: exception.span.start, original }))
     }
   }
 
-  earliest = WallTime.at(from - @plan.length.time, @plan.zone).day - @plan.length.days - margin_days
-  latest = WallTime.at(to, @plan.zone).day + margin_days
+  earliest = utc_day(from - @plan.length.time) - @plan.length.days - max_days_from_utc
+  latest = utc_day(to) + max_days_from_utc
   for day in max(earliest, @plan.schedule.first)..=min(latest, @plan.schedule.last) {
     start = @plan.start_on(day)
     if not @plan.has(start) or @exceptions.has(start) { continue }
-    found = @occurrence(Position.unmoved(start))
+    found = @occurrence(@plan.position_of(start))
     if found.span.overlaps(from, to) { visit(found) }
   }
 }
@@ -250,5 +261,5 @@ pub fn Series.each_between(self, from: Moment, to: Moment, visit: fn(Occurrence)
 // Visits the usual details, and those of each exception.
 pub fn Series.each_details(self, visit: fn(Details)) {
   visit(@plan.details)
-  for _, placed in @exceptions { visit(placed.exception.details) }
+  for _, exception in @exceptions { visit(exception.details) }
 }

@@ -74,7 +74,7 @@ test "browsing agrees with a list of every date, in both directions" (changes: L
     var on_day = List<Position>()
     start = Moment.epoch() + 24h * day
     series.each_between(start, start + 24h, it => on_day.push(it.position))
-    expect on_day.sorted() == positions.filter(position => position.at.day == day)
+    expect on_day.sorted() == positions.filter(position => position.start == start)
   }
 
   expect series.last() == positions.last()

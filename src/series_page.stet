@@ -3,7 +3,6 @@
 import ./history { Hours }
 import ./occurrence { Position }
 import ./series { Series }
-import ./wall { WallTime }
 
 pub data SeriesPage {
   // An index of the archive's entries.
@@ -20,9 +19,7 @@ pub fn SeriesPage.new(entry: Size, series: Series, now: Moment) -> SeriesPage {
 
 // The next date that's due, or else the last of all.
 pub fn nearest(series: Series, now: Moment) -> Position {
-  history.next_due(series, now)?.position
-    else series.after(Position.unmoved(WallTime.at(now, series.plan.zone)))
-    else series.last()
+  history.next_due(series, now)?.position else series.after(Position.behind(now)) else series.last()
 }
 
 // The dates that fill so many rows. They include the selected one, unless there's no room at all.
@@ -49,20 +46,15 @@ pub fn SeriesPage.jump_to(edit self, position: Position) {
   @row = none
 }
 
-// Goes to the first date that's at least so many days on, or back, or else as far as it can.
-pub fn SeriesPage.jump_days(edit self, series: Series, days: Int) {
-  day = @selected.at.day + days
-  @jump_to(
-    if days > 0 {
-      series.after(end_of(day - 1)) else series.last()
-    } else {
-      series.before(end_of(day)) else series.first()
-    }
-  )
+// Half a day short, so that a change of the clocks can't make a jump pass the same date next year.
+const nearly_a_year = 365 * 24h - 12h
+
+pub fn SeriesPage.jump_year_on(edit self, series: Series) {
+  @jump_to(series.after(Position.ahead_of(@selected.start + nearly_a_year)) else series.last())
 }
 
-fn end_of(day: Int) -> Position {
-  Position { at: WallTime { day, second: 86_399 }, original: WallTime { day: Int.max_value() } }
+pub fn SeriesPage.jump_year_back(edit self, series: Series) {
+  @jump_to(series.before(Position.behind(@selected.start - nearly_a_year)) else series.first())
 }
 
 // The dates that are passed in so many steps from `start`, nearest first.

@@ -11,6 +11,15 @@ pub type SecondOfDay = Int where 0 <= it < day_seconds
 pub data WallTime { day: Int, second: SecondOfDay = 0 }
 pub WallTime is Ordered
 
+// No zone's day is further than this from the day in UTC. (The library allows offsets of a week.)
+pub const max_days_from_utc = 8
+
+pub fn utc_day(moment: Moment) -> Int { moment.seconds().floor_div(day_seconds) }
+
+// These are long before and after the years 0 to 9999.
+pub const distant_past = Moment.from_seconds(-500_000_000_000)
+pub const distant_future = Moment.from_seconds(500_000_000_000)
+
 pub fn WallTime.at(moment: Moment, zone: Zone) -> WallTime {
   seconds = moment.seconds() + zone.offset_at(moment).seconds
   WallTime { day: seconds.floor_div(day_seconds), second: seconds.floor_mod(day_seconds) }
@@ -19,6 +28,8 @@ pub fn WallTime.at(moment: Moment, zone: Zone) -> WallTime {
 // As RFC 5545 (3.3.5) says, a time that the clocks show twice means the first of them, and a time
 // that they skip is read with the offset from before the change.
 pub fn WallTime.moment_in(self, zone: Zone) -> Moment {
+  claim if DayNumber.of(@day) is not none { (utc_day(result) - @day).abs() <= max_days_from_utc }
+
   as_utc = Moment.from_seconds(@day * day_seconds + @second)
 
   // These two differ only outside the years 0 to 9999.
@@ -33,6 +44,3 @@ pub fn WallTime.moment_in(self, zone: Zone) -> Moment {
 pub fn WallTime.date(self) -> Date? { Date.from_day_number(try DayNumber.of(@day)) }
 
 pub fn WallTime.plus_days(self, days: Int) -> WallTime { WallTime { ..self, day: @day + days } }
-
-// Clocks can jump, so a search by wall time for a moment looks this much further on each side.
-pub const margin_days = 2
