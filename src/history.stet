@@ -24,7 +24,6 @@ pub fn last_held(series: Series, now: Moment) -> Occurrence? {
   if series.plan.is_canceled { return none }
   var position = Position.behind(now)
   loop {
-    invariant position.start <= now
     invariant every other: Position {
       if takes_place(series, other) and other < Position.behind(now) { other < position }
     }
@@ -50,7 +49,6 @@ pub fn next_due(series: Series, now: Moment) -> Occurrence? {
   if series.plan.is_canceled { return none }
   var position = Position.behind(now)
   loop {
-    invariant position >= Position.behind(now)
     invariant every other: Position {
       if takes_place(series, other) and other.start > now { other > position }
     }

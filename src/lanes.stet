@@ -42,10 +42,6 @@ fn assign_lanes(extents: [Extent]) -> List<Size> {
       lanes[i] < free_from.size and extents[i].bottom <= free_from[lanes[i]]
     }
 
-    invariant every j in 0..at {
-      every i in 0..j { lanes[i] != lanes[j] or extents[i].bottom <= extents[j].top }
-    }
-
     // Events that start together needn't each search the lanes that the one before found busy.
     var lane = if at > 0 and extents[at - 1].top == extent.top { lanes[at - 1] } else { 0 }
     while lane < free_from.size and free_from[lane] > extent.top { lane += 1 }

@@ -139,7 +139,6 @@ pub fn Series.after(self, from: Position) -> Position? {
 
   var nearest = @planned_after(from)
   for original, exception in @exceptions {
-    invariant if nearest is some(found) { found > from and @lists(found) }
     invariant every other: Position {
       if other > from and @lists(other) and not _rest.has(other.original) {
         nearest is some(found) and found <= other
@@ -162,7 +161,6 @@ pub fn Series.before(self, from: Position) -> Position? {
 
   var nearest = @planned_before(from)
   for original, exception in @exceptions {
-    invariant if nearest is some(found) { found < from and @lists(found) }
     invariant every other: Position {
       if other < from and @lists(other) and not _rest.has(other.original) {
         nearest is some(found) and found >= other
@@ -190,7 +188,6 @@ fn Series.planned_after(self, from: Position) -> Position? {
 
   var nearest: Position? = none, earliest = utc_day(from.start) - max_days_from_utc
   while @plan.schedule.first_from(earliest) is some(day) {
-    invariant if nearest is some(found) { found > from and @is_as_planned(found) }
     invariant every other: Position {
       if other > from and @is_as_planned(other) and other.original.day < earliest {
         nearest is some(found) and found <= other
@@ -215,7 +212,6 @@ fn Series.planned_before(self, from: Position) -> Position? {
 
   var nearest: Position? = none, latest = utc_day(from.start) + max_days_from_utc
   while @plan.schedule.last_up_to(latest) is some(day) {
-    invariant if nearest is some(found) { found < from and @is_as_planned(found) }
     invariant every other: Position {
       if other < from and @is_as_planned(other) and other.original.day > latest {
         nearest is some(found) and found >= other
