@@ -124,10 +124,26 @@ fn rest_of_year(date: Date) -> (Int, Int) {
   (date.day_of_year() - 1, year_size - date.day_of_year())
 }
 
-// **Short months.** A monthly event keeps to the day of the month that it began on, in every month
-// that has that day. So one on the 31st skips the shorter months.
-pub proof fn monthly_keeps_its_day(first: Date, date: Date, interval: Positive) {
-  claim Rule { frequency: :monthly, interval }.starting_on(first).falls_on(first, date)
-    == (date.day == first.day
-      and ((date.year - first.year) * 12 + date.month - first.month) % interval == 0)
+// Whether this is a monthly rule for one day of the month. It may name that day, as BYMONTHDAY=31
+// does, or leave it to its first date.
+pub spec fn Rule.is_monthly_on(self, day: Int, first: Date) -> Bool {
+  @frequency is :monthly
+    and @weekdays.is_empty()
+    and day > 0
+    and if @month_days.is_empty() { day == first.day } else { @month_days.all(each => each == day) }
+}
+
+// **Short months.** A monthly event keeps to its day of the month, in every month of its own that
+// has that day. So one on the 31st skips the shorter months.
+pub proof fn monthly_keeps_its_day(rule: Rule, day: Int, first: Date, date: Date) {
+  require rule.is_monthly_on(day, first)
+
+  spec falls = rule.starting_on(first).falls_on(first, date)
+  claim if falls { date.day == day }
+  claim if rule.positions.is_empty() {
+    falls
+      == (date.day == day
+        and (rule.months.is_empty() or rule.months.has(date.month))
+        and ((date.year - first.year) * 12 + date.month - first.month) % rule.interval == 0)
+  }
 }

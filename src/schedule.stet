@@ -19,16 +19,43 @@ pub fn Schedule.once(day: DayNumber) -> Schedule {
   Schedule { first: day, last: day, rule: none, limit: :count(1) }
 }
 
+// Whether a series would have this day if it never ended.
+pub spec fn repeats_on(first: DayNumber, rule: Rule, day: DayNumber) -> Bool {
+  start = Date.from_day_number(first)
+  day == first
+    or (day > first and rule.starting_on(start).falls_on(start, Date.from_day_number(day)))
+}
+
+// How many of its days come before `end`.
+pub spec fn Schedule.count_before(self, end: Int) -> Int {
+  range_list(@first, end).count(at => DayNumber.of(at) is some(day) and @has(day))
+}
+
+pub spec fn Schedule.day_count(self) -> Int { @count_before(@last + 1) }
+
 pub fn Schedule.repeating(first: DayNumber, rule: Rule, limit: Limit) -> Schedule {
+  // However it ends, it has its rule's days up to its last one, and no others.
+  claim result.first == first and result.limit == limit and result.has(result.last)
+  claim every day: DayNumber {
+    result.has(day) == (day <= result.last and repeats_on(first, rule, day))
+  }
+
   // A series with no end has every day that its rule falls on.
   claim if limit is :endless {
+    every day: DayNumber { result.has(day) == repeats_on(first, rule, day) }
+  }
+
+  claim if limit is :until(end) {
     every day: DayNumber {
-      result.has(day)
-        == (day == first
-          or (day > first
-            and rule.starting_on(Date.from_day_number(first))
-              .falls_on(Date.from_day_number(first), Date.from_day_number(day))))
+      result.has(day) == (day <= max(end, first) and repeats_on(first, rule, day))
     }
+  }
+
+  // It falls short of its count only if the calendar has no more days for it.
+  claim if limit is :count(count) {
+    result.day_count() == count
+      or (result.day_count() < count
+        and every day: DayNumber { result.has(day) == repeats_on(first, rule, day) })
   }
 
   filled = rule.starting_on(Date.from_day_number(first))
@@ -44,8 +71,20 @@ pub fn Schedule.repeating(first: DayNumber, rule: Rule, limit: Limit) -> Schedul
 
 // The day that completes the count, or the last day if the calendar ends before that.
 fn Schedule.last_of(self, count: Positive) -> DayNumber {
+  claim @has(result) and @count_before(result + 1) <= count
+  claim @count_before(result + 1) == count
+    or every later: DayNumber { later <= result or not @has(later) }
+
   var day = @first
-  for _ in 1..count { day = @first_from(day + 1) else break }
+  for found in 1..count {
+    invariant @has(day) and @count_before(day + 1) == found
+
+    next = @first_from(day + 1) else break
+    proof range_list_join(@first, day + 1, next)
+    prove @count_before(next) == found
+    day = next
+  }
+
   day
 }
 
@@ -89,4 +128,14 @@ pub fn Schedule.last_up_to(self, to: Int) -> DayNumber? {
   }
 
   none
+}
+
+pub proof fn no_more_days(part: Schedule, whole: Schedule) {
+  require part.first == whole.first, part.last <= whole.last
+  require every day: DayNumber { day > part.last or part.has(day) == whole.has(day) }
+
+  claim part.day_count() <= whole.day_count()
+
+  range_list_join(whole.first, part.last + 1, whole.last + 1)
+  prove part.day_count() == whole.count_before(part.last + 1)
 }

@@ -2,7 +2,7 @@
 import time { Date, DayNumber, Month, TimeOfDay }
 import zone { Zone }
 import ./repeat { Frequency, Ordinal, Positive, Rule, Weekday, WeekdayChoice, final_day }
-import ./schedule { Schedule }
+import ./schedule { Schedule, no_more_days, repeats_on }
 import ./series { Length }
 import ./wall { WallTime }
 
@@ -83,6 +83,20 @@ pub data Recurrence { rule: Rule, count: Positive? = none, until: Stamp? = none 
 // The days of an event that starts at `start` in this zone. A rule that has both a count and an
 // end date stops at whichever comes first.
 pub fn Recurrence.schedule(self, start: WallTime, zone: Zone) -> Schedule {
+  claim result.first == start.day
+  claim every day: DayNumber {
+    result.has(day) == (day <= result.last and repeats_on(result.first, @rule, day))
+  }
+
+  // It passes neither its count nor its end date, and stops no sooner than one of them says.
+  claim if @count is some(count) { result.day_count() <= count }
+  claim result.last == result.first or @is_by_end_date(result.last, start, zone)
+  claim (@count is some(count) and result.day_count() == count) or every day: DayNumber {
+    if repeats_on(result.first, @rule, day) and @is_by_end_date(day, start, zone) {
+      result.has(day)
+    }
+  }
+
   first = DayNumber(start.day)
   until = @until else return Schedule.repeating(
     first,
@@ -94,9 +108,26 @@ pub fn Recurrence.schedule(self, start: WallTime, zone: Zone) -> Schedule {
   if @count is some(count) {
     counted = Schedule.repeating(first, @rule, :count(count))
     if counted.last <= last { return counted }
+    proof no_more_days(Schedule.repeating(first, @rule, :until(last)), counted)
   }
 
   Schedule.repeating(first, @rule, :until(last))
+}
+
+spec fn Recurrence.is_by_end_date(self, day: Int, start: WallTime, zone: Zone) -> Bool {
+  until = @until else return true
+  day <= last_day_by(until, start, zone)
+}
+
+// **The 31st.** However a monthly series on the 31st is written, and however it ends, it never
+// slides to another day.
+pub proof fn never_slides(recurrence: Recurrence, start: WallTime, zone: Zone, day: DayNumber) {
+  require DayNumber.of(start.day) is some(first)
+    and recurrence.rule.is_monthly_on(31, Date.from_day_number(first))
+
+  claim if recurrence.schedule(start, zone) returns schedule {
+    if schedule.has(day) and day != start.day { Date.from_day_number(day).day == 31 }
+  }
 }
 
 // The last day on which an event at the time of `start` begins no later than `until`.

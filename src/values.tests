@@ -82,6 +82,15 @@ test "a series ends with the last date that starts by its UNTIL" {
   expect last_day("UNTIL=20270110;COUNT=20") == day_of("2027-01-10")
 }
 
+test "the 31st skips shorter months, however it's written and however it ends" {
+  day = each("", ";BYMONTHDAY=31", ";BYMONTHDAY=31;BYSETPOS=1")
+  ending = each("COUNT=4", "UNTIL=20280630", "UNTIL=20280731T085959Z", "COUNT=9;UNTIL=20280531")
+  start = wall_time("2027-12-31 09:00")
+  schedule = parse_recurrence("FREQ=MONTHLY{day};{ending}", start).schedule(start, Zone.new_utc())
+  expect List.filled_by(400, at => DayNumber(start.day + at)).filter(it => schedule.has(it))
+    == ["2027-12-31", "2028-01-31", "2028-03-31", "2028-05-31"].map(day_of)
+}
+
 // Random rules, each with its start and then the dates that Python's dateutil gives from a week on.
 const reference = """
   20111010 FREQ=DAILY;BYDAY=SA 20111022,20111029,20111105,20111112
