@@ -71,3 +71,12 @@ test "a file that's cut short keeps its whole events" {
 test "a file that isn't a calendar is refused" {
   expect archive_of(each("", "name,date\nBudget,2027-01-06\n")) fails NotACalendar {}
 }
+
+test "an event can't end before it starts, even where the clocks skip more than a day" {
+  zone = "BEGIN:VTIMEZONE TZID:Odd BEGIN:STANDARD DTSTART:20270107T000000 TZOFFSETFROM:-1300 "
+    + "TZOFFSETTO:+1400 END:STANDARD END:VTIMEZONE "
+  event = calendar(["DTSTART;TZID=Odd:20270107T120000 DURATION:P1D"])
+  series = archive_of(zone.replace(" ", "\n") + event).entries[0].series
+  span = series.occurrence(series.first()).span
+  expect span.start == span.end
+}

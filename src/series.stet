@@ -43,7 +43,8 @@ pub fn span_of(start: WallTime, zone: Zone, length: Length, is_all_day: Bool) ->
     start.plus_days(length.days).moment_in(zone)
   }
 
-  Span { start: begins, end: last_day_begins + length.time, is_all_day }
+  // A file's own zone may skip more than a day, which can put the later day first.
+  Span { start: begins, end: max(begins, last_day_begins) + length.time, is_all_day }
 }
 
 // A date that's been moved, edited, canceled or added.
