@@ -62,7 +62,7 @@ pub fn Agenda.new(archive: Archive, date: Date) -> Agenda {
 fn occurrences_on(archive: Archive, day: Span) -> List<(Size, Occurrence)> {
   var found = List<(Size, Occurrence)>()
   for index, entry in archive.entries {
-    entry.series.each_between(day.start, day.end, occurrence => found.push((index, occurrence)))
+    for occurrence in entry.series.between(day.start, day.end) { found.push((index, occurrence)) }
   }
 
   found.sort_by(

@@ -65,10 +65,10 @@ pub data Hours { so_far: Totals, to_come: Totals? }
 pub fn hours(series: Series, now: Moment) -> Hours {
   is_endless = series.plan.schedule.limit is :endless
   var so_far = Totals.new(), to_come = Totals.new()
-  series.each_between(distant_past, if is_endless { now + 1s } else { distant_future }, found => {
+  for found in series.between(distant_past, if is_endless { now + 1s } else { distant_future }) {
     edit totals = if found.span.start <= now { so_far } else { to_come }
     totals.add(found, found.span.start, found.span.end)
-  })
+  }
 
   Hours { so_far, to_come: if is_endless { none } else { to_come } }
 }

@@ -12,6 +12,8 @@ pub data Span { start: Moment, end: Moment, is_all_day: Bool = false } where sta
 
 // `to` is just after the period. An event with no length is in the period that it starts in.
 pub fn Span.overlaps(self, from: Moment, to: Moment) -> Bool {
+  claim result == if @start == @end { from <= @start < to } else { @start < to and from < @end }
+
   @start < to and (@end > from or @start >= from)
 }
 

@@ -1,13 +1,19 @@
 // An event with all of its dates: those that its plan gives, and the exceptions to that plan.
 // A single event is a series with one date.
+part between
+
 import time { DayNumber }
 import zone { Zone }
 import ./occurrence { Details, Occurrence, Position, Span }
 import ./schedule { Schedule }
 import ./wall { SecondOfDay, WallTime, distant_future, distant_past, max_days_from_utc, utc_day }
 
+// Nothing can last longer than the years 0 to 9999 do.
+pub const calendar_days = 3_652_425
+pub type DayCount = Int where 0 <= it <= calendar_days
+
 // `days` are days of the calendar, which aren't always 24 hours long.
-pub data Length { days: Size = 0, time: Duration = 0s } where time >= 0s
+pub data Length { days: DayCount = 0, time: Duration = 0s } where time >= 0s
 
 // What happens on each day of the schedule, unless there's an exception.
 pub data Plan {
@@ -64,6 +70,14 @@ pub spec fn Series.lists(self, position: Position) -> Bool {
   }
 }
 
+pub spec fn Series.span_at(self, original: WallTime) -> Span {
+  if @exceptions.get(original) is some(exception) {
+    exception.span
+  } else {
+    @plan.span_from(original)
+  }
+}
+
 pub spec fn Series.is_canceled(self, original: WallTime) -> Bool {
   @plan.is_canceled or (@exceptions.get(original) is some(exception) and exception.is_canceled)
 }
@@ -110,7 +124,7 @@ pub fn Series.has_original(self, start: WallTime) -> Bool {
 
 // The occurrence at a position that the series lists.
 pub fn Series.occurrence(self, position: Position) -> Occurrence {
-  claim result.position == position
+  claim result.position == position and result.span == @span_at(position.original)
   claim result.is_canceled == @is_canceled(position.original)
   claim if @lists(position) { result.span.start == position.start }
 
@@ -235,24 +249,6 @@ pub fn Series.first(self) -> Position {
 
 pub fn Series.last(self) -> Position {
   @before(Position.behind(distant_future)) else panic("a series has a date")
-}
-
-// Visits each occurrence that falls at least partly between `from` and `to`, in no set order.
-pub fn Series.each_between(self, from: Moment, to: Moment, visit: fn(Occurrence)) {
-  for original, exception in @exceptions {
-    if exception.span.overlaps(from, to) {
-      visit(@occurrence(Position { start: exception.span.start, original }))
-    }
-  }
-
-  earliest = utc_day(from - @plan.length.time) - @plan.length.days - max_days_from_utc
-  latest = utc_day(to) + max_days_from_utc
-  for day in max(earliest, @plan.schedule.first)..=min(latest, @plan.schedule.last) {
-    start = @plan.start_on(day)
-    if not @plan.has(start) or @exceptions.has(start) { continue }
-    found = @occurrence(@plan.position_of(start))
-    if found.span.overlaps(from, to) { visit(found) }
-  }
 }
 
 // Visits the usual details, and those of each exception.

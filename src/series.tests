@@ -71,11 +71,32 @@ test "browsing agrees with a list of every date, in both directions" (changes: L
   ) == dates.map((original, date) => (date.0, original, date.1)).sorted()
   for at, position in positions { expect series.before(position) == positions.get(at - 1) }
   for day in -2..=8 {
-    var on_day = List<Position>()
     start = Moment.epoch() + 24h * day
-    series.each_between(start, start + 24h, it => on_day.push(it.position))
+    on_day = series.between(start, start + 24h).map(it => it.position)
     expect on_day.sorted() == positions.filter(position => position.start == start)
   }
 
   expect series.last() == positions.last()
+}
+
+type Hours = Int where -100 <= it <= 300
+type Days = Int where 0 <= it <= 20
+
+test "a period has the dates that touch it, however long they last and whatever their zone" (
+  days: Days,
+  hours: Hours,
+  from_hour: Hours,
+  to_hour: Hours,
+  is_east: Bool,
+) {
+  zone = if is_east { "Pacific/Kiritimati" } else { "America/Adak" }
+  usual = meeting("2027-02-20 23:00", :daily, :count(40), zone).plan
+  series = Series.new(Plan { ..usual, length: Length { days, time: 1h * hours.abs() } })
+  (from, to) = (utc("2027-03-14 00:00") + 1h * from_hour, utc("2027-03-14 00:00") + 1h * to_hour)
+  expect series.between(from, to).list()
+    == browse(series)
+      .map(position => series.occurrence(position))
+      .filter(
+        found => found.span.start < to and (found.span.end > from or found.span.start >= from)
+      )
 }

@@ -3,7 +3,7 @@ import time { Date, DayNumber, Month, TimeOfDay }
 import zone { Zone }
 import ./repeat { Frequency, Ordinal, Positive, Rule, Weekday, WeekdayChoice, final_day }
 import ./schedule { Schedule, no_more_days, repeats_on }
-import ./series { Length }
+import ./series { Length, calendar_days }
 import ./wall { WallTime }
 
 // `reason` is a sentence without its full stop.
@@ -59,9 +59,6 @@ fn try_offset(text: Str) -> Int? {
   seconds = (try TimeOfDay.of(hour, minute, second)).ms_since_midnight() / 1000
   if text.starts_with("-") { -seconds } else { seconds }
 }
-
-// Nothing can last longer than the years 0 to 9999 do.
-const calendar_days = 3_652_425
 
 // Reads a duration such as PT1H30M, P2D or P1W.
 pub fn parse_length(text: Str) -> Length {

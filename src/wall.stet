@@ -28,7 +28,7 @@ pub fn WallTime.at(moment: Moment, zone: Zone) -> WallTime {
 // As RFC 5545 (3.3.5) says, a time that the clocks show twice means the first of them, and a time
 // that they skip is read with the offset from before the change.
 pub fn WallTime.moment_in(self, zone: Zone) -> Moment {
-  claim if DayNumber.of(@day) is not none { (utc_day(result) - @day).abs() <= max_days_from_utc }
+  claim (utc_day(result) - @day).abs() <= max_days_from_utc
 
   as_utc = Moment.from_seconds(@day * day_seconds + @second)
 
