@@ -59,16 +59,37 @@ pub fn next_due(series: Series, now: Moment) -> Occurrence? {
   }
 }
 
-// `to_come` is none if the series has no end.
-pub data Hours { so_far: Totals, to_come: Totals? }
+// `to_come` is none if the series has no end. `dates` are those that were added up.
+pub data Hours { so_far: Totals, to_come: Totals?, dates: ProofOnly<List<Occurrence>> }
 
 pub fn hours(series: Series, now: Moment) -> Hours {
+  // **Total hours.** Each date that browsing lists is counted once, on its own side of now.
+  claim if series.plan.schedule.limit is :endless {
+    series.has_just(result.dates, distant_past, now + 1s) and result.to_come is none
+  } else {
+    series.has_just(result.dates, distant_past, distant_future) and result.to_come is not none
+  }
+
+  claim result.so_far.are_of(result.dates.filter(found => found.span.start <= now))
+  claim if result.to_come is some(later) {
+    later.are_of(result.dates.filter(found => found.span.start > now))
+  }
+
+  // A series whose dates were all canceled has no hours.
+  claim if every position: Position { not takes_place(series, position) } {
+    result.so_far.seconds == 0 and (result.to_come?.seconds else 0) == 0
+  }
+
   is_endless = series.plan.schedule.limit is :endless
+  var dates = series.between(distant_past, if is_endless { now + 1s } else { distant_future })
   var so_far = Totals.new(), to_come = Totals.new()
-  for found in series.between(distant_past, if is_endless { now + 1s } else { distant_future }) {
+  while dates.next() is some(found) {
+    invariant so_far.are_of(dates.given.filter(it => it.span.start <= now))
+    invariant to_come.are_of(dates.given.filter(it => it.span.start > now))
+
     edit totals = if found.span.start <= now { so_far } else { to_come }
     totals.add(found, found.span.start, found.span.end)
   }
 
-  Hours { so_far, to_come: if is_endless { none } else { to_come } }
+  Hours { so_far, to_come: if is_endless { none } else { to_come }, dates: dates.given }
 }

@@ -9,11 +9,30 @@ pub type Totals {
 
 pub fn Totals.new() -> Totals { Totals {} }
 
+// A canceled or all-day occurrence is worth no time.
+pub spec fn seconds_within(found: Occurrence, from: Moment, to: Moment) -> Int {
+  if found.is_canceled or found.span.is_all_day { return 0 }
+  max((min(found.span.end, to) - max(found.span.start, from)).seconds(), 0)
+}
+
+pub spec fn whole_seconds(found: Occurrence) -> Int {
+  if found.is_canceled or found.span.is_all_day { return 0 }
+  (found.span.end - found.span.start).seconds()
+}
+
+// Whether these are the totals of those dates, each at its whole length.
+pub spec fn Totals.are_of(self, dates: [Occurrence]) -> Bool {
+  @count == dates.count(found => not found.is_canceled)
+    and @canceled == dates.count(found => found.is_canceled)
+    and @seconds == dates.sum(found => whole_seconds(found))
+}
+
 // Adds an occurrence, and the part of its time that's between `from` and `to`.
 pub fn Totals.add(edit self, occurrence: Occurrence, from: Moment, to: Moment) {
   // **Canceled hours.** A canceled occurrence is only counted as canceled.
   claim if occurrence.is_canceled { self == Totals { ..old self, canceled: old @canceled + 1 } }
   claim if not occurrence.is_canceled { @count == old @count + 1 and @canceled == old @canceled }
+  claim @seconds == old @seconds + seconds_within(occurrence, from, to)
 
   // Any other that has a time adds its whole length if it fits, and never more than that.
   spec length = (occurrence.span.end - occurrence.span.start).seconds()
