@@ -7,9 +7,6 @@ import ./words
 
 const label_width = 8
 
-// Narrower lanes would have no room for a title, so the day scrolls sideways instead.
-const min_lane_width = 14
-
 // Scrolls as little as it can to show the selected item, and says how many are out of view.
 pub fn draw(edit frame: Frame, agenda: Agenda, selected: Size, local: Zone) {
   // The last row is for that note.
@@ -28,20 +25,14 @@ pub fn draw(edit frame: Frame, agenda: Agenda, selected: Size, local: Zone) {
 
   var above = 0, below = 0, beside = 0
   for index, item in agenda.items {
-    lane_count = min(item.slot.lane_count, max(width / min_lane_width, 1))
-    first_lane =
-      ((focus?.slot.lane else 0) + 1 - lane_count).clamp(0, item.slot.lane_count - lane_count)
-    lane = item.slot.lane - first_lane
     if item.extent.bottom <= first_row {
       above += 1
     } else if item.extent.top >= first_row + height {
       below += 1
-    } else if not (0 <= lane < lane_count) {
-      beside += 1
-    } else {
+    } else if item.slot.columns(focus?.slot.lane else 0, width) is some(columns) {
       area = Area {
-        left: label_width + width * lane / lane_count,
-        right: label_width + width * (lane + 1) / lane_count,
+        left: label_width + columns.left,
+        right: label_width + columns.right,
         top: item.extent.top - first_row,
         bottom: item.extent.bottom - first_row,
       }
@@ -53,6 +44,8 @@ pub fn draw(edit frame: Frame, agenda: Agenda, selected: Size, local: Zone) {
         block_lines(item, local),
         block_style(item, index == selected),
       )
+    } else {
+      beside += 1
     }
   }
 
