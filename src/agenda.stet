@@ -3,10 +3,10 @@
 // A row begins at each start and end of an event, as well as on the hour. So two events share a
 // row only if they really overlap, however short they are.
 import time { Date }
-import ./archive { Archive }
+import ./archive { Archive, Entry }
 import ./lanes { Extent, Slot, arrange }
-import ./occurrence { Occurrence, Span }
-import ./totals { Totals }
+import ./occurrence { Occurrence, Position, Span }
+import ./totals { Totals, seconds_within }
 import ./wall { WallTime }
 
 // `entry` is an index of the archive's entries.
@@ -22,6 +22,30 @@ const office_opens = 8 * 3600
 const office_closes = 18 * 3600
 
 pub fn Agenda.new(archive: Archive, date: Date) -> Agenda {
+  spec from = WallTime { day: date.day_number() }.moment_in(archive.zone)
+  spec to = WallTime { day: date.day_number() + 1 }.moment_in(archive.zone)
+
+  // **The whole day.** It has each date of each series that touches the day, exactly once.
+  claim is_all_of(
+    result.items.map(item => (item.entry, item.occurrence)),
+    archive.entries,
+    from,
+    to,
+  )
+
+  // Its hours are those that fall within it, of the events that aren't canceled.
+  claim result.totals.count == result.items.count(item => not item.occurrence.is_canceled)
+  claim result.totals.canceled == result.items.count(item => item.occurrence.is_canceled)
+  claim result.totals.seconds == result.items.sum(item => seconds_within(item.occurrence, from, to))
+
+  // Events that share a row are side by side.
+  claim every item in result.items { item.slot.lane < item.slot.lane_count }
+  claim every j, later in result.items {
+    every earlier in result.items[..j] {
+      if earlier.extent.shares_a_row(later.extent) { earlier.slot.is_beside(later.slot) }
+    }
+  }
+
   midnight = WallTime { day: date.day_number() }
   day = Span {
     start: midnight.moment_in(archive.zone),
@@ -50,19 +74,60 @@ pub fn Agenda.new(archive: Archive, date: Date) -> Agenda {
   slots = arrange(extents)
   var items = List<Item>(), totals = Totals.new()
   for at, (entry, occurrence) in found {
+    invariant items.size == at
+    invariant totals.seconds == items.sum(item => seconds_within(item.occurrence, from, to))
+    invariant every i, item in items {
+      (item.entry, item.occurrence) == found[i]
+        and item.extent == extents[i]
+        and item.slot == slots[i]
+    }
+
     totals.add(occurrence, day.start, day.end)
     items.push(Item { entry, occurrence, extent: extents[at], slot: slots[at] })
   }
 
+  prove items.map(item => (item.entry, item.occurrence)) == found
   rows = List.filled(all_day_count, Row.all_day) + marks.map(mark => Row.from(mark))
   Agenda { date, rows, items, totals }
 }
 
+// Whether `found` has each of the entries' occurrences in the period exactly once, with its entry's
+// index, and nothing else.
+spec fn is_all_of(found: [(Size, Occurrence)], entries: [Entry], from: Moment, to: Moment) -> Bool {
+  (every (index, it) in found {
+    index < entries.size and entries[index].series.has_between(it, from, to)
+  })
+    and found.all_distinct(((index, it)) => (index, it.position.original))
+    and every index, entry in entries {
+      every position: Position {
+        if entry.series.lists(position)
+            and entry.series.span_at(position.original).overlaps(from, to) {
+          any pair in found { pair.0 == index and pair.1.position == position }
+        }
+      }
+    }
+}
+
 // All-day events come first, and then the others by their start, with longer ones first.
 fn occurrences_on(archive: Archive, day: Span) -> List<(Size, Occurrence)> {
+  claim is_all_of(result, archive.entries, day.start, day.end)
+
   var found = List<(Size, Occurrence)>()
   for index, entry in archive.entries {
-    for occurrence in entry.series.between(day.start, day.end) { found.push((index, occurrence)) }
+    invariant is_all_of(found, archive.entries[..index], day.start, day.end)
+
+    spec earlier = found
+    var dates = entry.series.between(day.start, day.end)
+    while dates.next() is some(occurrence) {
+      invariant found.size == earlier.size + dates.given.size
+      invariant every i, pair in earlier { found[i] == pair }
+      invariant every i, it in dates.given { found[earlier.size + i] == (index, it) }
+      invariant every i in earlier.size..found.size {
+        found[i] == (index, dates.given[i - earlier.size])
+      }
+
+      found.push((index, occurrence))
+    }
   }
 
   found.sort_by(
