@@ -1,18 +1,14 @@
 // Everything that's on one day, laid out in rows and lanes.
-//
-// A row begins at each start and end of an event, as well as on the hour. So two events share a
-// row only if they really overlap, however short they are.
 import time { Date }
 import ./archive { Archive, Entry }
 import ./lanes { Extent, Slot, arrange }
 import ./occurrence { Occurrence, Position, Span }
+import ./rows { Row, are_at_once, first_row, is_in_order, rows_and_extents }
 import ./totals { Totals, seconds_within }
 import ./wall { WallTime }
 
 // `entry` is an index of the archive's entries.
 pub data Item { entry: Size, occurrence: Occurrence, extent: Extent, slot: Slot }
-
-pub type Row = all_day | from(Moment)
 
 // The items are in the order of their rows.
 pub data Agenda { date: Date, rows: List<Row>, items: List<Item>, totals: Totals }
@@ -38,7 +34,21 @@ pub fn Agenda.new(archive: Archive, date: Date) -> Agenda {
   claim result.totals.canceled == result.items.count(item => item.occurrence.is_canceled)
   claim result.totals.seconds == result.items.sum(item => seconds_within(item.occurrence, from, to))
 
-  // Events that share a row are side by side.
+  // Each event is drawn from the row that has its start, on rows that the day has.
+  claim every item in result.items {
+    item.extent.bottom <= result.rows.size
+      and result.rows[item.extent.top] == first_row(item.occurrence.span, from)
+  }
+
+  // Events that overlap share a row, and events that share a row are side by side.
+  claim every j, later in result.items {
+    every earlier in result.items[..j] {
+      if are_at_once(earlier.occurrence.span, later.occurrence.span) {
+        earlier.extent.shares_a_row(later.extent)
+      }
+    }
+  }
+
   claim every item in result.items { item.slot.lane < item.slot.lane_count }
   claim every j, later in result.items {
     every earlier in result.items[..j] {
@@ -58,19 +68,7 @@ pub fn Agenda.new(archive: Archive, date: Date) -> Agenda {
   }
 
   found = occurrences_on(archive, day)
-  all_day_count = found.count(((_, it)) => it.span.is_all_day)
-  marks =
-    row_starts(found[all_day_count..].map(((_, it)) => clipped(it.span, day)), day, office_hours)
-  extents = List.filled_by(found.size, at => {
-    if at < all_day_count { return Extent { top: at, bottom: at + 1 } }
-    span = clipped(found[at].1.span, day)
-    top = all_day_count + marks.partition_point(mark => mark < span.start)
-    Extent {
-      top,
-      bottom: max(all_day_count + marks.partition_point(mark => mark < span.end), top + 1),
-    }
-  })
-
+  (rows, extents) = rows_and_extents(found.map(((_, it)) => it.span), day, office_hours)
   slots = arrange(extents)
   var items = List<Item>(), totals = Totals.new()
   for at, (entry, occurrence) in found {
@@ -87,7 +85,6 @@ pub fn Agenda.new(archive: Archive, date: Date) -> Agenda {
   }
 
   prove items.map(item => (item.entry, item.occurrence)) == found
-  rows = List.filled(all_day_count, Row.all_day) + marks.map(mark => Row.from(mark))
   Agenda { date, rows, items, totals }
 }
 
@@ -111,6 +108,7 @@ spec fn is_all_of(found: [(Size, Occurrence)], entries: [Entry], from: Moment, t
 // All-day events come first, and then the others by their start, with longer ones first.
 fn occurrences_on(archive: Archive, day: Span) -> List<(Size, Occurrence)> {
   claim is_all_of(result, archive.entries, day.start, day.end)
+  claim is_in_order(result.map(((_, it)) => it.span))
 
   var found = List<(Size, Occurrence)>()
   for index, entry in archive.entries {
@@ -139,35 +137,4 @@ fn occurrences_on(archive: Archive, day: Span) -> List<(Size, Occurrence)> {
     )
   )
   found
-}
-
-fn clipped(span: Span, day: Span) -> Span {
-  Span { start: max(span.start, day.start), end: min(span.end, day.end) }
-}
-
-fn row_starts(spans: [Span], day: Span, office_hours: Span) -> List<Moment> {
-  var marks: List<Moment> = [office_hours.start]
-  var first = office_hours.start
-  var last = office_hours.end
-  for span in spans {
-    marks.push(span.start)
-    if span.end < day.end { marks.push(span.end) }
-    first = min(first, span.start)
-    last = max(last, span.end)
-  }
-
-  // The half hours inside an event give it room for more than its title.
-  var mark = day.start, is_hour = true
-  while mark < last {
-    if mark >= first and (is_hour or spans.any(span => span.start < mark < span.end)) {
-      marks.push(mark)
-    }
-
-    mark += 30m
-    is_hour = not is_hour
-  }
-
-  marks.sort()
-  marks.dedup()
-  marks
 }

@@ -18,7 +18,7 @@ pub spec fn Slot.is_beside(self, other: Slot) -> Bool {
 // Events that are linked by overlaps divide the width among themselves, so one that overlaps
 // nothing has all of it.
 pub fn arrange(extents: [Extent]) -> List<Slot> {
-  require every i in 1..extents.size { extents[i - 1].top <= extents[i].top }
+  proved require every i in 1..extents.size { extents[i - 1].top <= extents[i].top }
 
   // **Side by side.** Each event gets a lane, and two that share a row are beside each other.
   claim result.size == extents.size and every slot in result { slot.lane < slot.lane_count }

@@ -1,7 +1,8 @@
 // Draws a day's rows, with each event as a block in its lane.
 import zone { Zone }
 import extra/tui { Frame, Style }
-import ./agenda { Agenda, Item, Row }
+import ./agenda { Agenda, Item }
+import ./rows { Row }
 import ./styles
 import ./words
 
