@@ -244,10 +244,20 @@ fn Series.planned_before(self, from: Position) -> Position? {
 }
 
 pub fn Series.first(self) -> Position {
+  claim @lists(result)
+  claim every other: Position {
+    if @lists(other) and other.start > distant_past { result <= other }
+  }
+
   @after(Position.ahead_of(distant_past)) else panic("a series has a date")
 }
 
 pub fn Series.last(self) -> Position {
+  claim @lists(result)
+  claim every other: Position {
+    if @lists(other) and other.start < distant_future { result >= other }
+  }
+
   @before(Position.behind(distant_future)) else panic("a series has a date")
 }
 
