@@ -24,7 +24,8 @@ Dates
 - Canceled dates stay in the list and on their day, and say so. A date that was deleted (EXDATE) is shown as canceled, even if it was also moved. Canceling a series cancels all of its dates.
 - An event's start is always its first date, and counts toward COUNT, even if its rule wouldn't fall on it. A month that's skipped doesn't count.
 - A series keeps its local time in its own zone when the clocks change. A time with no zone, and an all-day event, are in the user's zone.
-- A deletion has to give the date's exact start, or only its day. A move or an edit may also give another time on that day. One that matches no date is shown as an extra date.
+- A deletion has to give the date's exact start, or only its day, which cancels every date that was planned or added for that day. A move or an edit may also give another time on that day, and then means the day's planned date, or else its first added one. One that matches no date is shown as an extra date.
+- In the hour that the clocks repeat, a series has only one date for each time on the clock.
 - A moved or edited date keeps the series' title, place, guests and length wherever it gives none.
 - A day has rows from 08:00 to 18:00, and beyond those wherever it has events.
 

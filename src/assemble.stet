@@ -1,8 +1,8 @@
 // Builds one series from all of the events that share an identity: copies of it from several
 // exports, and changes to its single dates.
-import zone { Zone }
-import ./event { Event, Time }
-import ./occurrence { Details, Guest }
+import ./event { AddedDate, Event }
+import ./matching { changed_date, deleted_dates, moment_for, original_start }
+import ./occurrence { Details, Guest, Span }
 import ./schedule { Schedule }
 import ./series { Exception, Length, Plan, Series, span_of }
 import ./values { Recurrence }
@@ -32,7 +32,8 @@ pub fn assemble(sources: [Source]) -> Series {
   base = if main is some(whole) { whole.event } else { stand_in(sources[0].event) }
   var series = Series.new(plan_of(base))
   for added in base.added_dates {
-    series.add_date(original_start(series, added.start), added.length else series.plan.length)
+    original = original_start(series.plan, added.start)
+    series.add_date(original, span_of_added(added, original, series.plan))
   }
 
   for original, change in newest_changes(series, sources, main) {
@@ -40,7 +41,7 @@ pub fn assemble(sources: [Source]) -> Series {
   }
 
   // This comes last, so that a date that was moved and then deleted stays canceled.
-  for date in base.canceled_dates { series.cancel(named_date(series, date)) }
+  for original in deleted_dates(series, base.canceled_dates) { series.cancel(original) }
   series
 }
 
@@ -73,6 +74,15 @@ fn plan_of(event: Event) -> Plan {
     is_all_day,
     is_canceled: event.is_canceled,
   }
+}
+
+fn span_of_added(added: AddedDate, original: WallTime, plan: Plan) -> Span {
+  span = span_of(original, plan.zone, added.length else plan.length, plan.is_all_day)
+  if plan.is_all_day or added.start.basis is :date { return span }
+
+  // In the hour that the clocks repeat, `original` stands for the first time that they show it.
+  start = moment_for(plan, added.start)
+  Span { start, end: start + (span.end - span.start) }
 }
 
 fn default_length(is_all_day: Bool) -> Length {
@@ -151,38 +161,4 @@ fn is_left_over(change: Source, main: Source) -> Bool {
     and main.event.revision.modified is some(exported)
     and changed > exported
   change.file != main.file and not is_later
-}
-
-// A change may still give the time of day that its series once had. A rule has at most one date on
-// a day, so that's the one that it means.
-fn changed_date(series: Series, time: Time) -> WallTime {
-  named = named_date(series, time)
-  same_day = series.plan.start_on(named.day)
-  if not series.has_original(named) and series.plan.has(same_day) { same_day } else { named }
-}
-
-// Some apps write midnight when they mean only the day.
-fn named_date(series: Series, time: Time) -> WallTime {
-  start = original_start(series, time)
-  means_day = time.wall.second == 0 and time.basis is not :utc and not series.has_original(start)
-  if means_day { series.plan.start_on(time.wall.day) } else { start }
-}
-
-// Puts a time on the series' own clock, whichever clock it was written for.
-fn original_start(series: Series, time: Time) -> WallTime {
-  plan = series.plan
-  if time.basis is :date { return plan.start_on(time.wall.day) }
-  if plan.is_all_day { return plan.start_on(day_meant(time, plan.zone)) }
-  if time.basis is :floating { return time.wall }
-
-  // On the day that the clocks skip the usual time, the moment shows as a later one.
-  wall = WallTime.at(time.moment(), plan.zone)
-  usual = plan.start_on(wall.day)
-  if usual.moment_in(plan.zone) == time.moment() { usual } else { wall }
-}
-
-// A time in UTC that stands for a day is the midnight that began it, in a zone near the user's.
-fn day_meant(time: Time, local: Zone) -> Int {
-  if time.basis is not :utc or time.wall.second == 0 { return time.wall.day }
-  WallTime.at(time.moment() + 12h, local).day
 }

@@ -102,3 +102,31 @@ test "a guest is listed once" {
   ])
   expect series.plan.details.guests == [Guest { name: "Ann", address: "Ann@example.com" }]
 }
+
+test "a date is found when the clocks skip it into the next day" {
+  // Nuuk's clocks go from 23:00 on the 27th to midnight.
+  daily = "DTSTART;TZID=America/Nuuk:20270326T233000 RRULE:FREQ=DAILY;COUNT=3"
+  date = each(":20270328T013000Z", ";TZID=America/Nuuk:20270327T233000")
+  expect listing(series_of([(0, "{daily} EXDATE{date}")]))
+    == ["03-27 01:30", "03-28 01:30 canceled", "03-29 00:30"]
+  expect listing(series_of([(0, daily), (0, "RECURRENCE-ID{date} DTSTART:20270401T120000Z")]))
+    == ["03-27 01:30", "03-29 00:30", "04-01 12:00 moved"]
+}
+
+test "a day's name finds an added date, at whatever time that is" {
+  added = "{weekly} RDATE:20270108T150000Z"
+  expect listing(series_of([(0, "{added} EXDATE;VALUE=DATE:20270108")]))
+    == ["01-06 01:00", "01-08 15:00 canceled", "01-13 01:00", "01-20 01:00"]
+  id = each(";VALUE=DATE:20270108", ":20270108T160000Z")
+  expect listing(series_of([(0, added), (0, "RECURRENCE-ID{id} DTSTART:20270109T120000Z")]))
+    == ["01-06 01:00", "01-09 12:00 moved", "01-13 01:00", "01-20 01:00"]
+}
+
+test "a date that's added in the hour that the clocks repeat keeps its moment" {
+  expect listing(series_of([(0, "{weekly} RDATE:20271107T063000Z")])).last() == "11-07 06:30"
+}
+
+test "a change to a series that's missing is shown once, even if the clocks skip its date" {
+  change = "RECURRENCE-ID;TZID=America/Nuuk:20270327T233000 DTSTART:20270401T120000Z"
+  expect listing(series_of([(0, change)])) == ["04-01 12:00 moved"]
+}

@@ -39,6 +39,21 @@ pub fn Plan.position_of(self, original: WallTime) -> Position {
   Position { start: original.moment_in(@zone), original }
 }
 
+// The planned date that starts at this moment. There are two where a zone skips a whole day, and
+// then it's the one on `likely_day`, if either is.
+pub fn Plan.start_at(self, moment: Moment, likely_day: Int) -> WallTime? {
+  if @starts_at(@start_on(likely_day), moment) { return @start_on(likely_day) }
+  for day in utc_day(moment) - max_days_from_utc..utc_day(moment) + max_days_from_utc + 1 {
+    if @starts_at(@start_on(day), moment) { return @start_on(day) }
+  }
+
+  none
+}
+
+pub fn Plan.starts_at(self, start: WallTime, moment: Moment) -> Bool {
+  @has(start) and start.moment_in(@zone) == moment
+}
+
 pub fn Plan.span_from(self, start: WallTime) -> Span { span_of(start, @zone, @length, @is_all_day) }
 
 pub fn span_of(start: WallTime, zone: Zone, length: Length, is_all_day: Bool) -> Span {
@@ -100,9 +115,8 @@ pub fn Series.set_exception(edit self, original: WallTime, take exception: Excep
 }
 
 // Adds a date with the plan's details, unless the series has it already.
-pub fn Series.add_date(edit self, start: WallTime, length: Length) {
+pub fn Series.add_date(edit self, start: WallTime, span: Span) {
   if @has_original(start) { return }
-  span = span_of(start, @plan.zone, length, @plan.is_all_day)
   @set_exception(start, Exception { span, details: @plan.details })
 }
 
@@ -122,6 +136,17 @@ pub fn Series.has_original(self, start: WallTime) -> Bool {
   @exceptions.has(start) or @plan.has(start)
 }
 
+// The original start of the day's planned date, or else of the first that was added on that day.
+pub fn Series.date_on(self, day: Int) -> WallTime? {
+  if @plan.has(@plan.start_on(day)) { return @plan.start_on(day) }
+  @exceptions_on(Set.of([day])).min()
+}
+
+// The original starts of the exceptions that were first planned for any of these days.
+pub fn Series.exceptions_on(self, days: Set<Int>) -> List<WallTime> {
+  @exceptions.keys().filter(original => days.has(original.day))
+}
+
 // The occurrence at a position that the series lists.
 pub fn Series.occurrence(self, position: Position) -> Occurrence {
   claim result.position == position and result.span == @span_at(position.original)
@@ -136,12 +161,16 @@ pub fn Series.occurrence(self, position: Position) -> Occurrence {
     is_canceled: @plan.is_canceled,
   }
 
+  // A date that's added in the hour that the clocks repeat may be at either showing of its time.
+  is_in_place = exception.span.start == planned.start
+    or (WallTime.at(exception.span.start, @plan.zone) == position.original
+      and not @plan.has(position.original))
   Occurrence {
     position,
     span: exception.span,
     details: exception.details,
     is_canceled: @plan.is_canceled or exception.is_canceled,
-    moved_from: if exception.span.start == planned.start { none } else { planned },
+    moved_from: if is_in_place { none } else { planned },
   }
 }
 

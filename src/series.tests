@@ -27,7 +27,7 @@ test "canceling marks a date wherever it is, and doesn't invent one" {
 test "an added date isn't listed twice" {
   var series = meeting("2027-01-05 09:00", :weekly, :count(1))
   for start in ["2027-01-05 09:00", "2027-01-05 16:00", "2027-01-05 16:00"] {
-    series.add_date(wall_time(start), series.plan.length)
+    series.add_date(wall_time(start), series.plan.span_from(wall_time(start)))
   }
 
   expect listing(series) == ["01-05 09:00", "01-05 16:00"]
@@ -58,7 +58,7 @@ test "browsing agrees with a list of every date, in both directions" (changes: L
         if edit dates.get(day) is some(date) { date.1 = true }
       }
       :add(day) => {
-        series.add_date(WallTime { day }, series.plan.length)
+        series.add_date(WallTime { day }, series.plan.span_from(WallTime { day }))
         if not dates.has(day) { dates[day] = (day, false) }
       }
     }

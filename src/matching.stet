@@ -1,0 +1,59 @@
+// Finds which date of a series is meant by a move, an edit or a deletion. Apps write it in many
+// ways: on the series' own clock or another, or as just its day.
+import zone { Zone }
+import ./event { Time }
+import ./series { Plan, Series }
+import ./wall { WallTime }
+
+// A change may still give the time of day that its series once had, so any time on a date's day
+// will do.
+pub fn changed_date(series: Series, time: Time) -> WallTime {
+  named = named_date(series, time)
+  if series.has_original(named) { named } else { series.date_on(named.day) else named }
+}
+
+// A deletion that gives only a day cancels every date that was planned or added for that day.
+pub fn deleted_dates(series: Series, deletions: [Time]) -> List<WallTime> {
+  var dates = List<WallTime>(), days = Set<Int>()
+  for time in deletions {
+    dates.push(named_date(series, time))
+    if means_day(series, time) { days.add(time.wall.day) }
+  }
+
+  if not days.is_empty() { dates.append(series.exceptions_on(days)) }
+  dates
+}
+
+fn named_date(series: Series, time: Time) -> WallTime {
+  plan = series.plan
+  if means_day(series, time) { plan.start_on(time.wall.day) } else { original_start(plan, time) }
+}
+
+// Some apps write midnight when they mean only the day.
+fn means_day(series: Series, time: Time) -> Bool {
+  time.basis is :date
+    or (time.wall.second == 0
+      and time.basis is not :utc
+      and not series.has_original(original_start(series.plan, time)))
+}
+
+// Puts a time on the series' own clock, whichever clock it was written for.
+pub fn original_start(plan: Plan, time: Time) -> WallTime {
+  if time.basis is :date { return plan.start_on(time.wall.day) }
+  if plan.is_all_day { return plan.start_on(day_meant(time, plan.zone)) }
+
+  // Where the clocks skip the usual time, its moment shows as a later one, maybe on the next day.
+  moment = moment_for(plan, time)
+  plan.start_at(moment, time.wall.day) else WallTime.at(moment, plan.zone)
+}
+
+// A time with no zone is on the series' own clock.
+pub fn moment_for(plan: Plan, time: Time) -> Moment {
+  if time.basis is :floating { time.wall.moment_in(plan.zone) } else { time.moment() }
+}
+
+// A time in UTC that stands for a day is the midnight that began it, in a zone near the user's.
+fn day_meant(time: Time, local: Zone) -> Int {
+  if time.basis is not :utc or time.wall.second == 0 { return time.wall.day }
+  WallTime.at(time.moment() + 12h, local).day
+}
