@@ -1,6 +1,6 @@
 // Builds one series from all of the events that share an identity: copies of it from several
 // exports, and changes to its single dates.
-import ./event { AddedDate, Event }
+import ./event { AddedDate, Event, Revision }
 import ./matching { changed_date, deleted_dates, moment_for, original_start }
 import ./occurrence { Details, Guest, Span }
 import ./schedule { Schedule }
@@ -11,18 +11,27 @@ import ./wall { WallTime }
 // `file` is the index of the file that the event came from.
 pub data Source { file: Size, event: Event }
 
+// The newest of some sources, by its index. A source that doesn't say when it was modified wins by
+// coming later, so `revision` remembers the latest time that any has given.
+data Newest { index: Size, revision: Revision }
+
+fn Newest.or_later(self, later: Newest) -> Newest {
+  if later.revision.is_before(@revision) { return self }
+  is_undated = later.revision.sequence == @revision.sequence and later.revision.modified is none
+  if is_undated { Newest { ..self, index: later.index } } else { later }
+}
+
 // The newest copy of the event itself. It's none if there are only changes, as in the calendar of
 // someone who was invited to just a few dates.
 pub fn newest_copy(sources: [Source]) -> Source? {
-  var newest: Source? = none
-  for source in sources {
+  var newest: Newest? = none
+  for index, source in sources {
     if source.event.replaces is not none { continue }
-    if not (newest is some(kept) and source.event.revision.is_before(kept.event.revision)) {
-      newest = source
-    }
+    offered = Newest { index, revision: source.event.revision }
+    newest = if newest is some(kept) { kept.or_later(offered) } else { offered }
   }
 
-  newest
+  sources[(try newest).index]
 }
 
 pub fn assemble(sources: [Source]) -> Series {
@@ -36,8 +45,8 @@ pub fn assemble(sources: [Source]) -> Series {
     series.add_date(original, span_of_added(added, original, series.plan))
   }
 
-  for original, change in newest_changes(series, sources, main) {
-    series.set_exception(original, exception_of(change, series.plan))
+  for original, newest in newest_changes(series, sources, main) {
+    series.set_exception(original, exception_of(sources[newest.index].event, series.plan))
   }
 
   // This comes last, so that a date that was moved and then deleted stays canceled.
@@ -135,20 +144,21 @@ fn exception_of(change: Event, plan: Plan) -> Exception {
 }
 
 // The newest change to each date, by the date's original start.
-fn newest_changes(series: Series, sources: [Source], main: Source?) -> Map<WallTime, Event> {
-  var changes = Map<WallTime, Event>()
-  for source in sources {
+fn newest_changes(series: Series, sources: [Source], main: Source?) -> Map<WallTime, Newest> {
+  var changes = Map<WallTime, Newest>()
+  for index, source in sources {
     replaced = source.event.replaces else continue
     original = changed_date(series, replaced)
     if not series.has_original(original) and main is some(whole) and is_left_over(source, whole) {
       continue
     }
 
-    if changes.get(original) is some(kept) and source.event.revision.is_before(kept.revision) {
-      continue
+    offered = Newest { index, revision: source.event.revision }
+    changes[original] = if changes.get(original) is some(kept) {
+      kept.or_later(offered)
+    } else {
+      offered
     }
-
-    changes[original] = source.event
   }
 
   changes

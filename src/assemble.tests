@@ -130,3 +130,12 @@ test "a change to a series that's missing is shown once, even if the clocks skip
   change = "RECURRENCE-ID;TZID=America/Nuuk:20270327T233000 DTSTART:20270401T120000Z"
   expect listing(series_of([(0, change)])) == ["04-01 12:00 moved"]
 }
+
+test "a copy with no date of export doesn't let an older one beat a newer one" {
+  stamps = ["DTSTAMP:20270102T000000Z", "SEQUENCE:0", "DTSTAMP:20270101T000000Z"]
+  copies = List.filled_by(3, at => "DTSTART:2027011{at}T120000Z {stamps[at]}")
+  expect listing(series_of(copies.map(text => (Size(0), text[..])))) == ["01-11 12:00"]
+  changes = copies.map(text => "RECURRENCE-ID:20270113T010000Z {text}") + [weekly]
+  expect listing(series_of(changes.map(text => (Size(0), text[..]))))
+    == ["01-06 01:00", "01-11 12:00 moved", "01-20 01:00"]
+}
