@@ -5,17 +5,54 @@ import ./event { Time }
 import ./series { Plan, Series }
 import ./wall { WallTime }
 
+// Whether the time can only mean this date of the plan. It gives the date's day, or on any clock a
+// moment at which no other date starts.
+pub spec fn points_to(time: Time, plan: Plan, original: WallTime) -> Bool {
+  if time.basis is :date { return plan.has(original) and original.day == time.wall.day }
+  if plan.is_all_day { return false }
+  moment = time.wall.moment_in(if time.basis is :floating { plan.zone } else { time.zone })
+  plan.starts_at(original, moment)
+    and every other: WallTime { other == original or not plan.starts_at(other, moment) }
+}
+
 // A change may still give the time of day that its series once had, so any time on a date's day
 // will do.
 pub fn changed_date(series: Series, time: Time) -> WallTime {
+  claim every original: WallTime {
+    if points_to(time, series.plan, original) { result == original }
+  }
+
+  // It's an extra date only if the series has none on that day.
+  claim series.has_original(result)
+    or every other: WallTime { other.day != result.day or not series.has_original(other) }
+
   named = named_date(series, time)
   if series.has_original(named) { named } else { series.date_on(named.day) else named }
 }
 
+pub spec fn deletes(time: Time, series: Series, original: WallTime) -> Bool {
+  points_to(time, series.plan, original)
+    or (time.basis is :date and original.day == time.wall.day and series.has_original(original))
+}
+
 // A deletion that gives only a day cancels every date that was planned or added for that day.
 pub fn deleted_dates(series: Series, deletions: [Time]) -> List<WallTime> {
+  claim every time in deletions {
+    every original: WallTime {
+      if deletes(time, series, original) { result.has(original) }
+    }
+  }
+
   var dates = List<WallTime>(), days = Set<Int>()
-  for time in deletions {
+  for at, time in deletions {
+    invariant every done in deletions[..at] {
+      (done.basis is not :date
+          or (days.has(done.wall.day) and dates.has(series.plan.start_on(done.wall.day))))
+        and every original: WallTime {
+          if points_to(done, series.plan, original) { dates.has(original) }
+        }
+    }
+
     dates.push(named_date(series, time))
     if means_day(series, time) { days.add(time.wall.day) }
   }
@@ -25,6 +62,10 @@ pub fn deleted_dates(series: Series, deletions: [Time]) -> List<WallTime> {
 }
 
 fn named_date(series: Series, time: Time) -> WallTime {
+  claim every original: WallTime {
+    if points_to(time, series.plan, original) { result == original }
+  }
+
   plan = series.plan
   if means_day(series, time) { plan.start_on(time.wall.day) } else { original_start(plan, time) }
 }

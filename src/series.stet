@@ -42,6 +42,11 @@ pub fn Plan.position_of(self, original: WallTime) -> Position {
 // The planned date that starts at this moment. There are two where a zone skips a whole day, and
 // then it's the one on `likely_day`, if either is.
 pub fn Plan.start_at(self, moment: Moment, likely_day: Int) -> WallTime? {
+  claim if result is some(found) { @starts_at(found, moment) }
+  claim every start: WallTime {
+    if @starts_at(start, moment) { result is not none }
+  }
+
   if @starts_at(@start_on(likely_day), moment) { return @start_on(likely_day) }
   for day in utc_day(moment) - max_days_from_utc..utc_day(moment) + max_days_from_utc + 1 {
     if @starts_at(@start_on(day), moment) { return @start_on(day) }
@@ -84,6 +89,8 @@ pub spec fn Series.lists(self, position: Position) -> Bool {
     @plan.has(position.original) and position == @plan.position_of(position.original)
   }
 }
+
+pub spec fn Series.has_exception(self, original: WallTime) -> Bool { @exceptions.has(original) }
 
 pub spec fn Series.span_at(self, original: WallTime) -> Span {
   if @exceptions.get(original) is some(exception) {
@@ -138,12 +145,21 @@ pub fn Series.has_original(self, start: WallTime) -> Bool {
 
 // The original start of the day's planned date, or else of the first that was added on that day.
 pub fn Series.date_on(self, day: Int) -> WallTime? {
+  claim if result is some(found) { found.day == day and @has_original(found) }
+  claim every start: WallTime {
+    if start.day == day and @has_original(start) { result is not none }
+  }
+
   if @plan.has(@plan.start_on(day)) { return @plan.start_on(day) }
   @exceptions_on(Set.of([day])).min()
 }
 
 // The original starts of the exceptions that were first planned for any of these days.
 pub fn Series.exceptions_on(self, days: Set<Int>) -> List<WallTime> {
+  claim every start: WallTime {
+    result.has(start) == (@has_exception(start) and days.has(start.day))
+  }
+
   @exceptions.keys().filter(original => days.has(original.day))
 }
 
