@@ -1,9 +1,12 @@
 // Builds one series from all of the events that share an identity: copies of it from several
 // exports, and changes to its single dates.
+part proofs/assemble
+
+import time { DayNumber }
 import ./event { AddedDate, Event, Revision }
-import ./matching { changed_date, deleted_dates, moment_for, original_start }
+import ./matching { changed_date, deleted_dates, deletes, moment_for, original_start, points_to }
 import ./occurrence { Details, Guest, Span }
-import ./schedule { Schedule }
+import ./schedule { Schedule, repeats_on }
 import ./series { Exception, Length, Plan, Series, span_of }
 import ./values { Recurrence }
 import ./wall { WallTime }
@@ -24,8 +27,25 @@ fn Newest.or_later(self, later: Newest) -> Newest {
 // The newest copy of the event itself. It's none if there are only changes, as in the calendar of
 // someone who was invited to just a few dates.
 pub fn newest_copy(sources: [Source]) -> Source? {
+  claim if result is some(kept) { sources.has(kept) and kept.event.replaces is none }
+  claim every source in sources {
+    if source.event.replaces is none {
+      result is some(kept) and not kept.event.revision.is_before(source.event.revision)
+    }
+  }
+
   var newest: Newest? = none
   for index, source in sources {
+    invariant if newest is some(kept) {
+      kept.is_among(sources) and sources[kept.index].event.replaces is none
+    }
+
+    invariant every earlier in sources[..index] {
+      if earlier.event.replaces is none {
+        newest is some(kept) and kept.has_seen(earlier.event.revision)
+      }
+    }
+
     if source.event.replaces is not none { continue }
     offered = Newest { index, revision: source.event.revision }
     newest = if newest is some(kept) { kept.or_later(offered) } else { offered }
@@ -34,24 +54,155 @@ pub fn newest_copy(sources: [Source]) -> Source? {
   sources[(try newest).index]
 }
 
+spec fn is_change_to(source: Source, plan: Plan, original: WallTime) -> Bool {
+  source.event.replaces is some(replaced) and points_to(replaced, plan, original)
+}
+
+// Whether it's a change, and doesn't point to some other date.
+spec fn may_change(source: Source, plan: Plan, original: WallTime) -> Bool {
+  source.event.replaces is not none
+    and every other: WallTime { other == original or not is_change_to(source, plan, other) }
+}
+
+// Whether the date is at the time that this change gives, and canceled if it says so.
+spec fn follows(series: Series, original: WallTime, change: Source) -> Bool {
+  may_change(change, series.plan, original)
+    and series.has_original(original)
+    and series.span_at(original).start == new_start(change.event, series.plan)
+    and (series.is_canceled(original) or not change.event.is_canceled)
+}
+
+spec fn new_start(change: Event, plan: Plan) -> Moment {
+  is_on_plans_clock = change.start.basis is :floating and not plan.is_all_day
+  change.start.wall.moment_in(if is_on_plans_clock { plan.zone } else { change.start.zone })
+}
+
 pub fn assemble(sources: [Source]) -> Series {
   require not sources.is_empty()
 
+  // **At its new time.** A date that a change points to follows that change, or one that's as new.
+  claim every source in sources {
+    every original: WallTime {
+      if is_change_to(source, result.plan, original) {
+        any change in sources {
+          follows(result, original, change)
+            and not change.event.revision.is_before(source.event.revision)
+        }
+      }
+    }
+  }
+
+  // **Once.** Changes that point to dates of the plan don't make the series longer or shorter.
+  claim if every source in sources {
+    source.event.added_dates.is_empty()
+      and (source.event.replaces is none
+        or any original: WallTime { is_change_to(source, result.plan, original) })
+  } {
+    every original: WallTime { result.has_original(original) == result.plan.has(original) }
+  }
+
+  // The plan's other dates stay where they were.
+  claim every original: WallTime {
+    if result.plan.has(original)
+        and every source in sources { not may_change(source, result.plan, original) } {
+      result.span_at(original) == result.plan.span_from(original)
+    }
+  }
+
+  // **Canceled.** A deleted date is canceled, wherever it was moved to.
+  claim if newest_copy(sources) is some(whole) {
+    result.plan.is_canceled == whole.event.is_canceled
+      and every deletion in whole.event.canceled_dates {
+        every original: WallTime {
+          if deletes(deletion, result, original) { result.is_canceled(original) }
+        }
+      }
+  }
+
+  // Its plan has the days of the newest copy's rule.
+  claim if newest_copy(sources) is some(whole) { is_planned_by(result.plan.schedule, whole.event) }
+
   main = newest_copy(sources)
   base = if main is some(whole) { whole.event } else { stand_in(sources[0].event) }
-  var series = Series.new(plan_of(base))
-  for added in base.added_dates {
+  var series = unchanged_series(base)
+  apply_changes(edit series, sources, main)
+
+  // This comes last, so that a date that was moved and then deleted stays canceled.
+  cancel_all(edit series, deleted_dates(series, base.canceled_dates))
+  series
+}
+
+spec fn is_planned_by(schedule: Schedule, event: Event) -> Bool {
+  schedule.first == event.start.wall.day and every day: DayNumber {
+    schedule.has(day)
+      == if event.recurrence is some(recurrence) {
+        day <= schedule.last and repeats_on(schedule.first, recurrence.rule, day)
+      } else {
+        day == schedule.first
+      }
+  }
+}
+
+fn unchanged_series(event: Event) -> Series {
+  claim is_planned_by(result.plan.schedule, event) and result.plan.is_canceled == event.is_canceled
+  claim every original: WallTime {
+    if result.has_exception(original) {
+      not event.added_dates.is_empty() and not result.plan.has(original)
+    }
+  }
+
+  var series = Series.new(plan_of(event))
+  for added in event.added_dates {
     original = original_start(series.plan, added.start)
     series.add_date(original, span_of_added(added, original, series.plan))
   }
 
-  for original, newest in newest_changes(series, sources, main) {
-    series.set_exception(original, exception_of(sources[newest.index].event, series.plan))
+  series
+}
+
+fn apply_changes(edit series: Series, sources: [Source], main: Source?) {
+  claim identical(series.plan, old series.plan)
+  claim every source in sources {
+    every original: WallTime {
+      if is_change_to(source, series.plan, original) {
+        any change in sources {
+          follows(series, original, change)
+            and not change.event.revision.is_before(source.event.revision)
+        }
+      }
+    }
   }
 
-  // This comes last, so that a date that was moved and then deleted stays canceled.
-  for original in deleted_dates(series, base.canceled_dates) { series.cancel(original) }
-  series
+  // Any other date is left as it was.
+  claim every original: WallTime {
+    is_alike(series, old series, original)
+      or any source in sources { may_change(source, series.plan, original) }
+  }
+
+  spec unchanged = series
+  changes = newest_changes(series, sources, main)
+  for original, newest in changes {
+    invariant identical(series.plan, unchanged.plan)
+    invariant every date, kept in changes {
+      _rest.has(date) or follows(series, date, sources[kept.index])
+    }
+
+    invariant every date: WallTime { changes.has(date) or is_alike(series, unchanged, date) }
+
+    series.set_exception(original, exception_of(sources[newest.index].event, series.plan))
+  }
+}
+
+fn cancel_all(edit series: Series, dates: [WallTime]) {
+  claim identical(series.plan, old series.plan)
+  claim every original: WallTime { is_canceled_from(series, old series, original, dates) }
+
+  for at, original in dates {
+    invariant identical(series.plan, old series.plan)
+    invariant every other: WallTime { is_canceled_from(series, old series, other, dates[..at]) }
+
+    series.cancel(original)
+  }
 }
 
 // The one date that a change replaces, in place of a series that's missing.
@@ -145,8 +296,12 @@ fn exception_of(change: Event, plan: Plan) -> Exception {
 
 // The newest change to each date, by the date's original start.
 fn newest_changes(series: Series, sources: [Source], main: Source?) -> Map<WallTime, Newest> {
+  claim are_newest(result, sources, sources.size, series.plan)
+
   var changes = Map<WallTime, Newest>()
   for index, source in sources {
+    invariant are_newest(changes, sources, index, series.plan)
+
     replaced = source.event.replaces else continue
     original = changed_date(series, replaced)
     if not series.has_original(original) and main is some(whole) and is_left_over(source, whole) {

@@ -131,6 +131,14 @@ pub fn Series.add_date(edit self, start: WallTime, span: Span) {
 pub fn Series.cancel(edit self, original: WallTime) {
   claim if (old self).has_original(original) { @is_canceled(original) }
 
+  // No date is added, lost or moved, and no other is canceled.
+  claim identical(@plan, old @plan)
+  claim every other: WallTime {
+    @has_original(other) == (old self).has_original(other)
+      and (not @has_original(other) or @span_at(other) == (old self).span_at(other))
+      and (other == original or @is_canceled(other) == (old self).is_canceled(other))
+  }
+
   if edit @exceptions.get(original) is some(exception) {
     exception.is_canceled = true
   } else if @plan.has(original) {

@@ -1,0 +1,57 @@
+// What the steps of `assemble` keep track of, to prove its claims.
+part of assemble
+
+// Whether its revision is that of its source, but for a time that the source leaves out.
+spec fn Newest.is_among(self, sources: [Source]) -> Bool {
+  @index < sources.size
+    and sources[@index].event.revision.sequence == @revision.sequence
+    and (sources[@index].event.revision.modified is none
+      or sources[@index].event.revision == @revision)
+}
+
+// Whether its revision is at least as late as this one.
+spec fn Newest.has_seen(self, other: Revision) -> Bool {
+  other.sequence < @revision.sequence
+    or (other.sequence == @revision.sequence
+      and if other.modified is some(theirs) { @revision.modified is some(mine) and theirs <= mine })
+}
+
+// Whether `changes` has the newest change to each date, of the sources before `end`.
+spec fn are_newest(
+  changes: Map<WallTime, Newest>,
+  sources: [Source],
+  end: Int,
+  plan: Plan,
+) -> Bool {
+  (every original, kept in changes {
+    kept.is_among(sources) and may_change(sources[kept.index], plan, original)
+  })
+    and every at, source in sources {
+      every original: WallTime {
+        if at < end and is_change_to(source, plan, original) {
+          changes.get(original) is some(kept) and kept.has_seen(source.event.revision)
+        }
+      }
+    }
+}
+
+// Whether two series with the same plan agree about this date.
+spec fn is_alike(one: Series, other: Series, original: WallTime) -> Bool {
+  one.has_exception(original) == other.has_exception(original)
+    and one.is_canceled(original) == other.is_canceled(original)
+    and (not one.has_exception(original) or one.span_at(original) == other.span_at(original))
+}
+
+// Whether this date is as it was before, but canceled if `dates` has it.
+spec fn is_canceled_from(
+  series: Series,
+  before: Series,
+  original: WallTime,
+  dates: [WallTime],
+) -> Bool {
+  series.has_original(original) == before.has_original(original)
+    and if before.has_original(original) {
+      series.span_at(original) == before.span_at(original)
+        and series.is_canceled(original) == (before.is_canceled(original) or dates.has(original))
+    }
+}
