@@ -73,7 +73,7 @@ fn Loader.add_event(edit self, file: Size, block: Block, is_canceled: Bool) {
   (found, problems) = @reader.read_event(block)
   for problem in problems { @problems.push(FileProblem { file, problem }) }
   edit group = @groups.get_or_insert(identity(block), Group {})
-  if not problems.is_empty() { group.has_problems = true }
+  if block.is_damaged or not problems.is_empty() { group.has_problems = true }
   var event = found else return
   if is_canceled { event.is_canceled = true }
   group.sources.push(Source { file, event })

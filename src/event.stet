@@ -87,7 +87,18 @@ fn Reader.event(edit self, block: Block) -> Event {
     event.start = Time { wall: event.start.wall, basis: :date, zone: @zones.local }
   }
 
-  for property in block.properties { @add_property(property, edit event) }
+  for property in block.properties {
+    if property.name is "UID" | "DTSTART" | "RECURRENCE-ID" | "SUMMARY" | "LOCATION" | "STATUS"
+          | "SEQUENCE"
+        and block.find(property.name) is some(first)
+        and not property.is_like(first) {
+      // Two events look like one if the lines between them are lost.
+      @report(property, "The event already has its {property.name}", "this one is ignored")
+    } else {
+      @add_property(property, edit event)
+    }
+  }
+
   block.each_item("EXDATE", (property, item) => {
     event.canceled_dates.push(@time(property, item)) catch e {
       @report(property, e.reason, "that date isn't canceled")
@@ -105,11 +116,21 @@ fn Reader.event(edit self, block: Block) -> Event {
 
 fn Reader.add_property(edit self, property: Property, edit event: Event) {
   match property.name {
+    "STATUS"
+        if property.keyword() is not "" | "CONFIRMED" | "TENTATIVE" | "CANCELLED" | "CANCELED" => {
+      @report(property, "\"{property.value}\" isn't a status", "it's ignored")
+    }
     "ATTENDEE" | "ORGANIZER" => event.guests.push(guest_of(property))
     "DTEND" | "DURATION" => {
-      event.length = @length(event.start, property, property.value) catch e {
+      length = @length(event.start, property, property.value) catch e {
         return @report(property, e.reason, "its end is ignored")
       }
+
+      if event.length is some(first) and first.usual_time() != length.usual_time() {
+        return @report(property, "The event already has its end", "this one is ignored")
+      }
+
+      event.length = length
     }
     "RECURRENCE-ID" => {
       event.replaces = @time(property, property.value)

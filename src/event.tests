@@ -88,3 +88,23 @@ test "each other part that can't be read is reported, and the event is kept" {
     `8: "later" isn't a date or a time, so that date isn't added.`,
   ]
 }
+
+test "a second value that disagrees with the first is reported, and a plain repeat isn't" {
+  first: List<Str> = ["DTSTART:20270106T090000", "DTEND:20270106T100000", "SUMMARY:Budget"]
+  expect event_of(first + first + ["DURATION:PT1H"]).length == Length { time: 1h }
+  (event, problems) = read_lines(
+    first + ["DTSTART;TZID=Asia/Tokyo:20270106T090000", "DURATION:PT2H", "SUMMARY:Lunch"]
+  )
+  expect event?.title == "Budget" and event?.length == Length { time: 1h }
+  expect problems == [
+    "5: The event already has its DTSTART, so this one is ignored.",
+    "6: The event already has its end, so this one is ignored.",
+    "7: The event already has its SUMMARY, so this one is ignored.",
+  ]
+}
+
+test "a status that isn't known is reported, since it might have meant canceled" {
+  expect read_lines(["DTSTART:20270106", "STATUS:CANCELLD"]).1
+    == [`3: "CANCELLD" isn't a status, so it's ignored.`]
+  expect not event_of(["DTSTART:20270106", each("STATUS:", "STATUS:tentative")]).is_canceled
+}

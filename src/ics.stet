@@ -8,12 +8,14 @@ pub data Problem { line: Int, message: Text }
 pub data Property { line: Int, name: Text, parameters: List<(Text, Text)>, value: Text }
 
 // `parent` is the index of the block around this one. A block without its END isn't complete.
+// It's damaged if a line in it was ignored, or if a block inside it may have taken its lines.
 pub data Block {
   line: Int,
   name: Text,
   parent: Size?,
   properties: List<Property> = [],
   is_complete: Bool = false,
+  is_damaged: Bool = false,
 }
 
 pub data Document { blocks: List<Block> = [], problems: List<Problem> = [] }
@@ -21,15 +23,8 @@ pub data Document { blocks: List<Block> = [], problems: List<Problem> = [] }
 pub fn parse(contents: [u8]) -> Document {
   var document = Document {}, open = List<Size>()
   each_unfolded_line(contents, (line, text) => {
-    property = parse_property(line, text) else {
-      document.problems.push(Problem {
-        line,
-        message: "This line isn't calendar data, so it's ignored.",
-      })
-
-      return
-    }
-
+    property = parse_property(line, text)
+      else return document.report(line, "This line isn't calendar data, so it's ignored.", open)
     document.add(property, edit open)
   })
 
@@ -40,7 +35,7 @@ pub fn parse(contents: [u8]) -> Document {
 // `open` has the indexes of the blocks that haven't ended, with the outermost first.
 fn Document.add(edit self, take property: Property, edit open: List<Size>) {
   if property.name != "BEGIN" and property.name != "END" {
-    innermost = open.last() else return @report_stray(property)
+    innermost = open.last() else return @report_stray(property, open)
     return @blocks[innermost].properties.push(property)
   }
 
@@ -52,21 +47,25 @@ fn Document.add(edit self, take property: Property, edit open: List<Size>) {
     @blocks.push(Block { line: property.line, name, parent: open.last() })
     open.push(@blocks.size - 1)
   } else {
-    ended = depth else return @report_stray(property)
+    ended = depth else return @report_stray(property, open)
     @abandon_from(ended + 1, edit open)
     @blocks[open.remove(ended)].is_complete = true
   }
 }
 
-fn Document.report_stray(edit self, property: Property) {
-  message = "{property.name} has no BEGIN before it, so it's ignored."
-  @problems.push(Problem { line: property.line, message })
+fn Document.report(edit self, line: Int, take message: Text, open: [Size]) {
+  @problems.push(Problem { line, message })
+  for index in open { @blocks[index].is_damaged = true }
+}
+
+fn Document.report_stray(edit self, property: Property, open: [Size]) {
+  @report(property.line, "{property.name} has no BEGIN before it, so it's ignored.", open)
 }
 
 fn Document.abandon_from(edit self, depth: Size, edit open: List<Size>) {
   for index in open.split_off(depth) {
     message = "{@blocks[index].name} has no END, so some of it may be missing."
-    @problems.push(Problem { line: @blocks[index].line, message })
+    @report(@blocks[index].line, message, open)
   }
 }
 
@@ -137,6 +136,10 @@ pub fn Block.each_item<E>(self, name: Str, visit: fn(Property, Str) fails E) {
 
 pub fn Property.parameter(self, name: Str) -> Str? {
   (try @parameters.first_where(parameter => parameter.0 == name)).1
+}
+
+pub fn Property.is_like(self, other: Property) -> Bool {
+  @value == other.value and @parameters == other.parameters
 }
 
 // The value of a property such as STATUS, whose case doesn't matter.

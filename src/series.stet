@@ -15,6 +15,9 @@ pub type DayCount = Int where 0 <= it <= calendar_days
 // `days` are days of the calendar, which aren't always 24 hours long.
 pub data Length { days: DayCount = 0, time: Duration = 0s } where time >= 0s
 
+// How long it is when the clocks don't change.
+pub fn Length.usual_time(self) -> Duration { 24h * @days + @time }
+
 // What happens on each day of the schedule, unless there's an exception.
 pub data Plan {
   schedule: Schedule,
