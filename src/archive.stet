@@ -3,7 +3,7 @@ import text_search
 import unicode
 import zone { Zone }
 import ./assemble { Source, assemble, newest_copy }
-import ./event { Reader, identity }
+import ./event { Event, Reader, identity }
 import ./history
 import ./ics { Block, Document, Problem }
 import ./series { Series }
@@ -60,8 +60,38 @@ pub fn Loader.add_file(edit self, name: Str, contents: [u8]) {
   @reader.begin_file(document)
   for problem in document.problems { @problems.push(FileProblem { file, problem }) }
   for block in document.blocks {
-    if block.name == "VEVENT" { @add_event(file, block, is_in_cancellation(document, block)) }
+    if block.name == "VEVENT" {
+      @add_event(file, block, is_in_cancellation(document, block))
+    } else {
+      for problem in problems_outside_events(block) {
+        @problems.push(FileProblem { file, problem })
+      }
+    }
   }
+}
+
+// Besides events, these are the blocks that may have a start.
+const blocks_with_starts: [Str; 7] = [
+  "STANDARD", "DAYLIGHT", "VTODO", "VJOURNAL", "VFREEBUSY", "VAVAILABILITY", "AVAILABLE",
+]
+
+// RFC 5546, 1.4
+const methods: [Str; 8] = [
+  "PUBLISH", "REQUEST", "REPLY", "ADD", "CANCEL", "REFRESH", "COUNTER", "DECLINECOUNTER",
+]
+
+// What may be left of an event, or of a notice that it's canceled.
+fn problems_outside_events(block: Block) -> List<Problem> {
+  block.properties.filter_map(property => {
+    reason = match property.name {
+      "DTSTART" if not blocks_with_starts.has(block.name) =>
+        "This start is in {block.name} and not in an event"
+      "METHOD" if not methods.has(property.keyword()) => "\"{property.value}\" isn't a method"
+      else => return none
+    }
+
+    Problem { line: property.line, message: "{reason}, so it's ignored." }
+  })
 }
 
 // Whether the calendar around the event is a notice that it's canceled.
@@ -85,10 +115,11 @@ pub fn Loader.finish(take self, now: Moment) -> Archive {
   for _, group in @groups {
     if group.sources.is_empty() { continue }
     series = assemble(group.sources)
-    clashes = clashing_copies(group.sources)
-    has_problems = group.has_problems or not clashes.is_empty()
+    kept = newest_copy(group.sources)
+    ignored = clashing_copies(group.sources, kept) + repeating_changes(group.sources, kept)
+    has_problems = group.has_problems or not ignored.is_empty()
     entries.push(Entry { has_problems, search_text: search_text_of(series), series })
-    problems.append(clashes)
+    problems.append(ignored)
   }
 
   entries.sort_by_int(entry => distance_rank(entry.series, now))
@@ -98,20 +129,40 @@ pub fn Loader.finish(take self, now: Moment) -> Archive {
 
 // An older copy is rightly dropped. But one in the same file that's just as new, at another time,
 // may be a different event that was given the same UID.
-fn clashing_copies(sources: [Source]) -> List<FileProblem> {
-  kept = newest_copy(sources) else return []
+fn clashing_copies(sources: [Source], newest: Source?) -> List<FileProblem> {
+  kept = newest else return []
   message = "The event at line {kept.event.line} has the same UID, so this one is left out."
   sources
     .filter(
       source => source.file == kept.file
         and source.event.replaces is none
-        and source.event.start.wall != kept.event.start.wall
+        and not source.event.start.is_like(kept.event.start)
         and not source.event.revision.is_before(kept.event.revision)
     )
-    .map(source => FileProblem {
-      file: source.file,
-      problem: Problem { line: source.event.line, message },
-    })
+    .map(source => problem_in(source, message))
+}
+
+// Some apps copy a series' repeats into each change to it, which loses nothing.
+fn repeating_changes(sources: [Source], newest: Source?) -> List<FileProblem> {
+  message = "This changes one date, so its own repeats, deletions and added dates are ignored."
+  sources
+    .filter(source => source.event.replaces is not none and has_own_dates(source.event, newest))
+    .map(source => problem_in(source, message))
+}
+
+fn has_own_dates(change: Event, newest: Source?) -> Bool {
+  some(Source { event: whole, .. }) = newest
+    else return change.recurrence is not none
+      or not change.canceled_dates.is_empty()
+      or not change.added_dates.is_empty()
+
+  (change.recurrence is not none and change.recurrence != whole.recurrence)
+    or change.canceled_dates.any(date => not whole.canceled_dates.any(it => it.is_like(date)))
+    or change.added_dates.any(date => not whole.added_dates.any(it => it.start.is_like(date.start)))
+}
+
+fn problem_in(source: Source, message: Str) -> FileProblem {
+  FileProblem { file: source.file, problem: Problem { line: source.event.line, message } }
 }
 
 fn search_text_of(series: Series) -> Text {

@@ -80,3 +80,42 @@ test "an event can't end before it starts, even where the clocks skip more than 
   span = series.occurrence(series.first()).span
   expect span.start == span.end
 }
+
+fn messages(contents: Str) -> List<Text> {
+  archive_of(contents).problems.map(found => "{found.problem.line}: {found.problem.message}")
+}
+
+test "a start outside an event is reported, unless it's a to-do's or the like" {
+  plain = calendar(["DTSTART:20270101"])
+  expect messages(plain.replace("VEVENT", "VEVNT"))
+    == ["3: This start is in VEVNT and not in an event, so it's ignored."]
+  expect messages(plain.replace("BEGIN:VEVENT", "X:").replace("END:VEVENT", "X:"))
+    == ["3: This start is in VCALENDAR and not in an event, so it's ignored."]
+  expect messages(plain.replace("VEVENT", each("VTODO", "VJOURNAL", "VFREEBUSY"))) == []
+}
+
+test "a method that isn't known is reported, since it might have meant canceled" {
+  notice = calendar(["DTSTART:20270101"]).replace("BEGIN:VEVENT", "METHOD:CANCL\nBEGIN:VEVENT")
+  expect messages(notice) == [`2: "CANCL" isn't a method, so it's ignored.`]
+  expect messages(notice.replace("CANCL", each("PUBLISH", "request"))) == []
+}
+
+test "events that differ only in their zone aren't taken for one without a word" {
+  starts = ["DTSTART;TZID=Asia/Tokyo:20270101T090000", "DTSTART;TZID=Europe/Oslo:20270101T090000"]
+  expect archive_of(calendar(starts)).entries.size == 2
+  expect messages(calendar(["UID:1 {starts[0]}", "UID:1 {starts[1]}"]))
+    == ["2: The event at line 6 has the same UID, so this one is left out."]
+}
+
+test "a change's own repeats are reported, unless they're copied from its series" {
+  own = each("RRULE:FREQ=DAILY", "EXDATE:20270108", "RDATE:20270109")
+  whole = "UID:1 DTSTART:20270101"
+  change = "UID:1 RECURRENCE-ID:20270101 DTSTART:20270102 {own}"
+  expected: List<Text> = [
+    "2: This changes one date, so its own repeats, deletions and added dates are ignored.",
+  ]
+  expect messages(calendar([change, whole])) == expected
+    and messages(calendar([change])) == expected
+  expect listing(archive_of(calendar([change])).entries[0].series) == ["01-02 00:00 moved"]
+  expect messages(calendar([change, "{whole} {own}"])) == []
+}

@@ -208,7 +208,14 @@ fn cancel_all(edit series: Series, dates: [WallTime]) {
 // The one date that a change replaces, in place of a series that's missing.
 fn stand_in(change: Event) -> Event {
   start = change.replaces else panic("only a change has no series")
-  Event { ..change, start, recurrence: none, is_canceled: false }
+  Event {
+    ..change,
+    start,
+    recurrence: none,
+    canceled_dates: [],
+    added_dates: [],
+    is_canceled: false,
+  }
 }
 
 fn plan_of(event: Event) -> Plan {

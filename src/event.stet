@@ -12,6 +12,9 @@ pub data Time { wall: WallTime, basis: Basis, zone: Frozen<Zone> }
 
 pub fn Time.moment(self) -> Moment { @wall.moment_in(@zone) }
 
+// Whether the two are written alike.
+pub fn Time.is_like(self, other: Time) -> Bool { @wall == other.wall and @basis == other.basis }
+
 // The length is none if it's the event's usual one.
 pub data AddedDate { start: Time, length: Length? = none }
 

@@ -159,7 +159,7 @@ pub fn Property.text(self) -> Text {
   text
 }
 
-// Text that's the same for blocks with the same values, wherever they are.
+// Text that's the same for blocks with the same properties, wherever they are.
 pub fn Block.fingerprint(self) -> Text {
-  @properties.map(property => "{property.name}:{property.value}").join("\n")
+  @properties.map(property => "{property.name}{property.parameters}:{property.value}").join("\n")
 }

@@ -142,17 +142,19 @@ fn last_day_by(until: Stamp, start: WallTime, zone: Zone) -> Int {
 
 // Reads an RRULE for an event that starts at `start`.
 pub fn parse_recurrence(text: Str, start: WallTime) -> Recurrence {
-  var recurrence = Recurrence { rule: Rule { frequency: :daily } }, has_frequency = false
+  var recurrence = Recurrence { rule: Rule { frequency: :daily } }, seen = Map<Text, Text>()
   for part in text.trim().upper_ascii().split(';') {
     if part.is_empty() or part.starts_with("X-") { continue }
     (name, value) = part.cut('=')
     _ = recurrence.set(name, value else "", start)
       else fail Unreadable { reason: "The repeat rule has {part}, which this program can't follow" }
 
-    if name == "FREQ" { has_frequency = true }
+    if seen.put(name, part) is some(earlier) and earlier != part {
+      fail Unreadable { reason: "The repeat rule has both {earlier} and {part}" }
+    }
   }
 
-  if not has_frequency {
+  if not seen.has("FREQ") {
     fail Unreadable { reason: "The repeat rule doesn't say how often" }
   }
 

@@ -29,7 +29,7 @@ test "a length keeps its days apart from its hours" {
 
 test "every part of a rule is read" {
   text = "FREQ=yearly;INTERVAL=2;COUNT=3;UNTIL=20300101;WKST=SU;BYDAY=MO,-1FR,+2TU,MO;BYMONTH=1,7;"
-    + "BYMONTHDAY=31,-1;BYSETPOS=-2;BYHOUR=9;BYMINUTE=30;BYSECOND=0;X-APP=1;"
+    + "BYMONTHDAY=31,-1;BYSETPOS=-2;BYHOUR=9;BYMINUTE=30;BYSECOND=0;X-APP=1;COUNT=3;"
   expect parse_recurrence(text, wall_time("2027-01-06 09:30")) == Recurrence {
     rule: Rule {
       frequency: :yearly,
@@ -62,6 +62,8 @@ test "a rule that can't be followed exactly is refused" {
     "FREQ=MONTHLY;BYDAY=0MO",
     "FREQ=MONTHLY;BYMONTHDAY=32",
     "FREQ=YEARLY;BYWEEKNO=20",
+    "FREQ=WEEKLY;BYDAY=MO;BYDAY=TU",
+    "FREQ=DAILY;COUNT",
   )
   expect parse_recurrence(text, wall_time("2027-01-06 09:30")) fails Unreadable { .. }
 }

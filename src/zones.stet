@@ -86,7 +86,8 @@ fn add_changes(part: Block, edit changes: List<Change>) {
 
   var times: List<WallTime> = [start]
   part.each_item("RDATE", (_, item) => times.push(parse_stamp(item).wall))
-  if part.find("RRULE") is some(rule) {
+  for rule in part.properties {
+    if rule.name != "RRULE" { continue }
     schedule = parse_recurrence(rule.value, start).schedule(start, old_clock)
     var from = start.day + 1
     while schedule.first_from(from) is some(day) {

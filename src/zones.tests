@@ -56,3 +56,13 @@ test "one file's definition isn't used for another's" {
   zones.begin_file(ics.parse(""))
   expect zones.named("Eastern Standard Time") fails Unreadable { .. }
 }
+
+test "each of a definition's rules is followed" {
+  var zones = zones_in(eastern.replace("COUNT=22", "COUNT=1\nRRULE:FREQ=YEARLY;COUNT=22"))
+  expect zones.summer_offset("Eastern Standard Time") == -4h
+}
+
+test "a definition that lacks a part is refused" {
+  var zones = zones_in(eastern.replace(each("TZOFFSETFROM", "TZOFFSETTO", "DTSTART"), "X"))
+  expect zones.named("Eastern Standard Time") fails Unreadable { .. }
+}
