@@ -58,6 +58,9 @@ pub fn Reader.begin_file(edit self, document: Document) { @zones.begin_file(docu
 // Reads as much as it can, and reports the rest. There's no event if it has no start, or if it's
 // cut short, since the missing part might have canceled it.
 pub fn Reader.read_event(edit self, block: Block) -> (Event?, List<Problem>) {
+  // **Nothing is silently dropped.** With no problem to show, the event has been read in full.
+  claim if result.1.is_empty() { result.0 is some(event) and is_read_in_full(event, block) }
+
   event = some(@event(block)) catch e {
     @problems.push(Problem { line: block.line, message: "{e.reason}, so the event is left out." })
     none
@@ -66,11 +69,33 @@ pub fn Reader.read_event(edit self, block: Block) -> (Event?, List<Problem>) {
   (event, replace(edit @problems, []))
 }
 
+spec fn is_read_in_full(event: Event, block: Block) -> Bool {
+  block.is_complete and has_all_of(event, block.properties)
+}
+
+// Whether the event has what these properties say about its dates.
+spec fn has_all_of(event: Event, properties: [Property]) -> Bool {
+  event.canceled_dates.size == item_count(properties, "EXDATE")
+    and event.added_dates.size == item_count(properties, "RDATE")
+    and every property in properties {
+      property.name != "EXRULE"
+        and (property.name != "RRULE" or event.recurrence is not none)
+        and (property.name != "RECURRENCE-ID" or event.replaces is not none)
+        and (property.name is not "DTEND" | "DURATION" or event.length is not none)
+    }
+}
+
+spec fn item_count(properties: [Property], name: Str) -> Int {
+  properties.sum(property => if property.name == name { property.item_count() } else { 0 })
+}
+
 fn Reader.report(edit self, property: Property, reason: Str, outcome: Str) {
   @problems.push(Problem { line: property.line, message: "{reason}, so {outcome}." })
 }
 
 fn Reader.event(edit self, block: Block) -> Event {
+  claim if succeeds and @problems.is_empty() { is_read_in_full(result, block) }
+
   if not block.is_complete { fail Unreadable { reason: "Its end is missing" } }
   start = block.find("DTSTART")
     else block.find("RECURRENCE-ID")
@@ -90,7 +115,9 @@ fn Reader.event(edit self, block: Block) -> Event {
     event.start = Time { wall: event.start.wall, basis: :date, zone: @zones.local }
   }
 
-  for property in block.properties {
+  for at, property in block.properties {
+    invariant if @problems.is_empty() { has_all_of(event, block.properties[..at]) }
+
     if property.name is "UID" | "DTSTART" | "RECURRENCE-ID" | "SUMMARY" | "LOCATION" | "STATUS"
           | "SEQUENCE"
         and block.find(property.name) is some(first)
@@ -102,22 +129,17 @@ fn Reader.event(edit self, block: Block) -> Event {
     }
   }
 
-  block.each_item("EXDATE", (property, item) => {
-    event.canceled_dates.push(@time(property, item)) catch e {
-      @report(property, e.reason, "that date isn't canceled")
-    }
-  })
-
-  block.each_item("RDATE", (property, item) => {
-    event.added_dates.push(@added_date(property, item)) catch e {
-      @report(property, e.reason, "that date isn't added")
-    }
-  })
-
   event
 }
 
 fn Reader.add_property(edit self, property: Property, edit event: Event) {
+  claim @problems.size >= old @problems.size
+  claim if succeeds and @problems.is_empty() {
+    every earlier: List<Property> {
+      not has_all_of(old event, earlier) or has_all_of(event, earlier + [property])
+    }
+  }
+
   match property.name {
     "STATUS"
         if property.keyword() is not "" | "CONFIRMED" | "TENTATIVE" | "CANCELLED" | "CANCELED" => {
@@ -139,6 +161,26 @@ fn Reader.add_property(edit self, property: Property, edit event: Event) {
       event.replaces = @time(property, property.value)
       if property.parameter("RANGE") is not none {
         @report(property, "This program can't change a range of dates", "only its first is changed")
+      }
+    }
+    "EXDATE" => for at, item in property.items() {
+      invariant @problems.size >= old @problems.size
+      invariant if @problems.is_empty() {
+        event.canceled_dates.size == old event.canceled_dates.size + at
+      }
+
+      event.canceled_dates.push(@time(property, item)) catch e {
+        @report(property, e.reason, "that date isn't canceled")
+      }
+    }
+    "RDATE" => for at, item in property.items() {
+      invariant @problems.size >= old @problems.size
+      invariant if @problems.is_empty() {
+        event.added_dates.size == old event.added_dates.size + at
+      }
+
+      event.added_dates.push(@added_date(property, item)) catch e {
+        @report(property, e.reason, "that date isn't added")
       }
     }
     "RRULE" if event.recurrence is none => {

@@ -124,14 +124,15 @@ pub fn Block.find(self, name: Str) -> read Property? {
   @properties.first_where(property => property.name == name)
 }
 
-// The items of every property with this name, for those such as EXDATE that hold a list.
-pub fn Block.each_item<E>(self, name: Str, visit: fn(Property, Str) fails E) {
-  for property in @properties {
-    if property.name != name { continue }
-    for item in property.value.split(',') {
-      if not item.is_blank() { visit(property, item) }
-    }
-  }
+// The items of a property such as EXDATE, which holds a list.
+pub fn Property.items(self) -> List<Str> {
+  claim result.size == @item_count()
+
+  @value.split(',').filter(item => not item.is_blank())
+}
+
+pub spec fn Property.item_count(self) -> Int {
+  @value.parts(',').count(item => any char in utf8_chars(item) { not is_blank_char(char) })
 }
 
 pub fn Property.parameter(self, name: Str) -> Str? {

@@ -85,10 +85,13 @@ fn add_changes(part: Block, edit changes: List<Change>) {
   old_clock = Zone.from_changes(offset_of(before), [])
 
   var times: List<WallTime> = [start]
-  part.each_item("RDATE", (_, item) => times.push(parse_stamp(item).wall))
-  for rule in part.properties {
-    if rule.name != "RRULE" { continue }
-    schedule = parse_recurrence(rule.value, start).schedule(start, old_clock)
+  for property in part.properties {
+    if property.name == "RDATE" {
+      times.append(property.items().map(item => parse_stamp(item).wall))
+    }
+
+    if property.name != "RRULE" { continue }
+    schedule = parse_recurrence(property.value, start).schedule(start, old_clock)
     var from = start.day + 1
     while schedule.first_from(from) is some(day) {
       times.push(WallTime { ..start, day })
