@@ -3,7 +3,7 @@ import text_search
 import unicode
 import zone { Zone }
 import ./assemble { Source, assemble, newest_copy }
-import ./event { Event, Reader, identity }
+import ./event { Event, Reader, identity, is_read_in_full }
 import ./history
 import ./ics { Block, Document, Problem }
 import ./series { Series }
@@ -51,7 +51,23 @@ pub fn Loader.new(zone: Zone) -> Loader {
   Loader { zone: Frozen.of(zone), reader: Reader.new(copy zone) }
 }
 
+spec fn has_event(groups: Map<Text, Group>, file: Int, block: Block) -> Bool {
+  any _, group in groups {
+    any source in group.sources { source.file == file and is_read_in_full(source.event, block) }
+  }
+}
+
 pub fn Loader.add_file(edit self, name: Str, contents: [u8]) {
+  // A file that adds no problem had no bad line, and each of its events is kept in full.
+  claim @problems.size >= old @problems.size
+  claim if succeeds
+      and @problems.size == old @problems.size
+      and ics.parse(contents) returns parsed {
+    parsed.problems.is_empty() and every block in parsed.blocks {
+      block.name != "VEVENT" or has_event(@groups, old @file_names.size, block)
+    }
+  }
+
   document = ics.parse(contents)
   if not document.blocks.any(block => block.name == "VCALENDAR") { fail NotACalendar {} }
 
@@ -59,7 +75,12 @@ pub fn Loader.add_file(edit self, name: Str, contents: [u8]) {
   @file_names.push(name)
   @reader.begin_file(document)
   for problem in document.problems { @problems.push(FileProblem { file, problem }) }
-  for block in document.blocks {
+  for at, block in document.blocks {
+    invariant @problems.size >= old @problems.size + document.problems.size
+    invariant @problems.size > old @problems.size or every done in document.blocks[..at] {
+      done.name != "VEVENT" or has_event(@groups, file, done)
+    }
+
     if block.name == "VEVENT" {
       @add_event(file, block, is_in_cancellation(document, block))
     } else {
@@ -100,6 +121,12 @@ fn is_in_cancellation(document: Document, block: Block) -> Bool {
 }
 
 fn Loader.add_event(edit self, file: Size, block: Block, is_canceled: Bool) {
+  claim @problems.size > old @problems.size
+    or (@problems.size == old @problems.size and has_event(@groups, file, block))
+  claim every key, group in old @groups {
+    @groups.get(key) is some(now) and group.sources.is_prefix_of(now.sources)
+  }
+
   (found, problems) = @reader.read_event(block)
   for problem in problems { @problems.push(FileProblem { file, problem }) }
   edit group = @groups.get_or_insert(identity(block), Group {})
@@ -111,6 +138,8 @@ fn Loader.add_event(edit self, file: Size, block: Block, is_canceled: Bool) {
 
 // Puts the series that are due soonest first, and then those that were held most recently.
 pub fn Loader.finish(take self, now: Moment) -> Archive {
+  claim every found in old @problems { result.problems.has(found) }
+
   var entries = List<Entry>(), problems = take @problems
   for _, group in @groups {
     if group.sources.is_empty() { continue }

@@ -69,8 +69,8 @@ pub fn Reader.read_event(edit self, block: Block) -> (Event?, List<Problem>) {
   (event, replace(edit @problems, []))
 }
 
-spec fn is_read_in_full(event: Event, block: Block) -> Bool {
-  block.is_complete and has_all_of(event, block.properties)
+pub spec fn is_read_in_full(event: Event, block: Block) -> Bool {
+  block.is_complete and event.line == block.line and has_all_of(event, block.properties)
 }
 
 // Whether the event has what these properties say about its dates.

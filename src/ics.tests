@@ -33,3 +33,38 @@ test "damage is reported by its line, and what follows is still read" {
 }
 
 test "any bytes can be parsed" (contents: List<u8>) { _ = parse(contents) }
+
+table Line    | text: Str {
+  begin_event | "BEGIN:VEVENT"
+  end_event   | "END:VEVENT"
+  begin_alarm | "begin:valarm"
+  end_alarm   | "END:VALARM"
+  property    | "SUMMARY:Budget"
+  no_colon    | "SUMMARY Budget"
+  no_name     | ":Budget"
+  open_quote  | `ATTENDEE;CN="Ann:mailto:ann@example.com`
+  empty       | ""
+}
+
+test "each line is kept or reported, and so is each block that doesn't end" (lines: List<Line>) {
+  document = parse(lines.map(line => line.text).join("\n"))
+  reported = document.problems.map(problem => problem.line)
+  kept = document.blocks.flat_map(block => block.properties.map(property => property.line))
+  var ends = 0
+  for at, line in lines {
+    (times_kept, times_reported) =
+      (kept.count(it => it == at + 1), reported.count(it => it == at + 1))
+    match line {
+      :begin_event | :begin_alarm => {
+        block = document.blocks.first_where(it => it.line == at + 1) else panic("it began no block")
+        expect times_reported == if block.is_complete { 0 } else { 1 }
+      }
+      :end_event | :end_alarm => ends += 1 - times_reported
+      :property => expect times_kept + times_reported == 1
+      :no_colon | :no_name | :open_quote => expect (times_kept, times_reported) == (0, 1)
+      :empty => expect (times_kept, times_reported) == (0, 0)
+    }
+  }
+
+  expect ends == document.blocks.count(block => block.is_complete)
+}
