@@ -4,7 +4,7 @@ import zone { Zone }
 import ./repeat { Frequency, Ordinal, Positive, Rule, Weekday, WeekdayChoice, final_day }
 import ./schedule { Schedule, no_more_days, repeats_on }
 import ./series { Length, calendar_days }
-import ./wall { WallTime }
+import ./wall { WallTime, max_days_from_utc, utc_day }
 
 // `reason` is a sentence without its full stop.
 pub data Unreadable { reason: Text }
@@ -132,12 +132,26 @@ fn last_day_by(until: Stamp, start: WallTime, zone: Zone) -> Int {
   match until.basis {
     :date => until.wall.day
     :floating | :named(_) => until.wall.day - if start.second > until.wall.second { 1 } else { 0 }
-    :utc => {
-      end = until.wall.moment_in(Zone.new_utc())
-      day = WallTime.at(end, zone).day
-      day - if WallTime { ..start, day }.moment_in(zone) > end { 1 } else { 0 }
-    }
+    :utc => last_day_starting_by(until.wall.moment_in(Zone.new_utc()), start, zone)
   }
+}
+
+fn last_day_starting_by(end: Moment, start: WallTime, zone: Zone) -> Int {
+  claim WallTime { ..start, day: result }.moment_in(zone) <= end
+  claim every day: DayNumber {
+    day <= result or WallTime { ..start, day }.moment_in(zone) > end
+  }
+
+  var last = utc_day(end) + max_days_from_utc
+  while WallTime { ..start, day: last }.moment_in(zone) > end {
+    invariant every day: DayNumber {
+      day <= last or WallTime { ..start, day }.moment_in(zone) > end
+    }
+
+    last -= 1
+  }
+
+  last
 }
 
 // Reads an RRULE for an event that starts at `start`.

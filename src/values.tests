@@ -84,6 +84,15 @@ test "a series ends with the last date that starts by its UNTIL" {
   expect last_day("UNTIL=20270110;COUNT=20") == day_of("2027-01-10")
 }
 
+test "a date that the clocks skip past its UNTIL is left out" {
+  // In Nuuk, 23:30 on the 27th is skipped, and so starts at 01:30 UTC.
+  start = wall_time("2027-03-25 23:30")
+  for (until, last) in [("012959", "2027-03-26"), ("013000", "2027-03-27")] {
+    recurrence = parse_recurrence("FREQ=DAILY;UNTIL=20270328T{until}Z", start)
+    expect recurrence.schedule(start, zone_named("America/Nuuk")).last == day_of(last)
+  }
+}
+
 test "the 31st skips shorter months, however it's written and however it ends" {
   day = each("", ";BYMONTHDAY=31", ";BYMONTHDAY=31;BYSETPOS=1")
   ending = each("COUNT=4", "UNTIL=20280630", "UNTIL=20280731T085959Z", "COUNT=9;UNTIL=20280531")
