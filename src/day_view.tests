@@ -1,4 +1,5 @@
-import ./helpers { calendar, office }
+import zone
+import ./helpers { calendar, office, utc }
 import ./screens { Screen, down, escape, left, right, up }
 
 // The day of the next budget meeting.
@@ -62,4 +63,44 @@ test "on a crowded day, each event can be brought into view" {
     expect screen.selection().starts_with("┌ #{at.zero_pad(2)}")
     screen.press(down)
   }
+}
+
+test "a narrow screen still counts every event that's out of view" {
+  events = List.filled_by(6, at => "UID:{at} DTSTART:20270107T{10 + at / 3 * 9}0000 DURATION:PT1H")
+  var screen = Screen.new(calendar(events.map(event => event[..])), (30, 12))
+  screen.press("\r\r")
+  expect screen.rows()[7] == "5 more"
+}
+
+type Quarter = Int where 0 <= it <= 12
+type Crowd = List<(Quarter, Quarter)> where 1 <= it.size <= 10
+type Columns = Int where 30 <= it <= 120
+type Rows = Int where 12 <= it <= 30
+
+test "each event of a day is on the screen or counted as out of view, and can be chosen" (
+  crowd: Crowd,
+  columns: Columns,
+  rows: Rows,
+) {
+  events = List.filled_by(crowd.size, at => {
+    start = zone.format("%Y%m%dT%H%M%S", utc("2027-01-07 08:00") + 15m * crowd[at].0)
+    "SUMMARY:#{at} DTSTART:{start} DURATION:PT{15 * crowd[at].1}M"
+  })
+
+  var screen = Screen.new(calendar(events.map(event => event[..])), (columns, rows))
+  screen.press("\r\r{up.repeat(crowd.size)}")
+  var chosen = Set<Text>()
+  for _ in crowd {
+    // The timeline is between the heading and the details, and ends with what's out of view.
+    timeline = screen.rows()[2..rows - 4]
+    hidden = timeline[timeline.size - 1].words().filter_map(word => word.to_int()).sum()
+    expect timeline.sum(row => row.count("#")) + hidden == crowd.size
+    chosen.add(
+      screen.selection().words().first_where(word => word.starts_with("#"))
+        else panic("none is chosen")
+    )
+    screen.press(down)
+  }
+
+  expect chosen.size == crowd.size
 }

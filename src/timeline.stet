@@ -53,7 +53,11 @@ pub fn draw(edit frame: Frame, agenda: Agenda, selected: Size, local: Zone) {
   notes = [(above, "above"), (below, "below"), (beside, "to the side")]
     .filter(((count, _)) => count > 0)
     .map(((count, side)) => "{count.with_commas()} more {side}")
-  frame.put(label_width, height, notes.join(", "), styles.warning)
+    .join(", ")
+
+  // A note that was cut off would leave events unmentioned.
+  note = if notes.size <= width { notes } else { "{(above + below + beside).with_commas()} more" }
+  frame.put(label_width, height, note, styles.warning)
 }
 
 fn draw_row(edit frame: Frame, at: Int, row: Row, local: Zone) {
