@@ -76,7 +76,6 @@ pub fn Loader.add_file(edit self, name: Str, contents: [u8]) {
   @reader.begin_file(document)
   for problem in document.problems { @problems.push(FileProblem { file, problem }) }
   for at, block in document.blocks {
-    invariant @problems.size >= old @problems.size + document.problems.size
     invariant @problems.size > old @problems.size or every done in document.blocks[..at] {
       done.name != "VEVENT" or has_event(@groups, file, done)
     }

@@ -197,9 +197,8 @@ fn cancel_all(edit series: Series, dates: [WallTime]) {
   claim identical(series.plan, old series.plan)
   claim every original: WallTime { is_canceled_from(series, old series, original, dates) }
 
-  for at, original in dates {
+  for original in dates {
     invariant identical(series.plan, old series.plan)
-    invariant every other: WallTime { is_canceled_from(series, old series, other, dates[..at]) }
 
     series.cancel(original)
   }

@@ -164,7 +164,6 @@ fn Reader.add_property(edit self, property: Property, edit event: Event) {
       }
     }
     "EXDATE" => for at, item in property.items() {
-      invariant @problems.size >= old @problems.size
       invariant if @problems.is_empty() {
         event.canceled_dates.size == old event.canceled_dates.size + at
       }
@@ -174,7 +173,6 @@ fn Reader.add_property(edit self, property: Property, edit event: Event) {
       }
     }
     "RDATE" => for at, item in property.items() {
-      invariant @problems.size >= old @problems.size
       invariant if @problems.is_empty() {
         event.added_dates.size == old event.added_dates.size + at
       }

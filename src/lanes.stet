@@ -29,12 +29,16 @@ pub fn arrange(extents: [Extent]) -> List<Slot> {
   }
 
   var slots = List<Slot>(), group_start = 0, group_bottom = 0
+
+  // So once an event starts below a group, all of the later ones do.
   prove every j in 0..extents.size {
     every i in 0..j { extents[i].top <= extents[j].top }
   }
 
   for at, extent in extents {
     invariant slots.size == group_start and group_start <= at
+
+    // The last event always closes its group.
     invariant at < extents.size or group_start == at
     invariant every i in 0..at { extents[i].bottom <= group_bottom }
     invariant every slot in slots { slot.lane < slot.lane_count }

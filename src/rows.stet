@@ -42,7 +42,6 @@ pub fn rows_and_extents(spans: [Span], day: Span, office_hours: Span) -> (List<R
   }
 
   all_day_count = spans.partition_point(span => span.is_all_day)
-  prove every at, span in spans { span.is_all_day == (at < all_day_count) }
   timed = spans[all_day_count..].map(span => clipped(span, day))
   marks = row_starts(timed, day, office_hours)
   extents = List.filled_by(spans.size, at => {

@@ -80,7 +80,6 @@ fn Schedule.last_of(self, count: Positive) -> DayNumber {
     invariant @has(day) and @count_before(day + 1) == found
 
     next = @first_from(day + 1) else break
-    proof range_list_join(@first, day + 1, next)
     prove @count_before(next) == found
     day = next
   }
@@ -137,5 +136,4 @@ pub proof fn no_more_days(part: Schedule, whole: Schedule) {
   claim part.day_count() <= whole.day_count()
 
   range_list_join(whole.first, part.last + 1, whole.last + 1)
-  prove part.day_count() == whole.count_before(part.last + 1)
 }

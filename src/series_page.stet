@@ -70,7 +70,6 @@ pub fn SeriesPage.visible(self, series: Series, rows: Size) -> List<Position> {
   spec selected_at = min(earlier.size, rows - 1 - later.size)
   shown = earlier.first_items(rows - 1 - later.size).reversed() + [@selected] + later
   prove shown[selected_at] == @selected and every at in 0..selected_at { shown[at] < @selected }
-  prove shown.find(@selected) == selected_at
   shown
 }
 

@@ -143,13 +143,7 @@ fn last_day_starting_by(end: Moment, start: WallTime, zone: Zone) -> Int {
   }
 
   var last = utc_day(end) + max_days_from_utc
-  while WallTime { ..start, day: last }.moment_in(zone) > end {
-    invariant every day: DayNumber {
-      day <= last or WallTime { ..start, day }.moment_in(zone) > end
-    }
-
-    last -= 1
-  }
+  while WallTime { ..start, day: last }.moment_in(zone) > end { last -= 1 }
 
   last
 }
