@@ -4,6 +4,7 @@
 - SPEC.md doesn't say what "total hours" covers. A series shows its hours so far and, if it ends, its hours still to come. A day shows the hours that fall within it, and overlapping events each count in full. All-day events add no hours.
 - SPEC.md doesn't name a file format. The program reads iCalendar (.ics), which is what calendar apps export.
 - Should a change to "this and all later dates" (RANGE=THISANDFUTURE) be followed? Today it changes only its first date, and is reported as a problem, so later dates and their hours may be wrong. Exports usually split the series in two instead, which is shown as two series.
+- Should a property with an unknown name be reported? Today it's ignored, since exports have many that don't matter here. So rule 6 doesn't cover damage that leaves a valid calendar: a misspelled or missing EXDATE leaves its date held, and a change that has lost its RECURRENCE-ID is read as a copy of the whole series.
 
 ## Rules that must always hold
 1. A meeting that was moved appears once, at its new time.
@@ -30,8 +31,10 @@ Dates
 - A day has rows from 08:00 to 18:00, and beyond those wherever it has events.
 
 Files
-- Events with the same UID are one series, in whichever files they are. The newest copy wins, by SEQUENCE, then by when it was modified or exported, and then by coming later. A change from an earlier export is dropped if the series no longer has its date.
+- Events with the same UID are one series, in whichever files they are. The newest copy wins, by SEQUENCE, then by when it was modified or exported, and then by coming later. One that doesn't say when it was modified ties with any time. A change from an earlier export is dropped if the series no longer has its date.
 - A file that's missing or isn't a calendar stops the program with exit code 1. Other damage is listed as a problem, and the rest is loaded. An event with no readable start, or that's cut short, is left out.
 - A rule that can't be followed exactly (hourly or finer, several times a day, BYWEEKNO or BYYEARDAY) is reported, and its repeats aren't shown. EXRULE and a second RRULE are reported and ignored.
+- If an event gives two different starts, ends, titles or the like, the first is used and the second is reported. A rule that gives a part two values can't be followed.
+- These are reported and ignored: a STATUS or a METHOD that isn't known, a start that's outside any event or to-do, and a change's own RRULE, EXDATE or RDATE, unless its series has the same.
 - A time zone that's neither known nor defined in the file is reported, and the user's is used.
 - Files are read as UTF-8, and other bytes show as �. To-dos, journal entries, alarms and descriptions aren't shown.

@@ -18,14 +18,28 @@ Outside the search, Esc goes back and `q` quits. If part of a file couldn't be r
 It follows daily, weekly, monthly and yearly rules, and the time zones that a file names or defines. [NOTES.md](NOTES.md) has the finer rules, and what it can't follow.
 
 ## What's proved
-- Stepping through a series, forward or back, always reaches its nearest other date, so none is repeated or missed. A series with no end has every later day that its rule falls on, through the year 9999.
-- Once a move has been matched to its date, that date is listed once, at its new time, and the other dates stay where they were.
-- A date that's marked as canceled adds nothing to a total of hours. "Last held" and "Next" are the nearest dates that aren't canceled.
-- A plain monthly rule (one with no BY parts) falls only on the day of the month that it began on, so the 31st skips shorter months.
-- Within a group of overlapping events, two that share a row never get the same lane.
+Each of these is about calls that return, and takes as given which moment a clock time stands for in its zone.
 
-## What's only tested
-- Reading the files, time zones, and matching each move or cancellation to its date.
-- Which days the other rules fall on, and where a count or an end date stops them. Some of those tests compare with dates from Python's dateutil.
-- Gathering the dates that go into a total or a day, and turning a day's times into rows and groups.
-- The search, the wording of rules, and all of the screens. test/run.stet types into the built program with 100,000 events loaded.
+**Browsing.** The rows of a series are its dates in order, with none repeated or left out between them, and they fill the screen unless the whole series fits. An arrow key goes to the very next date, and a page key passes over no date unseen. A series with no end has every later day that its rule falls on, through the year 9999.
+- How far a page or a year jumps is only tested.
+
+**The 31st.** After its first date, a monthly series falls only on its day of the month, whether it names that day (BYMONTHDAY=31) or leaves it to its start, and however it ends. Unless it has BYSETPOS, it falls in each of its months that has the day. A COUNT or an UNTIL stops a rule's days no sooner and no later than it says.
+- Which days the other rules fall on is only tested, partly against Python's dateutil. So are the last day of an UNTIL that isn't in UTC, and that a series gets its event's COUNT and UNTIL.
+
+**Moves and deletions.** No date is listed twice. A change that gives the day of one of the rule's dates, or its exact start on any clock, puts that date at its new time, unless a change that's as new does so instead. Such changes add no date to a series that has no RDATE, and the other dates stay where they were. A deletion that's written in those ways cancels its date, wherever that was moved to.
+- The looser matches are only tested: another time on the day, midnight for a day, a time for an all-day series, and an added date (but for deleting its day). So are a moved date's length, that nothing else gets canceled, and gathering events into series by their UID.
+
+**Hours.** A series' totals count each date that browsing lists exactly once, at its whole length, as so far or to come. A day's totals count the part of each event that's within it. A canceled or all-day date adds no hours. "Last held" and "Next" are the nearest dates that aren't canceled.
+
+**A day.** It has each date of each series that touches it exactly once, starting on the row for its time. Timed events that overlap share a row, events that share a row get different lanes, and those lanes have no column in common. The chosen event's lane is always in view.
+- Scrolling up and down, and drawing the blocks, are only tested.
+
+**Problems.** If a file adds no problem to the list, then each event that was found in it is kept, with a rule, an end and a RECURRENCE-ID if it gives them, and as many deleted and added dates as it gives. A problem that's found while the files are read stays on the list.
+- Splitting a file into lines and events, reading each value rightly and noticing other damage are only tested. Those tests damage a sample in every place, and account for each line of drawn files.
+
+## What else is only tested
+- Time zones, the search, the wording of rules, and what the screens do with the proved dates and totals.
+- src/exports.tests writes drawn moves and deletions in five ways, around changes of the clocks, and checks the dates, hours, days and screen that come of them.
+- test/run.stet types into the built program with 100,000 events loaded.
+
+The program isn't proved free of panics. Some indexes and ranges, such as that an event doesn't end before it starts, are checked at run time.
