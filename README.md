@@ -20,14 +20,14 @@ It follows daily, weekly, monthly and yearly rules, and the time zones that a fi
 ## What's proved
 Each of these is about calls that return, and takes as given which moment a clock time stands for in its zone.
 
-**Browsing.** The rows of a series are its dates in order, with none repeated or left out between them, and they fill the screen unless the whole series fits. An arrow key goes to the very next date, and a page key passes over no date unseen. A series with no end has every later day that its rule falls on, through the year 9999.
+**Browsing.** The rows of a series are its dates in order, with none repeated or left out between them, and they fill the screen unless the whole series fits. ↑ and ↓ go to the very next date, and a page key passes over no date unseen. A series with no end has every later day that its rule falls on, through the year 9999.
 - How far a page or a year jumps is only tested.
 
-**The 31st.** After its first date, a monthly series falls only on its day of the month, whether it names that day (BYMONTHDAY=31) or leaves it to its start, and however it ends. Unless it has BYSETPOS, it falls in each of its months that has the day. A COUNT or an UNTIL stops a rule's days no sooner and no later than it says.
+**The 31st.** After its first date, a monthly series with no BYDAY falls only on its day of the month, whether it names that day (BYMONTHDAY=31) or leaves it to its start, and however it ends. Unless it has BYSETPOS, it falls in each of its months that has the day. A COUNT or an UNTIL stops a rule's days no sooner and no later than it says.
 - Which days the other rules fall on is only tested, partly against Python's dateutil. So are the last day of an UNTIL that isn't in UTC, and that a series gets its event's COUNT and UNTIL.
 
 **Moves and deletions.** No date is listed twice. A change that gives the day of one of the rule's dates, or its exact start on any clock, puts that date at its new time, unless a change that's as new does so instead. Such changes add no date to a series that has no RDATE, and the other dates stay where they were. A deletion that's written in those ways cancels its date, wherever that was moved to.
-- The looser matches are only tested: another time on the day, midnight for a day, a time for an all-day series, and an added date (but for deleting its day). So are a moved date's length, that nothing else gets canceled, and gathering events into series by their UID.
+- The looser matches are only tested: another time on the day, midnight for a day, a time for an all-day series, a moment at which two dates start, and an added date (but for deleting its day). So are a moved date's length, that nothing else gets canceled, and gathering events into series by their UID.
 
 **Hours.** A series' totals count each date that browsing lists exactly once, at its whole length, as so far or to come. A day's totals count the part of each event that's within it. A canceled or all-day date adds no hours. "Last held" and "Next" are the nearest dates that aren't canceled.
 
