@@ -68,3 +68,14 @@ pub fn archive_of(contents: [u8], zone: Str = "UTC") -> Archive {
   loader.add_file("test.ics", contents)
   loader.finish(today())
 }
+
+// A calendar file that was sent as a message, such as an invitation or a reply to one.
+pub fn message(method: Str, events: [Str]) -> Text {
+  calendar(events).replace("BEGIN:VCALENDAR", "BEGIN:VCALENDAR\r\nMETHOD:{method}")
+}
+
+pub fn archive_of_files(files: [Text]) -> Archive {
+  var loader = Loader.new(Zone.new_utc())
+  for contents in files { loader.add_file("test.ics", contents) }
+  loader.finish(today())
+}

@@ -1,0 +1,12 @@
+// Loads an export together with the messages that were mailed about its meetings.
+import ./helpers { archive_of_files, calendar, listing, message }
+
+const budget = "UID:1 SUMMARY:Budget SEQUENCE:1 DTSTART:20270105T100000Z RRULE:FREQ=WEEKLY;COUNT=3"
+
+test "a time that a guest only proposed doesn't move the meeting" {
+  proposal = message("COUNTER", ["UID:1 RECURRENCE-ID:20270112T100000Z DTSTART:20270114T100000Z"])
+  archive = archive_of_files([calendar([budget]), proposal])
+  expect listing(archive.entries[0].series) == ["01-05 10:00", "01-12 10:00", "01-19 10:00"]
+  expect archive.problems.map(found => found.problem.message)
+    == ["This program doesn't follow a COUNTER message, so the event is left out."]
+}
