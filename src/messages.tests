@@ -10,3 +10,21 @@ test "a time that a guest only proposed doesn't move the meeting" {
   expect archive.problems.map(found => found.problem.message)
     == ["This program doesn't follow a COUNTER message, so the event is left out."]
 }
+
+type Sequence = Int where 0 <= it <= 2
+
+test "a message that isn't an invitation or a cancellation is reported, and changes nothing" (
+  sequence: Sequence,
+  is_first: Bool,
+) {
+  for method in ["REPLY", "COUNTER", "DECLINECOUNTER", "REFRESH", "add"] {
+    for detail in ["STATUS:CANCELLED", "RRULE:FREQ=DAILY", "RECURRENCE-ID:20270112T100000Z"] {
+      event = "UID:1 SEQUENCE:{sequence} DTSTART:20270114T100000Z {detail}"
+      var files = [calendar([budget]), message(method, [event])]
+      if is_first { files.reverse() }
+      archive = archive_of_files(files)
+      expect listing(archive.entries[0].series) == ["01-05 10:00", "01-12 10:00", "01-19 10:00"]
+      expect archive.problems.size == 1
+    }
+  }
+}
