@@ -3,7 +3,7 @@ import text_search
 import unicode
 import zone { Zone }
 import ./assemble { Source, assemble, newest_copy }
-import ./event { Event, Reader, identity, is_read_in_full }
+import ./event { Event, Method, Reader, identity, is_read_in_full }
 import ./history
 import ./ics { Block, Document, Problem }
 import ./series { Series }
@@ -81,7 +81,7 @@ pub fn Loader.add_file(edit self, name: Str, contents: [u8]) {
     }
 
     if block.name == "VEVENT" {
-      @add_event(file, block, is_in_cancellation(document, block))
+      @add_event(file, block, method_around(document, block))
     } else {
       for problem in problems_outside_events(block) {
         @problems.push(FileProblem { file, problem })
@@ -95,18 +95,13 @@ const blocks_with_starts: [Str; 7] = [
   "STANDARD", "DAYLIGHT", "VTODO", "VJOURNAL", "VFREEBUSY", "VAVAILABILITY", "AVAILABLE",
 ]
 
-// RFC 5546, 1.4
-const methods: [Str; 8] = [
-  "PUBLISH", "REQUEST", "REPLY", "ADD", "CANCEL", "REFRESH", "COUNTER", "DECLINECOUNTER",
-]
-
 // What may be left of an event, or of a notice that it's canceled.
 fn problems_outside_events(block: Block) -> List<Problem> {
   block.properties.filter_map(property => {
     reason = match property.name {
       "DTSTART" if not blocks_with_starts.has(block.name) =>
         "This start is in {block.name} and not in an event"
-      "METHOD" if not methods.has(property.keyword()) => "\"{property.value}\" isn't a method"
+      "METHOD" if Method.of(property) is none => "\"{property.value}\" isn't a method"
       else => return none
     }
 
@@ -114,24 +109,25 @@ fn problems_outside_events(block: Block) -> List<Problem> {
   })
 }
 
-// Whether the calendar around the event is a notice that it's canceled.
-fn is_in_cancellation(document: Document, block: Block) -> Bool {
-  block.parent is some(parent) and document.blocks[parent].find("METHOD")?.keyword() == "CANCEL"
+// A calendar is a plain export unless it says otherwise.
+fn method_around(document: Document, block: Block) -> Method {
+  parent = block.parent else return :publish
+  property = document.blocks[parent].find("METHOD") else return :publish
+  Method.of(property) else :publish
 }
 
-fn Loader.add_event(edit self, file: Size, block: Block, is_canceled: Bool) {
+fn Loader.add_event(edit self, file: Size, block: Block, method: Method) {
   claim @problems.size > old @problems.size
     or (@problems.size == old @problems.size and has_event(@groups, file, block))
   claim every key, group in old @groups {
     @groups.get(key) is some(now) and group.sources.is_prefix_of(now.sources)
   }
 
-  (found, problems) = @reader.read_event(block)
+  (found, problems) = @reader.read_event(block, method)
   for problem in problems { @problems.push(FileProblem { file, problem }) }
   edit group = @groups.get_or_insert(identity(block), Group {})
   if block.is_damaged or not problems.is_empty() { group.has_problems = true }
-  var event = found else return
-  if is_canceled { event.is_canceled = true }
+  event = found else return
   group.sources.push(Source { file, event })
 }
 

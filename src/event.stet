@@ -18,6 +18,13 @@ pub fn Time.is_like(self, other: Time) -> Bool { @wall == other.wall and @basis 
 // The length is none if it's the event's usual one.
 pub data AddedDate { start: Time, length: Length? = none }
 
+// What a calendar was sent for (RFC 5546, 1.4).
+pub type Method = publish | request | cancel | add | reply | refresh | counter | declinecounter
+
+pub fn Method.of(property: Property) -> Method? {
+  Method.from_name(property.keyword().lower_ascii())
+}
+
 // Of two copies of an event, the greater revision is the newer.
 pub data Revision { sequence: Int, modified: WallTime? }
 
@@ -57,11 +64,15 @@ pub fn Reader.begin_file(edit self, document: Document) { @zones.begin_file(docu
 
 // Reads as much as it can, and reports the rest. There's no event if it has no start, or if it's
 // cut short, since the missing part might have canceled it.
-pub fn Reader.read_event(edit self, block: Block) -> (Event?, List<Problem>) {
+pub fn Reader.read_event(
+  edit self,
+  block: Block,
+  method: Method = :publish,
+) -> (Event?, List<Problem>) {
   // **Nothing is silently dropped.** With no problem to show, the event has been read in full.
   claim if result.1.is_empty() { result.0 is some(event) and is_read_in_full(event, block) }
 
-  event = some(@event(block)) catch e {
+  event = some(@event(block, method)) catch e {
     @problems.push(Problem { line: block.line, message: "{e.reason}, so the event is left out." })
     none
   }
@@ -93,10 +104,16 @@ fn Reader.report(edit self, property: Property, reason: Str, outcome: Str) {
   @problems.push(Problem { line: property.line, message: "{reason}, so {outcome}." })
 }
 
-fn Reader.event(edit self, block: Block) -> Event {
+fn Reader.event(edit self, block: Block, method: Method) -> Event {
   claim if succeeds and @problems.is_empty() { is_read_in_full(result, block) }
 
   if not block.is_complete { fail Unreadable { reason: "Its end is missing" } }
+
+  // The others give only part of an event, or a time that nobody has agreed to.
+  if method is not :publish | :request | :cancel {
+    fail Unreadable { reason: "This program doesn't follow a {method.name.upper_ascii()} message" }
+  }
+
   start = block.find("DTSTART")
     else block.find("RECURRENCE-ID")
     else fail Unreadable { reason: "It has no start" }
@@ -106,7 +123,8 @@ fn Reader.event(edit self, block: Block) -> Event {
     start: @time(start, start.value),
     title: block.find("SUMMARY")?.text(),
     place: block.find("LOCATION")?.text(),
-    is_canceled: block.find("STATUS")?.keyword() is some("CANCELLED" | "CANCELED"),
+    is_canceled: method is :cancel
+      or block.find("STATUS")?.keyword() is some("CANCELLED" | "CANCELED"),
   }
 
   // Outlook may write an all-day event as one that starts at midnight.
