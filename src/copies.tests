@@ -12,3 +12,20 @@ test "the later export wins, even if deleting a date didn't count as modifying t
     calendar(["{unmodified} DTSTAMP:20261201T000000Z"]),
   ]) == ["01-05 10:00 canceled", "01-12 10:00", "01-19 10:00"]
 }
+
+type Age = Int where 1 <= it <= 2
+
+test "the newest copy or change wins: by SEQUENCE, modification, export and then order" (
+  ages: [(Age, Age, Age); 3],
+  is_change: Bool,
+) {
+  id = if is_change { "UID:1 RECURRENCE-ID:20270105T100000Z" } else { "UID:1" }
+  files = List.filled_by(3, at => {
+    (sequence, modified, exported) = ages[at]
+    stamps = "LAST-MODIFIED:2026110{modified}T000000Z DTSTAMP:2026120{exported}T000000Z"
+    calendar(["{id} SEQUENCE:{sequence} {stamps} DTSTART:2027011{at}T100000Z"])
+  })
+
+  (_, newest) = List.filled_by(3, at => (ages[at], at)).sorted()[2]
+  expect dates_in(files).map(date => Text(date[..5])) == ["01-1{newest}"]
+}
