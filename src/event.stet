@@ -25,8 +25,13 @@ pub fn Method.of(property: Property) -> Method? {
   Method.from_name(property.keyword().lower_ascii())
 }
 
+// When a copy was last edited, and when it was exported. If it gives only one, that stands for
+// both.
+pub data Modified { edited: WallTime, exported: WallTime }
+pub Modified is Ordered
+
 // Of two copies of an event, the greater revision is the newer.
-pub data Revision { sequence: Int, modified: WallTime? }
+pub data Revision { sequence: Int, modified: Modified? }
 
 // What's optional here is what a change may leave out, to keep what its series has.
 pub data Event {
@@ -223,13 +228,18 @@ fn Reader.revision(edit self, block: Block) -> Revision {
     }
   }
 
-  property = block.find("LAST-MODIFIED") else block.find("DTSTAMP") else return revision
-  revision.modified = parse_stamp(property.value).wall catch e {
-    @report(property, e.reason, "it's ignored")
-    return revision
-  }
-
+  exported = @stamp(block, "DTSTAMP")
+  edited = @stamp(block, "LAST-MODIFIED") else exported else return revision
+  revision.modified = Modified { edited, exported: exported else edited }
   revision
+}
+
+fn Reader.stamp(edit self, block: Block, name: Str) -> WallTime? {
+  property = try block.find(name)
+  some(parse_stamp(property.value).wall) catch e {
+    @report(property, e.reason, "it's ignored")
+    none
+  }
 }
 
 fn Reader.time(edit self, property: Property, text: Str) -> Time {
