@@ -29,3 +29,13 @@ test "the newest copy or change wins: by SEQUENCE, modification, export and then
   (_, newest) = List.filled_by(3, at => (ages[at], at)).sorted()[2]
   expect dates_in(files).map(date => Text(date[..5])) == ["01-1{newest}"]
 }
+
+test "someone who was invited to one date sees its latest title and place" {
+  id = "UID:1 RECURRENCE-ID:20270112T100000Z DTSTART:20270112T100000Z"
+  archive = archive_of_files([
+    calendar(["{id} SUMMARY:Draft LOCATION:Attic"]),
+    calendar(["{id} SUMMARY:Final LOCATION:Cellar SEQUENCE:1"]),
+  ])
+  details = archive.entries[0].series.plan.details
+  expect details.title == "Final" and details.place == "Cellar"
+}
