@@ -39,3 +39,19 @@ test "someone who was invited to one date sees its latest title and place" {
   details = archive.entries[0].series.plan.details
   expect details.title == "Final" and details.place == "Cellar"
 }
+
+test "a copy or a change that's been replaced leaves no trace" (is_change: Bool, is_first: Bool) {
+  id = if is_change { "UID:1 RECURRENCE-ID:20270105T100000Z" } else { "UID:1" }
+  newer = calendar(["{id} SEQUENCE:1 DTSTART:20270107T100000Z"])
+  alone = archive_of_files([newer]).entries[0]
+  for detail in [
+    "SUMMARY:Draft", "LOCATION:Attic", "ATTENDEE:mailto:a@example.com", "DURATION:PT1H",
+  ] {
+    var files = [newer, calendar(["{id} DTSTART:20270106T100000Z {detail}"])]
+    if is_first { files.reverse() }
+    both = archive_of_files(files).entries[0]
+    expect both.search_text == alone.search_text
+    expect both.series.occurrence(both.series.first())
+      == alone.series.occurrence(alone.series.first())
+  }
+}
