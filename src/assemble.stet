@@ -123,7 +123,7 @@ pub fn assemble(sources: [Source]) -> Series {
   claim if newest_copy(sources) is some(whole) { is_planned_by(result.plan.schedule, whole.event) }
 
   main = newest_copy(sources)
-  base = if main is some(whole) { whole.event } else { stand_in(sources[0].event) }
+  base = if main is some(whole) { whole.event } else { stand_in(sources) }
   var series = unchanged_series(base)
   apply_changes(edit series, sources, main)
 
@@ -204,8 +204,14 @@ fn cancel_all(edit series: Series, dates: [WallTime]) {
   }
 }
 
-// The one date that a change replaces, in place of a series that's missing.
-fn stand_in(change: Event) -> Event {
+// The one date that the newest change replaces, in place of a series that's missing.
+fn stand_in(changes: [Source]) -> Event {
+  var newest = Newest { index: 0, revision: changes[0].event.revision }
+  for index, source in changes {
+    newest = newest.or_later(Newest { index, revision: source.event.revision })
+  }
+
+  change = changes[newest.index].event
   start = change.replaces else panic("only a change has no series")
   Event {
     ..change,
