@@ -119,3 +119,19 @@ test "a change's own repeats are reported, unless they're copied from its series
   expect listing(archive_of(calendar([change])).entries[0].series) == ["01-02 00:00 moved"]
   expect messages(calendar([change, "{whole} {own}"])) == []
 }
+
+// A calendar with a zone of its own, and a meeting at 10:00 there.
+fn branch_office(number: Int, hours_ahead: Int) -> Text {
+  offset = "+{hours_ahead.zero_pad(2)}00"
+  zone = "BEGIN:VTIMEZONE TZID:Custom BEGIN:STANDARD DTSTART:16010101T000000 "
+    + "TZOFFSETFROM:{offset} TZOFFSETTO:{offset} END:STANDARD END:VTIMEZONE END:VCALENDAR "
+  calendar(["SUMMARY:#{number}# DTSTART;TZID=Custom:20270112T100000"])
+    .replace("END:VCALENDAR", zone.replace(" ", "\r\n"))
+}
+
+fn Archive.dates_of(self, query: Str) -> List<Text> { listing(@entries[@search(query)[0]].series) }
+
+test "two calendars in one file may mean different zones by one name" {
+  archive = archive_of(branch_office(0, 1) + branch_office(1, 9))
+  expect archive.dates_of("#0#") == ["01-12 09:00"] and archive.dates_of("#1#") == ["01-12 01:00"]
+}
