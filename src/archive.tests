@@ -135,3 +135,12 @@ test "two calendars in one file may mean different zones by one name" {
   archive = archive_of(branch_office(0, 1) + branch_office(1, 9))
   expect archive.dates_of("#0#") == ["01-12 09:00"] and archive.dates_of("#1#") == ["01-12 01:00"]
 }
+
+type HoursAhead = Int where 0 <= it <= 10
+
+test "each calendar keeps its own zone, whatever else is in its file" (offsets: [HoursAhead; 4]) {
+  archive = archive_of(List.filled_by(4, at => branch_office(at, offsets[at])).join(""))
+  for at, ahead in offsets {
+    expect archive.dates_of("#{at}#") == ["01-12 {(10 - ahead).zero_pad(2)}:00"]
+  }
+}
