@@ -80,6 +80,7 @@ pub fn Loader.add_file(edit self, name: Str, contents: [u8]) {
       done.name != "VEVENT" or has_event(@groups, file, done)
     }
 
+    if block.name == "VCALENDAR" { @reader.begin_calendar(at) }
     if block.name == "VEVENT" {
       @add_event(file, block, method_around(document, block))
     } else {

@@ -66,6 +66,7 @@ pub type Reader { zones: Zones, problems: List<Problem> = [] }
 pub fn Reader.new(take local: Zone) -> Reader { Reader { zones: Zones.new(local) } }
 
 pub fn Reader.begin_file(edit self, document: Document) { @zones.begin_file(document) }
+pub fn Reader.begin_calendar(edit self, index: Size) { @zones.begin_calendar(index) }
 
 // Reads as much as it can, and reports the rest. There's no event if it has no start, or if it's
 // cut short, since the missing part might have canceled it.

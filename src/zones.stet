@@ -8,12 +8,17 @@ import ./wall { WallTime }
 
 type Answer = found(Frozen<Zone>) | refused(Unreadable)
 
+// The STANDARD and DAYLIGHT parts of each zone, by its name.
+type Definitions = Map<Text, List<Block>>
+
 // Working out a zone's clock changes takes a while, and exports repeat the same definitions, so
 // `built` keeps them from one file to the next.
 pub type Zones {
   pub readonly local: Frozen<Zone>,
   pub readonly utc: Frozen<Zone>,
-  definitions: Map<Text, List<Block>> = Map(),
+  definitions: Definitions = Map(),
+  // Those of each of the file's calendars, by the index of its block.
+  by_calendar: Map<Size, Definitions> = Map(),
   by_name: Map<Text, Answer> = Map(),
   built: Map<Text, Frozen<Zone>> = Map(),
 }
@@ -33,8 +38,22 @@ pub fn Zones.begin_file(edit self, document: Document) {
   }
 
   @definitions.clear()
+  @by_calendar.clear()
   for parent, blocks in parts {
-    if document.blocks[parent].find("TZID") is some(name) { @definitions[name.text()] = blocks }
+    name = document.blocks[parent].find("TZID")?.text() else continue
+    @definitions[name] = blocks
+    if document.blocks[parent].parent is some(calendar) {
+      @by_calendar.get_or_insert(calendar, Map())[name] = blocks
+    }
+  }
+}
+
+// A calendar's own definitions come before those of the file's other calendars.
+pub fn Zones.begin_calendar(edit self, calendar: Size) {
+  own = @by_calendar.swap_remove(calendar) else return
+  for name, blocks in own {
+    @definitions[name] = blocks
+    _ = @by_name.swap_remove(name)
   }
 }
 
