@@ -144,3 +144,8 @@ test "each calendar keeps its own zone, whatever else is in its file" (offsets: 
     expect archive.dates_of("#{at}#") == ["01-12 {(10 - ahead).zero_pad(2)}:00"]
   }
 }
+
+test "a guest is found by name, even if the organizer's line has only the address" {
+  guests = "ORGANIZER:mailto:a@example.com ATTENDEE;CN=Lee:mailto:a@example.com"
+  expect archive_of(calendar(["DTSTART:20270101 {guests}"])).search("lee") == [0]
+}
