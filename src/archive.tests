@@ -149,3 +149,21 @@ test "a guest is found by name, even if the organizer's line has only the addres
   guests = "ORGANIZER:mailto:a@example.com ATTENDEE;CN=Lee:mailto:a@example.com"
   expect archive_of(calendar(["DTSTART:20270101 {guests}"])).search("lee") == [0]
 }
+
+type Person = ann | bob
+data Mention { name: Person?, address: Person, has_scheme: Bool }
+
+test "each name and address of a guest finds the event, and no other does" (
+  mentions: List<Mention>,
+) {
+  lines = mentions.map(it => {
+    name = if it.name is some(person) { ";CN=Dr.{person.name}" } else { "" }
+    "ATTENDEE{name}:{if it.has_scheme { "mailto:" } else { "" }}{it.address.name}@example.com"
+  })
+
+  archive = archive_of(calendar(["DTSTART:20270101 {lines.join(" ")}"]))
+  for person in Person.all {
+    expect archive.search("dr.{person.name}").has(0) == mentions.any(it => it.name == person)
+    expect archive.search("{person.name}@").has(0) == mentions.any(it => it.address == person)
+  }
+}
