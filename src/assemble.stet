@@ -271,18 +271,30 @@ fn with_until_date(take recurrence: Recurrence) -> Recurrence {
 
 // What the event leaves out is taken from `usual`.
 fn details_of(event: Event, usual: Details) -> Details {
-  // The organizer is often listed again as an attendee.
-  var seen = Set<Text>(), guests = List<Guest>()
-  for guest in event.guests {
-    key = if guest.address.is_empty() { guest.name } else { guest.address.lower_ascii() }
-    if not key.is_empty() and seen.add(key) { guests.push(guest) }
-  }
-
+  guests = distinct_guests(event.guests)
   Details {
     title: event.title else usual.title,
     place: event.place else usual.place,
     guests: if guests.is_empty() { usual.guests } else { guests },
   }
+}
+
+// The organizer is often listed again as an attendee, and may be named only once.
+fn distinct_guests(listed: [Guest]) -> List<Guest> {
+  named = Set.of(listed.filter(has_name).map(guest => guest.address.lower_ascii()))
+  var seen = Set<(Text, Text)>(), guests = List<Guest>()
+  for guest in listed {
+    address = guest.address.lower_ascii()
+    if not has_name(guest) and (address.is_empty() or named.has(address)) { continue }
+    if seen.add((if has_name(guest) { guest.name } else { "" }, address)) { guests.push(guest) }
+  }
+
+  guests
+}
+
+// Some apps give the address again in place of a name.
+fn has_name(guest: Guest) -> Bool {
+  not guest.name.is_empty() and not guest.name.equals_no_case_ascii(guest.address)
 }
 
 fn exception_of(change: Event, plan: Plan) -> Exception {

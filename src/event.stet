@@ -295,7 +295,7 @@ fn guest_of(property: Property) -> Guest {
   address = if value.lower_ascii().starts_with("mailto:") {
     value["mailto:".size..]
   } else {
-    property.parameter("EMAIL") else ""
+    property.parameter("EMAIL") else if value.has('@') { value } else { "" }
   }
 
   Guest { name: property.parameter("CN") else "", address }
