@@ -1,4 +1,6 @@
-import ./helpers { archive_of, calendar, office }
+import zone { Offset, Zone }
+import ./archive { Loader }
+import ./helpers { archive_of, calendar, office, utc }
 
 fn agenda_of(contents: [u8], date: Str, zone: Str = "UTC") -> Agenda {
   Agenda.new(archive_of(contents, zone), Date.parse(date) else panic("not a date"))
@@ -71,4 +73,12 @@ test "events share rows exactly when they overlap" (times: List<(Minute, Minute)
         == (earlier.occurrence.span.end > later.occurrence.span.start)
     }
   }
+}
+
+test "a day opens even if its clocks skipped the whole morning" {
+  // As McMurdo's did on 1 January 1956, in the longer history that many systems have.
+  jump = (utc("1956-01-01 00:00"), Offset { seconds: 12 * 3600, name: "" })
+  var loader = Loader.new(Zone.from_changes(Offset { seconds: 0, name: "" }, [jump]))
+  loader.add_file("test.ics", calendar(["DTSTART:19560101T200000 DURATION:PT1H"]))
+  expect Agenda.new(loader.finish(jump.0), time.date(jump.0)).time() == 1h
 }
