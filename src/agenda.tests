@@ -82,3 +82,17 @@ test "a day opens even if its clocks skipped the whole morning" {
   loader.add_file("test.ics", calendar(["DTSTART:19560101T200000 DURATION:PT1H"]))
   expect Agenda.new(loader.finish(jump.0), time.date(jump.0)).time() == 1h
 }
+
+type Hour = Int where 0 <= it <= 72
+type Jump = Int where -48 <= it <= 48
+
+test "each day opens, whenever and however far the user's clocks jump" (hour: Hour, jump: Jump) {
+  from = utc("2027-01-05 00:00")
+  change = (from + 1h * hour, Offset { seconds: jump * 3600, name: "" })
+  var loader = Loader.new(Zone.from_changes(Offset { seconds: 0, name: "" }, [change]))
+  loader.add_file("test.ics", calendar(["DTSTART:20270101T000000Z DURATION:P20D"]))
+  archive = loader.finish(from)
+  for day in 0..5 {
+    expect Agenda.new(archive, time.date(from + 24h * day)).items.size == 1
+  }
+}
