@@ -1,5 +1,6 @@
 // Everything that's on one day, laid out in rows and lanes.
 import time { Date }
+import zone { Zone }
 import ./archive { Archive, Entry }
 import ./lanes { Extent, Slot, arrange }
 import ./occurrence { Occurrence, Position, Span }
@@ -19,7 +20,7 @@ const office_closes = 18 * 3600
 
 pub fn Agenda.new(archive: Archive, date: Date) -> Agenda {
   spec from = WallTime { day: date.day_number() }.moment_in(archive.zone)
-  spec to = WallTime { day: date.day_number() + 1 }.moment_in(archive.zone)
+  spec to = max(from, WallTime { day: date.day_number() + 1 }.moment_in(archive.zone))
 
   // **The whole day.** It has each date of each series that touches the day, exactly once.
   claim is_all_of(
@@ -57,15 +58,12 @@ pub fn Agenda.new(archive: Archive, date: Date) -> Agenda {
   }
 
   midnight = WallTime { day: date.day_number() }
-  day = Span {
-    start: midnight.moment_in(archive.zone),
-    end: midnight.plus_days(1).moment_in(archive.zone),
-  }
-
-  office_hours = Span {
-    start: WallTime { ..midnight, second: office_opens }.moment_in(archive.zone),
-    end: WallTime { ..midnight, second: office_closes }.moment_in(archive.zone),
-  }
+  day = period(midnight, midnight.plus_days(1), archive.zone)
+  office_hours = period(
+    WallTime { ..midnight, second: office_opens },
+    WallTime { ..midnight, second: office_closes },
+    archive.zone,
+  )
 
   found = occurrences_on(archive, day)
   (rows, extents) = rows_and_extents(found.map(((_, it)) => it.span), day, office_hours)
@@ -86,6 +84,12 @@ pub fn Agenda.new(archive: Archive, date: Date) -> Agenda {
 
   prove items.map(item => (item.entry, item.occurrence)) == found
   Agenda { date, rows, items, totals }
+}
+
+// It's empty if the clocks skip so far that they put `to` first.
+fn period(from: WallTime, to: WallTime, zone: Zone) -> Span {
+  start = from.moment_in(zone)
+  Span { start, end: max(start, to.moment_in(zone)) }
 }
 
 // Whether `found` has each of the entries' occurrences in the period exactly once, with its entry's
