@@ -55,3 +55,11 @@ test "a copy or a change that's been replaced leaves no trace" (is_change: Bool,
       == alone.series.occurrence(alone.series.first())
   }
 }
+
+// It's for the week after the series' last date.
+const extra = "UID:1 RECURRENCE-ID:20270126T100000Z DTSTART:20270127T100000Z"
+
+test "a newer change in a file of its own is shown, even if it matches no date" {
+  expect dates_in([calendar([budget]), calendar(["{extra} SEQUENCE:5"])]).last()
+    == "01-27 10:00 moved"
+}
