@@ -63,3 +63,24 @@ test "a newer change in a file of its own is shown, even if it matches no date" 
   expect dates_in([calendar([budget]), calendar(["{extra} SEQUENCE:5"])]).last()
     == "01-27 10:00 moved"
 }
+
+test "a change that matches no date is dropped only if something shows that it's older" (
+  sequences: (Age, Age),
+  stamps: (Age?, Age?),
+  has_own_series: Bool,
+) {
+  ages = [(sequences.0, stamps.0), (sequences.1, stamps.1)].map(((sequence, stamp)) => {
+    exported = if stamp is some(day) { " DTSTAMP:2026120{day}T000000Z" } else { "" }
+    "SEQUENCE:{sequence}{exported}"
+  })
+
+  change = "{extra} {ages[0]}"
+  first = if has_own_series { calendar([budget, change]) } else { calendar([change]) }
+  is_older = match stamps {
+    (some(1), some(2)) => true
+    (some(2), some(1)) => false
+    else => has_own_series or sequences == (1, 2)
+  }
+
+  expect dates_in([first, calendar(["{budget} {ages[1]}"])]).size == if is_older { 3 } else { 4 }
+}
