@@ -328,7 +328,9 @@ fn newest_changes(series: Series, sources: [Source], main: Source?) -> Map<WallT
 
     replaced = source.event.replaces else continue
     original = changed_date(series, replaced)
-    if not series.has_original(original) and main is some(whole) and is_left_over(source, whole) {
+    if not series.has_original(original)
+        and main is some(whole)
+        and is_left_over(source, whole, sources) {
       continue
     }
 
@@ -345,9 +347,14 @@ fn newest_changes(series: Series, sources: [Source], main: Source?) -> Map<WallT
 
 // Whether a change comes from an earlier export than the series does. If the series no longer has
 // its date, it would be a meeting that never was.
-fn is_left_over(change: Source, main: Source) -> Bool {
-  is_later = change.event.revision.modified is some(changed)
-    and main.event.revision.modified is some(exported)
-    and changed > exported
-  change.file != main.file and not is_later
+fn is_left_over(change: Source, main: Source, sources: [Source]) -> Bool {
+  if change.file == main.file { return false }
+  if change.event.revision.modified is some(changed)
+      and main.event.revision.modified is some(exported)
+      and changed != exported {
+    return changed < exported
+  }
+
+  change.event.revision.is_before(main.event.revision)
+    or sources.any(other => other.file == change.file and other.event.replaces is none)
 }
