@@ -84,3 +84,18 @@ test "a change that matches no date is dropped only if something shows that it's
 
   expect dates_in([first, calendar(["{budget} {ages[1]}"])]).size == if is_older { 3 } else { 4 }
 }
+
+fn problem_lines(events: [Str]) -> List<Int> {
+  archive_of_files([calendar(events)]).problems.map(found => found.problem.line)
+}
+
+test "a change that has lost its RECURRENCE-ID doesn't replace its series without a word" {
+  expect problem_lines([budget, "UID:1 SEQUENCE:1 DTSTART:20270114T100000Z"]) == [2]
+}
+
+test "two changes that are taken for the same date are reported" {
+  expect problem_lines([
+    "UID:1 RECURRENCE-ID:20270112T100000Z DTSTART:20270114T100000Z",
+    "UID:1 RECURRENCE-ID:20270112T150000Z DTSTART:20270115T100000Z",
+  ]) == [2]
+}
