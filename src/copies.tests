@@ -99,3 +99,20 @@ test "two changes that are taken for the same date are reported" {
     "UID:1 RECURRENCE-ID:20270112T150000Z DTSTART:20270115T100000Z",
   ]) == [2]
 }
+
+test "of two events in a file that are just as new, one is left out silently only if they agree" {
+  id = each("UID:1", "UID:1 RECURRENCE-ID:20270105T100000Z")
+  details = [
+    "SUMMARY:a", "SUMMARY:b", "LOCATION:a", "ATTENDEE:mailto:a@example.com", "DURATION:PT1H",
+    "STATUS:CANCELLED", "RRULE:FREQ=DAILY", "RRULE:FREQ=WEEKLY", "EXDATE:20270106",
+    "RDATE:20270107", "RDATE:20270108", "CLASS:PUBLIC",
+  ]
+  for one in details {
+    for other in details {
+      events = [one, other].map(detail => "{id} DTSTART:20270106T100000Z {detail}")
+      problems = archive_of_files([calendar([events[0], events[1]])]).problems
+      is_reported = problems.any(found => found.problem.message.ends_with("this one is left out."))
+      expect (one, other, is_reported) == (one, other, one != other)
+    }
+  }
+}

@@ -96,10 +96,7 @@ test "when any run of lines is lost, each start that's left is shown or there's 
       archive = loaded(left)
       if not archive.problems.is_empty() { continue }
       shown = archive.entries.flat_map(entry => helpers.listing(entry.series))
-
-      // A change that has lost just its RECURRENCE-ID reads as a newer copy of the whole series.
-      is_replaced = left.has("SEQUENCE:1") and not left.has("RECURRENCE-ID:20270114T090000Z")
-      for (line, day) in starts[if is_replaced { 1 } else { 0 }..] {
+      for (line, day) in starts {
         if left.has(line) {
           expect (from, to, shown.any(row => row.starts_with(day))) == (from, to, true)
         }
