@@ -2,7 +2,7 @@
 import text_search
 import unicode
 import zone { Zone }
-import ./assemble { Source, assemble, newest_copy }
+import ./assemble { Source, assemble, newest_copy, overruled }
 import ./event { Event, Method, Reader, identity, is_read_in_full }
 import ./history
 import ./ics { Block, Document, Problem }
@@ -141,7 +141,7 @@ pub fn Loader.finish(take self, now: Moment) -> Archive {
     if group.sources.is_empty() { continue }
     series = assemble(group.sources)
     kept = newest_copy(group.sources)
-    ignored = clashing_copies(group.sources, kept) + repeating_changes(group.sources, kept)
+    ignored = clashes(group.sources) + repeating_changes(group.sources, kept)
     has_problems = group.has_problems or not ignored.is_empty()
     entries.push(Entry { has_problems, search_text: search_text_of(series), series })
     problems.append(ignored)
@@ -152,19 +152,21 @@ pub fn Loader.finish(take self, now: Moment) -> Archive {
   Archive { zone: @zone, file_names: @file_names, entries, problems }
 }
 
-// An older copy is rightly dropped. But one in the same file that's just as new, at another time,
-// may be a different event that was given the same UID.
-fn clashing_copies(sources: [Source], newest: Source?) -> List<FileProblem> {
-  kept = newest else return []
-  message = "The event at line {kept.event.line} has the same UID, so this one is left out."
-  sources
-    .filter(
-      source => source.file == kept.file
-        and source.event.replaces is none
-        and not source.event.start.is_like(kept.event.start)
-        and not source.event.revision.is_before(kept.event.revision)
-    )
-    .map(source => problem_in(source, message))
+// Reports the copies and changes that lost to a different one in their own file.
+fn clashes(sources: [Source]) -> List<FileProblem> {
+  overruled(sources).filter_map(((loser, winner)) => {
+    (lost, kept) = (sources[loser].event, sources[winner].event)
+    if sources[loser].file != sources[winner].file or is_covered_by(lost, kept) { return none }
+    reason = if lost.replaces is none { "has the same UID" } else { "changes the same date" }
+    problem_in(sources[loser], "The event at line {kept.line} {reason}, so this one is left out.")
+  })
+}
+
+// An older copy is rightly dropped. But one that's just as new may be a different event that was
+// given the same UID. And if only one repeats, the other may have lost its RECURRENCE-ID.
+fn is_covered_by(lost: Event, kept: Event) -> Bool {
+  if lost.replaces is none and lost.repeats() != kept.repeats() { return false }
+  lost.revision.is_before(kept.revision) or lost.agrees_with(kept)
 }
 
 // Some apps copy a series' repeats into each change to it, which loses nothing.
@@ -182,8 +184,7 @@ fn has_own_dates(change: Event, newest: Source?) -> Bool {
       or not change.added_dates.is_empty()
 
   (change.recurrence is not none and change.recurrence != whole.recurrence)
-    or change.canceled_dates.any(date => not whole.canceled_dates.any(it => it.is_like(date)))
-    or change.added_dates.any(date => not whole.added_dates.any(it => it.start.is_like(date.start)))
+    or not whole.has_listed_dates_of(change)
 }
 
 fn problem_in(source: Source, message: Str) -> FileProblem {

@@ -123,13 +123,40 @@ pub fn assemble(sources: [Source]) -> Series {
   claim if newest_copy(sources) is some(whole) { is_planned_by(result.plan.schedule, whole.event) }
 
   main = newest_copy(sources)
-  base = if main is some(whole) { whole.event } else { stand_in(sources) }
+  base = base_event(sources, main)
   var series = unchanged_series(base)
   apply_changes(edit series, sources, main)
 
   // This comes last, so that a date that was moved and then deleted stays canceled.
   cancel_all(edit series, deleted_dates(series, base.canceled_dates))
   series
+}
+
+// The index of each source that `assemble` passes over, with that of the one that it uses instead.
+pub fn overruled(sources: [Source]) -> List<(Size, Size)> {
+  if sources.size < 2 { return [] }
+  main = newest_copy(sources)
+  series = unchanged_series(base_event(sources, main))
+  changes = newest_changes(series, sources, main)
+  whole = sources.find_where(
+    source => source.file == main?.file and source.event.line == main?.event.line
+  )
+  var pairs = List<(Size, Size)>()
+  for index, source in sources {
+    winner = if source.event.replaces is some(replaced) {
+      changes.get(changed_date(series, replaced))?.index
+    } else {
+      whole
+    }
+
+    if winner is some(other) and other != index { pairs.push((index, other)) }
+  }
+
+  pairs
+}
+
+fn base_event(sources: [Source], main: Source?) -> Event {
+  if main is some(whole) { whole.event } else { stand_in(sources) }
 }
 
 spec fn is_planned_by(schedule: Schedule, event: Event) -> Bool {

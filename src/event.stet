@@ -50,6 +50,24 @@ pub data Event {
   added_dates: List<AddedDate> = [],
 }
 
+pub fn Event.repeats(self) -> Bool { @recurrence is not none or not @added_dates.is_empty() }
+
+// Whether the two give the same dates and details.
+pub fn Event.agrees_with(self, other: Event) -> Bool {
+  @start.is_like(other.start)
+    and @length?.usual_time() == other.length?.usual_time()
+    and (@title, @place, @guests) == (other.title, other.place, other.guests)
+    and (@is_canceled, @recurrence) == (other.is_canceled, other.recurrence)
+    and @has_listed_dates_of(other)
+    and other.has_listed_dates_of(self)
+}
+
+// Whether it deletes and adds every date that the other does.
+pub fn Event.has_listed_dates_of(self, other: Event) -> Bool {
+  other.canceled_dates.all(date => @canceled_dates.any(it => it.is_like(date)))
+    and other.added_dates.all(date => @added_dates.any(it => it.start.is_like(date.start)))
+}
+
 // Copies of an event, and changes to its dates, have the same identity.
 pub fn identity(block: Block) -> Text {
   if block.find("UID") is some(uid) and not uid.value.is_blank() {
