@@ -3,12 +3,15 @@
 part proofs/assemble
 
 import time { DayNumber }
+import zone { Zone }
 import ./event { AddedDate, Event, Revision }
-import ./matching { changed_date, deleted_dates, deletes, moment_for, original_start, points_to }
+import ./matching {
+  changed_date, day_begun_at, deleted_dates, deletes, moment_for, original_start, points_to,
+}
 import ./occurrence { Details, Guest, Span }
 import ./schedule { Schedule, repeats_on }
 import ./series { Exception, Length, Plan, Series, span_of }
-import ./values { Recurrence }
+import ./values { Recurrence, Stamp }
 import ./wall { WallTime }
 
 // `file` is the index of the file that the event came from.
@@ -255,9 +258,13 @@ fn plan_of(event: Event) -> Plan {
   is_all_day = start.basis is :date
   Plan {
     schedule: if event.recurrence is some(recurrence) {
-      (if is_all_day { with_until_date(recurrence) } else { recurrence }).schedule(
-        start.wall, start.zone,
-      )
+      corrected = if is_all_day {
+        with_until_date(recurrence, start.zone, event.home_zone is none)
+      } else {
+        recurrence
+      }
+
+      corrected.schedule(start.wall, event.home_zone else start.zone)
     } else {
       Schedule.once(start.wall.day)
     },
@@ -268,6 +275,7 @@ fn plan_of(event: Event) -> Plan {
       :utc => "UTC"
       :named(name) => name
     },
+    home_zone: event.home_zone,
     length: event.length else default_length(is_all_day),
     details: Frozen.of(details_of(event, Details {})),
     is_all_day,
@@ -288,11 +296,25 @@ fn default_length(is_all_day: Bool) -> Length {
   Length { days: if is_all_day { 1 } else { 0 } }
 }
 
-// An all-day series should end with a date, but some apps write that date's first or last second
-// in UTC. In the user's zone, that could be another day.
-fn with_until_date(take recurrence: Recurrence) -> Recurrence {
+// Every zone's midnight is on a quarter of an hour in UTC.
+const quarter_hour_seconds = 900
+
+// An all-day series should end with a date, but some apps write that date's first second or last
+// minute in UTC. It may be UTC's own day, or the author's, whose zone has to be guessed at if the
+// event doesn't name it.
+fn with_until_date(take recurrence: Recurrence, local: Zone, may_guess: Bool) -> Recurrence {
   var corrected = recurrence
-  if edit corrected.until is some(until) and until.wall.second is 0 | 86_399 { until.basis = :date }
+  if edit corrected.until is some(until) and until.basis is :utc {
+    end = until.wall.moment_in(Zone.new_utc())
+    to_midnight = (-until.wall.second).floor_mod(quarter_hour_seconds)
+    if until.wall.second is 0 | 86_399 {
+      until.basis = :date
+    } else if may_guess and to_midnight <= 60 {
+      day = day_begun_at(end + 1s * to_midnight, local) - if to_midnight == 0 { 0 } else { 1 }
+      until = Stamp { wall: WallTime { day }, basis: :date }
+    }
+  }
+
   corrected
 }
 

@@ -38,6 +38,8 @@ pub data Event {
   line: Int,
   revision: Revision,
   start: Time,
+  // The zone whose midnights an all-day event was written in, if it names one.
+  home_zone: Frozen<Zone>? = none,
   length: Length? = none,
   title: Text? = none,
   place: Text? = none,
@@ -154,6 +156,7 @@ fn Reader.event(edit self, block: Block, method: Method) -> Event {
   // Outlook may write an all-day event as one that starts at midnight.
   if block.find("X-MICROSOFT-CDO-ALLDAYEVENT")?.keyword() == "TRUE"
       and event.start.wall.second == 0 {
+    if event.start.basis is :named(_) { event.home_zone = event.start.zone }
     event.start = Time { wall: event.start.wall, basis: :date, zone: @zones.local }
   }
 

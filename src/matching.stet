@@ -81,7 +81,9 @@ fn means_day(series: Series, time: Time) -> Bool {
 // Puts a time on the series' own clock, whichever clock it was written for.
 pub fn original_start(plan: Plan, time: Time) -> WallTime {
   if time.basis is :date { return plan.start_on(time.wall.day) }
-  if plan.is_all_day { return plan.start_on(day_meant(time, plan.zone)) }
+  if plan.is_all_day {
+    return plan.start_on(day_meant(time, plan.home_zone else plan.zone))
+  }
 
   // Where the clocks skip the usual time, its moment shows as a later one, maybe on the next day.
   moment = moment_for(plan, time)
@@ -93,8 +95,10 @@ pub fn moment_for(plan: Plan, time: Time) -> Moment {
   if time.basis is :floating { time.wall.moment_in(plan.zone) } else { time.moment() }
 }
 
-// A time in UTC that stands for a day is the midnight that began it, in a zone near the user's.
-fn day_meant(time: Time, local: Zone) -> Int {
+fn day_meant(time: Time, near: Zone) -> Int {
   if time.basis is not :utc or time.wall.second == 0 { return time.wall.day }
-  WallTime.at(time.moment() + 12h, local).day
+  day_begun_at(time.moment(), near)
 }
+
+// The day that begins at this midnight, in some zone within twelve hours of `near`.
+pub fn day_begun_at(midnight: Moment, near: Zone) -> Int { WallTime.at(midnight + 12h, near).day }

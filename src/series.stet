@@ -25,6 +25,8 @@ pub data Plan {
   zone: Frozen<Zone>,
   // None if the series is on the user's own clock.
   zone_name: Text? = none,
+  // The zone that an all-day series was written in, if that's known.
+  home_zone: Frozen<Zone>? = none,
   length: Length,
   details: Frozen<Details>,
   is_all_day: Bool = false,
