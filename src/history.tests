@@ -88,3 +88,10 @@ test "dates keep their real order in the hour that the clocks repeat" {
   expect last_and_next(series, "2027-11-07 00:00") == (none, utc("2027-11-07 05:30"))
   expect last_and_next(series, "2027-11-08 00:00") == (utc("2027-11-07 06:10"), none)
 }
+
+test "a long run of canceled dates is passed over quickly" {
+  var series = meeting("1990-01-01 09:00", :daily, :endless)
+  for day in 1..20_000 { series.cancel(wall_time("1990-01-01 09:00").plus_days(day)) }
+  first = utc("1990-01-01 09:00")
+  expect last_and_next(series, "2027-01-06 12:00") == (first, first + 24h * 20_000)
+}
