@@ -21,17 +21,7 @@ pub fn last_held(series: Series, now: Moment) -> Occurrence? {
     }
   }
 
-  if series.plan.is_canceled { return none }
-  var position = Position.behind(now)
-  loop {
-    invariant every other: Position {
-      if takes_place(series, other) and other < Position.behind(now) { other < position }
-    }
-
-    position = try series.before(position)
-    found = series.occurrence(position)
-    if not found.is_canceled { return found }
-  }
+  series.occurrence(try series.before(Position.behind(now), :uncanceled))
 }
 
 pub fn next_due(series: Series, now: Moment) -> Occurrence? {
@@ -46,17 +36,18 @@ pub fn next_due(series: Series, now: Moment) -> Occurrence? {
     }
   }
 
-  if series.plan.is_canceled { return none }
   var position = Position.behind(now)
-  loop {
+  while position.start <= now {
     invariant every other: Position {
-      if takes_place(series, other) and other.start > now { other > position }
+      if takes_place(series, other) and other.start > now { other >= position }
     }
 
-    position = try series.after(position)
-    found = series.occurrence(position)
-    if not found.is_canceled and position.start > now { return found }
+    invariant position.start <= now or takes_place(series, position)
+
+    position = try series.after(position, :uncanceled)
   }
+
+  series.occurrence(position)
 }
 
 // `to_come` is none if the series has no end. `dates` are those that were added up.

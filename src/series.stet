@@ -203,21 +203,29 @@ pub fn Series.occurrence(self, position: Position) -> Occurrence {
   }
 }
 
+pub type Among = all_dates | uncanceled
+
+pub spec fn Series.lists_among(self, position: Position, among: Among) -> Bool {
+  @lists(position) and (among is :all_dates or not @is_canceled(position.original))
+}
+
 // **Browsing.** The first occurrence that's later than `from`, with none passed over.
-pub fn Series.after(self, from: Position) -> Position? {
-  claim if result is some(found) { found > from and @lists(found) }
+pub fn Series.after(self, from: Position, among: Among = :all_dates) -> Position? {
+  claim if result is some(found) { found > from and @lists_among(found, among) }
   claim every other: Position {
-    if other > from and @lists(other) { result is some(found) and found <= other }
+    if other > from and @lists_among(other, among) { result is some(found) and found <= other }
   }
 
+  if among is :uncanceled and @plan.is_canceled { return none }
   var nearest = @planned_after(from)
   for original, exception in @exceptions {
     invariant every other: Position {
-      if other > from and @lists(other) and not _rest.has(other.original) {
+      if other > from and @lists_among(other, among) and not _rest.has(other.original) {
         nearest is some(found) and found <= other
       }
     }
 
+    if among is :uncanceled and exception.is_canceled { continue }
     position = Position { start: exception.span.start, original }
     if position > from and not (nearest is some(best) and best < position) { nearest = position }
   }
@@ -226,20 +234,22 @@ pub fn Series.after(self, from: Position) -> Position? {
 }
 
 // The last occurrence that's earlier than `from`, with none passed over.
-pub fn Series.before(self, from: Position) -> Position? {
-  claim if result is some(found) { found < from and @lists(found) }
+pub fn Series.before(self, from: Position, among: Among = :all_dates) -> Position? {
+  claim if result is some(found) { found < from and @lists_among(found, among) }
   claim every other: Position {
-    if other < from and @lists(other) { result is some(found) and found >= other }
+    if other < from and @lists_among(other, among) { result is some(found) and found >= other }
   }
 
+  if among is :uncanceled and @plan.is_canceled { return none }
   var nearest = @planned_before(from)
   for original, exception in @exceptions {
     invariant every other: Position {
-      if other < from and @lists(other) and not _rest.has(other.original) {
+      if other < from and @lists_among(other, among) and not _rest.has(other.original) {
         nearest is some(found) and found >= other
       }
     }
 
+    if among is :uncanceled and exception.is_canceled { continue }
     position = Position { start: exception.span.start, original }
     if position < from and not (nearest is some(best) and best > position) { nearest = position }
   }
