@@ -28,3 +28,12 @@ test "a message that isn't an invitation or a cancellation is reported, and chan
     }
   }
 }
+
+test "canceling this and all later dates cancels the later ones too" {
+  notice =
+    message("CANCEL", ["UID:1 SEQUENCE:2 RECURRENCE-ID;RANGE=THISANDFUTURE:20270112T100000Z"])
+  archive = archive_of_files([calendar([budget]), notice])
+  expect listing(archive.entries[0].series)
+    == ["01-05 10:00", "01-12 10:00 canceled", "01-19 10:00 canceled"]
+  expect archive.problems == []
+}
