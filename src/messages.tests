@@ -1,5 +1,6 @@
 // Loads an export together with the messages that were mailed about its meetings.
-import ./helpers { archive_of_files, calendar, listing, message }
+import ./helpers { archive_of_files, calendar, listing, message, utc }
+import ./history
 
 const budget = "UID:1 SUMMARY:Budget SEQUENCE:1 DTSTART:20270105T100000Z RRULE:FREQ=WEEKLY;COUNT=3"
 
@@ -36,4 +37,36 @@ test "canceling this and all later dates cancels the later ones too" {
   expect listing(archive.entries[0].series)
     == ["01-05 10:00", "01-12 10:00 canceled", "01-19 10:00 canceled"]
   expect archive.problems == []
+}
+
+type Day = Int where 10 <= it <= 19
+
+test "no date that was planned from a canceled range's start on is held, due or counted" (
+  from: Day,
+  moved: (Day, Day),
+  added: Day,
+  today: Day,
+  has_end: Bool,
+) {
+  rule = if has_end { "RRULE:FREQ=DAILY;COUNT=10" } else { "RRULE:FREQ=DAILY" }
+  series = archive_of_files([
+    calendar([
+      "UID:1 DTSTART:20270110T100000Z DURATION:PT1H {rule} RDATE:202701{added}T150000Z",
+      "UID:1 RECURRENCE-ID:202701{moved.0}T100000Z DTSTART:202701{moved.1}T100000Z",
+    ]),
+    message("CANCEL", ["UID:1 RECURRENCE-ID;RANGE=THISANDFUTURE:202701{from}T100000Z"]),
+  ]).entries[0].series
+
+  var starts = List<Moment>()
+  for day in 10..from {
+    starts.push(utc("2027-01-{if day == moved.0 { moved.1 } else { day }} 10:00"))
+  }
+
+  if added < from { starts.push(utc("2027-01-{added} 15:00")) }
+
+  now = utc("2027-01-{today} 12:00")
+  (held, due) = (starts.filter(start => start <= now), starts.filter(start => start > now))
+  expect history.last_held(series, now)?.span.start == held.max()
+  expect history.next_due(series, now)?.span.start == due.min()
+  expect history.hours(series, now).so_far.seconds == 3600 * held.size
 }
