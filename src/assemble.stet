@@ -122,6 +122,11 @@ pub fn assemble(sources: [Source]) -> Series {
       }
   }
 
+  // So is each date from the one that a canceled range points to.
+  claim every source in sources {
+    if cancels_range(source, newest_copy(sources)) { is_range_canceled(result, source) }
+  }
+
   // Its plan has the days of the newest copy's rule.
   claim if newest_copy(sources) is some(whole) { is_planned_by(result.plan.schedule, whole.event) }
 
@@ -130,8 +135,9 @@ pub fn assemble(sources: [Source]) -> Series {
   var series = unchanged_series(base)
   apply_changes(edit series, sources, main)
 
-  // This comes last, so that a date that was moved and then deleted stays canceled.
+  // These come last, so that a date that was moved and then deleted stays canceled.
   cancel_all(edit series, deleted_dates(series, base.canceled_dates))
+  cancel_ranges(edit series, sources, main)
   series
 }
 
@@ -231,6 +237,41 @@ fn cancel_all(edit series: Series, dates: [WallTime]) {
     invariant identical(series.plan, old series.plan)
 
     series.cancel(original)
+  }
+}
+
+// A range is void if another file has since issued the series again, with a higher SEQUENCE.
+fn cancels_range(change: Source, main: Source?) -> Bool {
+  change.event.cancels_later
+    and not (main is some(whole)
+      and whole.file != change.file
+      and whole.event.revision.sequence > change.event.revision.sequence)
+}
+
+spec fn is_range_canceled(series: Series, change: Source) -> Bool {
+  every first: WallTime {
+    every later: WallTime {
+      if is_change_to(change, series.plan, first) and first <= later { series.is_canceled(later) }
+    }
+  }
+}
+
+fn cancel_ranges(edit series: Series, sources: [Source], main: Source?) {
+  claim every source in sources {
+    if cancels_range(source, main) { is_range_canceled(series, source) }
+  }
+
+  claim is_only_canceled_more(series, old series)
+
+  for at, source in sources {
+    invariant is_only_canceled_more(series, old series)
+    invariant every done in sources[..at] {
+      if cancels_range(done, main) { is_range_canceled(series, done) }
+    }
+
+    if source.event.replaces is some(first) and cancels_range(source, main) {
+      series.cancel_from(changed_date(series, first))
+    }
   }
 }
 

@@ -47,6 +47,8 @@ pub data Event {
   is_canceled: Bool = false,
   // The original start of the date that this changes.
   replaces: Time? = none,
+  // Whether it cancels every later date too.
+  cancels_later: Bool = false,
   recurrence: Recurrence? = none,
   canceled_dates: List<Time> = [],
   added_dates: List<AddedDate> = [],
@@ -204,7 +206,9 @@ fn Reader.add_property(edit self, property: Property, edit event: Event) {
     }
     "RECURRENCE-ID" => {
       event.replaces = @time(property, property.value)
-      if property.parameter("RANGE") is not none {
+      range = property.parameter("RANGE") else return
+      event.cancels_later = event.is_canceled and range.equals_no_case_ascii("THISANDFUTURE")
+      if not event.cancels_later {
         @report(property, "This program can't change a range of dates", "only its first is changed")
       }
     }

@@ -82,7 +82,12 @@ pub fn span_of(start: WallTime, zone: Zone, length: Length, is_all_day: Bool) ->
 pub data Exception { span: Span, details: Frozen<Details>, is_canceled: Bool = false }
 
 // An exception is kept under its original start, and takes the place of what the plan has then.
-pub type Series { pub readonly plan: Plan, exceptions: Map<WallTime, Exception> }
+pub type Series {
+  pub readonly plan: Plan,
+  exceptions: Map<WallTime, Exception>,
+  // Every date that was first planned for this time or later is canceled.
+  canceled_from: WallTime? = none,
+}
 
 pub fn Series.new(take plan: Plan) -> Series { Series { plan, exceptions: Map() } }
 
@@ -106,7 +111,13 @@ pub spec fn Series.span_at(self, original: WallTime) -> Span {
 }
 
 pub spec fn Series.is_canceled(self, original: WallTime) -> Bool {
-  @plan.is_canceled or (@exceptions.get(original) is some(exception) and exception.is_canceled)
+  @is_called_off(original)
+    or (@exceptions.get(original) is some(exception) and exception.is_canceled)
+}
+
+// Whether the series itself is canceled by this date.
+fn Series.is_called_off(self, original: WallTime) -> Bool {
+  @plan.is_canceled or (@canceled_from is some(first) and first <= original)
 }
 
 // **Moved once.** No occurrence is listed at two times.
@@ -152,6 +163,15 @@ pub fn Series.cancel(edit self, original: WallTime) {
   }
 }
 
+// Cancels every occurrence that was first planned for this time or later.
+pub fn Series.cancel_from(edit self, first: WallTime) {
+  claim every original: WallTime {
+    @is_canceled(original) == ((old self).is_canceled(original) or first <= original)
+  }
+
+  if not @is_called_off(first) { @canceled_from = first }
+}
+
 pub fn Series.has_original(self, start: WallTime) -> Bool {
   @exceptions.has(start) or @plan.has(start)
 }
@@ -187,7 +207,7 @@ pub fn Series.occurrence(self, position: Position) -> Occurrence {
     position,
     span: planned,
     details: @plan.details,
-    is_canceled: @plan.is_canceled,
+    is_canceled: @is_called_off(position.original),
   }
 
   // A date that's added in the hour that the clocks repeat may be at either showing of its time.
@@ -198,7 +218,7 @@ pub fn Series.occurrence(self, position: Position) -> Occurrence {
     position,
     span: exception.span,
     details: exception.details,
-    is_canceled: @plan.is_canceled or exception.is_canceled,
+    is_canceled: @is_called_off(position.original) or exception.is_canceled,
     moved_from: if is_in_place { none } else { planned },
   }
 }
@@ -216,8 +236,7 @@ pub fn Series.after(self, from: Position, among: Among = :all_dates) -> Position
     if other > from and @lists_among(other, among) { result is some(found) and found <= other }
   }
 
-  if among is :uncanceled and @plan.is_canceled { return none }
-  var nearest = @planned_after(from)
+  var nearest = @planned_after(from, among)
   for original, exception in @exceptions {
     invariant every other: Position {
       if other > from and @lists_among(other, among) and not _rest.has(other.original) {
@@ -225,7 +244,7 @@ pub fn Series.after(self, from: Position, among: Among = :all_dates) -> Position
       }
     }
 
-    if among is :uncanceled and exception.is_canceled { continue }
+    if among is :uncanceled and (exception.is_canceled or @is_called_off(original)) { continue }
     position = Position { start: exception.span.start, original }
     if position > from and not (nearest is some(best) and best < position) { nearest = position }
   }
@@ -240,8 +259,7 @@ pub fn Series.before(self, from: Position, among: Among = :all_dates) -> Positio
     if other < from and @lists_among(other, among) { result is some(found) and found >= other }
   }
 
-  if among is :uncanceled and @plan.is_canceled { return none }
-  var nearest = @planned_before(from)
+  var nearest = @planned_before(from, among)
   for original, exception in @exceptions {
     invariant every other: Position {
       if other < from and @lists_among(other, among) and not _rest.has(other.original) {
@@ -249,7 +267,7 @@ pub fn Series.before(self, from: Position, among: Among = :all_dates) -> Positio
       }
     }
 
-    if among is :uncanceled and exception.is_canceled { continue }
+    if among is :uncanceled and (exception.is_canceled or @is_called_off(original)) { continue }
     position = Position { start: exception.span.start, original }
     if position < from and not (nearest is some(best) and best > position) { nearest = position }
   }
@@ -257,28 +275,29 @@ pub fn Series.before(self, from: Position, among: Among = :all_dates) -> Positio
   nearest
 }
 
-spec fn Series.is_as_planned(self, position: Position) -> Bool {
-  @lists(position) and not @exceptions.has(position.original)
+spec fn Series.is_as_planned(self, position: Position, among: Among) -> Bool {
+  @lists_among(position, among) and not @exceptions.has(position.original)
 }
 
 // A change of the clocks could put the plan's days out of order, so this looks a few days further
 // than the first that it finds.
-fn Series.planned_after(self, from: Position) -> Position? {
-  claim if result is some(found) { found > from and @is_as_planned(found) }
+fn Series.planned_after(self, from: Position, among: Among) -> Position? {
+  claim if result is some(found) { found > from and @is_as_planned(found, among) }
   claim every other: Position {
-    if other > from and @is_as_planned(other) { result is some(found) and found <= other }
+    if other > from and @is_as_planned(other, among) { result is some(found) and found <= other }
   }
 
   var nearest: Position? = none, earliest = utc_day(from.start) - max_days_from_utc
   while @plan.schedule.first_from(earliest) is some(day) {
     invariant every other: Position {
-      if other > from and @is_as_planned(other) and other.original.day < earliest {
+      if other > from and @is_as_planned(other, among) and other.original.day < earliest {
         nearest is some(found) and found <= other
       }
     }
 
     if nearest is some(best) and day > utc_day(best.start) + max_days_from_utc { break }
     position = @plan.position_of(@plan.start_on(day))
+    if among is :uncanceled and @is_called_off(position.original) { break }
     is_nearer = position > from and not (nearest is some(best) and best < position)
     if is_nearer and not @exceptions.has(position.original) { nearest = position }
     earliest = day + 1
@@ -287,16 +306,21 @@ fn Series.planned_after(self, from: Position) -> Position? {
   nearest
 }
 
-fn Series.planned_before(self, from: Position) -> Position? {
-  claim if result is some(found) { found < from and @is_as_planned(found) }
+fn Series.planned_before(self, from: Position, among: Among) -> Position? {
+  claim if result is some(found) { found < from and @is_as_planned(found, among) }
   claim every other: Position {
-    if other < from and @is_as_planned(other) { result is some(found) and found >= other }
+    if other < from and @is_as_planned(other, among) { result is some(found) and found >= other }
   }
 
+  if among is :uncanceled and @plan.is_canceled { return none }
   var nearest: Position? = none, latest = utc_day(from.start) + max_days_from_utc
+  if among is :uncanceled and @canceled_from is some(first) {
+    latest = min(latest, if @plan.second < first.second { first.day } else { first.day - 1 })
+  }
+
   while @plan.schedule.last_up_to(latest) is some(day) {
     invariant every other: Position {
-      if other < from and @is_as_planned(other) and other.original.day > latest {
+      if other < from and @is_as_planned(other, among) and other.original.day > latest {
         nearest is some(found) and found >= other
       }
     }

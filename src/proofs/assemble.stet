@@ -55,3 +55,13 @@ spec fn is_canceled_from(
         and series.is_canceled(original) == (before.is_canceled(original) or dates.has(original))
     }
 }
+
+// Whether each date is where it was before, and still canceled if it was.
+spec fn is_only_canceled_more(series: Series, before: Series) -> Bool {
+  identical(series.plan, before.plan) and every original: WallTime {
+    series.has_exception(original) == before.has_exception(original)
+      and (not series.has_exception(original)
+        or series.span_at(original) == before.span_at(original))
+      and (series.is_canceled(original) or not before.is_canceled(original))
+  }
+}
