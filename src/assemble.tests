@@ -139,3 +139,8 @@ test "a copy with no date of export doesn't let an older one beat a newer one" {
   expect listing(series_of(changes.map(text => (Size(0), text[..]))))
     == ["01-06 01:00", "01-11 12:00 moved", "01-20 01:00"]
 }
+
+test "an edit that names a day and gives no start leaves its meeting at its time" {
+  expect listing(series_of([(0, weekly), (0, "RECURRENCE-ID;VALUE=DATE:20270112 LOCATION:Attic")]))
+    == ["01-06 01:00", "01-13 01:00", "01-20 01:00"]
+}
