@@ -22,6 +22,7 @@ type Hour = Int where -30 <= it <= 170
 
 type Fate =
   | kept
+  | edited
   | moved(Hour)
   | moved_again(Hour, Hour)
   | canceled
@@ -73,6 +74,7 @@ fn Story.export(self) -> Text {
     exact_id = "UID:1 RECURRENCE-ID{@name(at, :utc)}"
     match fate {
       :kept | :deleted => {}
+      :edited => events.push("{id} LOCATION:Attic")
       :moved(to) | :moved_and_deleted(to) => events.push(@move(id, to, 1))
       :moved_again(first, to) => events.append([@move(id, to, 2), @move(exact_id, first, 1)])
       :canceled => events.push("{id} DTSTART{@name(at, :utc)} STATUS:CANCELLED")
@@ -95,7 +97,7 @@ fn Story.meetings(self) -> List<Meeting> {
     .filled_by(6, at => {
       fate = @fates[at].0
       (start, length) = match fate {
-        :kept | :canceled | :deleted => (@start(at), 1h)
+        :kept | :edited | :canceled | :deleted => (@start(at), 1h)
         :moved(to) | :moved_again(_, to) | :moved_and_deleted(to) => (@start(0) + 1h * to, 2h)
       }
 
