@@ -4,7 +4,7 @@ part proofs/assemble
 
 import time { DayNumber }
 import zone { Zone }
-import ./event { AddedDate, Event, Revision }
+import ./event { AddedDate, Event, Revision, Time }
 import ./matching {
   changed_date, day_begun_at, deleted_dates, deletes, moment_for, original_start, points_to,
 }
@@ -71,13 +71,16 @@ spec fn may_change(source: Source, plan: Plan, original: WallTime) -> Bool {
 spec fn follows(series: Series, original: WallTime, change: Source) -> Bool {
   may_change(change, series.plan, original)
     and series.has_original(original)
-    and series.span_at(original).start == new_start(change.event, series.plan)
+    and starts_as_given(series.span_at(original), change.event, series.plan, original)
     and (series.is_canceled(original) or not change.event.is_canceled)
 }
 
-spec fn new_start(change: Event, plan: Plan) -> Moment {
-  is_on_plans_clock = change.start.basis is :floating and not plan.is_all_day
-  change.start.wall.moment_in(if is_on_plans_clock { plan.zone } else { change.start.zone })
+// A change that gives no start leaves a planned date at its own.
+spec fn starts_as_given(span: Span, change: Event, plan: Plan, original: WallTime) -> Bool {
+  start =
+    change.start else return not plan.has(original) or span.start == original.moment_in(plan.zone)
+  is_on_plans_clock = start.basis is :floating and not plan.is_all_day
+  span.start == start.wall.moment_in(if is_on_plans_clock { plan.zone } else { start.zone })
 }
 
 pub fn assemble(sources: [Source]) -> Series {
@@ -169,7 +172,7 @@ fn base_event(sources: [Source], main: Source?) -> Event {
 }
 
 spec fn is_planned_by(schedule: Schedule, event: Event) -> Bool {
-  schedule.first == event.start.wall.day and every day: DayNumber {
+  event.start is some(start) and schedule.first == start.wall.day and every day: DayNumber {
     schedule.has(day)
       == if event.recurrence is some(recurrence) {
         day <= schedule.last and repeats_on(schedule.first, recurrence.rule, day)
@@ -197,6 +200,10 @@ fn unchanged_series(event: Event) -> Series {
 }
 
 fn apply_changes(edit series: Series, sources: [Source], main: Source?) {
+  proved require every original: WallTime {
+    not (series.plan.has(original) and series.has_exception(original))
+  }
+
   claim identical(series.plan, old series.plan)
   claim every source in sources {
     every original: WallTime {
@@ -223,9 +230,11 @@ fn apply_changes(edit series: Series, sources: [Source], main: Source?) {
       _rest.has(date) or follows(series, date, sources[kept.index])
     }
 
-    invariant every date: WallTime { changes.has(date) or is_alike(series, unchanged, date) }
+    invariant every date: WallTime {
+      (changes.has(date) and not _rest.has(date)) or is_alike(series, unchanged, date)
+    }
 
-    series.set_exception(original, exception_of(sources[newest.index].event, series.plan))
+    series.set_exception(original, exception_of(sources[newest.index].event, series, original))
   }
 }
 
@@ -295,7 +304,7 @@ fn stand_in(changes: [Source]) -> Event {
 }
 
 fn plan_of(event: Event) -> Plan {
-  start = event.start
+  start = event.start else panic("a copy of a series has a start")
   is_all_day = start.basis is :date
   Plan {
     schedule: if event.recurrence is some(recurrence) {
@@ -387,25 +396,31 @@ fn has_name(guest: Guest) -> Bool {
   not guest.name.is_empty() and not guest.name.equals_no_case_ascii(guest.address)
 }
 
-fn exception_of(change: Event, plan: Plan) -> Exception {
-  is_all_day = change.start.basis is :date
+fn exception_of(change: Event, series: Series, original: WallTime) -> Exception {
+  span = if change.start is some(start) {
+    moved_span(start, change.length, series.plan)
+  } else {
+    usual = series.span_at(original)
+    Span { ..usual, end: change.length.map(it => usual.start + it.usual_time()) else usual.end }
+  }
+
+  Exception {
+    span,
+    details: Frozen.of(details_of(change, series.plan.details)),
+    is_canceled: change.is_canceled,
+  }
+}
+
+fn moved_span(start: Time, length: Length?, plan: Plan) -> Span {
+  is_all_day = start.basis is :date
   usual_length = if is_all_day == plan.is_all_day {
     plan.length
   } else {
     default_length(is_all_day)
   }
 
-  zone = if change.start.basis is :floating and not plan.is_all_day {
-    plan.zone
-  } else {
-    change.start.zone
-  }
-
-  Exception {
-    span: span_of(change.start.wall, zone, change.length else usual_length, is_all_day),
-    details: Frozen.of(details_of(change, plan.details)),
-    is_canceled: change.is_canceled,
-  }
+  zone = if start.basis is :floating and not plan.is_all_day { plan.zone } else { start.zone }
+  span_of(start.wall, zone, length else usual_length, is_all_day)
 }
 
 // The newest change to each date, by the date's original start.

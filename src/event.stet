@@ -37,7 +37,7 @@ pub data Revision { sequence: Int, modified: Modified? }
 pub data Event {
   line: Int,
   revision: Revision,
-  start: Time,
+  start: Time? = none,
   // The zone whose midnights an all-day event was written in, if it names one.
   home_zone: Frozen<Zone>? = none,
   length: Length? = none,
@@ -58,7 +58,7 @@ pub fn Event.repeats(self) -> Bool { @recurrence is not none or not @added_dates
 
 // Whether the two give the same dates and details.
 pub fn Event.agrees_with(self, other: Event) -> Bool {
-  @start.is_like(other.start)
+  (@start?.wall, @start?.basis) == (other.start?.wall, other.start?.basis)
     and @length?.usual_time() == other.length?.usual_time()
     and (@title, @place, @guests) == (other.title, other.place, other.guests)
     and (@is_canceled, @recurrence) == (other.is_canceled, other.recurrence)
@@ -128,6 +128,8 @@ spec fn item_count(properties: [Property], name: Str) -> Int {
   properties.sum(property => if property.name == name { property.item_count() } else { 0 })
 }
 
+fn no_start() -> Unreadable { Unreadable { reason: "It has no start" } }
+
 fn Reader.report(edit self, property: Property, reason: Str, outcome: Str) {
   @problems.push(Problem { line: property.line, message: "{reason}, so {outcome}." })
 }
@@ -142,24 +144,25 @@ fn Reader.event(edit self, block: Block, method: Method) -> Event {
     fail Unreadable { reason: "This program doesn't follow a {method.name.upper_ascii()} message" }
   }
 
-  start = block.find("DTSTART")
-    else block.find("RECURRENCE-ID")
-    else fail Unreadable { reason: "It has no start" }
+  if block.find("DTSTART") is none and block.find("RECURRENCE-ID") is none { fail no_start() }
+
   var event = Event {
     line: block.line,
     revision: @revision(block),
-    start: @time(start, start.value),
     title: block.find("SUMMARY")?.text(),
     place: block.find("LOCATION")?.text(),
     is_canceled: method is :cancel
       or block.find("STATUS")?.keyword() is some("CANCELLED" | "CANCELED"),
   }
 
+  if block.find("DTSTART") is some(property) { event.start = @time(property, property.value) }
+
   // Outlook may write an all-day event as one that starts at midnight.
   if block.find("X-MICROSOFT-CDO-ALLDAYEVENT")?.keyword() == "TRUE"
-      and event.start.wall.second == 0 {
-    if event.start.basis is :named(_) { event.home_zone = event.start.zone }
-    event.start = Time { wall: event.start.wall, basis: :date, zone: @zones.local }
+      and event.start is some(start)
+      and start.wall.second == 0 {
+    if start.basis is :named(_) { event.home_zone = start.zone }
+    event.start = Time { wall: start.wall, basis: :date, zone: @zones.local }
   }
 
   for at, property in block.properties {
@@ -231,7 +234,8 @@ fn Reader.add_property(edit self, property: Property, edit event: Event) {
       }
     }
     "RRULE" if event.recurrence is none => {
-      event.recurrence = parse_recurrence(property.value, event.start.wall) catch e {
+      start = event.start else return @report(property, no_start().reason, "this rule is ignored")
+      event.recurrence = parse_recurrence(property.value, start.wall) catch e {
         return @report(property, e.reason, "its repeats aren't shown")
       }
     }
@@ -283,14 +287,14 @@ fn Reader.time(edit self, property: Property, text: Str) -> Time {
 }
 
 // `text` is an end or a duration.
-fn Reader.length(edit self, start: Time, property: Property, text: Str) -> Length {
+fn Reader.length(edit self, start: Time?, property: Property, text: Str) -> Length {
   length = if text.upper_ascii().has('P') {
     parse_length(text)
   } else {
-    length_between(start, @time(property, text))
+    length_between(start else fail no_start(), @time(property, text))
   }
 
-  if start.basis is not :date { return length }
+  if start?.basis is not some(:date) { return length }
 
   // Some apps end a one-day event on its own day, and not on the next.
   Length { days: max(length.days + length.time.round_up(24h) / 24h, 1) }

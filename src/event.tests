@@ -27,7 +27,7 @@ test "an event's details are read" {
   expect event.title == "Budget, Q1" and event.place == "Room 4" and event.is_canceled
   expect event.guests
     == [Guest { name: "Ann Lee", address: "ann@example.com" }, Guest { address: "bo@example.com" }]
-  expect event.start.moment() == utc("2027-01-06 08:00")
+  expect event.start?.moment() == utc("2027-01-06 08:00")
 }
 
 test "an event may end in another zone" {
@@ -47,7 +47,7 @@ test "an all-day event lasts whole days, even when the clocks change" {
     "DTEND;TZID=Asia/Tokyo:20271101T000000",
     "X-MICROSOFT-CDO-ALLDAYEVENT:TRUE",
   ])
-  expect outlook.start.basis is :date and outlook.length == Length { days: 1 }
+  expect outlook.start?.basis is some(:date) and outlook.length == Length { days: 1 }
 }
 
 test "canceled and added dates may be on several lines" {

@@ -102,7 +102,7 @@ pub spec fn Series.lists(self, position: Position) -> Bool {
 
 pub spec fn Series.has_exception(self, original: WallTime) -> Bool { @exceptions.has(original) }
 
-pub spec fn Series.span_at(self, original: WallTime) -> Span {
+pub fn Series.span_at(self, original: WallTime) -> Span {
   if @exceptions.get(original) is some(exception) {
     exception.span
   } else {
