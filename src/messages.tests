@@ -70,3 +70,11 @@ test "no date that was planned from a canceled range's start on is held, due or 
   expect history.next_due(series, now)?.span.start == due.min()
   expect history.hours(series, now).so_far.seconds == 3600 * held.size
 }
+
+test "a notice cancels each date of its series, though it doesn't repeat the rule or the start" {
+  notice = message("CANCEL", ["UID:1 SEQUENCE:2{each("", " DTSTART:20270105T100000Z")}"])
+  archive = archive_of_files([calendar([budget]), notice])
+  expect listing(archive.entries[0].series)
+    == ["01-05 10:00 canceled", "01-12 10:00 canceled", "01-19 10:00 canceled"]
+  expect archive.problems == [] and archive.search("budget") == [0]
+}
