@@ -78,3 +78,19 @@ test "a notice cancels each date of its series, though it doesn't repeat the rul
     == ["01-05 10:00 canceled", "01-12 10:00 canceled", "01-19 10:00 canceled"]
   expect archive.problems == [] and archive.search("budget") == [0]
 }
+
+test "however short a notice is, it cancels every date unless it's older, and loses none" (
+  sequence: Sequence,
+  is_first: Bool,
+) {
+  export = calendar([budget, "UID:1 RECURRENCE-ID:20270112T100000Z DTSTART:20270114T100000Z"])
+  dates = listing(archive_of_files([export]).entries[0].series)
+  for detail in ["", "STATUS:CANCELLED", "SUMMARY:Off", "DTSTART:20270105T100000Z DURATION:PT1H"] {
+    var files = [export, message("CANCEL", ["UID:1 SEQUENCE:{sequence} {detail}"])]
+    if is_first { files.reverse() }
+    archive = archive_of_files(files)
+    expect listing(archive.entries[0].series)
+      == dates.map(date => if sequence == 0 { date } else { "{date} canceled" })
+    expect archive.problems == []
+  }
+}
