@@ -6,6 +6,7 @@ import ./assemble { Source, assemble, newest_copy, overruled }
 import ./event { Event, Method, Reader, identity, is_read_in_full }
 import ./history
 import ./ics { Block, Document, Problem }
+import ./notices
 import ./series { Series }
 
 // `search_text` has every title, place and guest of its dates, without case or accents.
@@ -138,10 +139,15 @@ pub fn Loader.finish(take self, now: Moment) -> Archive {
 
   var entries = List<Entry>(), problems = take @problems
   for _, group in @groups {
-    if group.sources.is_empty() { continue }
-    series = assemble(group.sources)
-    kept = newest_copy(group.sources)
-    ignored = clashes(group.sources) + repeating_changes(group.sources, kept)
+    sources = notices.apply(group.sources)
+    if sources.is_empty() {
+      message = "This cancels an event that isn't in these files, so it's ignored."
+      problems.append(group.sources.map(notice => problem_in(notice, message)))
+      continue
+    }
+
+    series = assemble(sources)
+    ignored = clashes(sources) + repeating_changes(sources, newest_copy(sources))
     has_problems = group.has_problems or not ignored.is_empty()
     entries.push(Entry { has_problems, search_text: search_text_of(series), series })
     problems.append(ignored)

@@ -33,9 +33,10 @@ pub Modified is Ordered
 // Of two copies of an event, the greater revision is the newer.
 pub data Revision { sequence: Int, modified: Modified? }
 
-// What's optional here is what a change may leave out, to keep what its series has.
+// What's optional here is what a change or a notice may leave out, to keep what its series has.
 pub data Event {
   line: Int,
+  method: Method,
   revision: Revision,
   start: Time? = none,
   // The zone whose midnights an all-day event was written in, if it names one.
@@ -90,8 +91,8 @@ pub fn Reader.new(take local: Zone) -> Reader { Reader { zones: Zones.new(local)
 pub fn Reader.begin_file(edit self, document: Document) { @zones.begin_file(document) }
 pub fn Reader.begin_calendar(edit self, index: Size) { @zones.begin_calendar(index) }
 
-// Reads as much as it can, and reports the rest. There's no event if it has no start, or if it's
-// cut short, since the missing part might have canceled it.
+// Reads as much as it can, and reports the rest. There's no event if it needs a start and has none,
+// or if it's cut short, since the missing part might have canceled it.
 pub fn Reader.read_event(
   edit self,
   block: Block,
@@ -144,10 +145,9 @@ fn Reader.event(edit self, block: Block, method: Method) -> Event {
     fail Unreadable { reason: "This program doesn't follow a {method.name.upper_ascii()} message" }
   }
 
-  if block.find("DTSTART") is none and block.find("RECURRENCE-ID") is none { fail no_start() }
-
   var event = Event {
     line: block.line,
+    method,
     revision: @revision(block),
     title: block.find("SUMMARY")?.text(),
     place: block.find("LOCATION")?.text(),
@@ -155,7 +155,11 @@ fn Reader.event(edit self, block: Block, method: Method) -> Event {
       or block.find("STATUS")?.keyword() is some("CANCELLED" | "CANCELED"),
   }
 
-  if block.find("DTSTART") is some(property) { event.start = @time(property, property.value) }
+  if block.find("DTSTART") is some(property) {
+    event.start = @time(property, property.value)
+  } else if block.find("RECURRENCE-ID") is none and method is not :cancel {
+    fail no_start()
+  }
 
   // Outlook may write an all-day event as one that starts at midnight.
   if block.find("X-MICROSOFT-CDO-ALLDAYEVENT")?.keyword() == "TRUE"

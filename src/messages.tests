@@ -94,3 +94,18 @@ test "however short a notice is, it cancels every date unless it's older, and lo
     expect archive.problems == []
   }
 }
+
+test "a notice with no series cancels its single dates, or else is reported" {
+  notice = message("CANCEL", ["UID:1 SEQUENCE:1"])
+  invitation = calendar(["UID:1 RECURRENCE-ID:20270112T100000Z DTSTART:20270112T100000Z"])
+  expect listing(archive_of_files([invitation, notice]).entries[0].series)
+    == ["01-12 10:00 canceled"]
+  expect archive_of_files([notice]).problems.map(found => found.problem.message)
+    == ["This cancels an event that isn't in these files, so it's ignored."]
+}
+
+test "in an export, a canceled event with no start isn't taken for a notice" {
+  archive = archive_of_files([calendar([budget, "UID:1 SEQUENCE:2 STATUS:CANCELLED"])])
+  expect listing(archive.entries[0].series) == ["01-05 10:00", "01-12 10:00", "01-19 10:00"]
+  expect archive.problems.size == 1
+}
