@@ -109,3 +109,16 @@ test "in an export, a canceled event with no start isn't taken for a notice" {
   expect listing(archive.entries[0].series) == ["01-05 10:00", "01-12 10:00", "01-19 10:00"]
   expect archive.problems.size == 1
 }
+
+test "a date without its series is canceled by any notice of it, and keeps its title" {
+  id = each(":20270112T150000Z", ";VALUE=DATE:20270112")
+  start = each("", "DTSTART:20270112T150000Z")
+  var files = [
+    calendar(["UID:1 SUMMARY:Budget RECURRENCE-ID:20270112T150000Z DTSTART:20270112T150000Z"]),
+    message("CANCEL", ["UID:1 SEQUENCE:1 RECURRENCE-ID{id} {start}"]),
+  ]
+  if each(false, true) { files.reverse() }
+  archive = archive_of_files(files)
+  expect listing(archive.entries[0].series) == ["01-12 15:00 canceled"]
+  expect archive.search("budget") == [0]
+}
