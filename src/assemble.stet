@@ -284,8 +284,11 @@ fn cancel_ranges(edit series: Series, sources: [Source], main: Source?) {
   }
 }
 
-// The one date that the newest change replaces, in place of a series that's missing.
-fn stand_in(changes: [Source]) -> Event {
+// The one date that the newest change replaces, in place of a series that's missing. A change that
+// cancels or has no start may say little else, so it's used only if there's no other.
+fn stand_in(sources: [Source]) -> Event {
+  full = sources.filter(source => source.event.start is not none and not source.event.is_canceled)
+  changes = if full.is_empty() { sources } else { full[..] }
   var newest = Newest { index: 0, revision: changes[0].event.revision }
   for index, source in changes {
     newest = newest.or_later(Newest { index, revision: source.event.revision })
