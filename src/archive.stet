@@ -2,7 +2,7 @@
 import text_search
 import unicode
 import zone { Zone }
-import ./assemble { Source, assemble, newest_copy, overruled }
+import ./assemble { Source, assemble, newest_copy, overruled_changes }
 import ./event { Event, Method, Reader, identity, is_read_in_full }
 import ./history
 import ./ics { Block, Document, Problem }
@@ -147,7 +147,8 @@ pub fn Loader.finish(take self, now: Moment) -> Archive {
     }
 
     series = assemble(sources)
-    ignored = clashes(sources) + repeating_changes(sources, newest_copy(sources))
+    kept = newest_copy(sources)
+    ignored = clashes(sources, kept) + repeating_changes(sources, kept)
     has_problems = group.has_problems or not ignored.is_empty()
     entries.push(Entry { has_problems, search_text: search_text_of(series), series })
     problems.append(ignored)
@@ -159,13 +160,21 @@ pub fn Loader.finish(take self, now: Moment) -> Archive {
 }
 
 // Reports the copies and changes that lost to a different one in their own file.
-fn clashes(sources: [Source]) -> List<FileProblem> {
-  overruled(sources).filter_map(((loser, winner)) => {
-    (lost, kept) = (sources[loser].event, sources[winner].event)
-    if sources[loser].file != sources[winner].file or is_covered_by(lost, kept) { return none }
-    reason = if lost.replaces is none { "has the same UID" } else { "changes the same date" }
-    problem_in(sources[loser], "The event at line {kept.line} {reason}, so this one is left out.")
+fn clashes(sources: [Source], newest: Source?) -> List<FileProblem> {
+  of_copies = sources.filter_map(source => {
+    if source.event.replaces is not none { return none }
+    clash(source, try newest, "has the same UID")
   })
+
+  of_changes = overruled_changes(sources, newest)
+    .filter_map(((lost, kept)) => clash(sources[lost], sources[kept], "changes the same date"))
+  of_copies + of_changes
+}
+
+fn clash(lost: Source, kept: Source, reason: Str) -> FileProblem? {
+  are_rivals = lost.file == kept.file and lost.event.line != kept.event.line
+  if not are_rivals or is_covered_by(lost.event, kept.event) { return none }
+  problem_in(lost, "The event at line {kept.event.line} {reason}, so this one is left out.")
 }
 
 // An older copy is rightly dropped. But one that's just as new may be a different event that was

@@ -144,24 +144,17 @@ pub fn assemble(sources: [Source]) -> Series {
   series
 }
 
-// The index of each source that `assemble` passes over, with that of the one that it uses instead.
-pub fn overruled(sources: [Source]) -> List<(Size, Size)> {
-  if sources.size < 2 { return [] }
-  main = newest_copy(sources)
+// The index of each change that `assemble` passes over, with that of the one that it uses instead.
+pub fn overruled_changes(sources: [Source], main: Source?) -> List<(Size, Size)> {
+  if sources.count(source => source.event.replaces is not none) < 2 { return [] }
   series = unchanged_series(base_event(sources, main))
   changes = newest_changes(series, sources, main)
-  whole = sources.find_where(
-    source => source.file == main?.file and source.event.line == main?.event.line
-  )
   var pairs = List<(Size, Size)>()
   for index, source in sources {
-    winner = if source.event.replaces is some(replaced) {
-      changes.get(changed_date(series, replaced))?.index
-    } else {
-      whole
+    replaced = source.event.replaces else continue
+    if changes.get(changed_date(series, replaced)) is some(kept) and kept.index != index {
+      pairs.push((index, kept.index))
     }
-
-    if winner is some(other) and other != index { pairs.push((index, other)) }
   }
 
   pairs

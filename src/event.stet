@@ -142,7 +142,7 @@ fn Reader.event(edit self, block: Block, method: Method) -> Event {
 
   // The others give only part of an event, or a time that nobody has agreed to.
   if method is not :publish | :request | :cancel {
-    fail Unreadable { reason: "This program doesn't follow a {method.name.upper_ascii()} message" }
+    fail Unreadable { reason: "This program doesn't follow {method.name.upper_ascii()} messages" }
   }
 
   var event = Event {

@@ -9,7 +9,7 @@ test "a time that a guest only proposed doesn't move the meeting" {
   archive = archive_of_files([calendar([budget]), proposal])
   expect listing(archive.entries[0].series) == ["01-05 10:00", "01-12 10:00", "01-19 10:00"]
   expect archive.problems.map(found => found.problem.message)
-    == ["This program doesn't follow a COUNTER message, so the event is left out."]
+    == ["This program doesn't follow COUNTER messages, so the event is left out."]
 }
 
 type Sequence = Int where 0 <= it <= 2
