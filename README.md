@@ -26,16 +26,16 @@ Each of these is about calls that return, and takes as given which moment a cloc
 **The 31st.** After its first date, a monthly series with no BYDAY falls only on its day of the month, whether it names that day (BYMONTHDAY=31) or leaves it to its start, and however it ends. Unless it has BYSETPOS, it falls in each of its months that has the day. A COUNT or an UNTIL stops a rule's days no sooner and no later than it says.
 - Which days the other rules fall on is only tested, partly against Python's dateutil. So are the last day of an UNTIL that isn't in UTC, and that a series gets its event's COUNT and UNTIL.
 
-**Moves and deletions.** No date is listed twice. A change that gives the day of one of the rule's dates, or its exact start on any clock, puts that date at its new time, unless a change that's as new does so instead. Such changes add no date to a series that has no RDATE, and the other dates stay where they were. A deletion that's written in those ways cancels its date, wherever that was moved to.
-- The looser matches are only tested: another time on the day, midnight for a day, a time for an all-day series, a moment at which two dates start, and an added date (but for deleting its day). So are a moved date's length, that nothing else gets canceled, and gathering events into series by their UID.
+**Moves and deletions.** No date is listed twice. A change that gives the day of one of the rule's dates, or its exact start on any clock, puts that date at its new time, or leaves it in place if it gives none, unless a change that's as new does so instead. Such changes add no date to a series that has no RDATE, and the other dates stay where they were. A deletion that's written in those ways cancels its date, wherever that was moved to. A cancellation of "this and all later dates" cancels the later ones too, unless another file has the series with a higher SEQUENCE.
+- The looser matches are only tested: another time on the day, midnight for a day, a time for an all-day series, a moment at which two dates start, and an added date (but for deleting its day). So are a moved date's length, that nothing else gets canceled, gathering events into series by their UID, reading which is newer or canceled, and notices that cancel a whole series.
 
 **Hours.** A series' totals count each date that browsing lists exactly once, at its whole length, as so far or to come. A day's totals count the part of each event that's within it. A canceled or all-day date adds no hours. "Last held" and "Next" are the nearest dates that aren't canceled.
 
 **A day.** It has each date of each series that touches it exactly once, starting on the row for its time. Timed events that overlap share a row, events that share a row get different lanes, and those lanes have no column in common. The chosen event's lane is always in view.
 - Scrolling up and down, and drawing the blocks, are only tested.
 
-**Problems.** If a file adds no problem to the list, then each event that was found in it is kept, with a rule, an end and a RECURRENCE-ID if it gives them, and as many deleted and added dates as it gives. A problem that's found while the files are read stays on the list.
-- Splitting a file into lines and events, reading each value rightly and noticing other damage are only tested. Those tests damage a sample in every place, and account for each line of drawn files.
+**Problems.** If a file adds no problem to the list, then each event that was found in it is read, with a rule, an end and a RECURRENCE-ID if it gives them, and as many deleted and added dates as it gives. A problem that's found while the files are read stays on the list.
+- Splitting a file into lines and events, reading each value rightly and noticing other damage are only tested. Those tests damage a sample in every place, and account for each line of drawn files. That an event is reported if it then loses to a different one with its UID is only tested too.
 
 ## What else is only tested
 - Time zones, the search, the wording of rules, and what the screens do with the proved dates and totals.
