@@ -124,9 +124,6 @@ fn occurrences_on(archive: Archive, day: Span) -> List<(Size, Occurrence)> {
       invariant found.size == earlier.size + dates.given.size
       invariant every i, pair in earlier { found[i] == pair }
       invariant every i, it in dates.given { found[earlier.size + i] == (index, it) }
-      invariant every i in earlier.size..found.size {
-        found[i] == (index, dates.given[i - earlier.size])
-      }
 
       found.push((index, occurrence))
     }

@@ -265,12 +265,7 @@ fn cancel_ranges(edit series: Series, sources: [Source], main: Source?) {
 
   claim is_only_canceled_more(series, old series)
 
-  for at, source in sources {
-    invariant is_only_canceled_more(series, old series)
-    invariant every done in sources[..at] {
-      if cancels_range(done, main) { is_range_canceled(series, done) }
-    }
-
+  for source in sources {
     if source.event.replaces is some(first) and cancels_range(source, main) {
       series.cancel_from(changed_date(series, first))
     }

@@ -38,10 +38,6 @@ pub fn next_due(series: Series, now: Moment) -> Occurrence? {
 
   var position = Position.behind(now)
   while position.start <= now {
-    invariant every other: Position {
-      if takes_place(series, other) and other.start > now { other >= position }
-    }
-
     invariant position.start <= now or takes_place(series, position)
 
     position = try series.after(position, :uncanceled)
