@@ -1,14 +1,8 @@
 # Notes
 
 ## Open questions
-- SPEC.md doesn't say what "total hours" covers. A series shows its hours so far and, if it ends, its hours still to come. A day shows the hours that fall within it, and overlapping events each count in full. All-day events add no hours.
-- SPEC.md doesn't name a file format. The program reads iCalendar (.ics), which is what calendar apps export.
 - Should a move or an edit of "this and all later dates" (RANGE=THISANDFUTURE) be followed, and then shown as one series or as two? Today it changes only its first date, and is reported as a problem, so later dates and their hours may be wrong. Exports usually split the series in two instead, which is shown as two series.
-- If a later export no longer has a move or a cancellation that an earlier one had, was it undone? Today it still applies, as it should when the later file is only a mailed update. The alternative is to let the later file replace all of a series' changes.
-- Should a property with an unknown name be reported? Today it's ignored, since exports have many that don't matter here. So rule 6 doesn't cover a misspelled or missing EXDATE, which leaves its date held. The alternative is to report every name that's neither standard nor begins with X-.
 - Should a deletion that matches no date be reported? Today it's ignored, as RFC 5545 has it, even if it gives another time on a date's day.
-- If a date is both deleted and moved, was it held? Today it's canceled, even if the move is newer.
-- If an added date (RDATE) is one that the rule already has, should its own length count? Today it's ignored as a duplicate.
 - Are two events with no UID the same if they differ only in when they were exported? Today both are listed, and both count toward their day's hours.
 
 ## Rules that must always hold
@@ -27,18 +21,22 @@ Searching
 
 Dates
 - A date counts as held from the moment that it starts. "Last held", "Next" and the hours follow the clock, once a minute.
-- Canceled dates stay in the list and on their day, and say so. A date that was deleted (EXDATE) is shown as canceled, even if it was also moved. Canceling a series cancels all of its dates.
+- A series' total hours are its hours so far and, if it ends, its hours still to come. A day's are the hours that fall within it, and overlapping events each count in full. All-day events add no hours.
+- Canceled dates stay in the list and on their day, and say so. A date that was deleted (EXDATE) is shown as canceled, even if it was also moved, and the move is newer. Canceling a series cancels all of its dates.
 - Canceling "this and all later dates" cancels each date that was first planned for then or later, wherever it was moved to. The later dates are held again if another file has the series with a higher SEQUENCE.
 - An event's start is always its first date, and counts toward COUNT, even if its rule wouldn't fall on it. A month that's skipped doesn't count.
 - A series keeps its local time in its own zone when the clocks change. A series with no zone, and an all-day event, are in the user's zone. Any other time with no zone is in its series' zone.
 - If an all-day series writes a day as a time in UTC, that's read in the zone that its start names. If it names none, it's read as the user's nearest midnight, which is a day out if its author was over twelve hours away.
 - A deletion has to give the date's exact start, or only its day, which cancels every date that was planned or added for that day. A move or an edit may also give another time on that day, and then means the day's planned date, or else its first added one. One that matches no date is shown as an extra date.
+- An added date (RDATE) that the rule already has is a duplicate, so its own length doesn't count.
 - In the hour that the clocks repeat, a series has only one date for each time on the clock.
 - A moved or edited date keeps the series' title, place, guests and length wherever it gives none, and its planned time if it gives no start. If the series itself is missing, its newest change that has a start and isn't canceled stands in for it.
 - A day has rows from 08:00 to 18:00, and beyond those wherever it has events.
 
 Files
+- The format is iCalendar (.ics), which is what calendar apps export. A property with an unknown name is ignored, and rule 6 doesn't cover it.
 - Events with the same UID are one series, in whichever files they are. The newest copy wins, by SEQUENCE, then by when it was modified, then by when it was exported, and then by coming later. One that doesn't say when it was modified ties with any time. A change from an earlier export is dropped if the series no longer has its date. If the stamps don't tell, it's from an earlier one if its SEQUENCE is lower or its file has a replaced copy of the series.
+- A move or a cancellation that a later export lacks still applies, since the files can't settle whether it was undone.
 - If a copy or a change loses to one in the same file that's just as new but differs, it's reported. So is a copy of any age, if only one of the two repeats.
 - A cancellation notice (METHOD:CANCEL) cancels its series unless it's older, even if it gives no start or rule. Replies, proposals and other messages (REPLY, COUNTER, DECLINECOUNTER, REFRESH and ADD) are reported and change nothing.
 - A file that's missing or isn't a calendar stops the program with exit code 1. Other damage is listed as a problem, and the rest is loaded. An event with no readable start, or that's cut short, is left out. A change or a notice needs no start, but then its DTEND or RRULE is reported and ignored.

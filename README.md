@@ -15,7 +15,9 @@ Name as many files as you like. In the example, type `budget` to see when that m
 
 Outside the search, Esc goes back and `q` quits. If part of a file couldn't be read, Tab lists what and why. Times are shown in your computer's time zone, or the one in `TZ`.
 
-It follows daily, weekly, monthly and yearly rules, and the time zones that a file names or defines. [NOTES.md](NOTES.md) has the finer rules, and what it can't follow.
+It follows daily, weekly, monthly and yearly rules, and the time zones that a file names or defines. [NOTES.md](NOTES.md) has the finer rules, and what it can't follow. Two limits come with no warning:
+- A move or a cancellation in one export still applies if a later export lacks it, since the files can't settle whether it was undone. To see only the newest export's version, load that file alone.
+- A property with an unknown name is ignored. So a misspelled EXDATE leaves its date held.
 
 ## What's proved
 Each of these is about calls that return, and takes as given which moment a clock time stands for in its zone.
