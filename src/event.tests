@@ -1,5 +1,8 @@
-import ./helpers { utc, wall_time, zone_named }
+import ./helpers {
+  archive_of, berlin, calendar, listing, monday_budget, utc, wall_time, zone_named,
+}
 import ./ics
+import ./screens { Screen, opened_in_berlin }
 
 // Reads these lines as an event, for a user in Berlin.
 fn read_lines(lines: [Str]) -> (Event?, List<Text>) {
@@ -107,4 +110,28 @@ test "a status that isn't known is reported, since it might have meant canceled"
   expect read_lines(["DTSTART:20270106", "STATUS:CANCELLD"]).1
     == [`3: "CANCELLD" isn't a status, so it's ignored.`]
   expect not event_of(["DTSTART:20270106", each("STATUS:", "STATUS:tentative")]).is_canceled
+}
+
+test "a canceled date doesn't count, in either spelling" {
+  status = each("CANCELED", "CANCELLED", "canceled")
+  var screen =
+    opened_in_berlin([monday_budget(), "UID:1 RECURRENCE-ID{berlin("0406T1000")} STATUS:{status}"])
+  expect screen.shows("Last held Mon 30 Mar 2026 10:00 So far 5 dates, 5 h (+1 canceled)")
+  expect screen.app.archive.problems == []
+}
+
+test "an end with no zone is in its start's zone, and not the user's" {
+  var screen = Screen.new(calendar(["DTSTART{berlin("0302T1000")} DTEND:20260302T110000"]))
+  screen.press("\r")
+  expect screen.selection() == "last Mon 2 Mar 2026 09:00–10:00"
+  expect screen.shows("So far 1 date, 1 h")
+}
+
+test "any other range than this and all later dates is reported, and cancels one date" {
+  id = "RECURRENCE-ID;RANGE={each("THISANDPRIOR", "THISANDFUTUR", "")}{berlin("0316T1000")}"
+  archive = archive_of(calendar([monday_budget(), "UID:1 {id} STATUS:CANCELLED"]))
+  expect listing(archive.entries[0].series).filter(date => date.ends_with("canceled"))
+    == ["03-16 09:00 canceled"]
+  expect archive.problems.map(found => found.problem.message)
+    == ["This program can't change a range of dates, so only its first is changed."]
 }

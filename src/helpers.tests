@@ -54,6 +54,15 @@ pub fn listing(series: Series) -> List<Text> {
 
 pub const office: [u8] = embed "../examples/office.ics"
 
+// What follows a property's name, for a time in 2026 in Berlin such as "0302T1000".
+pub fn berlin(start: Str) -> Text { ";TZID=Europe/Berlin:2026{start}00" }
+
+// Six Mondays from 2 March 2026. The clocks change before the fifth.
+pub fn monday_budget() -> Text {
+  "UID:1 SUMMARY:Budget LOCATION:Room-1 RRULE:FREQ=WEEKLY;COUNT=6 "
+    + "DTSTART{berlin("0302T1000")} DTEND{berlin("0302T1100")}"
+}
+
 // The time at which the tests look at their calendars.
 pub fn today() -> Moment { utc("2027-01-06 12:00") }
 

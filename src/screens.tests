@@ -26,6 +26,13 @@ pub fn Screen.new(calendar: [u8], size: (Int, Int) = (80, 24), zone: Str = "UTC"
   screen
 }
 
+// The screen of the first series, for a user in Berlin.
+pub fn opened_in_berlin(events: [Str]) -> Screen {
+  var screen = Screen.new(helpers.calendar(events), (100, 30), "Europe/Berlin")
+  screen.press("\r")
+  screen
+}
+
 pub fn Screen.frame(edit self) -> Frame {
   @session.render((edit provider) => with ui.View = edit provider { view.show(edit @app) })
 }
