@@ -1,5 +1,7 @@
 // Loads several copies of one event, as successive exports of a calendar have.
-import ./helpers { archive_of_files, calendar, listing }
+import time { Date }
+import ./agenda { Agenda }
+import ./helpers { archive_of_files, berlin, calendar, listing }
 
 const budget = "UID:1 SUMMARY:Budget DTSTART:20270105T100000Z RRULE:FREQ=WEEKLY;COUNT=3"
 
@@ -115,4 +117,16 @@ test "of two events in a file that are just as new, one is left out silently onl
       expect (one, other, is_reported) == (one, other, one != other)
     }
   }
+}
+
+test "an event with no UID is one event in two exports" {
+  drill = "SUMMARY:Fire-drill DTSTART{berlin("0302T1000")} DTEND{berlin("0302T1100")}"
+  first = calendar(["{drill} DTSTAMP:20260303T000000Z"])
+  archive = archive_of_files([first, calendar(["{drill} DTSTAMP:20260403T000000Z"])])
+  expect archive.search("drill") == [0]
+  totals = Agenda.new(archive, Date { year: 2026, month: 3, day: 2 }).totals
+  expect totals.count == 1 and totals.seconds == 3600
+
+  elsewhere = calendar(["{drill} DTSTAMP:20260403T000000Z LOCATION:Yard"])
+  expect archive_of_files([first, elsewhere]).search("drill") == [0, 1]
 }
