@@ -130,3 +130,24 @@ test "an event with no UID is one event in two exports" {
   elsewhere = calendar(["{drill} DTSTAMP:20260403T000000Z LOCATION:Yard"])
   expect archive_of_files([first, elsewhere]).search("drill") == [0, 1]
 }
+
+type Choice = Int where 0 <= it <= 2
+data Drill { day: Age, place: Age, stamp: Choice, is_stamp_first: Bool, file: Choice }
+
+test "events with no UID are listed once each, whenever and however often they were exported" (
+  drills: List<Drill>,
+) {
+  files = List.filled_by(3, file => {
+    events = drills.filter(drill => drill.file == file).map(drill => {
+      stamp = if drill.stamp == 0 { "" } else { "DTSTAMP:2026120{drill.stamp}T000000Z" }
+      rest = "DTSTART:2027010{drill.day}T100000Z LOCATION:{drill.place}"
+      if drill.is_stamp_first { "{stamp} {rest}" } else { "{rest} {stamp}" }
+    })
+
+    calendar(events.map(event => event[..]))
+  })
+
+  archive = archive_of_files(files)
+  expect archive.entries.size == Set.of(drills.map(drill => (drill.day, drill.place))).size
+  expect archive.problems == []
+}
