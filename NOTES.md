@@ -3,7 +3,6 @@
 ## Open questions
 - Should a move or an edit of "this and all later dates" (RANGE=THISANDFUTURE) be followed, and then shown as one series or as two? Today it changes only its first date, and is reported as a problem, so later dates and their hours may be wrong. Exports usually split the series in two instead, which is shown as two series.
 - Should a deletion that matches no date be reported? Today it's ignored, as RFC 5545 has it, even if it gives another time on a date's day.
-- Are two events with no UID the same if they differ only in when they were exported? Today both are listed, and both count toward their day's hours.
 
 ## Rules that must always hold
 1. A meeting that was moved appears once, at its new time.
@@ -36,6 +35,7 @@ Dates
 Files
 - The format is iCalendar (.ics), which is what calendar apps export. A property with an unknown name is ignored, and rule 6 doesn't cover it.
 - Events with the same UID are one series, in whichever files they are. The newest copy wins, by SEQUENCE, then by when it was modified, then by when it was exported, and then by coming later. One that doesn't say when it was modified ties with any time. A change from an earlier export is dropped if the series no longer has its date. If the stamps don't tell, it's from an earlier one if its SEQUENCE is lower or its file has a replaced copy of the series.
+- Two events with no UID are one event if they differ only in when they were exported (DTSTAMP).
 - A move or a cancellation that a later export lacks still applies, since the files can't settle whether it was undone.
 - If a copy or a change loses to one in the same file that's just as new but differs, it's reported. So is a copy of any age, if only one of the two repeats.
 - A cancellation notice (METHOD:CANCEL) cancels its series unless it's older, even if it gives no start or rule. Replies, proposals and other messages (REPLY, COUNTER, DECLINECOUNTER, REFRESH and ADD) are reported and change nothing.

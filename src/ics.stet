@@ -160,7 +160,13 @@ pub fn Property.text(self) -> Text {
   text
 }
 
-// Text that's the same for blocks with the same properties, wherever they are.
+// Text that's the same for blocks with the same properties, wherever they are and whenever they
+// were exported.
 pub fn Block.fingerprint(self) -> Text {
-  @properties.map(property => "{property.name}{property.parameters}:{property.value}").join("\n")
+  lines = @properties.filter_map(property => {
+    if property.name == "DTSTAMP" { return none }
+    "{property.name}{property.parameters}:{property.value}"
+  })
+
+  lines.join("\n")
 }
