@@ -86,3 +86,14 @@ test "Esc goes back to the search as it was" {
   screen.press(escape)
   expect screen.shows("Search: ann") and screen.selection().contains("Payroll check")
 }
+
+test "a long series' totals aren't cut off" {
+  daily = "DTSTART:20200101T090000Z DTEND:20200101T094500Z RRULE:FREQ=DAILY;UNTIL=20261231T090000Z"
+  var screen = Screen.new(
+    calendar(["{daily} EXDATE:20260406T090000Z,20260407T090000Z"]),
+    (each(80, 60, 56), 24),
+  )
+  screen.press("\r")
+  expect screen.shows("So far 2,555 dates, 1,916 h 15 min (+2 canceled)")
+  expect screen.shows("Last held Thu 31 Dec 2026 09:00")
+}
