@@ -97,3 +97,27 @@ test "a long series' totals aren't cut off" {
   expect screen.shows("So far 2,555 dates, 1,916 h 15 min (+2 canceled)")
   expect screen.shows("Last held Thu 31 Dec 2026 09:00")
 }
+
+type Columns = Int where 56 <= it <= 110
+type Digits = Int where 0 <= it <= 9
+
+test "from 56 columns up, the last and next dates and both totals are whole" (
+  columns: Columns,
+  digits: Digits,
+  is_long: Bool,
+) {
+  (first, last) = if is_long { (2020, 2033) } else { (2027, 2027) }
+  rule = "DTSTART:{first}0101T090000Z RRULE:FREQ=DAILY;UNTIL={last}0112 EXDATE:20270102,20270109"
+  var screen = Screen.new(calendar(["{rule} DURATION:PT{Int(10).pow(digits)}H1M"]), (columns, 24))
+  screen.press("\r")
+  hours = history.hours(screen.app.archive.entries[0].series, screen.app.now)
+  text = screen.rows().join(" ")
+  for whole in [
+    "Last held Wed 6 Jan 2027 09:00",
+    "Next Thu 7 Jan 2027 09:00",
+    "So far {totals_text(hours.so_far)}",
+    "To come {totals_text(hours.to_come else panic("it ends"))}",
+  ] {
+    expect text.contains(whole)
+  }
+}
