@@ -21,6 +21,7 @@ Searching
 Dates
 - A date counts as held from the moment that it starts. "Last held", "Next" and the hours follow the clock, once a minute.
 - A series' total hours are its hours so far and, if it ends, its hours still to come. A day's are the hours that fall within it, and overlapping events each count in full. All-day events add no hours.
+- From 56 columns up, a series shows its last and next dates and both totals whole. The totals go below the dates if they don't fit beside them.
 - Canceled dates stay in the list and on their day, and say so. A date that was deleted (EXDATE) is shown as canceled, even if it was also moved, and the move is newer. Canceling a series cancels all of its dates.
 - Canceling "this and all later dates" cancels each date that was first planned for then or later, wherever it was moved to. The later dates are held again if another file has the series with a higher SEQUENCE.
 - An event's start is always its first date, and counts toward COUNT, even if its rule wouldn't fall on it. A month that's skipped doesn't count.

@@ -1,9 +1,10 @@
 // One series: its rule in plain words, its hours, and a list of its dates.
 import unicode
+import zone { Zone }
 import extra/term_ui as ui
 import extra/tui { Style }
 import ./app { App }
-import ./history
+import ./history { Hours }
 import ./occurrence { Occurrence }
 import ./problems_view
 import ./rule_words
@@ -22,18 +23,7 @@ pub fn show(edit app: App, take shown: SeriesPage) {
 
   heading(series)
   if archive.entries[page.entry].has_problems { problems_view.warning() }
-  summary_line(
-    "Last held",
-    words.start_if_any(last, archive.zone),
-    "So far",
-    totals_text(page.hours.so_far),
-  )
-  summary_line(
-    "Next",
-    words.start_if_any(next, archive.zone),
-    "To come",
-    if page.hours.to_come is some(totals) { totals_text(totals) } else { "no end" },
-  )
+  summary(last, next, page.hours, archive.zone)
   ui.separator()
   ui.with_size((_, rows) => {
     for position in page.visible(series, rows) {
@@ -72,13 +62,40 @@ fn heading(series: Series) {
   if not about.is_empty() { ui.label(about) }
 }
 
-fn summary_line(first_name: Str, first: Str, second_name: Str, second: Str) {
-  ui.row(() => {
-    ui.label(first_name, style: styles.muted, width: :fixed(10))
-    ui.label(first, width: :fixed(24))
-    ui.label(second_name, style: styles.muted, width: :fixed(8))
-    ui.label(second)
+// The widths of the summary's columns, before the totals.
+const name_columns = 10
+const date_columns = 24
+const total_name_columns = 8
+
+// The totals are beside the dates if they fit there, and otherwise below them.
+fn summary(last: Occurrence?, next: Occurrence?, hours: Hours, local: Zone) {
+  dates = [
+    ("Last held", words.start_if_any(last, local)),
+    ("Next", words.start_if_any(next, local)),
+  ]
+  totals = [
+    ("So far", totals_text(hours.so_far)),
+    ("To come", if hours.to_come is some(later) { totals_text(later) } else { "no end" }),
+  ]
+  ui.with_size(height: :fit, (columns, _) => {
+    room = columns - name_columns - date_columns - total_name_columns
+    fits_beside = totals.all(((_, text)) => text.char_count() <= room)
+    for at, (name, text) in dates {
+      ui.row(() => {
+        field(name, name_columns, text, :fixed(date_columns))
+        if fits_beside { field(totals[at].0, total_name_columns, totals[at].1, :fill) }
+      })
+    }
+
+    if not fits_beside {
+      for (name, text) in totals { ui.row(() => field(name, name_columns, text, :fill)) }
+    }
   })
+}
+
+fn field(name: Str, name_width: Size, text: Str, width: ui.Length) {
+  ui.label(name, style: styles.muted, width: :fixed(name_width))
+  ui.text(text, width: width)
 }
 
 fn totals_text(totals: Totals) -> Text { words.total_hours(totals, "date", "dates") }
