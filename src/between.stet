@@ -27,6 +27,8 @@ pub type Between {
   pub readonly series: read Series,
   pub readonly from: Moment,
   pub readonly to: Moment,
+  // A date that lands before this day is over by `from`.
+  earliest: Int,
   exceptions_seen: Size = 0,
   day: Int,
   pub readonly given: ProofOnly<List<Occurrence>> = proof_only([]),
@@ -57,8 +59,17 @@ pub fn Series.between(self, from: Moment, to: Moment) -> Between {
   claim identical(result.series, self) and result.from == from and result.to == to
   claim result.given == []
 
-  earliest = utc_day(from - @plan.length.time) - @plan.length.days - max_days_from_utc
-  Between { series: self, from, to, day: max(earliest, @plan.schedule.first) }
+  var earliest = earliest_to_reach(from, @plan.length)
+  for range in @plan.ranges.in_order {
+    if range.length is some(length) { earliest = min(earliest, earliest_to_reach(from, length)) }
+  }
+
+  Between { series: self, from, to, earliest, day: @plan.schedule.first }
+}
+
+// The earliest day on which a date of this length could start, and last until `moment`.
+fn earliest_to_reach(moment: Moment, length: Length) -> Int {
+  utc_day(moment - length.time) - length.days - max_days_from_utc
 }
 
 pub Between is Iterator {
@@ -82,11 +93,11 @@ pub Between is Iterator {
       }
     }
 
-    latest = min(utc_day(@to) + max_days_from_utc, series.plan.schedule.last)
-    while @day <= latest {
-      start = series.plan.start_on(@day)
-      @day += 1
-      if not series.plan.has(start) or series.exceptions.has(start) { continue }
+    latest = utc_day(@to) + max_days_from_utc
+    while series.plan.first_landing(@day, @earliest, latest) is some(day) {
+      start = series.plan.start_on(day)
+      @day = day + 1
+      if series.exceptions.has(start) { continue }
       found = series.occurrence(series.plan.position_of(start))
       if found.span.overlaps(@from, @to) {
         @given = proof_only(@given + [found])

@@ -2,7 +2,8 @@
 // about times of day, time zones or exceptions.
 import time { Date, DayNumber, Month }
 
-// The last day that a calendar can name, 31 December 9999.
+// The first and last days that a calendar can name, 1 January 0000 and 31 December 9999.
+pub const initial_day: DayNumber = -719_528
 pub const final_day: DayNumber = 2_932_896
 
 pub type Frequency = daily | weekly | monthly | yearly

@@ -101,28 +101,28 @@ pub fn Schedule.has(self, day: DayNumber) -> Bool {
     and rule.falls_on(Date.from_day_number(@first), Date.from_day_number(day))
 }
 
-// The earliest of its days that's `from` or later.
-pub fn Schedule.first_from(self, from: Int) -> DayNumber? {
-  claim if result is some(found) { found >= from and @has(found) }
+// The earliest of its days that's `from` or later, and no later than `to`.
+pub fn Schedule.first_from(self, from: Int, to: Int = Int.max_value()) -> DayNumber? {
+  claim if result is some(found) { from <= found <= to and @has(found) }
   claim every day: DayNumber {
-    if day >= from and @has(day) { result is some(found) and found <= day }
+    if from <= day <= to and @has(day) { result is some(found) and found <= day }
   }
 
-  for day in max(from, @first)..@last + 1 {
+  for day in max(from, @first)..min(to, @last) + 1 {
     if @has(day) { return day }
   }
 
   none
 }
 
-// The latest of its days that's `to` or earlier.
-pub fn Schedule.last_up_to(self, to: Int) -> DayNumber? {
-  claim if result is some(found) { found <= to and @has(found) }
+// The latest of its days that's `to` or earlier, and no earlier than `from`.
+pub fn Schedule.last_up_to(self, to: Int, from: Int = Int.min_value()) -> DayNumber? {
+  claim if result is some(found) { from <= found <= to and @has(found) }
   claim every day: DayNumber {
-    if day <= to and @has(day) { result is some(found) and found >= day }
+    if from <= day <= to and @has(day) { result is some(found) and found >= day }
   }
 
-  for day in reverse @first..min(to, @last) + 1 {
+  for day in reverse max(from, @first)..min(to, @last) + 1 {
     if @has(day) { return day }
   }
 

@@ -1,10 +1,12 @@
 // An event with all of its dates: those that its plan gives, and the exceptions to that plan.
 // A single event is a series with one date.
-part between
+part between, landing
 
 import time { DayNumber }
 import zone { Zone }
 import ./occurrence { Details, Occurrence, Position, Span }
+import ./ranges { Ranges }
+import ./repeat { final_day, initial_day }
 import ./schedule { Schedule }
 import ./wall { SecondOfDay, WallTime, distant_future, distant_past, max_days_from_utc, utc_day }
 
@@ -29,6 +31,7 @@ pub data Plan {
   home_zone: Frozen<Zone>? = none,
   length: Length,
   details: Frozen<Details>,
+  ranges: Ranges = Ranges.new([]),
   is_all_day: Bool = false,
   // The whole series is canceled, and its exceptions with it.
   is_canceled: Bool = false,
@@ -36,16 +39,21 @@ pub data Plan {
 
 pub fn Plan.start_on(self, day: Int) -> WallTime { WallTime { day, second: @second } }
 
+// Whether a date was first planned for this time. The calendar ends with the year 9999, so it has
+// none that a range would move past that.
 pub fn Plan.has(self, start: WallTime) -> Bool {
-  start.second == @second and DayNumber.of(start.day) is some(day) and @schedule.has(day)
+  start.second == @second
+    and DayNumber.of(start.day) is some(day)
+    and @schedule.has(day)
+    and DayNumber.of(@ranges.shifted(start).day) is not none
 }
 
 pub fn Plan.position_of(self, original: WallTime) -> Position {
-  Position { start: original.moment_in(@zone), original }
+  Position { start: @ranges.shifted(original).moment_in(@zone), original }
 }
 
-// The planned date that starts at this moment. There are two where a zone skips a whole day, and
-// then it's the one on `likely_day`, if either is.
+// The date that was first planned for this moment. There are two where a zone skips a whole day,
+// and then it's the one on `likely_day`, if either is.
 pub fn Plan.start_at(self, moment: Moment, likely_day: Int) -> WallTime? {
   claim if result is some(found) { @starts_at(found, moment) }
   claim every start: WallTime {
@@ -64,7 +72,21 @@ pub fn Plan.starts_at(self, start: WallTime, moment: Moment) -> Bool {
   @has(start) and start.moment_in(@zone) == moment
 }
 
+// A date as it was first planned.
 pub fn Plan.span_from(self, start: WallTime) -> Span { span_of(start, @zone, @length, @is_all_day) }
+
+// The same date as its range leaves it.
+pub fn Plan.span_at(self, original: WallTime) -> Span {
+  span_of(@ranges.shifted(original), @zone, @length_at(original), @is_all_day)
+}
+
+pub fn Plan.length_at(self, original: WallTime) -> Length {
+  @ranges.at(original)?.length else @length
+}
+
+pub fn Plan.details_at(self, original: WallTime) -> Frozen<Details> {
+  @ranges.at(original)?.details else @details
+}
 
 pub fn span_of(start: WallTime, zone: Zone, length: Length, is_all_day: Bool) -> Span {
   begins = start.moment_in(zone)
@@ -106,7 +128,7 @@ pub fn Series.span_at(self, original: WallTime) -> Span {
   if @exceptions.get(original) is some(exception) {
     exception.span
   } else {
-    @plan.span_from(original)
+    @plan.span_at(original)
   }
 }
 
@@ -140,7 +162,7 @@ pub fn Series.set_exception(edit self, original: WallTime, take exception: Excep
 // Adds a date with the plan's details, unless the series has it already.
 pub fn Series.add_date(edit self, start: WallTime, span: Span) {
   if @has_original(start) { return }
-  @set_exception(start, Exception { span, details: @plan.details })
+  @set_exception(start, Exception { span, details: @plan.details_at(start) })
 }
 
 // Cancels the occurrence that was first planned for this time, wherever it's been moved to.
@@ -158,8 +180,8 @@ pub fn Series.cancel(edit self, original: WallTime) {
   if edit @exceptions.get(original) is some(exception) {
     exception.is_canceled = true
   } else if @plan.has(original) {
-    span = @plan.span_from(original)
-    @set_exception(original, Exception { span, details: @plan.details, is_canceled: true })
+    (span, details) = (@plan.span_at(original), @plan.details_at(original))
+    @set_exception(original, Exception { span, details, is_canceled: true })
   }
 }
 
@@ -203,11 +225,20 @@ pub fn Series.occurrence(self, position: Position) -> Occurrence {
   claim if @lists(position) { result.span.start == position.start }
 
   planned = @plan.span_from(position.original)
-  exception = @exceptions.get(position.original) else return Occurrence {
-    position,
-    span: planned,
-    details: @plan.details,
-    is_canceled: @is_called_off(position.original),
+  exception = @exceptions.get(position.original) else {
+    span = if @plan.ranges.at(position.original) is none {
+      planned
+    } else {
+      @plan.span_at(position.original)
+    }
+
+    return Occurrence {
+      position,
+      span,
+      details: @plan.details_at(position.original),
+      is_canceled: @is_called_off(position.original),
+      moved_from: if span.start == planned.start { none } else { planned },
+    }
   }
 
   // A date that's added in the hour that the clocks repeat may be at either showing of its time.
@@ -287,20 +318,22 @@ fn Series.planned_after(self, from: Position, among: Among) -> Position? {
     if other > from and @is_as_planned(other, among) { result is some(found) and found <= other }
   }
 
-  var nearest: Position? = none, earliest = utc_day(from.start) - max_days_from_utc
-  while @plan.schedule.first_from(earliest) is some(day) {
+  earliest = utc_day(from.start) - max_days_from_utc
+  var nearest: Position? = none, next: Int = @plan.schedule.first
+  loop {
     invariant every other: Position {
-      if other > from and @is_as_planned(other, among) and other.original.day < earliest {
+      if other > from and @is_as_planned(other, among) and other.original.day < next {
         nearest is some(found) and found <= other
       }
     }
 
-    if nearest is some(best) and day > utc_day(best.start) + max_days_from_utc { break }
+    latest = utc_day(nearest?.start else distant_future) + max_days_from_utc
+    day = @plan.first_landing(next, earliest, latest) else break
     position = @plan.position_of(@plan.start_on(day))
     if among is :uncanceled and @is_called_off(position.original) { break }
     is_nearer = position > from and not (nearest is some(best) and best < position)
     if is_nearer and not @exceptions.has(position.original) { nearest = position }
-    earliest = day + 1
+    next = day + 1
   }
 
   nearest
@@ -313,23 +346,25 @@ fn Series.planned_before(self, from: Position, among: Among) -> Position? {
   }
 
   if among is :uncanceled and @plan.is_canceled { return none }
-  var nearest: Position? = none, latest = utc_day(from.start) + max_days_from_utc
+  latest = utc_day(from.start) + max_days_from_utc
+  var nearest: Position? = none, next: Int = @plan.schedule.last
   if among is :uncanceled and @canceled_from is some(first) {
-    latest = min(latest, if @plan.second < first.second { first.day } else { first.day - 1 })
+    next = min(next, if @plan.second < first.second { first.day } else { first.day - 1 })
   }
 
-  while @plan.schedule.last_up_to(latest) is some(day) {
+  loop {
     invariant every other: Position {
-      if other < from and @is_as_planned(other, among) and other.original.day > latest {
+      if other < from and @is_as_planned(other, among) and other.original.day > next {
         nearest is some(found) and found >= other
       }
     }
 
-    if nearest is some(best) and day < utc_day(best.start) - max_days_from_utc { break }
+    earliest = utc_day(nearest?.start else distant_past) - max_days_from_utc
+    day = @plan.last_landing(next, earliest, latest) else break
     position = @plan.position_of(@plan.start_on(day))
     is_nearer = position < from and not (nearest is some(best) and best > position)
     if is_nearer and not @exceptions.has(position.original) { nearest = position }
-    latest = day - 1
+    next = day - 1
   }
 
   nearest
@@ -353,8 +388,9 @@ pub fn Series.last(self) -> Position {
   @before(Position.behind(distant_future)) else panic("a series has a date")
 }
 
-// Visits the usual details, and those of each exception.
+// Visits the usual details, and those of each range and exception.
 pub fn Series.each_details(self, visit: fn(Details)) {
   visit(@plan.details)
+  for range in @plan.ranges.in_order { visit(range.details) }
   for _, exception in @exceptions { visit(exception.details) }
 }

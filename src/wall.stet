@@ -44,3 +44,15 @@ pub fn WallTime.moment_in(self, zone: Zone) -> Moment {
 pub fn WallTime.date(self) -> Date? { Date.from_day_number(try DayNumber.of(@day)) }
 
 pub fn WallTime.plus_days(self, days: Int) -> WallTime { WallTime { ..self, day: @day + days } }
+
+pub fn WallTime.plus_seconds(self, seconds: Int) -> WallTime {
+  claim result.seconds_after(self) == seconds
+
+  total = @second + seconds
+  WallTime { day: @day + total.floor_div(day_seconds), second: total.floor_mod(day_seconds) }
+}
+
+// As the clock shows it, even if it was changed in between.
+pub fn WallTime.seconds_after(self, other: WallTime) -> Int {
+  (@day - other.day) * day_seconds + @second - other.second
+}

@@ -1,0 +1,70 @@
+// The moves and edits of "this and all later dates" that a series follows. Each holds until the
+// next one begins, so their shifts don't add up.
+import ./occurrence { Details }
+import ./series { Length }
+import ./wall { WallTime }
+
+pub data Range {
+  // The original start of its first date.
+  first: WallTime,
+  // How far each date moves, in seconds on the series' own clock.
+  shift: Int,
+  // None if each date keeps its own.
+  length: Length?,
+  details: Frozen<Details>,
+}
+
+pub type Ranges { pub readonly in_order: List<Range> }
+  claim every j, later in @in_order {
+    every earlier in @in_order[..j] { earlier.first <= later.first }
+  }
+
+pub fn Ranges.new(ranges: [Range]) -> Ranges {
+  Ranges { in_order: ranges.sorted_by(range => range.first) }
+}
+
+// The range that holds for the date that was first planned for this time.
+pub fn Ranges.at(self, original: WallTime) -> read Range? {
+  @in_order.get(@count_begun(original) - 1)
+}
+
+fn Ranges.count_begun(self, original: WallTime) -> Size {
+  @in_order.partition_point(range => range.first <= original)
+}
+
+pub fn Ranges.shifted(self, original: WallTime) -> WallTime {
+  if @at(original) is some(range) { original.plus_seconds(range.shift) } else { original }
+}
+
+// A run of days whose dates all move by the same number of days.
+pub data Stretch { first: Int, last: Int, days_moved: Int }
+
+// The stretch that has this start, for dates that are all planned at its time of day.
+pub fn Ranges.stretch_around(self, start: WallTime) -> Stretch {
+  claim result.first <= start.day <= result.last
+  claim every other: WallTime {
+    if other.second == start.second and result.first <= other.day <= result.last {
+      @shifted(other).day == other.day + result.days_moved
+    }
+  }
+
+  begun = @count_begun(start)
+  Stretch {
+    first: if @in_order.get(begun - 1) is some(own) {
+      own.first_day(start.second)
+    } else {
+      Int.min_value()
+    },
+    last: if @in_order.get(begun) is some(next) {
+      next.first_day(start.second) - 1
+    } else {
+      Int.max_value()
+    },
+    days_moved: @shifted(start).day - start.day,
+  }
+}
+
+// The first day on which the range has begun by this time of day.
+fn Range.first_day(self, second: Int) -> Int {
+  if @first.second <= second { @first.day } else { @first.day + 1 }
+}
