@@ -1,14 +1,13 @@
 # Notes
 
 ## Open questions
-- Should a move or an edit of "this and all later dates" (RANGE=THISANDFUTURE) be followed, and then shown as one series or as two? Today it changes only its first date, and is reported as a problem, so later dates and their hours may be wrong. Exports usually split the series in two instead, which is shown as two series.
 - Should a deletion that matches no date be reported? Today it's ignored, as RFC 5545 has it, even if it gives another time on a date's day.
 
 ## Rules that must always hold
-1. A meeting that was moved appears once, at its new time.
+1. A meeting that was moved appears once, at its new time, whether it moved alone or with all the later ones.
 2. A canceled meeting never counts toward total hours, and is never given as the last or the next one.
 3. A monthly event on the 31st skips shorter months. It never slides to another day.
-4. Browsing a series, even one with no end, never repeats or misses a date.
+4. Browsing a series, even one with no end, never repeats or misses a date, even where moved dates pass unmoved ones.
 5. A day shows everything that's on it, and no event hides another.
 6. Whatever can't be read in a file is reported. It's never silently dropped.
 
@@ -32,6 +31,14 @@ Dates
 - In the hour that the clocks repeat, a series has only one date for each time on the clock.
 - A moved or edited date keeps the series' title, place, guests and length wherever it gives none, and its planned time if it gives no start. If the series itself is missing, its newest change that has a start and isn't canceled stands in for it.
 - A day has rows from 08:00 to 18:00, and beyond those wherever it has events.
+
+Ranges (a move or an edit of "this and all later dates", RANGE=THISANDFUTURE)
+- The series stays one series. Each date that was first planned or added for then or later shifts as far as the first did, on the series' own clock. It takes the length, title, place and guests that the range gives, and says where it moved from, if it moved.
+- COUNT, UNTIL, deletions and other changes go by the times first planned. A date's own change applies on top of its range, and keeps the range's time, length and details wherever it gives none.
+- A range from a later date replaces it from there on, so neither shifts nor details add up. Of two from the same date, the newest wins.
+- A range lapses for the later dates if another file has the series with a higher SEQUENCE.
+- One that matches no date, has no series, or switches between timed and all-day is reported, and is taken as a change to one date.
+- The calendar has the years 0 to 9999. A later date that's shifted out of them isn't listed, and a range whose first date would be is reported and changes only that.
 
 Files
 - The format is iCalendar (.ics), which is what calendar apps export. A property with an unknown name is ignored, and rule 6 doesn't cover it.

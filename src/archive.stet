@@ -2,7 +2,7 @@
 import text_search
 import unicode
 import zone { Zone }
-import ./assemble { Source, assemble, newest_copy, overruled_changes }
+import ./assemble { Source, assemble, newest_copy, overruled_changes, refused_ranges }
 import ./event { Event, Method, Reader, identity, is_read_in_full }
 import ./history
 import ./ics { Block, Document, Problem }
@@ -148,7 +148,9 @@ pub fn Loader.finish(take self, now: Moment) -> Archive {
 
     series = assemble(sources)
     kept = newest_copy(sources)
-    ignored = clashes(sources, kept) + repeating_changes(sources, kept)
+    ignored = clashes(sources, kept)
+      + repeating_changes(sources, kept)
+      + refused_ranges(sources, kept).map(((file, problem)) => FileProblem { file, problem })
     has_problems = group.has_problems or not ignored.is_empty()
     entries.push(Entry { has_problems, search_text: search_text_of(series), series })
     problems.append(ignored)
@@ -186,10 +188,13 @@ fn is_covered_by(lost: Event, kept: Event) -> Bool {
 
 // Some apps copy a series' repeats into each change to it, which loses nothing.
 fn repeating_changes(sources: [Source], newest: Source?) -> List<FileProblem> {
-  message = "This changes one date, so its own repeats, deletions and added dates are ignored."
   sources
     .filter(source => source.event.replaces is not none and has_own_dates(source.event, newest))
-    .map(source => problem_in(source, message))
+    .map(source => {
+      dates = if source.event.changes_later { "a range of dates" } else { "one date" }
+      outcome = "its own repeats, deletions and added dates are ignored"
+      problem_in(source, "This changes {dates}, so {outcome}.")
+    })
 }
 
 fn has_own_dates(change: Event, newest: Source?) -> Bool {

@@ -1,14 +1,16 @@
 // Builds one series from all of the events that share an identity: copies of it from several
-// exports, and changes to its single dates.
-part proofs/assemble
+// exports, and changes to its dates.
+part assemble_ranges, proofs/assemble
 
 import time { DayNumber }
 import zone { Zone }
 import ./event { AddedDate, Event, Revision, Time }
+import ./ics { Problem }
 import ./matching {
   changed_date, day_begun_at, deleted_dates, deletes, moment_for, original_start, points_to,
 }
 import ./occurrence { Details, Guest, Span }
+import ./ranges { Range, Ranges }
 import ./schedule { Schedule, repeats_on }
 import ./series { Exception, Length, Plan, Series, span_of }
 import ./values { Recurrence, Stamp }
@@ -75,10 +77,10 @@ spec fn follows(series: Series, original: WallTime, change: Source) -> Bool {
     and (series.is_canceled(original) or not change.event.is_canceled)
 }
 
-// A change that gives no start leaves a planned date at its own.
+// A change that gives no start leaves a planned date where its plan has it.
 spec fn starts_as_given(span: Span, change: Event, plan: Plan, original: WallTime) -> Bool {
-  start =
-    change.start else return not plan.has(original) or span.start == original.moment_in(plan.zone)
+  start = change.start
+    else return not plan.has(original) or span.start == plan.position_of(original).start
   is_on_plans_clock = start.basis is :floating and not plan.is_all_day
   span.start == start.wall.moment_in(if is_on_plans_clock { plan.zone } else { start.zone })
 }
@@ -107,11 +109,11 @@ pub fn assemble(sources: [Source]) -> Series {
     every original: WallTime { result.has_original(original) == result.plan.has(original) }
   }
 
-  // The plan's other dates stay where they were.
+  // The plan's other dates stay where it has them.
   claim every original: WallTime {
     if result.plan.has(original)
         and every source in sources { not may_change(source, result.plan, original) } {
-      result.span_at(original) == result.plan.span_from(original)
+      result.span_at(original) == result.plan.span_at(original)
     }
   }
 
@@ -135,7 +137,7 @@ pub fn assemble(sources: [Source]) -> Series {
 
   main = newest_copy(sources)
   base = base_event(sources, main)
-  var series = unchanged_series(base)
+  var series = ranged_series(base, sources, main)
   apply_changes(edit series, sources, main)
 
   // These come last, so that a date that was moved and then deleted stays canceled.
@@ -149,12 +151,17 @@ pub fn overruled_changes(sources: [Source], main: Source?) -> List<(Size, Size)>
   if sources.count(source => source.event.replaces is not none) < 2 { return [] }
   series = unchanged_series(base_event(sources, main))
   changes = newest_changes(series, sources, main)
+  ranges = newest_ranges(series, sources, main)
   var pairs = List<(Size, Size)>()
   for index, source in sources {
     replaced = source.event.replaces else continue
-    if changes.get(changed_date(series, replaced)) is some(kept) and kept.index != index {
-      pairs.push((index, kept.index))
+    winner = if followed_from(source, series, main) is some(first) {
+      ranges.get(first)
+    } else {
+      changes.get(changed_date(series, replaced))
     }
+
+    if winner is some(kept) and kept.index != index { pairs.push((index, kept.index)) }
   }
 
   pairs
@@ -183,9 +190,14 @@ fn unchanged_series(event: Event) -> Series {
     }
   }
 
-  var series = Series.new(plan_of(event))
-  for added in event.added_dates {
+  with_added_dates(plan_of(event), event.added_dates)
+}
+
+fn with_added_dates(take plan: Plan, added_dates: [AddedDate]) -> Series {
+  var series = Series.new(plan)
+  for added in added_dates {
     original = original_start(series.plan, added.start)
+    if series.plan.ranges.drops(original) { continue }
     series.add_date(original, span_of_added(added, original, series.plan))
   }
 
@@ -242,12 +254,15 @@ fn cancel_all(edit series: Series, dates: [WallTime]) {
   }
 }
 
-// A range is void if another file has since issued the series again, with a higher SEQUENCE.
 fn cancels_range(change: Source, main: Source?) -> Bool {
-  change.event.cancels_later
-    and not (main is some(whole)
-      and whole.file != change.file
-      and whole.event.revision.sequence > change.event.revision.sequence)
+  change.event.cancels_later and not has_lapsed(change, main)
+}
+
+// A range lapses if another file has since issued the series again, with a higher SEQUENCE.
+fn has_lapsed(change: Source, main: Source?) -> Bool {
+  main is some(whole)
+    and whole.file != change.file
+    and whole.event.revision.sequence > change.event.revision.sequence
 }
 
 spec fn is_range_canceled(series: Series, change: Source) -> Bool {
@@ -325,8 +340,10 @@ fn plan_of(event: Event) -> Plan {
 }
 
 fn span_of_added(added: AddedDate, original: WallTime, plan: Plan) -> Span {
-  span = span_of(original, plan.zone, added.length else plan.length, plan.is_all_day)
-  if plan.is_all_day or added.start.basis is :date { return span }
+  shifted = plan.ranges.shifted(original)
+  length = plan.ranges.at(original)?.length else added.length else plan.length
+  span = span_of(shifted, plan.zone, length, plan.is_all_day)
+  if plan.is_all_day or added.start.basis is :date or shifted != original { return span }
 
   // In the hour that the clocks repeat, `original` stands for the first time that they show it.
   start = moment_for(plan, added.start)
@@ -387,31 +404,37 @@ fn has_name(guest: Guest) -> Bool {
   not guest.name.is_empty() and not guest.name.equals_no_case_ascii(guest.address)
 }
 
+// A change applies on top of its date's range. One that matches no date is in no range.
 fn exception_of(change: Event, series: Series, original: WallTime) -> Exception {
-  span = if change.start is some(start) {
-    moved_span(start, change.length, series.plan)
+  plan = series.plan
+  (usual, length, details) = if series.has_original(original) {
+    (series.span_at(original), plan.length_at(original), plan.details_at(original))
   } else {
-    usual = series.span_at(original)
+    (plan.span_from(original), plan.length, plan.details)
+  }
+
+  span = if change.start is some(start) {
+    kept_length = if switches_kind(change, plan) {
+      default_length(start.basis is :date)
+    } else {
+      length
+    }
+
+    moved_span(start, change.length else kept_length, plan)
+  } else {
     Span { ..usual, end: change.length.map(it => usual.start + it.usual_time()) else usual.end }
   }
 
   Exception {
     span,
-    details: Frozen.of(details_of(change, series.plan.details)),
+    details: Frozen.of(details_of(change, details)),
     is_canceled: change.is_canceled,
   }
 }
 
-fn moved_span(start: Time, length: Length?, plan: Plan) -> Span {
-  is_all_day = start.basis is :date
-  usual_length = if is_all_day == plan.is_all_day {
-    plan.length
-  } else {
-    default_length(is_all_day)
-  }
-
+fn moved_span(start: Time, length: Length, plan: Plan) -> Span {
   zone = if start.basis is :floating and not plan.is_all_day { plan.zone } else { start.zone }
-  span_of(start.wall, zone, length else usual_length, is_all_day)
+  span_of(start.wall, zone, length, start.basis is :date)
 }
 
 // The newest change to each date, by the date's original start.
@@ -432,7 +455,9 @@ fn newest_changes(series: Series, sources: [Source], main: Source?) -> Map<WallT
 
     offered = Newest { index, revision: source.event.revision }
     changes[original] = if changes.get(original) is some(kept) {
-      kept.or_later(offered)
+      // A date's own change goes on top of a range that's just as new, whichever comes later.
+      is_below = source.event.changes_later and not sources[kept.index].event.changes_later
+      if is_below { offered.or_later(kept) } else { kept.or_later(offered) }
     } else {
       offered
     }

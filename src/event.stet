@@ -8,7 +8,7 @@ import ./wall { WallTime }
 import ./zones { Zones }
 
 // A stamp whose zone has been found.
-pub data Time { wall: WallTime, basis: Basis, zone: Frozen<Zone> }
+pub data Time { line: Int, wall: WallTime, basis: Basis, zone: Frozen<Zone> }
 
 pub fn Time.moment(self) -> Moment { @wall.moment_in(@zone) }
 
@@ -50,6 +50,8 @@ pub data Event {
   replaces: Time? = none,
   // Whether it cancels every later date too.
   cancels_later: Bool = false,
+  // Whether it moves or edits every later date too.
+  changes_later: Bool = false,
   recurrence: Recurrence? = none,
   canceled_dates: List<Time> = [],
   added_dates: List<AddedDate> = [],
@@ -166,7 +168,7 @@ fn Reader.event(edit self, block: Block, method: Method) -> Event {
       and event.start is some(start)
       and start.wall.second == 0 {
     if start.basis is :named(_) { event.home_zone = start.zone }
-    event.start = Time { wall: start.wall, basis: :date, zone: @zones.local }
+    event.start = Time { ..start, basis: :date, zone: @zones.local }
   }
 
   for at, property in block.properties {
@@ -214,8 +216,10 @@ fn Reader.add_property(edit self, property: Property, edit event: Event) {
     "RECURRENCE-ID" => {
       event.replaces = @time(property, property.value)
       range = property.parameter("RANGE") else return
-      event.cancels_later = event.is_canceled and range.equals_no_case_ascii("THISANDFUTURE")
-      if not event.cancels_later {
+      reaches_later = range.equals_no_case_ascii("THISANDFUTURE")
+      event.cancels_later = reaches_later and event.is_canceled
+      event.changes_later = reaches_later and not event.is_canceled
+      if not reaches_later {
         @report(property, "This program can't change a range of dates", "only its first is changed")
       }
     }
@@ -283,11 +287,11 @@ fn Reader.time(edit self, property: Property, text: Str) -> Time {
     :utc => @zones.utc
     :named(name) => @zones.named(name) catch e {
       @report(property, e.reason, "your own is used")
-      return Time { wall: stamp.wall, basis: :floating, zone: @zones.local }
+      return Time { line: property.line, wall: stamp.wall, basis: :floating, zone: @zones.local }
     }
   }
 
-  Time { wall: stamp.wall, basis: stamp.basis, zone }
+  Time { line: property.line, wall: stamp.wall, basis: stamp.basis, zone }
 }
 
 // `text` is an end or a duration.

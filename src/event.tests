@@ -76,7 +76,7 @@ test "each other part that can't be read is reported, and the event is kept" {
     "DTEND:20270106T080000",
     "RRULE:FREQ=HOURLY",
     "EXRULE:FREQ=DAILY",
-    "RECURRENCE-ID;RANGE=THISANDFUTURE:20270106T090000",
+    "RECURRENCE-ID;RANGE=THISANDPRIOR:20270106T090000",
     "EXDATE:soon",
     "RDATE:later",
   ])

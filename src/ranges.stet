@@ -1,5 +1,6 @@
 // The moves and edits of "this and all later dates" that a series follows. Each holds until the
 // next one begins, so their shifts don't add up.
+import time { DayNumber }
 import ./occurrence { Details }
 import ./series { Length }
 import ./wall { WallTime }
@@ -34,6 +35,12 @@ fn Ranges.count_begun(self, original: WallTime) -> Size {
 
 pub fn Ranges.shifted(self, original: WallTime) -> WallTime {
   if @at(original) is some(range) { original.plus_seconds(range.shift) } else { original }
+}
+
+// Whether a range moves this date out of the years 0 to 9999, which are all that a calendar has.
+pub fn Ranges.drops(self, original: WallTime) -> Bool {
+  day = @shifted(original).day
+  day != original.day and DayNumber.of(day) is none
 }
 
 // A run of days whose dates all move by the same number of days.

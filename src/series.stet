@@ -39,13 +39,12 @@ pub data Plan {
 
 pub fn Plan.start_on(self, day: Int) -> WallTime { WallTime { day, second: @second } }
 
-// Whether a date was first planned for this time. The calendar ends with the year 9999, so it has
-// none that a range would move past that.
+// Whether a date was first planned for this time.
 pub fn Plan.has(self, start: WallTime) -> Bool {
   start.second == @second
     and DayNumber.of(start.day) is some(day)
     and @schedule.has(day)
-    and DayNumber.of(@ranges.shifted(start).day) is not none
+    and not @ranges.drops(start)
 }
 
 pub fn Plan.position_of(self, original: WallTime) -> Position {
