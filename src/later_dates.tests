@@ -1,5 +1,5 @@
 // Loads changes of "this and all later dates", which are called ranges here.
-import ./helpers { berlin, monday_budget }
+import ./helpers { archive_of, archive_of_files, berlin, calendar, listing, monday_budget }
 import ./screens { Screen, down, home, left, opened_in_berlin, up }
 
 fn range_from(first: Str) -> Text { "UID:1 RECURRENCE-ID;RANGE=THISANDFUTURE{berlin(first)}" }
@@ -75,4 +75,113 @@ test "a series that's moved from the 31st to the 30th still skips the shorter mo
   ])
   expect screen.dates().map(row => Text(row.cut_text(" 2026").0))
     == ["Sat 31 Jan", "Mon 30 Mar", "Sat 30 May", "last Thu 30 Jul"]
+}
+
+// These list the dates in UTC, an hour or two behind Berlin.
+fn dates_in(files: [Text]) -> List<Text> { listing(archive_of_files(files).entries[0].series) }
+
+fn messages(file: Str) -> List<Text> {
+  archive = archive_of(file)
+  expect archive.entries[0].has_problems == not archive.problems.is_empty()
+  archive.problems.map(found => "{found.problem.line}: {found.problem.message}")
+}
+
+test "a range that only edits gives the later dates its details, and doesn't say that they moved" {
+  var screen = opened_in_berlin([
+    monday_budget(),
+    "{range_from("0330T1000")} SUMMARY:Forecast ATTENDEE;CN=Bo:mailto:bo@example.com",
+    "{change_of("0330T1000")} SUMMARY:Handover",
+  ])
+  expect screen.dates()[3..] == [
+    "Mon 23 Mar 2026 10:00–11:00",
+    "Mon 30 Mar 2026 10:00–11:00 Handover · with Bo",
+    "last Mon 6 Apr 2026 10:00–11:00 Forecast · with Bo",
+  ]
+  expect screen.app.archive.search("forecast") == [0]
+}
+
+test "a range lapses for the later dates if another file has the series with a higher SEQUENCE" {
+  reissued = "{monday_budget()} SEQUENCE:1"
+  expect dates_in([calendar([to_tuesdays()]), calendar([reissued])])[2..4]
+    == ["03-17 13:00 moved", "03-23 09:00"]
+  for other in [calendar([monday_budget()]), calendar([reissued, to_tuesdays()])] {
+    expect dates_in([calendar([to_tuesdays()]), other])[2..4]
+      == ["03-17 13:00 moved", "03-24 13:00 moved"]
+  }
+}
+
+test "a range replaces an older range or change from its own first date" {
+  older = "{each(range_from("0316T1000"), change_of("0316T1000"))} DTSTART{berlin("0318T1000")}"
+  file = calendar([monday_budget(), "{to_tuesdays()} SEQUENCE:1", older])
+  expect dates_in([file])[2..4] == ["03-17 13:00 moved", "03-24 13:00 moved"]
+    and messages(file) == []
+}
+
+test "of two ranges from one date that are just as new, the one that's left out is reported" {
+  file = calendar([range("0316T1000", "0318T1000"), to_tuesdays(), monday_budget()])
+  expect dates_in([file])[2..4] == ["03-17 13:00 moved", "03-24 13:00 moved"]
+  expect messages(file)
+    == ["2: The event at line 7 changes the same date, so this one is left out."]
+}
+
+test "moving the later dates brings back none that a range canceled" {
+  (first, so_far) = each(
+    ("0309T1000", "1 date, 1 h (+5 canceled)"),
+    ("0316T1000", "2 dates, 2 h (+4 canceled)"),
+    ("0330T1000", "4 dates, 5 h (+2 canceled)"),
+  )
+  var screen =
+    opened_in_berlin([monday_budget(), "{range_from(first)} STATUS:CANCELLED", to_tuesdays()])
+  expect screen.shows("So far {so_far}") and screen.shows("Tue 7 Apr 2026 14:00–15:30 canceled")
+}
+
+fn refused(reason: Str) -> List<Text> {
+  ["4: This program can't change a range of dates {reason}, so no later one is changed."]
+}
+
+test "a range that matches no date is reported, and is one extra date" {
+  file = calendar([range("0317T1000", "0318T1400"), monday_budget()])
+  expect dates_in([file])[2..5] == ["03-16 09:00", "03-18 13:00 moved", "03-23 09:00"]
+  expect messages(file) == refused("that matches no date")
+  expect messages(calendar([to_tuesdays()])) == refused("that matches no date")
+}
+
+const all_day = "UID:1 DTSTART:20260323 RRULE:FREQ=WEEKLY;COUNT=2"
+const from_23_march = "UID:1 RECURRENCE-ID;RANGE=THISANDFUTURE:20260323"
+
+test "a range that switches between timed and all-day is reported, and changes one date" {
+  to_all_day = calendar(["{from_23_march} DTSTART:20260324", monday_budget()])
+  expect dates_in([to_all_day])[3..5] == ["03-24 00:00 moved", "03-30 08:00"]
+  to_timed = calendar(["{from_23_march} DTSTART:20260324T100000Z", all_day])
+  expect dates_in([to_timed]) == ["03-24 10:00 moved", "03-30 00:00"]
+  expect messages(each(to_all_day, to_timed)) == refused("between timed and all-day")
+}
+
+test "an all-day series moves by whole days, though the clocks change" {
+  var screen = opened_in_berlin([all_day, "{from_23_march} DTSTART:20260331 DTEND:20260402"])
+  expect screen.selection()
+    == "last Tue 7 Apr 2026 all day, to Wed 8 Apr moved from Mon 30 Mar 2026"
+}
+
+test "UNTIL goes by the times first planned" {
+  whole = monday_budget().replace("COUNT=6", "UNTIL=20260323T090000Z")
+  expect dates_in([calendar([whole, range("0316T1000", each("0317T1000", "0303T1000"))])]).size == 4
+}
+
+test "an added date keeps its own length if its range gives none" {
+  whole = "{monday_budget()} RDATE;VALUE=PERIOD:20260408T060000Z/PT3H"
+  var screen = opened_in_berlin([whole, range("0316T1000", "0317T1400")])
+  expect screen.selection().starts_with("last Thu 9 Apr 2026 12:00–15:00 moved from Wed 8 Apr")
+}
+
+test "a range moves no date off the end of the calendar" {
+  whole = "UID:1 DTSTART;TZID=Asia/Tokyo:00010101T120000 DURATION:P3650000D RRULE:FREQ=DAILY"
+  id = "UID:1 RECURRENCE-ID;RANGE=THISANDFUTURE:00010101"
+  file = calendar(["{whole} EXDATE:99990101 RDATE:99990101T150000", "{id} DTSTART:99991230T120000"])
+  expect dates_in([file]) == ["12-30 03:00 moved", "12-31 03:00 moved"]
+  var screen = Screen.new(file)
+  screen.press("\r{down}{down}\r")
+  expect screen.shows("Friday 31 December 9999")
+  expect messages(calendar(["{id} DTSTART:99991231T230000Z", whole]))
+    == refused("to outside the years 0 to 9999")
 }

@@ -42,12 +42,13 @@ test "each odd event can be opened, and the days around it" {
 
 test "each screen keeps up with a series that has thousands of exceptions" {
   kind = each("EXDATE", "RDATE", "STATUS:CANCELLED", "DTSTART:19900101T120000")
+  range = if kind.starts_with("DTSTART") { each("", ";RANGE=THISANDFUTURE") } else { "" }
   days = List.filled_by(8000, at => zone.format("%Y%m%d", today() + 24h * (at - 4000)))
   whole = "UID:1 DTSTART:20000101T100000 RRULE:FREQ=DAILY"
   events: List<Text> = if kind is "EXDATE" | "RDATE" {
     ["{whole} {kind}:{days.join(if kind == "RDATE" { "T120000," } else { "," })}"]
   } else {
-    days.map(day => "UID:1 RECURRENCE-ID:{day}T100000 {kind}") + [whole]
+    days.map(day => "UID:1 RECURRENCE-ID{range}:{day}T100000 {kind}") + [whole]
   }
 
   var screen = Screen.new(calendar(events.map(event => event[..])), (80, 10))
