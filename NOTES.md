@@ -36,6 +36,7 @@ Ranges (a move or an edit of "this and all later dates", RANGE=THISANDFUTURE)
 - The series stays one series. Each date that was first planned or added for then or later shifts as far as the first did, on the series' own clock. It takes the length, title, place and guests that the range gives, and says where it moved from, if it moved.
 - COUNT, UNTIL, deletions and other changes go by the times first planned. A date's own change applies on top of its range, and keeps the range's time, length and details wherever it gives none.
 - A range from a later date replaces it from there on, so neither shifts nor details add up. Of two from the same date, the newest wins.
+- The rule's words give the rule as first planned, and the planned date from which each range changed it. Of more than four ranges, they give the number, the first and the last.
 - A range lapses for the later dates if another file has the series with a higher SEQUENCE.
 - One that matches no date, has no series, or switches between timed and all-day is reported, and is taken as a change to one date.
 - The calendar has the years 0 to 9999. A later date that's shifted out of them isn't listed, and a range whose first date would be is reported and changes only that.

@@ -26,6 +26,7 @@ test "a move of this and all later dates moves them all, as one series" {
     "last Tue 7 Apr 2026 14:00–15:30 moved from Mon 6 Apr 2026 10:00 · Room-2",
   ]
   expect screen.shows("Last held Tue 7 Apr 2026 14:00 So far 6 dates, 8 h")
+  expect screen.shows("on Monday at 10:00 (Europe/Berlin), 6 times. Changed from 16 March 2026.")
   expect screen.app.archive.search("") == [0] and screen.app.archive.problems == []
   screen.press("{up}{up}\r{left}")
   expect screen.shows("Monday 23 March 2026") and screen.shows("Nothing is on this day.")

@@ -1,11 +1,14 @@
 // Puts a repeat rule into plain words.
-import time { Date }
+import time
 import zone
+import ./ranges { Ranges }
 import ./repeat { Frequency, Ordinal, Rule, WeekdayChoice }
 import ./series { Plan }
 
-// Such as "Every 2 weeks on Monday at 09:30, 12 times."
-pub fn describe(plan: Plan) -> Text {
+// Such as "Every 2 weeks on Monday at 09:30, 12 times. Changed from 16 March 2026."
+pub fn describe(plan: Plan) -> Text { "{as_first_planned(plan)}{when_changed(plan.ranges)}" }
+
+fn as_first_planned(plan: Plan) -> Text {
   rule = plan.schedule.rule else return "No repeat rule."
   var text = "{how_often(rule)}{which_days(rule)}"
   if not plan.is_all_day {
@@ -17,12 +20,23 @@ pub fn describe(plan: Plan) -> Text {
   match plan.schedule.limit {
     :endless => text.add(", with no end.")
     :count(count) => text.add(", {count.with_noun("time", "times")}.")
-    :until(day) =>
-      text.add(", until {zone.format("%-d %B %Y", Date.from_day_number(day).start_of_day())}.")
+    :until(day) => text.add(", until {day_name(day)}.")
   }
 
   text
 }
+
+// A longer list could push a series' dates off its screen.
+const max_listed_changes = 4
+
+fn when_changed(ranges: Ranges) -> Text {
+  days = ranges.in_order.map(range => range.first.day)
+  last = days.last() else return ""
+  if days.size <= max_listed_changes { return " Changed from {listed(days.map(day_name))}." }
+  " Changed {days.size.with_commas()} times, first from {day_name(days[0])} and last from {day_name(last)}."
+}
+
+fn day_name(day: Int) -> Text { zone.format("%-d %B %Y", Moment.epoch() + 24h * day) }
 
 table period_name(frequency: Frequency) -> Str {
   :daily   => "day"

@@ -52,3 +52,17 @@ test "years" {
   expect words("YEARLY;BYDAY=20MO") == "Every year on the 20th Monday"
   expect words("YEARLY;INTERVAL=2;BYMONTHDAY=1") == "Every 2 years on the 1st of each month"
 }
+
+// What follows the rule of a daily series that has a range from each of these days in January.
+fn changes(days: [Int]) -> Text {
+  events = days.map(day => "UID:1 RECURRENCE-ID;RANGE=THISANDFUTURE:202701{day} DTSTART:20270301")
+  file = calendar(events.map(event => event[..]) + ["UID:1 DTSTART:20270106 RRULE:FREQ=DAILY"])
+  describe(archive_of(file).entries[0].series.plan).trim_prefix("Every day, with no end. ")
+}
+
+test "the dates from which a series changed" {
+  expect changes([16]) == "Changed from 16 January 2027."
+  expect changes([20, 10]) == "Changed from 10 January 2027 and 20 January 2027."
+  expect changes([10, 11, 12, 13, 14])
+    == "Changed 5 times, first from 10 January 2027 and last from 14 January 2027."
+}
