@@ -1,7 +1,6 @@
 # Notes
 
 ## Open questions
-- Should a deletion that matches no date be reported? Today it's ignored, as RFC 5545 has it, even if it gives another time on a date's day.
 
 ## Rules that must always hold
 1. A meeting that was moved appears once, at its new time, whether it moved alone or with all the later ones.
@@ -27,6 +26,7 @@ Dates
 - A series keeps its local time in its own zone when the clocks change. A series with no zone, and an all-day event, are in the user's zone. Any other time with no zone is in its series' zone.
 - If an all-day series writes a day as a time in UTC, that's read in the zone that its start names. If it names none, it's read as the user's nearest midnight, which is a day out if its author was over twelve hours away.
 - A deletion has to give the date's exact start, or only its day, which cancels every date that was planned or added for that day. A move or an edit may also give another time on that day, and then means the day's planned date, or else its first added one. One that matches no date is shown as an extra date.
+- A deletion that matches no date cancels nothing. It's reported, and marks its series, if an uncanceled date was planned or added for its day or now starts on it, on the series' clock. Otherwise it's silent.
 - An added date (RDATE) that the rule already has is a duplicate, so its own length doesn't count.
 - In the hour that the clocks repeat, a series has only one date for each time on the clock.
 - A moved or edited date keeps the series' title, place, guests and length wherever it gives none, and its planned time if it gives no start. If the series itself is missing, its newest change that has a start and isn't canceled stands in for it.

@@ -6,8 +6,10 @@ import ./assemble { Source, assemble, newest_copy, overruled_changes, refused_ra
 import ./event { Event, Method, Reader, identity, is_read_in_full }
 import ./history
 import ./ics { Block, Document, Problem }
+import ./matching { missed_deletions }
 import ./notices
 import ./series { Series }
+import ./wall { utc_midnight }
 
 // `search_text` has every title, place and guest of its dates, without case or accents.
 pub data Entry { series: Series, has_problems: Bool, search_text: Text }
@@ -150,7 +152,8 @@ pub fn Loader.finish(take self, now: Moment) -> Archive {
     kept = newest_copy(sources)
     ignored = clashes(sources, kept)
       + repeating_changes(sources, kept)
-      + refused_ranges(sources, kept).map(((file, problem)) => FileProblem { file, problem })
+      + range_problems(sources, kept)
+      + deletion_problems(series, kept, @zone)
     has_problems = group.has_problems or not ignored.is_empty()
     entries.push(Entry { has_problems, search_text: search_text_of(series), series })
     problems.append(ignored)
@@ -205,6 +208,19 @@ fn has_own_dates(change: Event, newest: Source?) -> Bool {
 
   (change.recurrence is not none and change.recurrence != whole.recurrence)
     or not whole.has_listed_dates_of(change)
+}
+
+fn range_problems(sources: [Source], newest: Source?) -> List<FileProblem> {
+  refused_ranges(sources, newest).map(((file, problem)) => FileProblem { file, problem })
+}
+
+fn deletion_problems(series: Series, newest: Source?, local: Zone) -> List<FileProblem> {
+  whole = newest else return []
+  missed_deletions(series, whole.event.canceled_dates, local).map(((deletion, day)) => {
+    date = zone.format("%-d %b %Y", utc_midnight(day))
+    message = "The deletion on {date} matches no date, so it cancels nothing."
+    FileProblem { file: whole.file, problem: Problem { line: deletion.line, message } }
+  })
 }
 
 fn problem_in(source: Source, message: Str) -> FileProblem {

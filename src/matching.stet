@@ -2,8 +2,9 @@
 // ways: on the series' own clock or another, or as just its day.
 import zone { Zone }
 import ./event { Time }
+import ./occurrence { Position }
 import ./series { Plan, Series }
-import ./wall { WallTime }
+import ./wall { WallTime, max_days_from_utc, utc_midnight }
 
 // Whether the time can only mean this date of the plan. It gives the date's day, or on any clock a
 // moment at which no other date starts.
@@ -59,6 +60,50 @@ pub fn deleted_dates(series: Series, deletions: [Time]) -> List<WallTime> {
 
   if not days.is_empty() { dates.append(series.exceptions_on(days)) }
   dates
+}
+
+// The deletions that match no date, but may have been meant for one that's still held, since it was
+// planned for their day or now starts on it. Each comes with that day. `local` is the user's zone.
+pub fn missed_deletions(series: Series, deletions: [Time], local: Zone) -> List<(Time, Int)> {
+  unmatched = deletions.filter_map(time => {
+    named = named_date(series, time)
+    if series.has_original(named) { none } else { (time, named.day) }
+  })
+
+  if unmatched.is_empty() { return [] }
+  days = unmatched.map(((_, day)) => day).sorted()
+  planned = days.map(day => series.plan.start_on(day)).filter(start => series.plan.has(start))
+  var days_held = days_held_around(series, days[0], days[days.size - 1], local)
+  var days_planned = Set<Int>()
+  for original in planned + series.exceptions_on(Set.of(days)) {
+    days_planned.add(original.day)
+    found = series.occurrence(Position { start: series.span_at(original).start, original })
+    if not found.is_canceled { days_held.add(original.day) }
+  }
+
+  // One that gives only a day does match a date that was added at any time on that day.
+  unmatched.filter(
+    ((time, day)) => days_held.has(day) and not (means_day(series, time) and days_planned.has(day))
+  )
+}
+
+// The days on which an uncanceled date starts, on the series' clock, from a little before `first`
+// to a little after `last`.
+fn days_held_around(series: Series, first: Int, last: Int, local: Zone) -> Set<Int> {
+  from = utc_midnight(first - max_days_from_utc)
+  to = utc_midnight(last + max_days_from_utc + 1)
+  var days = Set<Int>()
+  for found in series.between(from, to) {
+    if found.is_canceled { continue }
+    days.add(
+      WallTime.at(
+        found.span.start,
+        if found.span.is_all_day { local } else { series.plan.zone },
+      ).day
+    )
+  }
+
+  days
 }
 
 fn named_date(series: Series, time: Time) -> WallTime {

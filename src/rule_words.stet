@@ -4,6 +4,7 @@ import zone
 import ./ranges { Ranges }
 import ./repeat { Frequency, Ordinal, Rule, WeekdayChoice }
 import ./series { Plan }
+import ./wall { utc_midnight }
 
 // Such as "Every 2 weeks on Monday at 09:30, 12 times. Changed from 16 March 2026."
 pub fn describe(plan: Plan) -> Text { "{as_first_planned(plan)}{when_changed(plan.ranges)}" }
@@ -36,7 +37,7 @@ fn when_changed(ranges: Ranges) -> Text {
   " Changed {days.size.with_commas()} times, first from {day_name(days[0])} and last from {day_name(last)}."
 }
 
-fn day_name(day: Int) -> Text { zone.format("%-d %B %Y", Moment.epoch() + 24h * day) }
+fn day_name(day: Int) -> Text { zone.format("%-d %B %Y", utc_midnight(day)) }
 
 table period_name(frequency: Frequency) -> Str {
   :daily   => "day"

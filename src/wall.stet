@@ -16,6 +16,8 @@ pub const max_days_from_utc = 8
 
 pub fn utc_day(moment: Moment) -> Int { moment.seconds().floor_div(day_seconds) }
 
+pub fn utc_midnight(day: Int) -> Moment { Moment.from_seconds(day * day_seconds) }
+
 // These are long before and after the years 0 to 9999.
 pub const distant_past = Moment.from_seconds(-500_000_000_000)
 pub const distant_future = Moment.from_seconds(500_000_000_000)
