@@ -1,6 +1,8 @@
 # Notes
 
 ## Open questions
+- Should a move of "this and all later dates" bring back dates that a cancellation of all later dates had canceled? Today they stay canceled, even if the move is newer or from a later date, and are shown at their new times.
+- If a range's first date also has an older change of its own, which is meant? Today the range replaces it, as any newer change to that date would. One that's just as new or newer goes on top of the range, as do those of later dates at any age.
 
 ## Rules that must always hold
 1. A meeting that was moved appears once, at its new time, whether it moved alone or with all the later ones.

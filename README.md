@@ -15,21 +15,24 @@ Name as many files as you like. In the example, type `budget` to see when that m
 
 Outside the search, Esc goes back and `q` quits. If part of a file couldn't be read, Tab lists what and why. Times are shown in your computer's time zone, or the one in `TZ`.
 
-It follows daily, weekly, monthly and yearly rules, and the time zones that a file names or defines. [NOTES.md](NOTES.md) has the finer rules, and what it can't follow. Two limits come with no warning:
+It follows daily, weekly, monthly and yearly rules, moves and cancellations of one date or of "this and all later dates", and the time zones that a file names or defines. [NOTES.md](NOTES.md) has the finer rules, and what it can't follow. Two limits come with no warning:
 - A move or a cancellation in one export still applies if a later export lacks it, since the files can't settle whether it was undone. To see only the newest export's version, load that file alone.
 - A property with an unknown name is ignored. So a misspelled EXDATE leaves its date held.
 
 ## What's proved
 Each of these is about calls that return, and takes as given which moment a clock time stands for in its zone.
 
-**Browsing.** The rows of a series are its dates in order, with none repeated or left out between them, and they fill the screen unless the whole series fits. ↑ and ↓ go to the very next date, and a page key passes over no date unseen. A series with no end has every later day that its rule falls on, through the year 9999.
+**Browsing.** The rows of a series are its dates in order, with none repeated or left out between them, and they fill the screen unless the whole series fits. ↑ and ↓ go to the very next date, and a page key passes over no date unseen. That holds where moved dates pass unmoved ones too. A series with no end has every later day that its rule falls on, through the year 9999.
 - How far a page or a year jumps is only tested.
 
 **The 31st.** After its first date, a monthly series with no BYDAY falls only on its day of the month, whether it names that day (BYMONTHDAY=31) or leaves it to its start, and however it ends. Unless it has BYSETPOS, it falls in each of its months that has the day. A COUNT or an UNTIL stops a rule's days no sooner and no later than it says.
 - Which days the other rules fall on is only tested, partly against Python's dateutil. So are the last day of an UNTIL that isn't in UTC, and that a series gets its event's COUNT and UNTIL.
 
-**Moves and deletions.** No date is listed twice. A change that gives the day of one of the rule's dates, or its exact start on any clock, puts that date at its new time, or leaves it in place if it gives none, unless a change that's as new does so instead. Such changes add no date to a series that has no RDATE, and the other dates stay where they were. A deletion that's written in those ways cancels its date, wherever that was moved to. A cancellation of "this and all later dates" cancels the later ones too, unless another file has the series with a higher SEQUENCE.
+**Moves and deletions.** No date is listed twice. A change that gives the day of one of the rule's dates, or its exact start on any clock, puts that date at its new time, or if it gives none leaves it where the rule and any range have it, unless a change that's as new does so instead. Such changes add no date to a series that has no RDATE, and the other dates stay where the rule and any range have them. A deletion that's written in those ways cancels its date, wherever that was moved to. A cancellation of "this and all later dates" cancels the later ones too, unless another file has the series with a higher SEQUENCE.
 - The looser matches are only tested: another time on the day, midnight for a day, a time for an all-day series, a moment at which two dates start, and an added date (but for deleting its day). So are a moved date's length, that nothing else gets canceled, gathering events into series by their UID, reading which is newer or canceled, and notices that cancel a whole series.
+
+**Ranges.** A range is a move or an edit of "this and all later dates". The newest one that names one of the rule's dates in those ways is followed, unless it has lapsed, has no series, switches between timed and all-day, or moves its date to within 20 days of the calendar's ends. Nothing else but a range is taken for one, and none that has lapsed or switches is followed. Each of the rule's dates that has no change or deletion of its own is listed once, shifted on the series' clock by the latest range that has begun by then. If the range gives its start on that clock, the shift is the first date's, and if it gives none there's no shift.
+- Only tested: the shift to a start on another clock, where added and deleted dates land, the length and details that each date takes, and its "moved from".
 
 **Hours.** A series' totals count each date that browsing lists exactly once, at its whole length, as so far or to come. A day's totals count the part of each event that's within it. A canceled or all-day date adds no hours. "Last held" and "Next" are the nearest dates that aren't canceled.
 
@@ -37,11 +40,11 @@ Each of these is about calls that return, and takes as given which moment a cloc
 - Scrolling up and down, and drawing the blocks, are only tested.
 
 **Problems.** If a file adds no problem to the list, then each event that was found in it is read, with a rule, an end and a RECURRENCE-ID if it gives them, and as many deleted and added dates as it gives. A problem that's found while the files are read stays on the list.
-- Splitting a file into lines and events, reading each value rightly and noticing other damage are only tested. Those tests damage a sample in every place, and account for each line of drawn files. That an event is reported if it then loses to a different one with its UID is only tested too.
+- Splitting a file into lines and events, reading each value rightly and noticing other damage are only tested. Those tests damage a sample in every place, and account for each line of drawn files. That an event is reported if it then loses to a different one with its UID is only tested too. So are the reports of a range that can't be followed and of a deletion at the wrong time.
 
 ## What else is only tested
-- Time zones, the search, the wording of rules, and what the screens do with the proved dates and totals.
-- src/exports.tests writes drawn moves and deletions in five ways, around changes of the clocks, and checks the dates, hours, days and screen that come of them.
+- Time zones, the search, the wording of rules, telling events with no UID apart, and what the screens do with the proved dates and totals.
+- src/exports.tests writes drawn moves and deletions in five ways, around changes of the clocks, and checks the dates, hours, days and screen that come of them. src/range_stories.tests checks the dates, hours and days of drawn ranges.
 - test/run.stet types into the built program with 100,000 events loaded.
 
 The program isn't proved free of panics. Some indexes and ranges, such as that an event doesn't end before it starts, are checked at run time.

@@ -11,6 +11,7 @@ import ./matching {
 }
 import ./occurrence { Details, Guest, Span }
 import ./ranges { Range, Ranges }
+import ./repeat { final_day, initial_day }
 import ./schedule { Schedule, repeats_on }
 import ./series { Exception, Length, Plan, Series, span_of }
 import ./values { Recurrence, Stamp }
@@ -117,6 +118,10 @@ pub fn assemble(sources: [Source]) -> Series {
     }
   }
 
+  // **With all the later ones.** The plan follows each range that it should, or one that's as new
+  // from the same date. It has no range that a source doesn't give.
+  claim are_ranges_of(result.plan.ranges.in_order, result.plan, sources, newest_copy(sources))
+
   // **Canceled.** A deleted date is canceled, wherever it was moved to.
   claim if newest_copy(sources) is some(whole) {
     result.plan.is_canceled == whole.event.is_canceled
@@ -138,11 +143,13 @@ pub fn assemble(sources: [Source]) -> Series {
   main = newest_copy(sources)
   base = base_event(sources, main)
   var series = ranged_series(base, sources, main)
+  spec plan = series.plan
   apply_changes(edit series, sources, main)
 
   // These come last, so that a date that was moved and then deleted stays canceled.
   cancel_all(edit series, deleted_dates(series, base.canceled_dates))
   cancel_ranges(edit series, sources, main)
+  prove identical(series.plan, plan)
   series
 }
 
@@ -184,6 +191,7 @@ spec fn is_planned_by(schedule: Schedule, event: Event) -> Bool {
 
 fn unchanged_series(event: Event) -> Series {
   claim is_planned_by(result.plan.schedule, event) and result.plan.is_canceled == event.is_canceled
+  claim result.plan.ranges.in_order.is_empty()
   claim every original: WallTime {
     if result.has_exception(original) {
       not event.added_dates.is_empty() and not result.plan.has(original)
@@ -194,6 +202,13 @@ fn unchanged_series(event: Event) -> Series {
 }
 
 fn with_added_dates(take plan: Plan, added_dates: [AddedDate]) -> Series {
+  claim identical(result.plan, old plan)
+  claim every original: WallTime {
+    if result.has_exception(original) {
+      not added_dates.is_empty() and not result.plan.has(original)
+    }
+  }
+
   var series = Series.new(plan)
   for added in added_dates {
     original = original_start(series.plan, added.start)

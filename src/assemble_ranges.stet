@@ -2,6 +2,71 @@
 // ordinary change to its first date, which is all that's left of one that isn't followed.
 part of assemble
 
+// Whether it's a range from this date that hasn't lapsed, and keeps its dates timed or all-day.
+spec fn may_follow(source: Source, plan: Plan, first: WallTime, main: Source?) -> Bool {
+  source.event.changes_later
+    and may_change(source, plan, first)
+    and main is not none
+    and not has_lapsed(source, main)
+    and not switches_kind(source.event, plan)
+}
+
+// No change of zone can take a time off the calendar from this many days inside it.
+const calendar_margin = 20
+
+spec fn must_follow(source: Source, plan: Plan, first: WallTime, main: Source?) -> Bool {
+  may_follow(source, plan, first, main)
+    and is_change_to(source, plan, first)
+    and if source.event.start is some(start) {
+      initial_day + calendar_margin <= start.wall.day <= final_day - calendar_margin
+    }
+}
+
+// Whether the range has the change's length, and shifts its first date to the change's start if
+// that's written on the series' own clock.
+spec fn is_given_by(range: Range, change: Event, plan: Plan) -> Bool {
+  range.length == change.length
+    and if change.start is some(start) {
+      if start.basis is :floating
+          or (start.basis is not :utc and identical(start.zone, plan.zone)) {
+        range.shift
+          == (start.wall.day - range.first.day) * 86_400 + start.wall.second - range.first.second
+      }
+    } else {
+      range.shift == 0
+    }
+}
+
+// Whether the range is this change's, and no other that has to be followed from its date is newer.
+spec fn comes_from(
+  range: Range,
+  change: Source,
+  plan: Plan,
+  sources: [Source],
+  main: Source?,
+) -> Bool {
+  may_follow(change, plan, range.first, main)
+    and is_given_by(range, change.event, plan)
+    and every rival in sources {
+      if must_follow(rival, plan, range.first, main) {
+        not change.event.revision.is_before(rival.event.revision)
+      }
+    }
+}
+
+spec fn are_ranges_of(ranges: [Range], plan: Plan, sources: [Source], main: Source?) -> Bool {
+  (every range in ranges {
+    any change in sources { comes_from(range, change, plan, sources, main) }
+  })
+    and every source in sources {
+      every first: WallTime {
+        if must_follow(source, plan, first, main) {
+          any range in ranges { range.first == first }
+        }
+      }
+    }
+}
+
 table Refusal   | words: Str {
   no_date       | "that matches no date"
   switches_kind | "between timed and all-day"
@@ -36,6 +101,11 @@ pub fn refused_ranges(sources: [Source], main: Source?) -> List<(Size, Problem)>
 
 // The original start of a range's first date, if the range is followed.
 fn followed_from(change: Source, series: Series, main: Source?) -> WallTime? {
+  claim if result is some(first) { may_follow(change, series.plan, first, main) }
+  claim every first: WallTime {
+    if must_follow(change, series.plan, first, main) { result == first }
+  }
+
   if not change.event.changes_later or has_lapsed(change, main) { return none }
   first = changed_date(series, try change.event.replaces)
   if refusal(change.event, first, series, main) is none { first } else { none }
@@ -43,8 +113,12 @@ fn followed_from(change: Source, series: Series, main: Source?) -> WallTime? {
 
 // The newest range from each date, by the date's original start.
 fn newest_ranges(series: Series, sources: [Source], main: Source?) -> Map<WallTime, Newest> {
+  claim are_newest_ranges(result, sources, sources.size, series.plan, main)
+
   var ranges = Map<WallTime, Newest>()
   for index, source in sources {
+    invariant are_newest_ranges(ranges, sources, index, series.plan, main)
+
     first = followed_from(source, series, main) else continue
     offered = Newest { index, revision: source.event.revision }
     ranges[first] = if ranges.get(first) is some(kept) { kept.or_later(offered) } else { offered }
@@ -55,14 +129,33 @@ fn newest_ranges(series: Series, sources: [Source], main: Source?) -> Map<WallTi
 
 // The series with its ranges, but with none of its changes to single dates.
 fn ranged_series(base: Event, sources: [Source], main: Source?) -> Series {
+  claim are_ranges_of(result.plan.ranges.in_order, result.plan, sources, main)
+  claim is_planned_by(result.plan.schedule, base) and result.plan.is_canceled == base.is_canceled
+  claim every original: WallTime {
+    if result.has_exception(original) {
+      not base.added_dates.is_empty() and not result.plan.has(original)
+    }
+  }
+
   series = unchanged_series(base)
-  ranges = newest_ranges(series, sources, main)
-    .map((first, newest) => range_of(sources[newest.index].event, series, first))
+  ranges = ranges_of(series, sources, main)
   if ranges.is_empty() { return series }
-  with_added_dates(Plan { ..series.plan, ranges: Ranges.new(ranges) }, base.added_dates)
+  spec before = series.plan
+  plan = Plan { ..series.plan, ranges: Ranges.new(ranges) }
+  proof ranges_carry_over(ranges, before, plan, sources, main)
+  with_added_dates(plan, base.added_dates)
+}
+
+fn ranges_of(series: Series, sources: [Source], main: Source?) -> List<Range> {
+  claim are_ranges_of(result, series.plan, sources, main)
+
+  newest_ranges(series, sources, main)
+    .map((first, newest) => range_of(sources[newest.index].event, series, first))
 }
 
 fn range_of(change: Event, series: Series, first: WallTime) -> Range {
+  claim result.first == first and is_given_by(result, change, series.plan)
+
   Range {
     first,
     shift: if change.start is some(start) {

@@ -37,6 +37,9 @@ pub type Between {
     @series.has_between(found, @from, @to)
       and has_passed(@series, @exceptions_seen, @day, found.position.original)
   }
+  claim every original: WallTime {
+    @earliest <= earliest_to_reach(@from, @series.plan.length_at(original))
+  }
   claim @given.all_distinct(found => found.position.original)
   claim every position: Position {
     if @series.lists(position)

@@ -37,6 +37,8 @@ fn Plan.last_landing(self, to: Int, earliest: Int, latest: Int) -> DayNumber? {
 
   var next = min(to, @schedule.last)
   while next >= @schedule.first {
+    invariant every day: DayNumber { not (next < day <= to and @lands(day, earliest, latest)) }
+
     stretch = @ranges.stretch_around(@start_on(next))
     first = max(stretch.first, @schedule.first)
     low = max(first, max(earliest, initial_day) - stretch.days_moved)

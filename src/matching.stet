@@ -9,7 +9,9 @@ import ./wall { WallTime, max_days_from_utc, utc_midnight }
 // Whether the time can only mean this date of the plan. It gives the date's day, or on any clock a
 // moment at which no other date starts.
 pub spec fn points_to(time: Time, plan: Plan, original: WallTime) -> Bool {
-  if time.basis is :date { return plan.has(original) and original.day == time.wall.day }
+  if not plan.has(original) { return false }
+  if time.basis is :date { return original.day == time.wall.day }
+
   if plan.is_all_day { return false }
   moment = time.wall.moment_in(if time.basis is :floating { plan.zone } else { time.zone })
   plan.starts_at(original, moment)

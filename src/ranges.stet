@@ -3,13 +3,13 @@
 import time { DayNumber }
 import ./occurrence { Details }
 import ./series { Length }
-import ./wall { WallTime }
+import ./wall { Shift, WallTime }
 
 pub data Range {
   // The original start of its first date.
   first: WallTime,
   // How far each date moves, in seconds on the series' own clock.
-  shift: Int,
+  shift: Shift,
   // None if each date keeps its own.
   length: Length?,
   details: Frozen<Details>,
@@ -21,15 +21,26 @@ pub type Ranges { pub readonly in_order: List<Range> }
   }
 
 pub fn Ranges.new(ranges: [Range]) -> Ranges {
+  claim is_permutation(result.in_order, ranges)
+
   Ranges { in_order: ranges.sorted_by(range => range.first) }
 }
 
 // The range that holds for the date that was first planned for this time.
 pub fn Ranges.at(self, original: WallTime) -> read Range? {
+  // It's the latest that has begun by then, if any has.
+  claim if result is some(found) { @in_order.has(found) and found.first <= original }
+  claim every range in @in_order {
+    if range.first <= original { result is some(found) and range.first <= found.first }
+  }
+
   @in_order.get(@count_begun(original) - 1)
 }
 
 fn Ranges.count_begun(self, original: WallTime) -> Size {
+  claim result <= @in_order.size
+  claim every at, range in @in_order { (at < result) == (range.first <= original) }
+
   @in_order.partition_point(range => range.first <= original)
 }
 
@@ -49,9 +60,9 @@ pub data Stretch { first: Int, last: Int, days_moved: Int }
 // The stretch that has this start, for dates that are all planned at its time of day.
 pub fn Ranges.stretch_around(self, start: WallTime) -> Stretch {
   claim result.first <= start.day <= result.last
-  claim every other: WallTime {
-    if other.second == start.second and result.first <= other.day <= result.last {
-      @shifted(other).day == other.day + result.days_moved
+  claim every day: DayNumber {
+    if result.first <= day <= result.last {
+      @shifted(WallTime { ..start, day }).day == day + result.days_moved
     }
   }
 

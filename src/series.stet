@@ -5,7 +5,7 @@ part between, landing
 import time { DayNumber }
 import zone { Zone }
 import ./occurrence { Details, Occurrence, Position, Span }
-import ./ranges { Ranges }
+import ./ranges { Range, Ranges }
 import ./repeat { final_day, initial_day }
 import ./schedule { Schedule }
 import ./wall { SecondOfDay, WallTime, distant_future, distant_past, max_days_from_utc, utc_day }
@@ -39,12 +39,11 @@ pub data Plan {
 
 pub fn Plan.start_on(self, day: Int) -> WallTime { WallTime { day, second: @second } }
 
-// Whether a date was first planned for this time.
-pub fn Plan.has(self, start: WallTime) -> Bool {
-  start.second == @second
-    and DayNumber.of(start.day) is some(day)
-    and @schedule.has(day)
-    and not @ranges.drops(start)
+// Whether it has a date that was first planned for this time.
+pub fn Plan.has(self, start: WallTime) -> Bool { @is_scheduled(start) and not @ranges.drops(start) }
+
+fn Plan.is_scheduled(self, start: WallTime) -> Bool {
+  start.second == @second and DayNumber.of(start.day) is some(day) and @schedule.has(day)
 }
 
 pub fn Plan.position_of(self, original: WallTime) -> Position {
@@ -68,7 +67,7 @@ pub fn Plan.start_at(self, moment: Moment, likely_day: Int) -> WallTime? {
 }
 
 pub fn Plan.starts_at(self, start: WallTime, moment: Moment) -> Bool {
-  @has(start) and start.moment_in(@zone) == moment
+  @is_scheduled(start) and start.moment_in(@zone) == moment
 }
 
 // A date as it was first planned.
@@ -146,6 +145,20 @@ pub proof fn appears_once(series: Series, one: Position, other: Position) {
   require series.lists(one), series.lists(other), one.original == other.original
 
   claim one == other
+}
+
+// **Moved with the others.** A date with no exception is listed where the latest range that has
+// begun by then shifts it to, and nowhere else.
+pub proof fn moves_with_its_range(series: Series, original: WallTime, begun: Range) {
+  require series.plan.has(original), not series.has_exception(original)
+  require series.plan.ranges.in_order.has(begun), begun.first <= original
+
+  claim series.plan.ranges.at(original) is some(range)
+    and begun.first <= range.first <= original
+    and every start: Moment {
+      series.lists(Position { start, original })
+        == (start == original.plus_seconds(range.shift).moment_in(series.plan.zone))
+    }
 }
 
 pub fn Series.set_exception(edit self, original: WallTime, take exception: Exception) {

@@ -6,6 +6,9 @@ const day_seconds = 86_400
 
 pub type SecondOfDay = Int where 0 <= it < day_seconds
 
+// A number of seconds, with room for the distance between any two times in the years 0 to 9999.
+pub type Shift = Int where -500_000_000_000 <= it <= 500_000_000_000
+
 // `day` counts from 1 January 1970. It isn't a Date, since an event on the last day of the year
 // 9999 ends after it.
 pub data WallTime { day: Int, second: SecondOfDay = 0 }
@@ -47,7 +50,7 @@ pub fn WallTime.date(self) -> Date? { Date.from_day_number(try DayNumber.of(@day
 
 pub fn WallTime.plus_days(self, days: Int) -> WallTime { WallTime { ..self, day: @day + days } }
 
-pub fn WallTime.plus_seconds(self, seconds: Int) -> WallTime {
+pub fn WallTime.plus_seconds(self, seconds: Shift) -> WallTime {
   claim result.seconds_after(self) == seconds
 
   total = @second + seconds

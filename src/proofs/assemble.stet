@@ -35,6 +35,64 @@ spec fn are_newest(
     }
 }
 
+// The same for the ranges that are followed.
+spec fn are_newest_ranges(
+  ranges: Map<WallTime, Newest>,
+  sources: [Source],
+  end: Int,
+  plan: Plan,
+  main: Source?,
+) -> Bool {
+  (every first, kept in ranges {
+    kept.is_among(sources) and may_follow(sources[kept.index], plan, first, main)
+  })
+    and every at, source in sources {
+      every first: WallTime {
+        if at < end and must_follow(source, plan, first, main) {
+          ranges.get(first) is some(kept) and kept.has_seen(source.event.revision)
+        }
+      }
+    }
+}
+
+// Giving a plan its ranges makes no change point to a date that it didn't before.
+proof fn ranges_carry_over(
+  ranges: [Range],
+  before: Plan,
+  plan: Plan,
+  sources: [Source],
+  main: Source?,
+) {
+  require before.ranges.in_order.is_empty(), identical(plan, Plan { ..before, ranges: plan.ranges })
+  require are_ranges_of(ranges, before, sources, main), is_permutation(plan.ranges.in_order, ranges)
+
+  claim are_ranges_of(plan.ranges.in_order, plan, sources, main)
+
+  prove every source in sources {
+    every first: WallTime {
+      if is_change_to(source, plan, first) { is_change_to(source, before, first) }
+    }
+  }
+
+  prove every source in sources {
+    every first: WallTime {
+      if must_follow(source, plan, first, main) { must_follow(source, before, first, main) }
+    }
+  }
+
+  prove every range in ranges {
+    every change in sources {
+      if comes_from(range, change, before, sources, main) {
+        comes_from(range, change, plan, sources, main)
+      }
+    }
+  }
+
+  prove are_ranges_of(ranges, plan, sources, main)
+  prove every range in plan.ranges.in_order { ranges.has(range) }
+  prove every range in ranges { plan.ranges.in_order.has(range) }
+}
+
 // Whether two series with the same plan agree about this date.
 spec fn is_alike(one: Series, other: Series, original: WallTime) -> Bool {
   one.has_exception(original) == other.has_exception(original)
