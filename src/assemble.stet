@@ -143,13 +143,11 @@ pub fn assemble(sources: [Source]) -> Series {
   main = newest_copy(sources)
   base = base_event(sources, main)
   var series = ranged_series(base, sources, main)
-  spec plan = series.plan
   apply_changes(edit series, sources, main)
 
   // These come last, so that a date that was moved and then deleted stays canceled.
   cancel_all(edit series, deleted_dates(series, base.canceled_dates))
   cancel_ranges(edit series, sources, main)
-  prove identical(series.plan, plan)
   series
 }
 

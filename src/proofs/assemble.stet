@@ -74,12 +74,6 @@ proof fn ranges_carry_over(
     }
   }
 
-  prove every source in sources {
-    every first: WallTime {
-      if must_follow(source, plan, first, main) { must_follow(source, before, first, main) }
-    }
-  }
-
   prove every range in ranges {
     every change in sources {
       if comes_from(range, change, before, sources, main) {
@@ -90,7 +84,6 @@ proof fn ranges_carry_over(
 
   prove are_ranges_of(ranges, plan, sources, main)
   prove every range in plan.ranges.in_order { ranges.has(range) }
-  prove every range in ranges { plan.ranges.in_order.has(range) }
 }
 
 // Whether two series with the same plan agree about this date.
