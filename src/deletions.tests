@@ -77,3 +77,9 @@ test "a date that became all-day starts on its own day, wherever the user is" {
     expect archive_of(file, user).entries[0].has_problems == (day == "09")
   }
 }
+
+test "deletions that are thousands of years apart don't slow the loading" {
+  whole = "DTSTART:20260302T100000Z RRULE:FREQ=DAILY EXDATE:20260303T090000Z,99991230T090000Z"
+  events = List.filled_by(500, uid => "UID:{uid} {whole}")
+  expect archive_of(calendar(events.map(event => event[..]))).problems.size == 1000
+}
