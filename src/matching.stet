@@ -73,39 +73,31 @@ pub fn missed_deletions(series: Series, deletions: [Time], local: Zone) -> List<
   })
 
   if unmatched.is_empty() { return [] }
-  days = unmatched.map(((_, day)) => day).sorted()
+  days = unmatched.map(((_, day)) => day)
   planned = days.map(day => series.plan.start_on(day)).filter(start => series.plan.has(start))
-  var days_held = days_held_around(series, days[0], days[days.size - 1], local)
-  var days_planned = Set<Int>()
+  var days_planned = Set<Int>(), days_uncanceled = Set<Int>()
   for original in planned + series.exceptions_on(Set.of(days)) {
     days_planned.add(original.day)
     found = series.occurrence(Position { start: series.span_at(original).start, original })
-    if not found.is_canceled { days_held.add(original.day) }
+    if not found.is_canceled { days_uncanceled.add(original.day) }
   }
 
-  // One that gives only a day does match a date that was added at any time on that day.
-  unmatched.filter(
-    ((time, day)) => days_held.has(day) and not (means_day(series, time) and days_planned.has(day))
-  )
+  unmatched.filter(((time, day)) => {
+    // One that gives only a day does match a date that was added at any time on that day.
+    if means_day(series, time) and days_planned.has(day) { return false }
+    days_uncanceled.has(day) or is_held_on(series, day, local)
+  })
 }
 
-// The days on which an uncanceled date starts, on the series' clock, from a little before `first`
-// to a little after `last`.
-fn days_held_around(series: Series, first: Int, last: Int, local: Zone) -> Set<Int> {
-  from = utc_midnight(first - max_days_from_utc)
-  to = utc_midnight(last + max_days_from_utc + 1)
-  var days = Set<Int>()
-  for found in series.between(from, to) {
-    if found.is_canceled { continue }
-    days.add(
-      WallTime.at(
-        found.span.start,
-        if found.span.is_all_day { local } else { series.plan.zone },
-      ).day
-    )
-  }
-
-  days
+// Whether an uncanceled date now starts on this day of the series' clock. An all-day date is on the
+// user's.
+fn is_held_on(series: Series, day: Int, local: Zone) -> Bool {
+  (from, to) = (utc_midnight(day - max_days_from_utc), utc_midnight(day + max_days_from_utc + 1))
+  series.between(from, to).any(found => {
+    start =
+      WallTime.at(found.span.start, if found.span.is_all_day { local } else { series.plan.zone })
+    start.day == day and not found.is_canceled
+  })
 }
 
 fn named_date(series: Series, time: Time) -> WallTime {
