@@ -9,14 +9,21 @@ import extra/tui
 
 const office: [u8] = embed "../examples/office.ics"
 
-// Twenty years of events, of which one in twenty repeats with no end.
+// Twenty years of events, of which one in twenty repeats with no end. Those are moved to 18:30 from
+// their first date on, and have two deletions, far apart, that match no date.
 fn large_calendar(size: Int) -> Text {
   var text = "BEGIN:VCALENDAR\r\n"
   for at in 0..size {
     date = "{2008 + at / 20 % 20}{(1 + at % 12).zero_pad(2)}{(1 + at % 28).zero_pad(2)}"
+    start = "TZID=Europe/Berlin:{date}T{(7 + at % 11).zero_pad(2)}0000"
     text.add("BEGIN:VEVENT\r\nUID:{at}\r\nSUMMARY:Visit {at.zero_pad(6)}\r\nDURATION:PT45M\r\n")
-    text.add("DTSTART;TZID=Europe/Berlin:{date}T{(7 + at % 11).zero_pad(2)}0000\r\n")
-    if at % 20 == 0 { text.add("RRULE:FREQ=WEEKLY\r\n") }
+    text.add("DTSTART;{start}\r\n")
+    if at % 20 == 0 {
+      text.add("RRULE:FREQ=WEEKLY\r\nEXDATE:{date}T060000,99991230T060000\r\nEND:VEVENT\r\n")
+      text.add("BEGIN:VEVENT\r\nUID:{at}\r\nRECURRENCE-ID;RANGE=THISANDFUTURE;{start}\r\n")
+      text.add("DTSTART:{date}T183000\r\n")
+    }
+
     text.add("END:VEVENT\r\n")
   }
 
@@ -32,7 +39,7 @@ fn wait_for(terminal: net.Conn, edit screen: tui.Pane, text: Str) {
 }
 
 // Each step is some keys, and text that they bring to the screen.
-const steps: [(Str, Str); 8] = [
+const steps: [(Str, Str); 10] = [
   ("", "100,007 of 100,007"),
   ("payroll", " 1 of 100,007"),
   ("\r", "on the 31st at 16:00, skipping shorter months, 8 times."),
@@ -41,6 +48,8 @@ const steps: [(Str, Str); 8] = [
   ("\x1b", "Enter its day"),
   ("\x1b", "Search: payroll"),
   ("\x15visit 099980\r", "with no end."),
+  ("", "Changed from 21\n September 2027."),
+  ("", "moved from Tue 28 Sep 2027"),
 ]
 
 fn main() {
