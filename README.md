@@ -31,8 +31,8 @@ Each of these is about calls that return, and takes as given which moment a cloc
 **Moves and deletions.** No date is listed twice. A change that gives the day of one of the rule's dates, or its exact start on any clock, puts that date at its new time, or if it gives none leaves it where the rule and any range have it, unless a change that's as new does so instead. Such changes add no date to a series that has no RDATE, and the other dates stay where the rule and any range have them. A deletion that's written in those ways cancels its date, wherever that was moved to. A cancellation of "this and all later dates" cancels the later ones too, unless another file has the series with a higher SEQUENCE.
 - The looser matches are only tested: another time on the day, midnight for a day, a time for an all-day series, a moment at which two dates start, and an added date (but for deleting its day). So are a moved date's length, that nothing else gets canceled, gathering events into series by their UID, reading which is newer or canceled, and notices that cancel a whole series.
 
-**Ranges.** A range is a move or an edit of "this and all later dates". The newest one that names one of the rule's dates in those ways is followed, unless it has lapsed, has no series, switches between timed and all-day, or moves its date to within 20 days of the calendar's ends. Nothing else but a range is taken for one, and none that has lapsed or switches is followed. Each of the rule's dates that has no change or deletion of its own is listed once, shifted on the series' clock by the latest range that has begun by then. If the range gives its start on that clock, the shift is the first date's, and if it gives none there's no shift.
-- Only tested: the shift to a start on another clock, where added and deleted dates land, the length and details that each date takes, and its "moved from".
+**Ranges.** A range is a move or an edit of "this and all later dates". The newest one that names one of the rule's dates in those ways is followed, unless it has lapsed, has no series, switches between timed and all-day, or moves its date to within 20 days of the calendar's ends. Nothing else but a range is taken for one, and none that has lapsed or switches is followed. Each of the rule's dates that has no change or deletion of its own is listed once, shifted on the series' clock by the latest range that has begun by then, unless that takes it out of the years 0 to 9999. If the range gives its start on that clock, the shift is the first date's, and if it gives none there's no shift.
+- Only tested: reading RANGE, telling whether a range has lapsed or switches, the shift to a start on another clock, where added and deleted dates land, the length and details that each date takes, and its "moved from".
 
 **Hours.** A series' totals count each date that browsing lists exactly once, at its whole length, as so far or to come. A day's totals count the part of each event that's within it. A canceled or all-day date adds no hours. "Last held" and "Next" are the nearest dates that aren't canceled.
 
