@@ -1,8 +1,8 @@
 # Notes
 
 ## Open questions
-- Should a move of "this and all later dates" bring back dates that a cancellation of all later dates had canceled? Today they stay canceled, even if the move is newer or from a later date, and are shown at their new times.
-- If a range's first date also has an older change of its own, which is meant? Today the range replaces it, as any newer change to that date would. One that's just as new or newer goes on top of the range, as do those of later dates at any age.
+- Should an edit of "this and all later dates" that gives no start, such as only a new place, replace an older cancellation from the same date, as a move does? Today those dates stay canceled. Any range that gives a start counts as a move, even to the time first planned.
+- What does a period mean if one of its two parts is inside the other, as in `2026-11..2026`? Today it covers both, so that's all of 2026. It runs backwards only if the second part ends before the first begins.
 
 ## Rules that must always hold
 1. A meeting that was moved appears once, at its new time, whether it moved alone or with all the later ones.
@@ -11,10 +11,13 @@
 4. Browsing a series, even one with no end, never repeats or misses a date, even where moved dates pass unmoved ones.
 5. A day shows everything that's on it, and no event hides another.
 6. Whatever can't be read in a file is reported. It's never silently dropped.
+7. Each matching date in a period is listed exactly once, and a moved one at its new time.
+8. However a period is cut into shorter ones, their hours add up to its own, and so do its groups by title or by place. With nothing typed, one day's total is the Day screen's.
 
 ## Other rules
 Searching
-- Every word typed has to be part of a title, a place, or a guest's name or address, on any date of the series. Case and accents don't matter. The organizer counts as a guest. An address that's given two names is listed under both.
+- Every word outside quotes has to be part of a title, a place, or a guest's name or address, on any date of the series. Case and accents don't matter. The organizer counts as a guest. An address that's given two names is listed under both.
+- Words in double quotes have to come together, in order and whole, within one title, place, guest's name or guest's address. A word there is a run of letters and digits. Until the quote is closed, its last word may be unfinished. Quotes with no word in them match everything.
 - Series that are due soonest come first, and then those that were held most recently. That order is fixed when the files are loaded.
 - ↻ marks a series that has a repeat rule, and ! one that couldn't be read in full.
 
@@ -23,7 +26,7 @@ Dates
 - A series' total hours are its hours so far and, if it ends, its hours still to come. A day's are the hours that fall within it, and overlapping events each count in full. All-day events add no hours.
 - From 56 columns up, a series shows its last and next dates and both totals whole. The totals go below the dates if they don't fit beside them.
 - Canceled dates stay in the list and on their day, and say so. A date that was deleted (EXDATE) is shown as canceled, even if it was also moved, and the move is newer. Canceling a series cancels all of its dates.
-- Canceling "this and all later dates" cancels each date that was first planned for then or later, wherever it was moved to. The later dates are held again if another file has the series with a higher SEQUENCE.
+- Canceling "this and all later dates" cancels each date that was first planned for then or later, wherever it was moved to. The later dates are held again if another file has the series with a higher SEQUENCE, or if a move replaces the cancellation (see Ranges).
 - An event's start is always its first date, and counts toward COUNT, even if its rule wouldn't fall on it. A month that's skipped doesn't count.
 - A series keeps its local time in its own zone when the clocks change. A series with no zone, and an all-day event, are in the user's zone. Any other time with no zone is in its series' zone.
 - If an all-day series writes a day as a time in UTC, that's read in the zone that its start names. If it names none, it's read as the user's nearest midnight, which is a day out if its author was over twelve hours away.
@@ -34,10 +37,22 @@ Dates
 - A moved or edited date keeps the series' title, place, guests and length wherever it gives none, and its planned time if it gives no start. If the series itself is missing, its newest change that has a start and isn't canceled stands in for it.
 - A day has rows from 08:00 to 18:00, and beyond those wherever it has events.
 
+The Dates screen
+- It lists each date that touches the period and whose own title, place and guests have everything typed, by start and then by title, whatever its case and accents. What doesn't fit on a row goes on below it.
+- The period is whole days in the user's zone. It's the current month when the screen is first opened, and is kept between searches.
+- A period that's unreadable, doesn't exist, runs backwards or exceeds 3,660 days is refused with the reason. The old one stays, and what was typed can be corrected.
+- A step is the period's own length: in months if it was typed without a day, and otherwise in days. One that would take any of it out of the years 0 to 9999 changes nothing.
+- Only the hours within the period count, and all-day dates add none. Totals are added up in seconds, and shown in whole minutes. From 56 columns up, the period and all totals are whole.
+- Each date is grouped by its own title, place or guests, or under "(none)". Names that differ only in case or accents are one group, spelled as on its first date. Most hours come first, and then names in order.
+- A date counts once under each of its guests. A guest is known by name, or by address if there's none.
+- A new period keeps the grouping, and an open group stays open even if it then has no dates. Esc from the groups returns to the search, and Ctrl+R always opens on the dates.
+
 Ranges (a move or an edit of "this and all later dates", RANGE=THISANDFUTURE)
 - The series stays one series. Each date that was first planned or added for then or later shifts as far as the first did, on the series' own clock. It takes the length, title, place and guests that the range gives, and says where it moved from, if it moved.
 - COUNT, UNTIL, deletions and other changes go by the times first planned. A date's own change applies on top of its range, and keeps the range's time, length and details wherever it gives none.
 - A range from a later date replaces it from there on, so neither shifts nor details add up. Of two from the same date, the newest wins.
+- A range replaces an older change to its first date. One that's just as new or newer goes on top of the range, as do those of later dates at any age.
+- A move of all later dates that's followed replaces a cancellation of all later dates if it's newer and from the same date. Otherwise those dates stay canceled, and are shown at their new times.
 - The rule's words give the rule as first planned, and the planned date from which each range changed it. Of more than four ranges, they give the number, the first and the last.
 - A range lapses for the later dates if another file has the series with a higher SEQUENCE.
 - One that matches no date, has no series, or switches between timed and all-day is reported, and is taken as a change to one date.
