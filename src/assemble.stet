@@ -132,9 +132,11 @@ pub fn assemble(sources: [Source]) -> Series {
       }
   }
 
-  // So is each date from the one that a canceled range points to.
+  // So is each date from the one that a canceled range points to, unless a newer move replaces it.
   claim every source in sources {
-    if cancels_range(source, newest_copy(sources)) { is_range_canceled(result, source) }
+    if cancels_range(source, newest_copy(sources)) {
+      is_range_canceled(result, source, sources, newest_copy(sources))
+    }
   }
 
   // Its plan has the days of the newest copy's rule.
@@ -143,11 +145,12 @@ pub fn assemble(sources: [Source]) -> Series {
   main = newest_copy(sources)
   base = base_event(sources, main)
   var series = ranged_series(base, sources, main)
+  moves = newest_moves(series, sources, main)
   apply_changes(edit series, sources, main)
 
   // These come last, so that a date that was moved and then deleted stays canceled.
   cancel_all(edit series, deleted_dates(series, base.canceled_dates))
-  cancel_ranges(edit series, sources, main)
+  cancel_ranges(edit series, sources, main, moves)
   series
 }
 
@@ -278,24 +281,44 @@ fn has_lapsed(change: Source, main: Source?) -> Bool {
     and whole.event.revision.sequence > change.event.revision.sequence
 }
 
-spec fn is_range_canceled(series: Series, change: Source) -> Bool {
+spec fn is_range_canceled(
+  series: Series,
+  change: Source,
+  sources: [Source],
+  main: Source?,
+) -> Bool {
   every first: WallTime {
     every later: WallTime {
-      if is_change_to(change, series.plan, first) and first <= later { series.is_canceled(later) }
+      if is_change_to(change, series.plan, first) and first <= later {
+        series.is_canceled(later) or any move in sources {
+          may_move(move, series.plan, first, main)
+            and change.event.revision.is_before(move.event.revision)
+        }
+      }
     }
   }
 }
 
-fn cancel_ranges(edit series: Series, sources: [Source], main: Source?) {
+fn cancel_ranges(
+  edit series: Series,
+  sources: [Source],
+  main: Source?,
+  moves: Map<WallTime, Newest>,
+) {
+  proved require are_moves_of(moves, series.plan, sources, main)
+
   claim every source in sources {
-    if cancels_range(source, main) { is_range_canceled(series, source) }
+    if cancels_range(source, main) { is_range_canceled(series, source, sources, main) }
   }
 
   claim is_only_canceled_more(series, old series)
 
   for source in sources {
-    if source.event.replaces is some(first) and cancels_range(source, main) {
-      series.cancel_from(changed_date(series, first))
+    if source.event.replaces is some(replaced) and cancels_range(source, main) {
+      first = changed_date(series, replaced)
+      is_replaced =
+        moves.get(first) is some(move) and source.event.revision.is_before(move.revision)
+      if not is_replaced { series.cancel_from(first) }
     }
   }
 }

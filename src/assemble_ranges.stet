@@ -127,6 +127,39 @@ fn newest_ranges(series: Series, sources: [Source], main: Source?) -> Map<WallTi
   ranges
 }
 
+spec fn may_move(source: Source, plan: Plan, first: WallTime, main: Source?) -> Bool {
+  may_follow(source, plan, first, main) and source.event.start is not none
+}
+
+spec fn are_moves_of(
+  moves: Map<WallTime, Newest>,
+  plan: Plan,
+  sources: [Source],
+  main: Source?,
+) -> Bool {
+  every first, kept in moves {
+    any move in sources {
+      may_move(move, plan, first, main) and move.event.revision == kept.revision
+    }
+  }
+}
+
+// The newest range that gives a start, by its first date's original start. `series`
+// has no changes to single dates yet, since one that matches no date would add its own.
+fn newest_moves(series: Series, sources: [Source], main: Source?) -> Map<WallTime, Newest> {
+  claim are_moves_of(result, series.plan, sources, main)
+
+  var moves = Map<WallTime, Newest>()
+  for index, source in sources {
+    if source.event.start is none { continue }
+    first = followed_from(source, series, main) else continue
+    offered = Newest { index, revision: source.event.revision }
+    moves[first] = if moves.get(first) is some(kept) { kept.or_later(offered) } else { offered }
+  }
+
+  moves
+}
+
 // The series with its ranges, but with none of its changes to single dates.
 fn ranged_series(base: Event, sources: [Source], main: Source?) -> Series {
   claim are_ranges_of(result.plan.ranges.in_order, result.plan, sources, main)

@@ -125,7 +125,7 @@ test "of two ranges from one date that are just as new, the one that's left out 
     == ["2: The event at line 7 changes the same date, so this one is left out."]
 }
 
-test "moving the later dates brings back none that a range canceled" {
+test "a move that's no newer brings back no date that a range canceled" {
   (first, so_far) = each(
     ("0309T1000", "1 date, 1 h (+5 canceled)"),
     ("0316T1000", "2 dates, 2 h (+4 canceled)"),
@@ -134,6 +134,66 @@ test "moving the later dates brings back none that a range canceled" {
   var screen =
     opened_in_berlin([monday_budget(), "{range_from(first)} STATUS:CANCELLED", to_tuesdays()])
   expect screen.shows("So far {so_far}") and screen.shows("Tue 7 Apr 2026 14:00–15:30 canceled")
+}
+
+fn canceled_from(first: Str, sequence: Int) -> Text {
+  "{range_from(first)} SEQUENCE:{sequence} STATUS:CANCELLED"
+}
+
+test "a newer move replaces a cancellation from the same date" {
+  move = "{range("0316T1000", "0317T1000")} SEQUENCE:2"
+  var events = [monday_budget(), canceled_from("0316T1000", 1), move]
+  if each(false, true) { events.reverse() }
+  var screen = opened_in_berlin(events.map(event => event[..]))
+  expect screen.dates().map(row => Text(row.cut_text(" 2026").0))
+    == ["Mon 2 Mar", "Mon 9 Mar", "Tue 17 Mar", "Tue 24 Mar", "Tue 31 Mar", "last Tue 7 Apr"]
+  expect screen.shows("So far 6 dates, 6 h") and not screen.shows("canceled")
+  expect screen.app.archive.problems == []
+}
+
+test "dates stay canceled if the move is from a later date, is older, isn't followed or only edits" {
+  (sequence, change) = each(
+    (1, "{range("0330T1000", "0331T1000")} SEQUENCE:2"),
+    (2, "{range("0316T1000", "0317T1000")} SEQUENCE:1"),
+    (1, "{range_from("0316T1000")} DTSTART:20260317 SEQUENCE:2"),
+    (1, "{range_from("0316T1000")} LOCATION:Room-2 SEQUENCE:2"),
+  )
+  var screen = opened_in_berlin([monday_budget(), canceled_from("0316T1000", sequence), change])
+  expect screen.shows("So far 2 dates, 2 h (+4 canceled)")
+}
+
+test "a deleted date stays canceled when a move brings back the others" {
+  var screen = opened_in_berlin([
+    "{monday_budget()} EXDATE{berlin(each("0316T1000", "0330T1000"))}",
+    canceled_from("0316T1000", 1),
+    "{to_tuesdays()} SEQUENCE:2",
+  ])
+  expect screen.shows("So far 5 dates, 6 h 30 min (+1 canceled)")
+}
+
+const mondays: [Str; 6] = ["0302", "0309", "0316", "0323", "0330", "0406"]
+type Week = Int where 0 <= it <= 5
+type Sequence = Int where 0 <= it <= 3
+data Message { week: Week, sequence: Sequence, cancels: Bool }
+
+test "a date is canceled just if a cancellation reaches it that no move has replaced" (
+  sent: List<Message>,
+) {
+  events = [monday_budget()] + sent.map(it => {
+    first = "{mondays[it.week]}T1000"
+    if it.cancels { return canceled_from(first, it.sequence) }
+    "{range(first, "{mondays[it.week]}T1400")} SEQUENCE:{it.sequence}"
+  })
+
+  standing = sent.filter(
+    it => it.cancels
+      and not sent.any(
+        move => not move.cancels and move.week == it.week and move.sequence > it.sequence
+      )
+  )
+  expect dates_in([calendar(events.map(event => event[..]))])
+      .map(date => date.ends_with("canceled"))
+    == List.filled_by(6, week => standing.any(it => it.week <= week))
 }
 
 fn refused(reason: Str) -> List<Text> {
