@@ -1,6 +1,4 @@
 // All of the series in a set of calendar files, and the search through them.
-import text_search
-import unicode
 import zone { Zone }
 import ./assemble { Source, assemble, newest_copy, overruled_changes, refused_ranges }
 import ./event { Event, Method, Reader, identity, is_read_in_full }
@@ -8,6 +6,7 @@ import ./history
 import ./ics { Block, Document, Problem }
 import ./matching { missed_deletions }
 import ./notices
+import ./query { Query, parts_of, search_text }
 import ./series { Series }
 import ./wall { utc_midnight }
 
@@ -24,13 +23,12 @@ pub data Archive {
   problems: List<FileProblem>,
 }
 
-// The indexes of the entries that have every word of the query.
-pub fn Archive.search(self, query: Str) -> List<Size> {
-  folded = text_search.fold(query)
-  words = unicode.words(folded)
+// The indexes of the entries that have everything typed, on any of their dates.
+pub fn Archive.search(self, typed: Str) -> List<Size> {
+  query = Query.new(typed)
   var found = List<Size>()
   for index, entry in @entries {
-    if words.all(word => entry.search_text.contains(word)) { found.push(index) }
+    if query.is_in(entry.search_text) { found.push(index) }
   }
 
   found
@@ -229,13 +227,8 @@ fn problem_in(source: Source, message: Str) -> FileProblem {
 
 fn search_text_of(series: Series) -> Text {
   var parts = Set<Text>()
-  series.each_details(details => {
-    parts.add(details.title)
-    parts.add(details.place)
-    for guest in details.guests { parts.add("{guest.name} {guest.address}") }
-  })
-
-  text_search.fold(parts.keys().join("\n"))
+  series.each_details(details => parts.extend(parts_of(details)))
+  search_text(parts.keys())
 }
 
 // Longer than any time between two dates, in seconds.

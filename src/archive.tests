@@ -1,4 +1,4 @@
-import ./helpers { archive_of, calendar, listing, office, today }
+import ./helpers { archive_of, autumn, calendar, listing, office, today }
 
 fn titles(archive: Archive, query: Str = "") -> List<Text> {
   archive.search(query).map(index => archive.entries[index].series.plan.details.title)
@@ -20,6 +20,13 @@ test "each word narrows by title, place or guest, whatever its case and accents"
   expect titles(archive, "ann lee") == ["Budget meeting", "Payroll check"]
   expect titles(archive, "cafe") == ["Holiday party"]
   expect titles(archive, "budget kitchen") == []
+}
+
+test "a phrase in quotes doesn't find a longer word" {
+  archive = archive_of(autumn())
+  expect titles(archive, `"room 4"`).sorted() == ["Budget", "Budget", "Stocktake"]
+  expect titles(archive, "room 4").size == 4
+  expect titles(archive, `"room 1`) == ["Stand-up"] and titles(archive, `"room 1"`) == []
 }
 
 test "a place that only one date has is found" {

@@ -66,10 +66,30 @@ pub fn monday_budget() -> Text {
 // The time at which the tests look at their calendars.
 pub fn today() -> Moment { utc("2027-01-06 12:00") }
 
-// A calendar file with these events, whose properties have spaces between them.
+// Five series of late 2026, for a user in Berlin.
+pub fn autumn() -> Text {
+  ann = "CN=Ann~Lee:mailto:ann@example.com"
+  budget = "SUMMARY:Budget LOCATION:Room~4 ATTENDEE;{ann} DURATION:PT1H"
+  calendar([
+    "UID:1 {budget} DTSTART{berlin("1005T1000")} RRULE:FREQ=WEEKLY;COUNT=4",
+    "UID:2 {budget} DTSTART{berlin("1103T1000")} RRULE:FREQ=WEEKLY EXDATE{berlin("1124T1000")}",
+    "UID:2 RECURRENCE-ID{berlin("1110T1000")} ATTENDEE;{ann} "
+      + "ATTENDEE;CN=Priya~Rao:mailto:priya@example.com",
+    "UID:2 RECURRENCE-ID{berlin("1201T1000")} DTSTART{berlin("1130T1400")} DURATION:PT90M "
+      + "LOCATION:Boardroom",
+    "UID:3 SUMMARY:Stand-up LOCATION:Room~14 DTSTART{berlin("1102T0915")} DURATION:PT15M "
+      + "RRULE:FREQ=WEEKLY;BYDAY=MO,TU,WE,TH,FR;COUNT=10",
+    "UID:4 SUMMARY:Stocktake LOCATION:ROOM~4 ORGANIZER;{ann} ATTENDEE;{ann} "
+      + "DTSTART{berlin("1231T2200")} DTEND;TZID=Europe/Berlin:20270101T020000",
+    "UID:5 SUMMARY:Audit DTSTART;VALUE=DATE:20261130 DTEND;VALUE=DATE:20261202",
+  ])
+}
+
+// A calendar file with these events, whose properties have spaces between them. Within a property,
+// ~ stands for a space.
 pub fn calendar(events: [Str]) -> Text {
   blocks = events.map(properties => "BEGIN:VEVENT {properties} END:VEVENT ").join("")
-  "BEGIN:VCALENDAR {blocks}END:VCALENDAR".replace(" ", "\r\n")
+  "BEGIN:VCALENDAR {blocks}END:VCALENDAR".replace(" ", "\r\n").replace("~", " ")
 }
 
 pub fn archive_of(contents: [u8], zone: Str = "UTC") -> Archive {
