@@ -1,0 +1,94 @@
+// A run of whole days, such as a quarter: how it's typed, and how it steps.
+import time { Date }
+import unicode
+import zone { Zone }
+import ./occurrence { Span }
+import ./wall { WallTime }
+
+// It has both `first` and `last`. It steps by months if it was typed without a day.
+pub data Period { first: Date, last: Date, steps_by_months: Bool } where first <= last
+
+const max_days = 3660
+
+pub table Refusal | reason: Str {
+  unreadable      | "That can't be read as a period."
+  nonexistent     | "That quarter, month or day doesn't exist."
+  backwards       | "That runs backwards."
+  too_long        | "That's more than 3,660 days."
+}
+
+pub fn Period.month_of(date: Date) -> Period {
+  month = date.year_month()
+  Period { first: month.first_day(), last: month.last_day(), steps_by_months: true }
+}
+
+pub fn Period.day_count(self) -> Int { @last.day_number() - @first.day_number() + 1 }
+
+// Reads 2026, 2026-Q4, 2026-11, 2026-11-17, or two of these joined by "..", which covers both.
+pub fn Period.parse(typed: Str) -> Period {
+  (before, after) = typed.cut_text("..")
+  (one, other) = (parse_one(before), parse_one(after else before))
+  if other.last < one.first { fail Refusal.backwards }
+  period = Period {
+    first: min(one.first, other.first),
+    last: max(one.last, other.last),
+    steps_by_months: one.steps_by_months and other.steps_by_months,
+  }
+
+  if period.day_count() > max_days { fail Refusal.too_long }
+  period
+}
+
+fn parse_one(typed: Str) -> Period {
+  text = unicode.trim(typed).upper_ascii()
+  parts = text.split('-').list()
+  year = number(parts[0], 4)
+  match parts[1..] {
+    [] => months(year, 1, 12)
+    [part] => if part.strip_prefix("Q") is some(digit) {
+      quarter = number(digit, 1)
+      months(year, 3 * quarter - 2, 3 * quarter)
+    } else {
+      months(year, number(part, 2), number(part, 2))
+    }
+    [month, day] => {
+      date = Date.of(year, number(month, 2), number(day, 2)) else fail Refusal.nonexistent
+      Period { first: date, last: date, steps_by_months: false }
+    }
+    else => fail Refusal.unreadable
+  }
+}
+
+fn number(digits: Str, size: Int) -> Int {
+  if digits.size != size { fail Refusal.unreadable }
+  digits.parse_digits(10) else fail Refusal.unreadable
+}
+
+fn months(year: Int, first_month: Int, last_month: Int) -> Period {
+  first = Date.of(year, first_month, 1) else fail Refusal.nonexistent
+  last = Date.of(year, last_month, 1) else fail Refusal.nonexistent
+  Period { first, last: last.year_month().last_day(), steps_by_months: true }
+}
+
+// The period of the same length just after or before it, if all of that is in the years 0 to 9999.
+pub fn Period.step(self, is_forward: Bool) -> Period? {
+  sign = if is_forward { 1 } else { -1 }
+  if not @steps_by_months {
+    days = sign * @day_count()
+    return Period { ..self, first: try @first.plus_days(days), last: try @last.plus_days(days) }
+  }
+
+  (first, last) = (@first.year_month(), @last.year_month())
+  count = sign * (first.months_until(last) + 1)
+  Period {
+    ..self,
+    first: (try first.plus_months(count)).first_day(),
+    last: (try last.plus_months(count)).last_day(),
+  }
+}
+
+// From its first midnight to its last, in the user's zone. It's empty if the clocks skip all of it.
+pub fn Period.span(self, local: Zone) -> Span {
+  start = WallTime { day: @first.day_number() }.moment_in(local)
+  Span { start, end: max(start, WallTime { day: @last.day_number() + 1 }.moment_in(local)) }
+}
