@@ -3,7 +3,9 @@ import time { Date, DayNumber }
 import tzdata
 import zone { Zone }
 import ./archive { Archive, Loader }
+import ./date_list { DateList }
 import ./occurrence { Details, Position, Span }
+import ./period { Period }
 import ./repeat { Frequency, Rule }
 import ./schedule { Limit, Schedule }
 import ./series { Exception, Length, Plan, Series }
@@ -96,6 +98,10 @@ pub fn archive_of(contents: [u8], zone: Str = "UTC") -> Archive {
   var loader = Loader.new(zone_named(zone))
   loader.add_file("test.ics", contents)
   loader.finish(today())
+}
+
+pub fn dates_in_period(archive: Archive, typed: Str, period: Str) -> DateList {
+  DateList.new(archive, typed, Period.parse(period).span(archive.zone))
 }
 
 // A calendar file that was sent as a message, such as an invitation or a reply to one.

@@ -3,7 +3,7 @@
 import time
 import zone { LocalTime }
 import ./agenda { Agenda }
-import ./helpers { archive_of, browse, calendar, utc, zone_named }
+import ./helpers { archive_of, browse, calendar, dates_in_period, utc, zone_named }
 import ./history
 import ./occurrence { Occurrence }
 
@@ -130,5 +130,33 @@ test "each date is where its latest range and its own change put it, and counts 
     date = time.date(story.wall(0, 24 * day))
     expect Agenda.new(archive, date).items.map(item => meeting_of(item.occurrence)).sorted()
       == meetings.filter(it => time.date(it.start) <= date <= time.date(it.end - 1s))
+  }
+}
+
+type Day = Int where -14 <= it <= 20
+
+test "a period lists each matching date once, and its parts' hours add up" (
+  story: Story,
+  days: [Day; 3],
+) {
+  archive = archive_of(story.export(), "Europe/Berlin")
+  walls = days.sorted().map(day => story.wall(0, 24 * day - 10))
+  (first, cut, last) = (time.date(walls[0]), walls[1], time.date(walls[2] + 24h))
+  (from, to) = (in_berlin(walls[0]), in_berlin(walls[2] + 48h))
+  for typed in ["", "usual", "range", "own"] {
+    meetings = List
+      .filled_by(6, at => story.meeting(at))
+      .filter(it => it.place.starts_with(typed) and it.start < to and it.end > from)
+      .sorted()
+    dates = dates_in_period(archive, typed, "{first}..{last}")
+    expect dates.items.map(item => meeting_of(item.occurrence)).sorted() == meetings
+    expect dates.items.map(item => item.occurrence.span.start).is_sorted()
+
+    held = meetings.filter(it => not it.is_canceled)
+    expect (dates.totals.count, dates.totals.canceled) == (held.size, meetings.size - held.size)
+    expect dates.totals.seconds == held.sum(it => (min(it.end, to) - max(it.start, from)).seconds())
+    parts = ["{first}..{time.date(cut)}", "{time.date(cut + 24h)}..{last}"]
+    expect parts.sum(part => dates_in_period(archive, typed, part).totals.seconds)
+      == dates.totals.seconds
   }
 }
