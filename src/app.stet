@@ -2,13 +2,17 @@
 // archive is shared.
 import ./agenda { Agenda }
 import ./archive { Archive }
+import ./dates_page { DatesPage }
 import ./history
+import ./occurrence { Position }
+import ./period { Period }
 import ./series_page { SeriesPage }
 
 // `selected` is an index of the agenda's items, or 0 if it has none.
 pub data DayPage { agenda: Frozen<Agenda>, selected: Size }
 
-// Each screen covers those before it: the search, a series, a day and the problems.
+// Each screen covers those before it: the search, a period's dates, a series, a day and the
+// problems.
 pub data App {
   archive: Frozen<Archive>,
   now: Moment,
@@ -16,6 +20,7 @@ pub data App {
   // Indexes of the archive's entries, and the position of the selected one among them.
   matches: Frozen<List<Size>>,
   selected: Size = 0,
+  dates_page: DatesPage? = none,
   series_page: SeriesPage? = none,
   day_page: DayPage? = none,
   shows_problems: Bool = false,
@@ -38,14 +43,28 @@ pub fn App.open_selected(edit self) {
   @series_page = SeriesPage.new(entry, @archive.entries[entry].series, @now)
 }
 
-// Opens the day on which the selected date starts.
+pub fn App.open_dates(edit self) {
+  period = Period.month_of(@archive.zone.to_local(@now).date)
+  @dates_page = DatesPage.new(@archive, @query, period)
+}
+
+pub fn App.open_listed_date(edit self) {
+  item = @dates_page?.selected_date() else return
+  @open_day(item.entry, item.occurrence.position)
+}
+
 pub fn App.open_date(edit self) {
   page = @series_page else return
-  agenda = Agenda.new(@archive, @archive.zone.to_local(page.selected.start).date)
+  @open_day(page.entry, page.selected)
+}
+
+// Opens the day on which this date starts, with it selected.
+fn App.open_day(edit self, entry: Size, position: Position) {
+  agenda = Agenda.new(@archive, @archive.zone.to_local(position.start).date)
 
   // It's missing only if the user's zone puts it outside the years 0 to 9999.
   selected = agenda.items.find_where(
-    item => item.entry == page.entry and item.occurrence.position == page.selected
+    item => item.entry == entry and item.occurrence.position == position
   ) else 0
   @day_page = DayPage { agenda: Frozen.of(agenda), selected }
 }

@@ -5,7 +5,7 @@ test "a series that couldn't be read in full is marked, and Tab says why on any 
   var screen =
     Screen.new(calendar(["SUMMARY:Rounds DTSTART:20270107T090000 RRULE:FREQ=HOURLY"]), (120, 20))
   expect screen.selection().starts_with("! Rounds") and screen.shows("its dates may be wrong")
-  screen.press(each("", "\r", "\r\r"))
+  screen.press(each("", "\r", "\r\r", screens.ctrl_r))
   before = screen.rows()
   expect screen.shows("Tab 1 problem")
   screen.press("\t")

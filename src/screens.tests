@@ -12,6 +12,8 @@ pub const left = "\x1b[D"
 pub const home = "\x1b[H"
 pub const end = "\x1b[F"
 pub const page_down = "\x1b[6~"
+pub const page_up = "\x1b[5~"
+pub const ctrl_r = "\x12"
 pub const escape = "\x1b"
 
 pub data Screen { app: App, session: ui.Session }

@@ -35,7 +35,8 @@ pub fn show(edit app: App) {
   })
 
   escape_help = if app.query.is_empty() { "quit" } else { "clear" }
-  problems_view.footer(edit app, "↑↓ choose  Enter open  Esc {escape_help}")
+  problems_view.footer(edit app, "↑↓ choose  Enter open  Ctrl+R dates  Esc {escape_help}")
+  if ui.is_pressed(:char('r'), mods: :ctrl) { app.open_dates() }
   if ui.is_pressed(:escape) {
     if app.query.is_empty() { ui.quit() } else { app.search("") }
   }

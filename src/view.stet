@@ -1,6 +1,7 @@
 // Chooses the screen to show.
 import extra/term_ui as ui
 import ./app { App }
+import ./dates_view
 import ./day_view
 import ./problems_view
 import ./search_view
@@ -16,6 +17,8 @@ pub fn show(edit app: App) {
       day_view.show(edit app, day)
     } else if app.series_page is some(page) {
       series_view.show(edit app, page)
+    } else if app.dates_page is some(page) {
+      dates_view.show(edit app, page)
     } else {
       search_view.show(edit app)
     }

@@ -1,0 +1,90 @@
+// The matching dates of a period, from every series, below their totals.
+import unicode
+import zone { Zone }
+import extra/term_ui as ui
+import ./app { App }
+import ./dates_page { DatesPage }
+import ./occurrence { Occurrence }
+import ./period { Period }
+import ./problems_view
+import ./styles
+import ./totals { Totals }
+import ./words
+
+pub fn show(edit app: App, take shown: DatesPage) {
+  var page = shown
+  field("Search", if app.query.is_blank() { "(everything)" } else { app.query })
+  field("Period", period_text(page.period))
+  total("Total", page.dates.totals)
+  ui.separator()
+  ui.with_size((columns, _) => {
+    if page.dates.items.is_empty() {
+      ui.label("Nothing matches in this period.")
+    } else {
+      date_rows(edit page, app.archive.zone, columns - scroll_bar_columns)
+    }
+  })
+
+  ui.separator()
+  problems_view.footer(edit app, "↑↓ date  Enter its day  Esc back  q quit")
+  app.dates_page = page
+  if ui.is_pressed(:enter) { app.open_listed_date() }
+  if ui.is_pressed(:escape) { app.dates_page = none }
+  if ui.is_pressed(:char('q')) { ui.quit() }
+}
+
+const name_columns = 8
+const scroll_bar_columns = 1
+
+fn field(name: Str, text: Str) {
+  ui.row(() => {
+    ui.label(name, style: styles.muted, width: :fixed(name_columns))
+    ui.label(text, style: styles.heading, width: :fill)
+  })
+}
+
+// It wraps, since a total that's cut off would mislead.
+fn total(name: Str, totals: Totals) {
+  ui.row(() => {
+    ui.label(name, style: styles.muted, width: :fixed(name_columns))
+    ui.text(totals_text(totals), style: styles.heading, width: :fill)
+  })
+}
+
+fn totals_text(totals: Totals) -> Text { words.total_hours(totals, "date", "dates") }
+
+fn period_text(period: Period) -> Text {
+  days = [period.first, period.last].map(date => zone.format("%-d %B %Y", date.start_of_day()))
+  if period.first == period.last { days[0] } else { days.join(" to ") }
+}
+
+fn date_rows(edit page: DatesPage, local: Zone, columns: Int) {
+  dates = page.dates
+  page.selected = ui.list("dates", dates.items.size, page.selected, at => {
+    found = dates.items[at].occurrence
+    ui.column(() => {
+      for line in date_lines(found, local, columns) { ui.label(line, style: styles.of(found)) }
+    })
+  })
+}
+
+// A part that doesn't fit goes on the next line, so a long title can't hide that it's canceled.
+fn date_lines(found: Occurrence, local: Zone, columns: Int) -> List<Text> {
+  var parts: List<Text> = [words.title(found.details)]
+  if not found.details.place.is_empty() { parts.push(found.details.place) }
+  if words.status(found, local) is some(status) { parts.push(status) }
+
+  var lines = List<Text>()
+  var line =
+    "{words.date(found.span, local)}  {unicode.pad_end(words.times(found.span, local), 11)}"
+  for at, part in parts {
+    longer = "{line}{if at == 0 { "  " } else { " · " }}{part}"
+    if unicode.display_width(longer) <= columns {
+      line = longer
+    } else {
+      lines.push(replace(edit line, "    {part}"))
+    }
+  }
+
+  lines + [line]
+}
