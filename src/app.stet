@@ -20,6 +20,8 @@ pub data App {
   // Indexes of the archive's entries, and the position of the selected one among them.
   matches: Frozen<List<Size>>,
   selected: Size = 0,
+  // The period that the dates were last closed on.
+  last_period: Period? = none,
   dates_page: DatesPage? = none,
   series_page: SeriesPage? = none,
   day_page: DayPage? = none,
@@ -44,8 +46,13 @@ pub fn App.open_selected(edit self) {
 }
 
 pub fn App.open_dates(edit self) {
-  period = Period.month_of(@archive.zone.to_local(@now).date)
+  period = @last_period else Period.month_of(@archive.zone.to_local(@now).date)
   @dates_page = DatesPage.new(@archive, @query, period)
+}
+
+pub fn App.close_dates(edit self) {
+  page = @dates_page.take() else return
+  @last_period = page.period
 }
 
 pub fn App.open_listed_date(edit self) {

@@ -3,7 +3,7 @@ import unicode
 import zone { Zone }
 import extra/term_ui as ui
 import ./app { App }
-import ./dates_page { DatesPage }
+import ./dates_page { DatesPage, Prompt }
 import ./occurrence { Occurrence }
 import ./period { Period }
 import ./problems_view
@@ -26,11 +26,36 @@ pub fn show(edit app: App, take shown: DatesPage) {
   })
 
   ui.separator()
-  problems_view.footer(edit app, "↑↓ date  Enter its day  Esc back  q quit")
+  if page.prompt is not none {
+    period_prompt(edit page, app)
+    app.dates_page = page
+    return
+  }
+
+  problems_view.footer(edit app, "↑↓ date  ←→ step  p period  Enter its day  Esc back  q quit")
+  if ui.is_pressed(:left) { page.step(app.archive, app.query, is_forward: false) }
+  if ui.is_pressed(:right) { page.step(app.archive, app.query, is_forward: true) }
+  if ui.is_pressed(:char('p')) { page.prompt = Prompt {} }
   app.dates_page = page
   if ui.is_pressed(:enter) { app.open_listed_date() }
-  if ui.is_pressed(:escape) { app.dates_page = none }
+  if ui.is_pressed(:escape) { app.close_dates() }
   if ui.is_pressed(:char('q')) { ui.quit() }
+}
+
+// It takes the footer's place, and all of the keys that edit text.
+fn period_prompt(edit page: DatesPage, app: App) {
+  edit prompt = page.prompt else return
+  var is_answered = false
+  ui.row(gap: 1, () => {
+    ui.label("New period:", style: styles.heading)
+    is_answered = ui.text_input("period", edit prompt.typed)
+  })
+
+  if prompt.refusal is some(refusal) { ui.text(refusal.reason, style: styles.warning) }
+  ui.text("2026, 2026-Q4, 2026-11, 2026-11-17 or two joined by ..", style: styles.muted)
+  ui.label("Enter show it  Esc give up", style: styles.muted)
+  if is_answered { page.answer_prompt(app.archive, app.query) }
+  if ui.is_pressed(:escape) { page.prompt = none }
 }
 
 const name_columns = 8
@@ -60,7 +85,7 @@ fn period_text(period: Period) -> Text {
 
 fn date_rows(edit page: DatesPage, local: Zone, columns: Int) {
   dates = page.dates
-  page.selected = ui.list("dates", dates.items.size, page.selected, at => {
+  page.selected = ui.list("dates", dates.items.size, page.selected, takes_focus: false, at => {
     found = dates.items[at].occurrence
     ui.column(() => {
       for line in date_lines(found, local, columns) { ui.label(line, style: styles.of(found)) }

@@ -1,5 +1,5 @@
 import ./helpers { autumn, berlin, calendar, utc }
-import ./screens { Screen, ctrl_r, down, end, escape, home, page_down, page_up, right, up }
+import ./screens { Screen, ctrl_r, down, end, escape, home, left, page_down, page_up, right, up }
 
 // The search, for a user in Berlin in November 2026.
 fn in_november(contents: Str, size: (Int, Int) = (100, 30)) -> Screen {
@@ -103,4 +103,111 @@ test "it says so if nothing matches" {
   expect screen.shows("Nothing matches in this period.") and screen.shows("Total 0 dates, 0 h")
   screen.press("q")
   expect screen.session.has_quit()
+}
+
+fn dates_of(typed: Str, period: Str, size: (Int, Int) = (100, 30)) -> Screen {
+  var screen = in_november(autumn(), size)
+  screen.press("{typed}{ctrl_r}p{period}\r")
+  screen
+}
+
+fn Screen.top(edit self) -> List<Text> { @rows()[1..3] }
+
+test "p asks for another period, and the arrows step by its length" {
+  var screen = dates_of("budget", "2026-Q4")
+  expect screen.top()
+    == ["Period 1 October 2026 to 31 December 2026", "Total 12 dates, 12 h 30 min (+1 canceled)"]
+  expect screen.listed().size == 13 and screen.shows("←→ step p period")
+  screen.press("{end}p2026-10\r")
+  expect screen.top() == ["Period 1 October 2026 to 31 October 2026", "Total 4 dates, 4 h"]
+  screen.press(right)
+  expect screen.top()[1] == "Total 4 dates, 4 h 30 min (+1 canceled)"
+  expect screen.listed()[4].starts_with("Mon 30 Nov") and screen.shows("moved from Tue 1 Dec")
+  screen.press(right)
+  expect screen.top()[1] == "Total 4 dates, 4 h" and screen.selection().starts_with("Tue 8 Dec")
+  screen.press("{left}{left}")
+  expect screen.selection().starts_with("Mon 5 Oct")
+}
+
+test "a date that began before the period comes first, and opens on the day that it starts" {
+  var screen = dates_of(`"room 4"`, "2026-Q4")
+  expect screen.shows("Total 12 dates, 13 h (+1 canceled)") and not screen.shows("Boardroom")
+  screen.press(right)
+  expect screen.top() == ["Period 1 January 2027 to 31 March 2027", "Total 14 dates, 15 h"]
+  expect screen.listed()[0] == "Thu 31 Dec 2026 22:00–02:00 Fri 1 Jan Stocktake · ROOM 4"
+  screen.press("\r")
+  expect screen.shows("Thursday 31 December 2026") and screen.shows("Stocktake · 22:00")
+}
+
+test "the period is kept between searches" {
+  var screen = dates_of("priya", "2026")
+  expect screen.listed().size == 1 and screen.shows("Total 1 date, 1 h")
+  screen.press("\r")
+  expect screen.shows("Tuesday 10 November 2026") and screen.shows("Budget · 10:00–11:00")
+  screen.press(escape)
+  expect screen.selection().starts_with("Tue 10 Nov 2026")
+  screen.press(escape)
+  expect screen.shows("Search: priya 1 of 5")
+  screen.press(" boardroom")
+  expect screen.shows("Search: priya boardroom 1 of 5")
+  screen.press(ctrl_r)
+  expect screen.top() == ["Period 1 January 2026 to 31 December 2026", "Total 0 dates, 0 h"]
+  expect screen.listed() == ["Nothing matches in this period."]
+}
+
+test "one day has the Day screen's total" {
+  var screen = dates_of("", "2026-11-30")
+  expect screen.top() == ["Period 30 November 2026", "Total 2 dates, 1 h 30 min"]
+  expect screen.listed()[0].ends_with("Audit") and screen.listed()[1].contains("Budget")
+  screen.press(right)
+  expect screen.top() == ["Period 1 December 2026", "Total 1 date, 0 h"]
+  expect screen.listed() == ["Mon 30 Nov 2026 all day, to Tue 1 Dec Audit"]
+  screen.press("\r")
+  expect screen.shows("Monday 30 November 2026 2 events, 1 h 30 min")
+  screen.press(right)
+  expect screen.shows("Tuesday 1 December 2026 1 event, 0 h")
+}
+
+test "a step that would leave the calendar changes nothing" {
+  (period, key) = each(("9999", right), ("0000", left))
+  var screen = dates_of("", period)
+  screen.press(down)
+  before = (screen.rows(), screen.selection())
+  screen.press(key)
+  expect (screen.rows(), screen.selection()) == before and screen.shows("31 December {period}")
+}
+
+test "a period that's refused leaves the old one, and can be corrected or given up" {
+  (typed, reason) = each(
+    ("soon", "can't be read"),
+    ("2026-02-30", "doesn't exist"),
+    ("2026-Q5", "doesn't exist"),
+    ("2026-12..2026-11", "runs backwards"),
+    ("2016..2026", "more than 3,660 days"),
+  )
+  var screen = dates_of("", "2017..2026", (56, 24))
+  screen.press(down)
+  before = (screen.rows(), screen.selection())
+  screen.press("p{typed}\r")
+  expect screen.shows(reason) and screen.shows("Period 1 January 2017 to 31 December 2026")
+  if each(true, false) {
+    screen.press(escape)
+    expect (screen.rows(), screen.selection()) == before
+  } else {
+    screen.press("\x152026-10\r")
+    expect screen.shows("Period 1 October 2026 to 31 October 2026") and not screen.shows(reason)
+  }
+}
+
+test "the prompt keeps the letters and the arrows" {
+  var screen = dates_of("", "2026")
+  screen.press("p2025-q4{left}{left}{left}\x7f6{home}{end}\r")
+  expect screen.shows("1 October 2026 to 31 December 2026") and not screen.session.has_quit()
+}
+
+test "the period and the total are whole from 56 columns up" (columns: Columns) {
+  var screen = dates_of("a".repeat(200), "2026-09-30..2027-09-30", (columns, 12))
+  expect screen.shows("Period 30 September 2026 to 30 September 2027")
+  screen = dates_of("", "2026-Q4", (columns, 12))
+  expect screen.shows("Total 24 dates, 17 h (+1 canceled)")
 }
