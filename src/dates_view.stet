@@ -3,7 +3,7 @@ import unicode
 import zone { Zone }
 import extra/term_ui as ui
 import ./app { App }
-import ./dates_page { DatesPage, Prompt }
+import ./dates_page { DatesPage, Prompt, grouping_after }
 import ./occurrence { Occurrence }
 import ./period { Period }
 import ./problems_view
@@ -13,13 +13,13 @@ import ./words
 
 pub fn show(edit app: App, take shown: DatesPage) {
   var page = shown
-  field("Search", if app.query.is_blank() { "(everything)" } else { app.query })
-  field("Period", period_text(page.period))
-  total("Total", page.dates.totals)
+  heading(page, app.query)
   ui.separator()
   ui.with_size((columns, _) => {
-    if page.dates.items.is_empty() {
+    if page.listed().items.is_empty() {
       ui.label("Nothing matches in this period.")
+    } else if page.shows_groups() {
+      group_rows(edit page, columns - scroll_bar_columns)
     } else {
       date_rows(edit page, app.archive.zone, columns - scroll_bar_columns)
     }
@@ -32,14 +32,31 @@ pub fn show(edit app: App, take shown: DatesPage) {
     return
   }
 
-  problems_view.footer(edit app, "↑↓ date  ←→ step  p period  Enter its day  Esc back  q quit")
+  enter_help = if page.shows_groups() { "dates" } else { "day" }
+  problems_view.footer(
+    edit app,
+    "↑↓ row  ←→ step  p period  g group  Enter {enter_help}  Esc back  q quit",
+  )
   if ui.is_pressed(:left) { page.step(app.archive, app.query, is_forward: false) }
   if ui.is_pressed(:right) { page.step(app.archive, app.query, is_forward: true) }
   if ui.is_pressed(:char('p')) { page.prompt = Prompt {} }
+  if ui.is_pressed(:char('g')) { page.group_by(grouping_after(page.group_list?.grouping)) }
+  if page.shows_groups() and ui.is_pressed(:enter) { page.open_selected_group() }
+  if page.open_group is not none and ui.is_pressed(:escape) { page.open_group = none }
   app.dates_page = page
-  if ui.is_pressed(:enter) { app.open_listed_date() }
-  if ui.is_pressed(:escape) { app.close_dates() }
+  if not shown.shows_groups() and ui.is_pressed(:enter) { app.open_listed_date() }
+  if shown.open_group is none and ui.is_pressed(:escape) { app.close_dates() }
   if ui.is_pressed(:char('q')) { ui.quit() }
+}
+
+fn heading(page: DatesPage, query: Str) {
+  field("Search", if query.is_blank() { "(everything)" } else { query })
+  field("Period", period_text(page.period))
+  total("Total", page.dates.totals)
+  list = page.group_list else return
+  group = page.open_group else return field("Groups", "by {list.grouping.label.lower_ascii()}")
+  field(list.grouping.label, group.name.text)
+  total("", group.dates.totals)
 }
 
 // It takes the footer's place, and all of the keys that edit text.
@@ -84,7 +101,7 @@ fn period_text(period: Period) -> Text {
 }
 
 fn date_rows(edit page: DatesPage, local: Zone, columns: Int) {
-  dates = page.dates
+  dates = page.listed()
   page.selected = ui.list("dates", dates.items.size, page.selected, takes_focus: false, at => {
     found = dates.items[at].occurrence
     ui.column(() => {
@@ -112,4 +129,24 @@ fn date_lines(found: Occurrence, local: Zone, columns: Int) -> List<Text> {
   }
 
   lines + [line]
+}
+
+// The totals line up after this much of a name, and go below one that leaves them no room.
+const group_name_columns = 20
+
+fn group_rows(edit page: DatesPage, columns: Int) {
+  edit list = page.group_list else return
+  groups = list.groups
+  list.selected = ui.list("groups", groups.size, list.selected, takes_focus: false, at => {
+    (name, totals) = (groups[at].name.text, totals_text(groups[at].totals))
+    name_room = columns - totals.size - 2
+    ui.column(() => {
+      if unicode.display_width(name) <= name_room {
+        ui.label("{unicode.pad_end(name, min(group_name_columns, name_room))}  {totals}")
+      } else {
+        ui.label(name)
+        ui.text("    {totals}")
+      }
+    })
+  })
 }

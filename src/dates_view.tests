@@ -211,3 +211,66 @@ test "the period and the total are whole from 56 columns up" (columns: Columns) 
   screen = dates_of("", "2026-Q4", (columns, 12))
   expect screen.shows("Total 24 dates, 17 h (+1 canceled)")
 }
+
+test "g goes through the totals by title, place and guest, and back to the dates" {
+  var screen = dates_of("", "2026-Q4", (each(56, 100), 40))
+  dates = screen.rows()
+  expect screen.shows("g group")
+  screen.press("g")
+  expect screen.shows("Groups by title")
+    and screen.listed() == [
+      "Budget 12 dates, 12 h 30 min (+1 canceled)",
+      "Stand-up 10 dates, 2 h 30 min",
+      "Stocktake 1 date, 2 h",
+      "Audit 1 date, 0 h",
+    ]
+  screen.press("{end}g")
+  expect screen.shows("Groups by place")
+  expect screen.selection() == "Room 4 12 dates, 13 h (+1 canceled)"
+  screen.press("g")
+  expect screen.shows("Groups by guest") and screen.shows("Total 24 dates, 17 h (+1 canceled)")
+  expect screen.selection() == "Ann Lee 13 dates, 14 h 30 min (+1 canceled)"
+  screen.press("g")
+  expect screen.rows() == dates
+}
+
+test "Enter lists a group's dates, and Esc returns the way it came" {
+  var screen = dates_of("", "2026-Q4", (100, 40))
+  screen.press("gg{down}{down}\r")
+  expect screen.rows()[3..5] == ["Place Boardroom", "1 date, 1 h 30 min"]
+  expect screen.listed().size == 1 and screen.selection().starts_with("Mon 30 Nov 2026 14:00")
+  screen.press("\r")
+  expect screen.shows("Monday 30 November 2026") and screen.shows("Budget · 14:00–15:30")
+  screen.press(escape)
+  expect screen.listed().size == 1 and screen.shows("Place Boardroom")
+  screen.press(escape)
+  expect screen.listed().size == 4 and screen.selection() == "Boardroom 1 date, 1 h 30 min"
+  screen.press(escape)
+  expect screen.shows("5 of 5")
+  screen.press(ctrl_r)
+  expect screen.listed().size == 25
+}
+
+test "a new period keeps the grouping and the open group" {
+  var screen = dates_of("", "2026-10")
+  screen.press("gg{right}")
+  expect screen.selection() == "Room 4 3 dates, 3 h (+1 canceled)"
+  screen.press("{down}{down}\r{right}")
+  expect screen.shows("Place Boardroom") and screen.listed() == ["Nothing matches in this period."]
+  screen.press("\rp2026\r")
+  expect screen.listed().size == 1 and screen.selection().starts_with("Mon 30 Nov 2026")
+  screen.press(escape)
+  expect screen.selection() == "Boardroom 1 date, 1 h 30 min"
+}
+
+test "a group's totals are whole from 56 columns up, whatever its name" (
+  columns: Columns,
+  size: u8,
+) {
+  rule = "DURATION:PT2401H1M RRULE:FREQ=DAILY EXDATE:20261102"
+  event = "SUMMARY:{"会".repeat(size / 4)} DTSTART:20260101T000000Z {rule}"
+  var screen = in_november(calendar([event]), (columns, 12))
+  screen.press("{ctrl_r}p2026\rg")
+  total = screen.top()[1].trim_prefix("Total ")
+  expect total.ends_with("min (+1 canceled)") and screen.listed().any(row => row.ends_with(total))
+}

@@ -4,7 +4,11 @@ import ./names { Name }
 import ./occurrence { Span }
 import ./totals { Totals }
 
-pub type Grouping = title | place | guest
+pub table Grouping | label: Str {
+  title            | "Title"
+  place            | "Place"
+  guest            | "Guest"
+}
 
 // Its name is spelled as on its first date.
 pub data Group { name: Name, totals: Totals }

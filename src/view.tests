@@ -30,6 +30,17 @@ test "any keys work on a screen of any size" (
   }
 }
 
+test "any keys work on the dates of any period" (choices: [u8; 16], columns: Columns, rows: Rows) {
+  var screen =
+    Screen.new(calendar(odd_events), (columns, rows), each("Pacific/Auckland", "America/Lima"))
+  screen.press("{screens.ctrl_r}p{each("0000-01", "2027-01", "9999-12-31")}\r")
+  for choice in choices {
+    events = screen.session.active_events()
+    screen.session.send_event(events[choice % events.size])
+    _ = screen.frame()
+  }
+}
+
 test "each odd event can be opened, and the days around it" {
   var screen = Screen.new(calendar(odd_events), zone: each("Pacific/Auckland", "America/Lima"))
   screen.press("{screens.down.repeat(each(0..5))}\r")
@@ -54,4 +65,8 @@ test "each screen keeps up with a series that has thousands of exceptions" {
   var screen = Screen.new(calendar(events.map(event => event[..])), (80, 10))
   screen.press("\r{screens.down}\r")
   expect screen.shows("Enter its series")
+  screen.press(screens.escape)
+  screen.press(screens.escape)
+  screen.press("{screens.ctrl_r}p2020..2029\r{screens.end}g")
+  expect screen.shows("Groups by title")
 }
