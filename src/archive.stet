@@ -227,8 +227,11 @@ fn problem_in(source: Source, message: Str) -> FileProblem {
 
 fn search_text_of(series: Series) -> Text {
   var parts = Set<Text>()
-  series.each_details(details => parts.extend(parts_of(details)))
-  search_text(parts.keys())
+  series.each_details(details => {
+    for part in parts_of(details) { parts.add(part) }
+  })
+
+  search_text(parts.map(part => part[..]))
 }
 
 // Longer than any time between two dates, in seconds.

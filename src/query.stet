@@ -25,12 +25,12 @@ pub fn Query.new(typed: Str) -> Query {
 }
 
 // What a query is matched against. Each part has a line of its own, which a phrase can't leave.
-pub fn search_text(parts: [Text]) -> Text { text_search.fold(parts.join("\n")) }
+pub fn search_text(parts: [Str]) -> Text { text_search.fold(parts.join("\n")) }
 
 // The title, the place, and each guest's name and address.
-pub fn parts_of(details: Details) -> List<Text> {
-  var parts: List<Text> = [details.title, details.place]
-  for guest in details.guests { parts.extend([guest.name, guest.address]) }
+pub fn parts_of(details: Details) -> List<Str> {
+  var parts: List<Str> = [details.title, details.place]
+  for guest in details.guests { parts.extend([guest.name[..], guest.address[..]]) }
   parts
 }
 
@@ -82,6 +82,7 @@ fn next_word(text: Str) -> (Str, Str) {
 
 // A mark is part of its letter, as the vowels of Hindi are.
 fn is_in_word(char: Char) -> Bool {
+  if Int(char) < 128 { return char is 'a'..='z' | 'A'..='Z' | '0'..='9' }
   unicode.is_letter(char)
     or unicode.is_digit(char)
     or unicode.category(char) is :nonspacing_mark | :spacing_mark
