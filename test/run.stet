@@ -52,6 +52,21 @@ const steps: [(Str, Str); 10] = [
   ("", "moved from Tue 28 Sep 2027"),
 ]
 
+// These go on from there, and each has two seconds. The year has over 250,000 dates.
+const period_steps: [(Str, Str); 11] = [
+  ("\x1b", "Search: visit 099980"),
+  ("\x15\"visit 09998", " 10 of 100,007"),
+  ("\x15\x12p2027\r", "1 January 2027 to 31 December 2027"),
+  ("\x1b[F", "Dec 2027  "),
+  ("\x1b[D", "1 January 2026 to 31 December 2026"),
+  ("g", "by title"),
+  ("g", "by place"),
+  ("g", "by guest"),
+  ("\r", "Guest   (none)"),
+  ("\r", "Enter its series"),
+  ("\x1b", "Guest   (none)"),
+]
+
 fn main() {
   program = settings.program("PROGRAM") else panic("PROGRAM isn't set")
   options = exec.Start {
@@ -71,6 +86,13 @@ fn main() {
   for (keys, text) in steps {
     terminal.add(keys.bytes)
     wait_for(terminal, edit screen, text)
+  }
+
+  for (keys, text) in period_steps {
+    start = Clock.monotonic()
+    terminal.add(keys.bytes)
+    wait_for(terminal, edit screen, text)
+    if Clock.monotonic() - start > 2s { panic("it took over two seconds to show {text}") }
   }
 
   terminal.add("q".bytes)
