@@ -7,6 +7,7 @@ pub spec fn Series.has_between(self, found: Occurrence, from: Moment, to: Moment
   @lists(found.position)
     and found.span == @span_at(found.position.original)
     and found.is_canceled == @is_canceled(found.position.original)
+    and found.details == @details_at(found.position.original)
     and found.span.overlaps(from, to)
 }
 

@@ -1,8 +1,8 @@
 // A period's dates, totaled by title, by place or by guest.
-import ./date_list { DateList, Item }
+import ./date_list { DateList, Item, are_totals_of }
 import ./names { Name }
 import ./occurrence { Span }
-import ./totals { Totals }
+import ./totals { Totals, seconds_within }
 
 pub table Grouping | label: Str {
   title            | "Title"
@@ -15,8 +15,25 @@ pub data Group { name: Name, totals: Totals }
 
 // Most hours come first, and then names in order.
 pub fn groups_of(dates: DateList, grouping: Grouping) -> List<Group> {
+  // **Groups add up.** By title or by place, they have all of the dates and hours, once.
+  spec from = dates.period.start
+  spec to = dates.period.end
+  claim if grouping is not :guest {
+    result.sum(group => group.totals.seconds)
+        == dates.items.sum(item => seconds_within(item.occurrence, from, to))
+      and result.sum(group => group.totals.count)
+        == dates.items.count(item => not item.occurrence.is_canceled)
+  }
+
   var by_key = Map<Text, Group>()
-  for item in dates.items {
+  for at, item in dates.items {
+    invariant if grouping is not :guest {
+      by_key.values().sum(group => group.totals.seconds)
+          == dates.items[..at].sum(it => seconds_within(it.occurrence, from, to))
+        and by_key.values().sum(group => group.totals.count)
+          == dates.items[..at].count(it => not it.occurrence.is_canceled)
+    }
+
     match grouping {
       :title => count_under(edit by_key, item.names.title, item, dates.period)
       :place => count_under(edit by_key, item.names.place, item, dates.period)
@@ -45,5 +62,7 @@ fn is_under(item: Item, grouping: Grouping, key: Str) -> Bool {
 }
 
 pub fn dates_under(dates: DateList, grouping: Grouping, name: Name) -> DateList {
+  claim are_totals_of(result.totals, result.items, dates.period)
+
   DateList.of(dates.items.filter(item => is_under(item, grouping, name.key)), dates.period)
 }

@@ -26,6 +26,8 @@ pub fn Period.day_count(self) -> Int { @last.day_number() - @first.day_number() 
 
 // Reads 2026, 2026-Q4, 2026-11, 2026-11-17, or two of these joined by "..", which covers both.
 pub fn Period.parse(typed: Str) -> Period {
+  claim if succeeds { 1 <= result.day_count() <= 3660 }
+
   (before, after) = typed.cut_text("..")
   (one, other) = (parse_one(before), parse_one(after else before))
   if other.last < one.first { fail Refusal.backwards }
@@ -72,6 +74,12 @@ fn months(year: Int, first_month: Int, last_month: Int) -> Period {
 
 // The period of the same length just after or before it, if all of that is in the years 0 to 9999.
 pub fn Period.step(self, is_forward: Bool) -> Period? {
+  // A step in days leaves no gap, and keeps the length.
+  claim if not @steps_by_months and result is some(next) {
+    (earlier, later) = if is_forward { (self, next) } else { (next, self) }
+    later.first.day_number() == earlier.last.day_number() + 1 and next.day_count() == @day_count()
+  }
+
   sign = if is_forward { 1 } else { -1 }
   if not @steps_by_months {
     days = sign * @day_count()

@@ -130,6 +130,14 @@ pub fn Series.span_at(self, original: WallTime) -> Span {
   }
 }
 
+pub spec fn Series.details_at(self, original: WallTime) -> Frozen<Details> {
+  if @exceptions.get(original) is some(exception) {
+    exception.details
+  } else {
+    @plan.details_at(original)
+  }
+}
+
 pub spec fn Series.is_canceled(self, original: WallTime) -> Bool {
   @is_called_off(original)
     or (@exceptions.get(original) is some(exception) and exception.is_canceled)
@@ -234,6 +242,7 @@ pub fn Series.exceptions_on(self, days: Set<Int>) -> List<WallTime> {
 pub fn Series.occurrence(self, position: Position) -> Occurrence {
   claim result.position == position and result.span == @span_at(position.original)
   claim result.is_canceled == @is_canceled(position.original)
+  claim result.details == @details_at(position.original)
   claim if @lists(position) { result.span.start == position.start }
 
   planned = @plan.span_from(position.original)

@@ -54,3 +54,18 @@ pub fn Totals.add(edit self, occurrence: Occurrence, from: Moment, to: Moment) {
   end = min(occurrence.span.end, to)
   if start < end and not occurrence.span.is_all_day { @seconds += (end - start).seconds() }
 }
+
+// **Periods add up.** Wherever a period is cut, a date's time in the two parts is its time in the
+// whole. Files and zones give their times in whole seconds.
+pub proof fn parts_add_up(found: Occurrence, from: Moment, cut: Moment, to: Moment) {
+  require from <= cut <= to
+  require every moment in [from, cut, found.span.start] { moment.micros() % 1_000_000 == 0 }
+
+  claim seconds_within(found, from, cut) + seconds_within(found, cut, to)
+    == seconds_within(found, from, to)
+
+  // It touches the whole just if it touches a part, and has no time in a part that it doesn't.
+  claim found.span.overlaps(from, to)
+    == (found.span.overlaps(from, cut) or found.span.overlaps(cut, to))
+  claim found.span.overlaps(from, to) or seconds_within(found, from, to) == 0
+}
