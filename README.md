@@ -7,17 +7,23 @@ A full-screen terminal program that searches exported calendars (.ics files), an
 
 Name as many files as you like. In the example, type `budget` to see when that meeting was last held and when it's next due. Enter lists its dates, and Enter again shows that whole day.
 
+To learn how many hours Room 4 was booked last quarter, type `"room 4"`, press Ctrl+R, then `p`, and give the quarter, such as `2026-Q4`. Words in double quotes have to come together, in order and whole, so that doesn't find Room 14.
+
 | Screen | Keys |
 |-|-|
-| Search | Type to narrow by title, place or guest. ↑ ↓ choose, and Enter opens the series. Esc clears the search, and then quits. |
+| Search | Type to narrow by title, place or guest. ↑ ↓ choose, and Enter opens the series. Ctrl+R lists the matching dates of a period. Esc clears the search, and then quits. |
+| Dates | ↑ ↓, Page Up/Down, Home and End move, and Enter opens the day. `p` asks for a period of up to 3,660 days: `2026`, `2026-Q4`, `2026-11`, `2026-11-17`, or two of these joined by `..`. ← → step by its length. `g` goes through the totals by title, place and guest, where Enter lists a group's dates. |
 | Series | ↑ ↓ and Page Up/Down move through its dates, and ← → jump a year. Home is the first date, End the last if there is one, and `t` today. Enter opens the day. |
 | Day | ↑ ↓ choose an event, and ← → change the day. Enter opens that event's series. |
 
 Outside the search, Esc goes back and `q` quits. If part of a file couldn't be read, Tab lists what and why. Times are shown in your computer's time zone, or the one in `TZ`.
 
-It follows daily, weekly, monthly and yearly rules, moves and cancellations of one date or of "this and all later dates", and the time zones that a file names or defines. [NOTES.md](NOTES.md) has the finer rules, and what it can't follow. Two limits come with no warning:
+It follows daily, weekly, monthly and yearly rules, moves and cancellations of one date or of "this and all later dates", and the time zones that a file names or defines. [NOTES.md](NOTES.md) has the finer rules, and what it can't follow. Three limits come with no warning:
 - A move or a cancellation in one export still applies if a later export lacks it, since the files can't settle whether it was undone. To see only the newest export's version, load that file alone.
 - A property with an unknown name is ignored. So a misspelled EXDATE leaves its date held.
+- In the totals by guest, a guest is known by name, or by address if there's none. So two people with one name are one group, and someone who's named on some dates and has only an address on others is two.
+
+The Dates screen keeps all of a period's dates in memory, and takes about a second and 200 MB for each million.
 
 ## What's proved
 Each of these is about calls that return, and takes as given which moment a clock time stands for in its zone.
@@ -28,8 +34,8 @@ Each of these is about calls that return, and takes as given which moment a cloc
 **The 31st.** After its first date, a monthly series with no BYDAY falls only on its day of the month, whether it names that day (BYMONTHDAY=31) or leaves it to its start, and however it ends. Unless it has BYSETPOS, it falls in each of its months that has the day. A COUNT or an UNTIL stops a rule's days no sooner and no later than it says.
 - Which days the other rules fall on is only tested, partly against Python's dateutil. So are the last day of an UNTIL that isn't in UTC, and that a series gets its event's COUNT and UNTIL.
 
-**Moves and deletions.** No date is listed twice. A change that gives the day of one of the rule's dates, or its exact start on any clock, puts that date at its new time, or if it gives none leaves it where the rule and any range have it, unless a change that's as new does so instead. Such changes add no date to a series that has no RDATE, and the other dates stay where the rule and any range have them. A deletion that's written in those ways cancels its date, wherever that was moved to. A cancellation of "this and all later dates" cancels the later ones too, unless another file has the series with a higher SEQUENCE.
-- The looser matches are only tested: another time on the day, midnight for a day, a time for an all-day series, a moment at which two dates start, and an added date (but for deleting its day). So are a moved date's length, that nothing else gets canceled, gathering events into series by their UID, reading which is newer or canceled, and notices that cancel a whole series.
+**Moves and deletions.** No date is listed twice. A change that gives the day of one of the rule's dates, or its exact start on any clock, puts that date at its new time, or if it gives none leaves it where the rule and any range have it, unless a change that's as new does so instead. Such changes add no date to a series that has no RDATE, and the other dates stay where the rule and any range have them. A deletion that's written in those ways cancels its date, wherever that was moved to. A cancellation of "this and all later dates" cancels the later ones too, unless another file has the series with a higher SEQUENCE, or there's a newer move of all later dates that may be from the same date.
+- The looser matches are only tested: another time on the day, midnight for a day, a time for an all-day series, a moment at which two dates start, and an added date (but for deleting its day). So are a moved date's length, that nothing else gets canceled, just when a newer move brings canceled dates back, gathering events into series by their UID, reading which is newer or canceled, and notices that cancel a whole series.
 
 **Ranges.** A range is a move or an edit of "this and all later dates". The newest one that names one of the rule's dates in those ways is followed, unless it has lapsed, has no series, switches between timed and all-day, or moves its date to within 20 days of the calendar's ends. Nothing else but a range is taken for one, and none that has lapsed or switches is followed. Each of the rule's dates that has no change or deletion of its own is listed once, shifted on the series' clock by the latest range that has begun by then, unless that takes it out of the years 0 to 9999. If the range gives its start on that clock, the shift is the first date's, and if it gives none there's no shift.
 - Only tested: reading RANGE, telling whether a range has lapsed or switches, the shift to a start on another clock, where added and deleted dates land, the length and details that each date takes, and its "moved from".
@@ -39,12 +45,15 @@ Each of these is about calls that return, and takes as given which moment a cloc
 **A day.** It has each date of each series that touches it exactly once, starting on the row for its time. Timed events that overlap share a row, events that share a row get different lanes, and those lanes have no column in common. The chosen event's lane is always in view.
 - Scrolling up and down, and drawing the blocks, are only tested.
 
+**A period.** Of the series that the search finds, each date that touches the period and matches by its own details is listed exactly once, at the time that browsing gives it, in order of start. Nothing else is listed. The total counts those dates and the part of each that's within the period, and a canceled or all-day date adds no hours. The groups by title or by place add up to the period's dates and hours. Wherever a period is cut, a date's time in the two parts adds up to its time in the whole, given that times are in whole seconds. No typed period is taken that exceeds 3,660 days, and a step in days leaves no gap and keeps the length.
+- Only tested: what matches a search, that the search finds each series that has a matching date, the order by title, reading a period and finding its midnights, steps in months, which group a date goes under, the totals by guest, the order of groups, and that one day's total is the Day screen's.
+
 **Problems.** If a file adds no problem to the list, then each event that was found in it is read, with a rule, an end and a RECURRENCE-ID if it gives them, and as many deleted and added dates as it gives. A problem that's found while the files are read stays on the list.
 - Splitting a file into lines and events, reading each value rightly and noticing other damage are only tested. Those tests damage a sample in every place, and account for each line of drawn files. That an event is reported if it then loses to a different one with its UID is only tested too. So are the reports of a range that can't be followed and of a deletion at the wrong time.
 
 ## What else is only tested
 - Time zones, the search, the wording of rules, telling events with no UID apart, and what the screens do with the proved dates and totals.
-- src/exports.tests writes drawn moves and deletions in five ways, around changes of the clocks, and checks the dates, hours, days and screen that come of them. src/range_stories.tests checks the dates, hours and days of drawn ranges.
-- test/run.stet types into the built program with 100,000 events loaded.
+- src/exports.tests writes drawn moves and deletions in five ways, around changes of the clocks, and checks the dates, hours, days and screen that come of them. src/range_stories.tests checks the dates, hours, days and periods of drawn ranges.
+- test/run.stet types into the built program with 100,000 events loaded, and checks that a year of them, with over 250,000 dates, opens within two seconds.
 
 The program isn't proved free of panics. Some indexes and ranges, such as that an event doesn't end before it starts, are checked at run time.
