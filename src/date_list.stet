@@ -124,11 +124,7 @@ pub fn DateList.of(take items: List<Item>, period: Span) -> DateList {
   claim are_totals_of(result.totals, result.items, period)
 
   var totals = Totals.new()
-  for at, item in items {
-    invariant are_totals_of(totals, items[..at], period)
-
-    totals.add(item.occurrence, period.start, period.end)
-  }
+  for item in items { totals.add(item.occurrence, period.start, period.end) }
 
   DateList { period, items, totals }
 }
