@@ -1,8 +1,7 @@
 # Notes
 
 ## Open questions
-- Should an edit of "this and all later dates" that gives no start, such as only a new place, replace an older cancellation from the same date, as a move does? Today those dates stay canceled. Any range that gives a start counts as a move, even to the time first planned.
-- What does a period mean if one of its two parts is inside the other, as in `2026-11..2026`? Today it covers both, so that's all of 2026. It runs backwards only if the second part ends before the first begins.
+- With `--round`, which day pays for a meeting that runs over midnight? Rounding each day's part would charge 23:50–00:10 as two half hours by day but one by month, which breaks rule 8. So today it's rounded once, and each half hour counts on the day that it begins: 30 min on the first day, and nothing on the second.
 
 ## Rules that must always hold
 1. A meeting that was moved appears once, at its new time, whether it moved alone or with all the later ones.
@@ -13,6 +12,7 @@
 6. Whatever can't be read in a file is reported. It's never silently dropped.
 7. Each matching date in a period is listed exactly once, and a moved one at its new time.
 8. However a period is cut into shorter ones, their hours add up to its own, and so do its groups by title or by place. With nothing typed, one day's total is the Day screen's.
+9. Rounding changes only hours, and the order of groups that follows from them. Every date, time and count stays as it is.
 
 ## Other rules
 Searching
@@ -40,6 +40,7 @@ Dates
 The Dates screen
 - It lists each date that touches the period and whose own title, place and guests have everything typed, by start and then by title, whatever its case and accents. What doesn't fit on a row goes on below it.
 - The period is whole days in the user's zone. It's the current month when the screen is first opened, and is kept between searches.
+- A period of two parts runs from the first day of the first to the last day of the second. It runs backwards if the second ends before the first begins.
 - A period that's unreadable, doesn't exist, runs backwards or exceeds 3,660 days is refused with the reason. The old one stays, and what was typed can be corrected.
 - A step is the period's own length: in months if it was typed without a day, and otherwise in days. One that would take any of it out of the years 0 to 9999 changes nothing.
 - Only the hours within the period count, and all-day dates add none. Totals are added up in seconds, and shown in whole minutes. From 56 columns up, the period and all totals are whole.
@@ -47,12 +48,17 @@ The Dates screen
 - A date counts once under each of its guests. A guest is known by name, or by address if there's none.
 - A new period keeps the grouping, and an open group stays open even if it then has no dates. Esc from the groups returns to the search, and Ctrl+R always opens on the dates.
 
+Rounding (`--round`, with 1 to 120 minutes)
+- In every total, each date's time is rounded up to a multiple of those minutes, even if it's only a second over. A canceled or all-day date, or one with no length, still adds nothing. Groups are ordered by their rounded hours.
+- A date is charged in units of those minutes, from its start. If it runs over the edge of a day or a period, each unit counts whole where it begins, in place of the time that falls within.
+- Each screen with a total says that it's rounded, and to how many minutes, even with `--round 1`. From 56 columns up, that notice is whole.
+
 Ranges (a move or an edit of "this and all later dates", RANGE=THISANDFUTURE)
 - The series stays one series. Each date that was first planned or added for then or later shifts as far as the first did, on the series' own clock. It takes the length, title, place and guests that the range gives, and says where it moved from, if it moved.
 - COUNT, UNTIL, deletions and other changes go by the times first planned. A date's own change applies on top of its range, and keeps the range's time, length and details wherever it gives none.
 - A range from a later date replaces it from there on, so neither shifts nor details add up. Of two from the same date, the newest wins.
 - A range replaces an older change to its first date. One that's just as new or newer goes on top of the range, as do those of later dates at any age.
-- A move of all later dates that's followed replaces a cancellation of all later dates if it's newer and from the same date. Otherwise those dates stay canceled, and are shown at their new times.
+- A move of all later dates that's followed replaces a cancellation of all later dates if it's newer and from the same date. Otherwise those dates stay canceled, and are shown at their new times. Any range that gives a start counts as a move, even to the time first planned. One that gives none, such as only a new place, replaces no cancellation.
 - The rule's words give the rule as first planned, and the planned date from which each range changed it. Of more than four ranges, they give the number, the first and the last.
 - A range lapses for the later dates if another file has the series with a higher SEQUENCE.
 - One that matches no date, has no series, or switches between timed and all-day is reported, and is taken as a change to one date.
