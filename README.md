@@ -12,7 +12,7 @@ To learn how many hours Room 4 was booked last quarter, type `"room 4"`, press C
 | Screen | Keys |
 |-|-|
 | Search | Type to narrow by title, place or guest. ↑ ↓ choose, and Enter opens the series. Ctrl+R lists the matching dates of a period. Esc clears the search, and then quits. |
-| Dates | ↑ ↓, Page Up/Down, Home and End move, and Enter opens the day. `p` asks for a period of up to 3,660 days: `2026`, `2026-Q4`, `2026-11`, `2026-11-17`, or two of these joined by `..`. ← → step by its length. `g` goes through the totals by title, place and guest, where Enter lists a group's dates. |
+| Dates | ↑ ↓, Page Up/Down, Home and End move, and Enter opens the day. `p` asks for a period of up to 3,660 days: `2026`, `2026-Q4`, `2026-11`, `2026-11-17`, or two of these joined by `..`, so `2026..2026-03` is January to March. ← → step by its length. `g` goes through the totals by title, place and guest, where Enter lists a group's dates. |
 | Series | ↑ ↓ and Page Up/Down move through its dates, and ← → jump a year. Home is the first date, End the last if there is one, and `t` today. Enter opens the day. |
 | Day | ↑ ↓ choose an event, and ← → change the day. Enter opens that event's series. |
 

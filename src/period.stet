@@ -24,7 +24,8 @@ pub fn Period.month_of(date: Date) -> Period {
 
 pub fn Period.day_count(self) -> Int { @last.day_number() - @first.day_number() + 1 }
 
-// Reads 2026, 2026-Q4, 2026-11, 2026-11-17, or two of these joined by "..", which covers both.
+// Reads 2026, 2026-Q4, 2026-11, 2026-11-17, or two of these joined by "..", which runs from the
+// first day of one to the last day of the other.
 pub fn Period.parse(typed: Str) -> Period {
   claim if succeeds { 1 <= result.day_count() <= 3660 }
 
@@ -32,8 +33,8 @@ pub fn Period.parse(typed: Str) -> Period {
   (one, other) = (parse_one(before), parse_one(after else before))
   if other.last < one.first { fail Refusal.backwards }
   period = Period {
-    first: min(one.first, other.first),
-    last: max(one.last, other.last),
+    first: one.first,
+    last: other.last,
     steps_by_months: one.steps_by_months and other.steps_by_months,
   }
 

@@ -17,8 +17,16 @@ test "a year, a quarter, a month, a day, or two of them" {
   expect Period.parse(typed).days() == days
 }
 
-test "two parts are both covered if one is inside the other" {
-  expect Period.parse(each("2026-11..2026", "2026..2026-03", "2026..2026")) == Period.parse("2026")
+test "two parts run from the first's first day to the second's last, if one is inside the other" {
+  (typed, days) = each(
+    ("2026..2026-03", "2026-01-01 2026-03-31"),
+    ("2026-11..2026", "2026-11-01 2026-12-31"),
+    ("2026-Q4..2026-11-17", "2026-10-01 2026-11-17"),
+    ("2026..2026-01-01", "2026-01-01 2026-01-01"),
+    ("2026-12-31..2026", "2026-12-31 2026-12-31"),
+    ("2026..2026", "2026-01-01 2026-12-31"),
+  )
+  expect Period.parse(typed).days() == days
 }
 
 test "each refusal has its reason" {
@@ -56,6 +64,7 @@ test "a step is in months if no day was typed, and otherwise in days" {
     ("2026-11-02..2026-11-08", "2026-11-09 2026-11-15"),
     ("2026-10..2026-11", "2026-12-01 2027-01-31"),
     ("2026-Q4", "2027-01-01 2027-03-31"),
+    ("2026..2026-03", "2026-04-01 2026-06-30"),
     ("2027-02", "2027-03-01 2027-03-31"),
     ("2027-02..2027-02-28", "2027-03-01 2027-03-28"),
     ("2027-02-01..2027-02", "2027-03-01 2027-03-28"),
