@@ -5,7 +5,7 @@ import ./archive { Archive, Entry }
 import ./lanes { Extent, Slot, arrange }
 import ./occurrence { Occurrence, Position, Span }
 import ./rows { Row, are_at_once, first_row, is_in_order, rows_and_extents }
-import ./totals { Totals, seconds_within }
+import ./totals { Rounding, Totals, seconds_within }
 import ./wall { WallTime }
 
 // `entry` is an index of the archive's entries.
@@ -18,7 +18,7 @@ pub data Agenda { date: Date, rows: List<Row>, items: List<Item>, totals: Totals
 const office_opens = 8 * 3600
 const office_closes = 18 * 3600
 
-pub fn Agenda.new(archive: Archive, date: Date) -> Agenda {
+pub fn Agenda.new(archive: Archive, date: Date, rounding: Rounding) -> Agenda {
   spec from = WallTime { day: date.day_number() }.moment_in(archive.zone)
   spec to = max(from, WallTime { day: date.day_number() + 1 }.moment_in(archive.zone))
 
@@ -31,9 +31,11 @@ pub fn Agenda.new(archive: Archive, date: Date) -> Agenda {
   )
 
   // Its hours are those that fall within it, of the events that aren't canceled.
+  claim result.totals.rounding == rounding
   claim result.totals.count == result.items.count(item => not item.occurrence.is_canceled)
   claim result.totals.canceled == result.items.count(item => item.occurrence.is_canceled)
-  claim result.totals.seconds == result.items.sum(item => seconds_within(item.occurrence, from, to))
+  claim result.totals.seconds
+    == result.items.sum(item => seconds_within(item.occurrence, from, to, rounding))
 
   // Each event is drawn from the row that has its start, on rows that the day has.
   claim every item in result.items {
@@ -68,10 +70,11 @@ pub fn Agenda.new(archive: Archive, date: Date) -> Agenda {
   found = occurrences_on(archive, day)
   (rows, extents) = rows_and_extents(found.map(((_, it)) => it.span), day, office_hours)
   slots = arrange(extents)
-  var items = List<Item>(), totals = Totals.new()
+  var items = List<Item>(), totals = Totals.new(rounding)
   for at, (entry, occurrence) in found {
     invariant items.size == at
-    invariant totals.seconds == items.sum(item => seconds_within(item.occurrence, from, to))
+    invariant totals.seconds
+      == items.sum(item => seconds_within(item.occurrence, from, to, rounding))
     invariant every i, item in items {
       (item.entry, item.occurrence) == found[i]
         and item.extent == extents[i]

@@ -3,7 +3,7 @@ import ./archive { Loader }
 import ./helpers { archive_of, calendar, office, utc }
 
 fn agenda_of(contents: [u8], date: Str, zone: Str = "UTC") -> Agenda {
-  Agenda.new(archive_of(contents, zone), Date.parse(date) else panic("not a date"))
+  Agenda.new(archive_of(contents, zone), Date.parse(date) else panic("not a date"), :exact)
 }
 
 fn Agenda.titles(self) -> List<Text> { @items.map(item => item.occurrence.details.title) }
@@ -80,7 +80,7 @@ test "a day opens even if its clocks skipped the whole morning" {
   jump = (utc("1956-01-01 00:00"), Offset { seconds: 12 * 3600, name: "" })
   var loader = Loader.new(Zone.from_changes(Offset { seconds: 0, name: "" }, [jump]))
   loader.add_file("test.ics", calendar(["DTSTART:19560101T200000 DURATION:PT1H"]))
-  expect Agenda.new(loader.finish(jump.0), time.date(jump.0)).time() == 1h
+  expect Agenda.new(loader.finish(jump.0), time.date(jump.0), :exact).time() == 1h
 }
 
 type Hour = Int where 0 <= it <= 72
@@ -93,6 +93,6 @@ test "each day opens, whenever and however far the user's clocks jump" (hour: Ho
   loader.add_file("test.ics", calendar(["DTSTART:20270101T000000Z DURATION:P20D"]))
   archive = loader.finish(from)
   for day in 0..5 {
-    expect Agenda.new(archive, time.date(from + 24h * day)).items.size == 1
+    expect Agenda.new(archive, time.date(from + 24h * day), :exact).items.size == 1
   }
 }

@@ -7,6 +7,7 @@ import ./history
 import ./occurrence { Position }
 import ./period { Period }
 import ./series_page { SeriesPage }
+import ./totals { Rounding }
 
 // `selected` is an index of the agenda's items, or 0 if it has none.
 pub data DayPage { agenda: Frozen<Agenda>, selected: Size }
@@ -16,6 +17,7 @@ pub data DayPage { agenda: Frozen<Agenda>, selected: Size }
 pub data App {
   archive: Frozen<Archive>,
   now: Moment,
+  rounding: Rounding,
   query: Text = "",
   // Indexes of the archive's entries, and the position of the selected one among them.
   matches: Frozen<List<Size>>,
@@ -28,8 +30,8 @@ pub data App {
   shows_problems: Bool = false,
 }
 
-pub fn App.new(take archive: Archive, now: Moment) -> App {
-  App { matches: Frozen.of(archive.search("")), archive: Frozen.of(archive), now }
+pub fn App.new(take archive: Archive, now: Moment, rounding: Rounding) -> App {
+  App { matches: Frozen.of(archive.search("")), archive: Frozen.of(archive), now, rounding }
 }
 
 pub fn App.search(edit self, take query: Text) {
@@ -42,12 +44,12 @@ pub fn App.selected_entry(self) -> Size? { @matches.get(@selected) }
 
 pub fn App.open_selected(edit self) {
   entry = @selected_entry() else return
-  @series_page = SeriesPage.new(entry, @archive.entries[entry].series, @now)
+  @series_page = SeriesPage.new(entry, @archive.entries[entry].series, @now, @rounding)
 }
 
 pub fn App.open_dates(edit self) {
   period = @last_period else Period.month_of(@archive.zone.to_local(@now).date)
-  @dates_page = DatesPage.new(@archive, @query, period)
+  @dates_page = DatesPage.new(@archive, @query, period, @rounding)
 }
 
 pub fn App.close_dates(edit self) {
@@ -67,7 +69,7 @@ pub fn App.open_date(edit self) {
 
 // Opens the day on which this date starts, with it selected.
 fn App.open_day(edit self, entry: Size, position: Position) {
-  agenda = Agenda.new(@archive, @archive.zone.to_local(position.start).date)
+  agenda = Agenda.new(@archive, @archive.zone.to_local(position.start).date, @rounding)
 
   // It's missing only if the user's zone puts it outside the years 0 to 9999.
   selected = agenda.items.find_where(
@@ -83,14 +85,14 @@ pub fn App.step_event(edit self, steps: Int) {
 
 pub fn App.step_day(edit self, days: Int) {
   date = @day_page?.agenda.date.plus_days(days) else return
-  @day_page = DayPage { agenda: Frozen.of(Agenda.new(@archive, date)), selected: 0 }
+  @day_page = DayPage { agenda: Frozen.of(Agenda.new(@archive, date, @rounding)), selected: 0 }
 }
 
 // Leaves the day for the series of its selected event, at that date.
 pub fn App.open_event(edit self) {
   day = @day_page else return
   item = day.agenda.items.get(day.selected) else return
-  var page = SeriesPage.new(item.entry, @archive.entries[item.entry].series, @now)
+  var page = SeriesPage.new(item.entry, @archive.entries[item.entry].series, @now, @rounding)
   page.jump_to(item.occurrence.position)
   @series_page = page
   @day_page = none
@@ -99,6 +101,6 @@ pub fn App.open_event(edit self) {
 pub fn App.set_time(edit self, now: Moment) {
   @now = now
   if edit @series_page is some(page) {
-    page.hours = history.hours(@archive.entries[page.entry].series, now)
+    page.hours = history.hours(@archive.entries[page.entry].series, now, @rounding)
   }
 }

@@ -124,7 +124,7 @@ test "an event with no UID is one event in two exports" {
   first = calendar(["{drill} DTSTAMP:20260303T000000Z"])
   archive = archive_of_files([first, calendar(["{drill} DTSTAMP:20260403T000000Z"])])
   expect archive.search("drill") == [0]
-  totals = Agenda.new(archive, Date { year: 2026, month: 3, day: 2 }).totals
+  totals = Agenda.new(archive, Date { year: 2026, month: 3, day: 2 }, :exact).totals
   expect totals.count == 1 and totals.seconds == 3600
 
   elsewhere = calendar(["{drill} DTSTAMP:20260403T000000Z LOCATION:Yard"])

@@ -4,7 +4,7 @@ import ./names { Names }
 import ./occurrence { Details, Occurrence, Position, Span }
 import ./query { Query, parts_of, search_text }
 import ./series { Series }
-import ./totals { Totals, seconds_within }
+import ./totals { Rounding, Totals, seconds_within }
 
 // `entry` is an index of the archive's entries.
 pub data Item { entry: Size, occurrence: Occurrence, names: Frozen<Names> }
@@ -12,7 +12,7 @@ pub data Item { entry: Size, occurrence: Occurrence, names: Frozen<Names> }
 // The items are in order of start and then title. Only their hours within `period` count.
 pub data DateList { period: Span, items: List<Item>, totals: Totals }
 
-pub fn DateList.new(archive: Archive, typed: Str, period: Span) -> DateList {
+pub fn DateList.new(archive: Archive, typed: Str, period: Span, rounding: Rounding) -> DateList {
   // **Each matching date once,** where browsing its series has it, and nothing else.
   claim if Query.new(typed) returns query {
     is_all_of(result.items, archive.entries, query, period)
@@ -24,7 +24,7 @@ pub fn DateList.new(archive: Archive, typed: Str, period: Span) -> DateList {
     }
   }
 
-  claim result.period == period and are_totals_of(result.totals, result.items, period)
+  claim result.period == period and are_totals_of(result.totals, result.items, period, rounding)
 
   query = Query.new(typed)
   var items = List<Item>()
@@ -35,7 +35,7 @@ pub fn DateList.new(archive: Archive, typed: Str, period: Span) -> DateList {
   }
 
   items.sort_by(item => (item.occurrence.span.start, item.names.title.key[..]))
-  DateList.of(items, period)
+  DateList.of(items, period, rounding)
 }
 
 spec fn is_wanted(series: Series, position: Position, query: Query, period: Span) -> Bool {
@@ -112,18 +112,19 @@ fn names_if_matching(details: Details, query: Query) -> Frozen<Names>? {
   if matches(details, query) { Frozen.of(Names.of(details)) } else { none }
 }
 
-pub spec fn are_totals_of(totals: Totals, items: [Item], period: Span) -> Bool {
-  totals.count == items.count(item => not item.occurrence.is_canceled)
+pub spec fn are_totals_of(totals: Totals, items: [Item], period: Span, rounding: Rounding) -> Bool {
+  totals.rounding == rounding
+    and totals.count == items.count(item => not item.occurrence.is_canceled)
     and totals.canceled == items.count(item => item.occurrence.is_canceled)
     and totals.seconds
-      == items.sum(item => seconds_within(item.occurrence, period.start, period.end))
+      == items.sum(item => seconds_within(item.occurrence, period.start, period.end, rounding))
 }
 
-pub fn DateList.of(take items: List<Item>, period: Span) -> DateList {
+pub fn DateList.of(take items: List<Item>, period: Span, rounding: Rounding) -> DateList {
   claim identical(result.items, old items) and result.period == period
-  claim are_totals_of(result.totals, result.items, period)
+  claim are_totals_of(result.totals, result.items, period, rounding)
 
-  var totals = Totals.new()
+  var totals = Totals.new(rounding)
   for item in items { totals.add(item.occurrence, period.start, period.end) }
 
   DateList { period, items, totals }

@@ -78,7 +78,7 @@ test "with nothing typed, each day has the Day screen's total, and the days add 
   var seconds = 0
   for date in whole.first.through(whole.last) {
     totals = dates_in_period(archive, "", "{date}").totals
-    expect totals == Agenda.new(archive, date).totals
+    expect totals == Agenda.new(archive, date, :exact).totals
     seconds += totals.seconds
   }
 

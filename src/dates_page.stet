@@ -4,6 +4,7 @@ import ./date_list { DateList, Item }
 import ./groups { Group, Grouping, dates_under, groups_of }
 import ./names { Name }
 import ./period { Period, Refusal }
+import ./totals { Rounding }
 
 // A period that's being typed, and why it was last refused.
 pub data Prompt { typed: Text = "", refusal: Refusal? = none }
@@ -24,8 +25,14 @@ pub data DatesPage {
   prompt: Prompt? = none,
 }
 
-pub fn DatesPage.new(archive: Archive, query: Str, period: Period) -> DatesPage {
-  DatesPage { period, dates: Frozen.of(DateList.new(archive, query, period.span(archive.zone))) }
+pub fn DatesPage.new(
+  archive: Archive,
+  query: Str,
+  period: Period,
+  rounding: Rounding,
+) -> DatesPage {
+  dates = DateList.new(archive, query, period.span(archive.zone), rounding)
+  DatesPage { period, dates: Frozen.of(dates) }
 }
 
 pub fn DatesPage.shows_groups(self) -> Bool { @group_list is not none and @open_group is none }
@@ -52,7 +59,7 @@ pub fn DatesPage.answer_prompt(edit self, archive: Archive, query: Str) {
 
 // It keeps the grouping and any open group, so that one room can be followed from month to month.
 fn DatesPage.go_to(edit self, archive: Archive, query: Str, period: Period) {
-  before = replace(edit self, DatesPage.new(archive, query, period))
+  before = replace(edit self, DatesPage.new(archive, query, period, @dates.totals.rounding))
   @group_by(before.group_list?.grouping)
   if before.open_group is some(group) { @open(group.name) }
 }

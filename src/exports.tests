@@ -131,7 +131,7 @@ test "each meeting is listed once, at its new time, and counts unless it's cance
 
   now = story.start(0) + 1h * hour
   (past, future) = (meetings.filter(it => it.start <= now), meetings.filter(it => it.start > now))
-  hours = history.hours(series, now)
+  hours = history.hours(series, now, :exact)
   expect hours.so_far.seconds == seconds_held(past)
     and hours.to_come?.seconds == seconds_held(future)
   expect history.last_held(series, now)?.span.start
@@ -146,7 +146,7 @@ test "the days have each meeting, and their hours add up to the series'" (story:
   var seconds = 0
   for day in -3..10 {
     date = story.local_start(0).date.plus_days(day) else panic("not a date")
-    agenda = Agenda.new(archive, date)
+    agenda = Agenda.new(archive, date, :exact)
     expect agenda.items.map(item => meeting_of(item.occurrence)).sorted()
       == meetings.filter(it => time.date(it.start) == date or time.date(it.end - 1s) == date)
     seconds += agenda.totals.seconds

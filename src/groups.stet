@@ -1,7 +1,6 @@
 // A period's dates, totaled by title, by place or by guest.
 import ./date_list { DateList, Item, are_totals_of }
 import ./names { Name }
-import ./occurrence { Span }
 import ./totals { Totals, seconds_within }
 
 pub table Grouping | label: Str {
@@ -18,9 +17,10 @@ pub fn groups_of(dates: DateList, grouping: Grouping) -> List<Group> {
   // **Groups add up.** By title or by place, they have all of the dates and hours, once.
   spec from = dates.period.start
   spec to = dates.period.end
+  spec rounding = dates.totals.rounding
   claim if grouping is not :guest {
     result.sum(group => group.totals.seconds)
-        == dates.items.sum(item => seconds_within(item.occurrence, from, to))
+        == dates.items.sum(item => seconds_within(item.occurrence, from, to, rounding))
       and result.sum(group => group.totals.count)
         == dates.items.count(item => not item.occurrence.is_canceled)
   }
@@ -29,17 +29,15 @@ pub fn groups_of(dates: DateList, grouping: Grouping) -> List<Group> {
   for at, item in dates.items {
     invariant if grouping is not :guest {
       by_key.values().sum(group => group.totals.seconds)
-          == dates.items[..at].sum(it => seconds_within(it.occurrence, from, to))
+          == dates.items[..at].sum(it => seconds_within(it.occurrence, from, to, rounding))
         and by_key.values().sum(group => group.totals.count)
           == dates.items[..at].count(it => not it.occurrence.is_canceled)
     }
 
     match grouping {
-      :title => count_under(edit by_key, item.names.title, item, dates.period)
-      :place => count_under(edit by_key, item.names.place, item, dates.period)
-      :guest => for guest in item.names.guests {
-        count_under(edit by_key, guest, item, dates.period)
-      }
+      :title => count_under(edit by_key, item.names.title, item, dates)
+      :place => count_under(edit by_key, item.names.place, item, dates)
+      :guest => for guest in item.names.guests { count_under(edit by_key, guest, item, dates) }
     }
   }
 
@@ -48,9 +46,13 @@ pub fn groups_of(dates: DateList, grouping: Grouping) -> List<Group> {
   groups
 }
 
-fn count_under(edit by_key: Map<Text, Group>, name: Name, item: Item, period: Span) {
-  edit group = by_key.get_or_insert_by(name.key, () => Group { name, totals: Totals.new() })
-  group.totals.add(item.occurrence, period.start, period.end)
+fn count_under(edit by_key: Map<Text, Group>, name: Name, item: Item, dates: DateList) {
+  edit group = by_key.get_or_insert_by(name.key, () => Group {
+    name,
+    totals: Totals.new(dates.totals.rounding),
+  })
+
+  group.totals.add(item.occurrence, dates.period.start, dates.period.end)
 }
 
 fn is_under(item: Item, grouping: Grouping, key: Str) -> Bool {
@@ -62,7 +64,8 @@ fn is_under(item: Item, grouping: Grouping, key: Str) -> Bool {
 }
 
 pub fn dates_under(dates: DateList, grouping: Grouping, name: Name) -> DateList {
-  claim are_totals_of(result.totals, result.items, dates.period)
+  claim are_totals_of(result.totals, result.items, dates.period, dates.totals.rounding)
 
-  DateList.of(dates.items.filter(item => is_under(item, grouping, name.key)), dates.period)
+  items = dates.items.filter(item => is_under(item, grouping, name.key))
+  DateList.of(items, dates.period, dates.totals.rounding)
 }

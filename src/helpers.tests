@@ -9,6 +9,7 @@ import ./period { Period }
 import ./repeat { Frequency, Rule }
 import ./schedule { Limit, Schedule }
 import ./series { Exception, Length, Plan, Series }
+import ./totals { Rounding }
 import ./wall { WallTime }
 
 pub fn day_of(date: Str) -> DayNumber { (Date.parse(date) else panic("not a date")).day_number() }
@@ -87,6 +88,21 @@ pub fn autumn() -> Text {
   ])
 }
 
+// Five series of November 2026, for a user in Berlin. Most don't fill their half hours.
+pub fn short_meetings() -> Text {
+  ann = "ATTENDEE;CN=Ann~Lee:mailto:ann@example.com"
+  calendar([
+    "UID:1 SUMMARY:Check-in LOCATION:Room~1 {ann} DTSTART{berlin("1102T0900")} DURATION:PT25M "
+      + "RRULE:FREQ=WEEKLY;COUNT=5 EXDATE{berlin("1116T0900")}",
+    "UID:1 RECURRENCE-ID{berlin("1123T0900")} DTSTART{berlin("1124T1400")} DURATION:PT40M",
+    "UID:2 SUMMARY:Interview LOCATION:Room~14 DTSTART{berlin("1102T0910")} DURATION:PT50M {ann} "
+      + "ATTENDEE;CN=Priya~Rao:mailto:priya@example.com",
+    "UID:3 SUMMARY:Training LOCATION:Room~14 DTSTART{berlin("1103T1300")} DURATION:PT2H",
+    "UID:4 SUMMARY:Audit DTSTART;VALUE=DATE:20261103",
+    "UID:5 SUMMARY:Reminder DTSTART{berlin("1103T0800")} DTEND{berlin("1103T0800")}",
+  ])
+}
+
 // A calendar file with these events, whose properties have spaces between them. Within a property,
 // ~ stands for a space.
 pub fn calendar(events: [Str]) -> Text {
@@ -100,8 +116,13 @@ pub fn archive_of(contents: [u8], zone: Str = "UTC") -> Archive {
   loader.finish(today())
 }
 
-pub fn dates_in_period(archive: Archive, typed: Str, period: Str) -> DateList {
-  DateList.new(archive, typed, Period.parse(period).span(archive.zone))
+pub fn dates_in_period(
+  archive: Archive,
+  typed: Str,
+  period: Str,
+  rounding: Rounding = :exact,
+) -> DateList {
+  DateList.new(archive, typed, Period.parse(period).span(archive.zone), rounding)
 }
 
 // A calendar file that was sent as a message, such as an invitation or a reply to one.

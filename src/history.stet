@@ -2,7 +2,7 @@
 // An occurrence counts as held from the moment that it starts.
 import ./occurrence { Occurrence, Position }
 import ./series { Series }
-import ./totals { Totals }
+import ./totals { Rounding, Totals }
 import ./wall { distant_future, distant_past }
 
 spec fn takes_place(series: Series, position: Position) -> Bool {
@@ -49,7 +49,7 @@ pub fn next_due(series: Series, now: Moment) -> Occurrence? {
 // `to_come` is none if the series has no end. `dates` are those that were added up.
 pub data Hours { so_far: Totals, to_come: Totals?, dates: ProofOnly<List<Occurrence>> }
 
-pub fn hours(series: Series, now: Moment) -> Hours {
+pub fn hours(series: Series, now: Moment, rounding: Rounding) -> Hours {
   // **Total hours.** Each date that browsing lists is counted once, on its own side of now.
   claim if series.plan.schedule.limit is :endless {
     series.has_just(result.dates, distant_past, now + 1s) and result.to_come is none
@@ -57,9 +57,9 @@ pub fn hours(series: Series, now: Moment) -> Hours {
     series.has_just(result.dates, distant_past, distant_future) and result.to_come is not none
   }
 
-  claim result.so_far.are_of(result.dates.filter(found => found.span.start <= now))
+  claim result.so_far.are_of(result.dates.filter(found => found.span.start <= now), rounding)
   claim if result.to_come is some(later) {
-    later.are_of(result.dates.filter(found => found.span.start > now))
+    later.are_of(result.dates.filter(found => found.span.start > now), rounding)
   }
 
   // A series whose dates were all canceled has no hours.
@@ -69,10 +69,10 @@ pub fn hours(series: Series, now: Moment) -> Hours {
 
   is_endless = series.plan.schedule.limit is :endless
   var dates = series.between(distant_past, if is_endless { now + 1s } else { distant_future })
-  var so_far = Totals.new(), to_come = Totals.new()
+  var so_far = Totals.new(rounding), to_come = Totals.new(rounding)
   while dates.next() is some(found) {
-    invariant so_far.are_of(dates.given.filter(it => it.span.start <= now))
-    invariant to_come.are_of(dates.given.filter(it => it.span.start > now))
+    invariant so_far.are_of(dates.given.filter(it => it.span.start <= now), rounding)
+    invariant to_come.are_of(dates.given.filter(it => it.span.start > now), rounding)
 
     edit totals = if found.span.start <= now { so_far } else { to_come }
     totals.add(found, found.span.start, found.span.end)

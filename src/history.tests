@@ -35,12 +35,12 @@ test "hours leave out canceled dates, and count a moved one once at its new leng
   var series = meeting("2027-01-05 09:00", :weekly, :count(5))
   series.cancel(wall_time("2027-01-12 09:00"))
   move(edit series, wall_time("2027-01-19 09:00"), utc("2027-06-01 09:00"), 90m)
-  found = hours(series, utc("2027-01-26 09:30"))
+  found = hours(series, utc("2027-01-26 09:30"), :exact)
   expect found.so_far.parts() == (2, 1, 2h) and found.to_come?.parts() == (2, 0, 150m)
 }
 
 test "a series with no end only has hours so far" {
-  found = hours(meeting("2026-01-01 09:00", :daily, :endless), utc("2027-01-01 00:00"))
+  found = hours(meeting("2026-01-01 09:00", :daily, :endless), utc("2027-01-01 00:00"), :exact)
   expect found.so_far.parts() == (365, 0, 365h) and found.to_come is none
 }
 
@@ -49,7 +49,7 @@ test "a canceled series was never held and isn't due" {
     Series.new(Plan { ..meeting("2027-01-05 09:00", :weekly, :endless).plan, is_canceled: true })
   move(edit series, wall_time("2027-01-05 09:00"), utc("2027-01-06 09:00"))
   expect last_and_next(series, "2027-01-15 12:00") == (none, none)
-  expect hours(series, utc("2027-01-15 12:00")).so_far.parts() == (0, 2, 0s)
+  expect hours(series, utc("2027-01-15 12:00"), :exact).so_far.parts() == (0, 2, 0s)
 }
 
 type Hour = Int where -48 <= it <= 240
@@ -76,7 +76,7 @@ test "last, next and the hours agree with a list of every date" (
   expect last_held(series, now)?.span.start == held.max()
   expect next_due(series, now)?.span.start == due.min()
 
-  found = hours(series, now)
+  found = hours(series, now, :exact)
   expect found.so_far.seconds == 3600 * held.size and found.to_come?.seconds == 3600 * due.size
 }
 

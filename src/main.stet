@@ -56,7 +56,7 @@ fn run_on_screen(edit app: App) -> ui.Ending {
 fn main() -> u8 {
   options = cli.read<Options>("calendars") catch e { return cli.report(e) }
   archive = load(options.files) catch e { return io.report(1, "calendars: {e.message}") }
-  var app = App.new(archive, Clock.now())
+  var app = App.new(archive, Clock.now(), :exact)
   ending = run_on_screen(edit app) catch e {
     return io.report(1, "calendars: can't use the terminal: {e}")
   }

@@ -68,7 +68,7 @@ test "no date that was planned from a canceled range's start on is held, due or 
   (held, due) = (starts.filter(start => start <= now), starts.filter(start => start > now))
   expect history.last_held(series, now)?.span.start == held.max()
   expect history.next_due(series, now)?.span.start == due.min()
-  expect history.hours(series, now).so_far.seconds == 3600 * held.size
+  expect history.hours(series, now, :exact).so_far.seconds == 3600 * held.size
 }
 
 test "a notice cancels each date of its series, though it doesn't repeat the rule or the start" {

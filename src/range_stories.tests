@@ -120,7 +120,7 @@ test "each date is where its latest range and its own change put it, and counts 
   now = story.wall(0, hour)
   held = meetings.filter(it => it.start <= now and not it.is_canceled)
   due = meetings.filter(it => it.start > now and not it.is_canceled)
-  hours = history.hours(series, now)
+  hours = history.hours(series, now, :exact)
   expect hours.so_far.seconds == held.sum(it => (it.end - it.start).seconds())
   expect hours.to_come?.seconds == due.sum(it => (it.end - it.start).seconds())
   expect history.last_held(series, now)?.span.start == held.last()?.start
@@ -128,7 +128,7 @@ test "each date is where its latest range and its own change put it, and counts 
 
   for day in -14..20 {
     date = time.date(story.wall(0, 24 * day))
-    expect Agenda.new(archive, date).items.map(item => meeting_of(item.occurrence)).sorted()
+    expect Agenda.new(archive, date, :exact).items.map(item => meeting_of(item.occurrence)).sorted()
       == meetings.filter(it => time.date(it.start) <= date <= time.date(it.end - 1s))
   }
 }

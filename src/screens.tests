@@ -3,6 +3,7 @@ import extra/term_ui as ui
 import extra/tui { Frame }
 import ./app { App }
 import ./helpers { archive_of, today }
+import ./totals { Rounding }
 import ./view
 
 pub const up = "\x1b[A"
@@ -18,9 +19,14 @@ pub const escape = "\x1b"
 
 pub data Screen { app: App, session: ui.Session }
 
-pub fn Screen.new(calendar: [u8], size: (Int, Int) = (80, 24), zone: Str = "UTC") -> Screen {
+pub fn Screen.new(
+  calendar: [u8],
+  size: (Int, Int) = (80, 24),
+  zone: Str = "UTC",
+  rounding: Rounding = :exact,
+) -> Screen {
   var screen = Screen {
-    app: App.new(archive_of(calendar, zone), today()),
+    app: App.new(archive_of(calendar, zone), today(), rounding),
     session: ui.Session.new(size),
   }
 

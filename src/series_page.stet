@@ -5,6 +5,7 @@ part proofs/series_page
 import ./history { Hours }
 import ./occurrence { Position }
 import ./series { Series }
+import ./totals { Rounding }
 
 pub data SeriesPage {
   // An index of the archive's entries.
@@ -15,10 +16,10 @@ pub data SeriesPage {
   hours: Hours,
 }
 
-pub fn SeriesPage.new(entry: Size, series: Series, now: Moment) -> SeriesPage {
+pub fn SeriesPage.new(entry: Size, series: Series, now: Moment, rounding: Rounding) -> SeriesPage {
   claim series.lists(result.selected)
 
-  SeriesPage { entry, selected: nearest(series, now), hours: history.hours(series, now) }
+  SeriesPage { entry, selected: nearest(series, now), hours: history.hours(series, now, rounding) }
 }
 
 // The next date that's due, or else the last of all.

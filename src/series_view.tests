@@ -110,7 +110,7 @@ test "from 56 columns up, the last and next dates and both totals are whole" (
   rule = "DTSTART:{first}0101T090000Z RRULE:FREQ=DAILY;UNTIL={last}0112 EXDATE:20270102,20270109"
   var screen = Screen.new(calendar(["{rule} DURATION:PT{Int(10).pow(digits)}H1M"]), (columns, 24))
   screen.press("\r")
-  hours = history.hours(screen.app.archive.entries[0].series, screen.app.now)
+  hours = history.hours(screen.app.archive.entries[0].series, screen.app.now, :exact)
   text = screen.rows().join(" ")
   for whole in [
     "Last held Wed 6 Jan 2027 09:00",
