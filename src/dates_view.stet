@@ -9,12 +9,13 @@ import ./period { Period }
 import ./problems_view
 import ./styles
 import ./totals { Totals }
+import ./totals_view
 import ./words
 
 pub fn show(edit app: App, take shown: DatesPage) {
   var page = shown
   heading(page, app.query)
-  ui.separator()
+  totals_view.separator(app.rounding)
   ui.with_size((columns, _) => {
     if page.listed().items.is_empty() {
       ui.label("Nothing matches in this period.")

@@ -6,6 +6,7 @@ import ./occurrence { Occurrence }
 import ./problems_view
 import ./styles
 import ./timeline
+import ./totals_view
 import ./words
 
 pub fn show(edit app: App, page: DayPage) {
@@ -16,7 +17,7 @@ pub fn show(edit app: App, page: DayPage) {
     ui.label(words.total_hours(agenda.totals, "event", "events"))
   })
 
-  ui.separator()
+  totals_view.separator(app.rounding)
   ui.canvas((edit frame) => timeline.draw(edit frame, agenda, page.selected, local))
   ui.separator()
   ui.column(height: :fixed(2), () => {

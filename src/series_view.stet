@@ -12,6 +12,7 @@ import ./series { Series }
 import ./series_page { SeriesPage, nearest }
 import ./styles
 import ./totals { Totals }
+import ./totals_view
 import ./words
 
 pub fn show(edit app: App, take shown: SeriesPage) {
@@ -24,7 +25,7 @@ pub fn show(edit app: App, take shown: SeriesPage) {
   heading(series)
   if archive.entries[page.entry].has_problems { problems_view.warning() }
   summary(last, next, page.hours, archive.zone)
-  ui.separator()
+  totals_view.separator(app.rounding)
   ui.with_size((_, rows) => {
     for position in page.visible(series, rows) {
       found = series.occurrence(position)
