@@ -9,6 +9,8 @@ Name as many files as you like. In the example, type `budget` to see when that m
 
 To learn how many hours Room 4 was booked last quarter, type `"room 4"`, press Ctrl+R, then `p`, and give the quarter, such as `2026-Q4`. Words in double quotes have to come together, in order and whole, so that doesn't find Room 14.
 
+If rooms are charged by the half hour, run `tmp/main --round 30 examples/office.ics`. It takes a whole number of minutes from 1 to 120. Each date's time is then rounded up to a multiple of that before it's added to any total, and each screen with a total says so. Rows and a day's blocks keep their real times. A meeting that runs over midnight is rounded once, and each half hour counts on the day that it begins, so the days still add up to the month. Without the option, totals are exact.
+
 | Screen | Keys |
 |-|-|
 | Search | Type to narrow by title, place or guest. ↑ ↓ choose, and Enter opens the series. Ctrl+R lists the matching dates of a period. Esc clears the search, and then quits. |

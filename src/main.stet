@@ -1,4 +1,4 @@
-// calendars FILE...
+// calendars [--round MINUTES] FILE...
 //
 // Loads exported calendars, and browses them on the terminal until the user quits.
 import cli
@@ -10,13 +10,18 @@ import zone
 import extra/term_ui as ui
 import ./app { App }
 import ./archive { Archive, Loader }
+import ./totals { Minutes, Rounding }
 import ./view
 
 // Searches iCalendar (.ics) files, and opens each repeating event into its real dates.
-data Options { files: Files }
+data Options {
+  files: Files,
+  round: Minutes?,  // in totals, round each date up to a multiple of MINUTES
+}
+
 type Files = List<cli.File> where it.size > 0
 
-Options is cli.Cli { files as "FILE" }
+Options is cli.Cli { files as "FILE", round as "--round MINUTES" }
 
 type Failure { message: LogLine }
 
@@ -56,7 +61,8 @@ fn run_on_screen(edit app: App) -> ui.Ending {
 fn main() -> u8 {
   options = cli.read<Options>("calendars") catch e { return cli.report(e) }
   archive = load(options.files) catch e { return io.report(1, "calendars: {e.message}") }
-  var app = App.new(archive, Clock.now(), :exact)
+  rounding: Rounding = if options.round is some(minutes) { :up_to(minutes) } else { :exact }
+  var app = App.new(archive, Clock.now(), rounding)
   ending = run_on_screen(edit app) catch e {
     return io.report(1, "calendars: can't use the terminal: {e}")
   }

@@ -2,7 +2,8 @@
 import sockets { FakeSignals }
 import system { FakeDisk, FakeEnv, FakeLog, FakeStdin, FakeStdout }
 import unix { FakeTerminal }
-import ./helpers { office }
+import extra/tui
+import ./helpers { office, short_meetings }
 
 fn disk_with_calendar() -> FakeDisk {
   var disk = FakeDisk.new()
@@ -56,4 +57,32 @@ test "it needs a file" {
   run_as_written()
   Env.arguments = []
   expect main() == 2
+}
+
+test "--round takes 1 to 120 minutes, and without it the totals are exact" {
+  run_as_written()
+  Fs.files["short.ics"] = short_meetings().into_bytes()
+  (option, hours) = each(
+    ("", "4 h 45 min"),
+    ("--round 1", "4 h 45 min"),
+    ("--round 30", "5 h 30 min"),
+    ("--round 120", "12 h"),
+  )
+  Env.arguments = "{option} short.ics".words().map(word => Text(word))
+  Stdin.after(1s, "\x12p2026-11\r")
+  Stdin.after(2s, "q")
+  expect main() == 0
+
+  var terminal = tui.Pane.new(80, 24, 0)
+  _ = terminal.push(Stdout.out.cut_bytes("\x1b[?1049l").0)  // up to where it leaves the screen
+  shown = terminal.frame(0).text()
+  expect shown.contains("8 dates, {hours} (+1 canceled)")
+  expect shown.contains("rounded up to {option.trim_prefix("--round ")}") == (option != "")
+}
+
+test "a value for --round that's missing or isn't allowed stops it, and the option is named" {
+  run_as_written()
+  value = each("0", "121", "7.5", "half", "-30", "99999999999999999999", "")
+  Env.arguments = "office.ics --round {value}".words().map(word => Text(word))
+  expect main() == 2 and Log.lines.any(line => line.contains("--round"))
 }
