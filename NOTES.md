@@ -51,7 +51,7 @@ The Dates screen
 Rounding (`--round`, with 1 to 120 minutes)
 - In every total, each date's time is rounded up to a multiple of those minutes, even if it's only a second over. A canceled or all-day date, or one with no length, still adds nothing. Groups are ordered by their rounded hours.
 - A date is charged in units of those minutes, from its start. If it runs over the edge of a day or a period, each unit counts whole where it begins, in place of the time that falls within.
-- Each screen with a total says that it's rounded, and to how many minutes, even with `--round 1`. From 56 columns up, that notice is whole.
+- Each screen with a total says that it's rounded, and to how many minutes, even with `--round 1`. From 56 columns up, that notice is whole, and so is a rounded total. A day's goes below its date if it doesn't fit beside it.
 
 Ranges (a move or an edit of "this and all later dates", RANGE=THISANDFUTURE)
 - The series stays one series. Each date that was first planned or added for then or later shifts as far as the first did, on the series' own clock. It takes the length, title, place and guests that the range gives, and says where it moved from, if it moved.

@@ -1,6 +1,7 @@
 // One whole day, with the details of the selected event below it.
 import zone { Zone }
 import extra/term_ui as ui
+import ./agenda { Agenda }
 import ./app { App, DayPage }
 import ./occurrence { Occurrence }
 import ./problems_view
@@ -12,11 +13,7 @@ import ./words
 pub fn show(edit app: App, page: DayPage) {
   local = app.archive.zone
   agenda = page.agenda
-  ui.row(gap: 3, () => {
-    ui.label(zone.format("%A %-d %B %Y", agenda.date.start_of_day()), style: styles.heading)
-    ui.label(words.total_hours(agenda.totals, "event", "events"))
-  })
-
+  heading(agenda)
   totals_view.separator(app.rounding)
   ui.canvas((edit frame) => timeline.draw(edit frame, agenda, page.selected, local))
   ui.separator()
@@ -37,6 +34,24 @@ pub fn show(edit app: App, page: DayPage) {
   if ui.is_pressed(:enter) { app.open_event() }
   if ui.is_pressed(:escape) { app.day_page = none }
   if ui.is_pressed(:char('q')) { ui.quit() }
+}
+
+const heading_gap = 3
+
+// Rounding can lengthen the total, which mustn't cut off the date or a count. So a rounded total
+// goes below the date if it doesn't fit beside it.
+fn heading(agenda: Agenda) {
+  date = zone.format("%A %-d %B %Y", agenda.date.start_of_day())
+  total = words.total_hours(agenda.totals, "event", "events")
+  ui.with_size(height: :fit, (columns, _) => {
+    is_beside = agenda.totals.rounding is :exact or date.size + heading_gap + total.size <= columns
+    ui.row(gap: heading_gap, () => {
+      ui.label(date, style: styles.heading)
+      if is_beside { ui.label(total) }
+    })
+
+    if not is_beside { ui.text(total) }
+  })
 }
 
 fn details(found: Occurrence, local: Zone) {

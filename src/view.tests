@@ -1,6 +1,7 @@
 import zone
 import ./helpers { calendar, office, today }
 import ./screens { Screen }
+import ./totals { Rounding }
 
 const odd_events: [Str; 5] = [
   "SUMMARY:first DTSTART:00000101T000000Z DURATION:PT1H RRULE:FREQ=YEARLY;COUNT=2",
@@ -19,10 +20,15 @@ test "any keys work on a screen of any size" (
   rows: Rows,
   is_odd: Bool,
   is_east: Bool,
+  rounding: Rounding,
 ) {
   contents = if is_odd { calendar(odd_events).into_bytes() } else { copy office }
-  var screen =
-    Screen.new(contents, (columns, rows), if is_east { "Pacific/Auckland" } else { "America/Lima" })
+  var screen = Screen.new(
+    contents,
+    (columns, rows),
+    if is_east { "Pacific/Auckland" } else { "America/Lima" },
+    rounding,
+  )
   for choice in choices {
     events = screen.session.active_events()
     screen.session.send_event(events[choice % events.size])
