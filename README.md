@@ -50,12 +50,16 @@ Each of these is about calls that return, and takes as given which moment a cloc
 **A period.** Of the series that the search finds, each date that touches the period and matches by its own details is listed exactly once, at the time that browsing gives it, in order of start. Nothing else is listed. The total counts those dates and the part of each that's within the period, and a canceled or all-day date adds no hours. The groups by title or by place add up to the period's dates and hours. Wherever a period is cut, a date's time in the two parts adds up to its time in the whole, given that times are in whole seconds. No typed period is taken that exceeds 3,660 days, and a step in days leaves no gap and keeps the length.
 - Only tested: what matches a search, that the search finds each series that has a matching date, the order by title, reading a period and finding its midnights, steps in months, which group a date goes under, the totals by guest, the order of groups, and that one day's total is the Day screen's.
 
+**Rounding.** All of the above holds with `--round` too, with each date's time rounded as follows. A date that's held and isn't all-day is worth the least multiple of those minutes that covers it. A day or a period counts a whole number of those units of it, and never more than it's worth. The one in which it starts counts its time there, rounded up, and one in which it has no time counts nothing.
+- Only tested: reading the option, that each screen and each group by guest is given it, the notice, and that the rows and blocks are in the same order and places as without it.
+
 **Problems.** If a file adds no problem to the list, then each event that was found in it is read, with a rule, an end and a RECURRENCE-ID if it gives them, and as many deleted and added dates as it gives. A problem that's found while the files are read stays on the list.
 - Splitting a file into lines and events, reading each value rightly and noticing other damage are only tested. Those tests damage a sample in every place, and account for each line of drawn files. That an event is reported if it then loses to a different one with its UID is only tested too. So are the reports of a range that can't be followed and of a deletion at the wrong time.
 
 ## What else is only tested
 - Time zones, the search, the wording of rules, telling events with no UID apart, and what the screens do with the proved dates and totals.
 - src/exports.tests writes drawn moves and deletions in five ways, around changes of the clocks, and checks the dates, hours, days and screen that come of them. src/range_stories.tests checks the dates, hours, days and periods of drawn ranges.
+- src/totals.tests checks each kind of rounded total against a list of the units that drawn meetings are charged.
 - test/run.stet types into the built program with 100,000 events loaded, and checks that a year of them, with over 250,000 dates, opens within two seconds.
 
 The program isn't proved free of panics. Some indexes and ranges, such as that an event doesn't end before it starts, are checked at run time.

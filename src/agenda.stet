@@ -70,9 +70,10 @@ pub fn Agenda.new(archive: Archive, date: Date, rounding: Rounding) -> Agenda {
   found = occurrences_on(archive, day)
   (rows, extents) = rows_and_extents(found.map(((_, it)) => it.span), day, office_hours)
   slots = arrange(extents)
+  prove day.start == from and day.end == to
   var items = List<Item>(), totals = Totals.new(rounding)
   for at, (entry, occurrence) in found {
-    invariant items.size == at
+    invariant items.size == at and totals.rounding == rounding
     invariant totals.seconds
       == items.sum(item => seconds_within(item.occurrence, from, to, rounding))
     invariant every i, item in items {
@@ -81,7 +82,9 @@ pub fn Agenda.new(archive: Archive, date: Date, rounding: Rounding) -> Agenda {
         and item.slot == slots[i]
     }
 
+    spec before = totals.seconds
     totals.add(occurrence, day.start, day.end)
+    prove totals.seconds == before + seconds_within(occurrence, from, to, rounding)
     items.push(Item { entry, occurrence, extent: extents[at], slot: slots[at] })
   }
 

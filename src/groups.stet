@@ -27,6 +27,7 @@ pub fn groups_of(dates: DateList, grouping: Grouping) -> List<Group> {
 
   var by_key = Map<Text, Group>()
   for at, item in dates.items {
+    invariant every _, group in by_key { group.totals.rounding == rounding }
     invariant if grouping is not :guest {
       by_key.values().sum(group => group.totals.seconds)
           == dates.items[..at].sum(it => seconds_within(it.occurrence, from, to, rounding))

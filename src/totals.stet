@@ -102,3 +102,24 @@ pub proof fn parts_add_up(
     == (found.span.overlaps(from, cut) or found.span.overlaps(cut, to))
   claim found.span.overlaps(from, to) or seconds_within(found, from, to, rounding) == 0
 }
+
+// **Rounding.** A timed date that's held is worth the least multiple of the unit that covers it.
+pub proof fn rounds_up(found: Occurrence, minutes: Minutes) {
+  spec length = (found.span.end - found.span.start).seconds()
+  spec charged = whole_seconds(found, :up_to(minutes))
+  claim if found.is_canceled or found.span.is_all_day {
+    charged == 0
+  } else {
+    charged % (60 * minutes) == 0 and length <= charged < length + 60 * minutes
+  }
+}
+
+// **No odd or double charges.** Any period has whole units of a date, and no more than it's worth.
+// The one that it starts in has its time there, rounded up.
+pub proof fn charges_whole_units(found: Occurrence, from: Moment, to: Moment, minutes: Minutes) {
+  spec exact = seconds_within(found, from, to, :exact)
+  spec charged = seconds_within(found, from, to, :up_to(minutes))
+  claim charged % (60 * minutes) == 0 and 0 <= charged <= whole_seconds(found, :up_to(minutes))
+  claim if from <= found.span.start { exact <= charged < exact + 60 * minutes }
+  claim if exact == 0 { charged == 0 }
+}
