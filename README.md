@@ -20,15 +20,16 @@ If rooms are charged by the half hour, run `tmp/main --round 30 examples/office.
 
 Outside the search, Esc goes back and `q` quits. If part of a file couldn't be read, Tab lists what and why. Times are shown in your computer's time zone, or the one in `TZ`.
 
-It follows daily, weekly, monthly and yearly rules, moves and cancellations of one date or of "this and all later dates", and the time zones that a file names or defines. [NOTES.md](NOTES.md) has the finer rules, and what it can't follow. Three limits come with no warning:
-- A move or a cancellation in one export still applies if a later export lacks it, since the files can't settle whether it was undone. To see only the newest export's version, load that file alone.
+It follows daily, weekly, monthly and yearly rules, moves and cancellations of one date or of "this and all later dates", and the time zones that a file names or defines. [NOTES.md](NOTES.md) has the finer rules, and what it can't follow. These limits come with no warning:
+- A move or a cancellation in one export still applies if a later export lacks it, since the files can't settle whether it was undone. But a deleted date (EXDATE) stays deleted only if the newest copy of its series has the deletion. To see only the newest export's version, load that file alone.
+- Events with the same ID (UID) in different files are taken for copies of one meeting, and only the newest is shown.
 - A property with an unknown name is ignored. So a misspelled EXDATE leaves its date held.
 - In the totals by guest, a guest is known by name, or by address if there's none. So two people with one name are one group, and someone who's named on some dates and has only an address on others is two.
 
 The Dates screen keeps all of a period's dates in memory, and takes about a second and 200 MB for each million.
 
 ## What's proved
-Each of these is about calls that return, and takes as given which moment a clock time stands for in its zone.
+These rules start from the events as they were read. Reading them rightly, such as whether one is all-day or canceled, is only tested, and so are time zones. The rules don't promise that the program never stops with an error. [REVIEWS.md](REVIEWS.md) lists the bugs that were found in the parts that aren't proved.
 
 **Browsing.** The rows of a series are its dates in order, with none repeated or left out between them, and they fill the screen unless the whole series fits. ↑ and ↓ go to the very next date, and a page key passes over no date unseen. That holds where moved dates pass unmoved ones too. A series with no end has every later day that its rule falls on, through the year 9999.
 - How far a page or a year jumps is only tested.
@@ -36,25 +37,33 @@ Each of these is about calls that return, and takes as given which moment a cloc
 **The 31st.** After its first date, a monthly series with no BYDAY falls only on its day of the month, whether it names that day (BYMONTHDAY=31) or leaves it to its start, and however it ends. Unless it has BYSETPOS, it falls in each of its months that has the day. A COUNT or an UNTIL stops a rule's days no sooner and no later than it says.
 - Which days the other rules fall on is only tested, partly against Python's dateutil. So are the last day of an UNTIL that isn't in UTC, and that a series gets its event's COUNT and UNTIL.
 
-**Moves and deletions.** No date is listed twice. A change that gives the day of one of the rule's dates, or its exact start on any clock, puts that date at its new time, or if it gives none leaves it where the rule and any range have it, unless a change that's as new does so instead. Such changes add no date to a series that has no RDATE, and the other dates stay where the rule and any range have them. A deletion that's written in those ways cancels its date, wherever that was moved to. A cancellation of "this and all later dates" cancels the later ones too, unless another file has the series with a higher SEQUENCE, or there's a newer move of all later dates that may be from the same date.
-- The looser matches are only tested: another time on the day, midnight for a day, a time for an all-day series, a moment at which two dates start, and an added date (but for deleting its day). So are a moved date's length, that nothing else gets canceled, just when a newer move brings canceled dates back, gathering events into series by their UID, reading which is newer or canceled, and notices that cancel a whole series.
+**Moves and deletions.** No date is listed twice. The rest is proved where a change or a deletion names one of the rule's dates by its day, or by its exact start in any zone.
+- The newest change to a date puts it at its new time. If that change gives no time, the date stays where the rule and any range (see below) put it.
+- If a series has only such changes, and no added dates (RDATE), it gains no date. Dates with no change stay where they were.
+- A deletion in the newest copy of a series cancels its date, wherever that was moved to. Deletions in older copies aren't used.
+- A cancellation of "this and all later dates" cancels the later ones too, unless another file has the series with a higher SEQUENCE, or there's a newer move of all later dates that may be from the same date.
+- Only tested: the looser ways to name a date, which are another time on its day, midnight for a day, a time for an all-day series, a moment at which two dates start, and an added date (but for deleting its day). So are a moved date's length, that nothing else gets canceled, just when a newer change brings canceled dates back, gathering events into series by their UID, reading which is newer, and notices that cancel a whole series.
 
-**Ranges.** A range is a move or an edit of "this and all later dates". The newest one that names one of the rule's dates in those ways is followed, unless it has lapsed, has no series, switches between timed and all-day, or moves its date to within 20 days of the calendar's ends. Nothing else but a range is taken for one, and none that has lapsed or switches is followed. Each of the rule's dates that has no change or deletion of its own is listed once, shifted on the series' clock by the latest range that has begun by then, unless that takes it out of the years 0 to 9999. If the range gives its start on that clock, the shift is the first date's, and if it gives none there's no shift.
-- Only tested: reading RANGE, telling whether a range has lapsed or switches, the shift to a start on another clock, where added and deleted dates land, the length and details that each date takes, and its "moved from".
+**Ranges.** A range is a move or an edit of "this and all later dates". Nothing else is taken for one.
+- Of the ranges that name the same date of the rule, by its day or its exact start, the newest is followed.
+- A range isn't followed if it has no series, if it switches between timed and all-day, or if it has lapsed, which means that another file has the series with a higher SEQUENCE. Nothing is promised of one that moves its date to within 20 days of the ends of the years 0 to 9999.
+- Each of the rule's dates that has no change or deletion of its own is listed once, shifted by the latest range that has begun by then, unless that takes it out of those years.
+- If the range gives its start in the series' own zone, each date shifts as far on the clock as the first did. If it gives no start, none shifts.
+- Only tested: reading RANGE, telling whether a range has lapsed or switches, the shift to a start in another zone, where added and deleted dates land, the length and details that each date takes, and its "moved from".
 
-**Hours.** A series' totals count each date that browsing lists exactly once, at its whole length, as so far or to come. A day's totals count the part of each event that's within it. A canceled or all-day date adds no hours. "Last held" and "Next" are the nearest dates that aren't canceled.
+**Hours.** A series' totals count each date that browsing lists exactly once, at its whole length, as so far or to come. One with no end has only its hours so far. A day's totals count the part of each event that's within it. A canceled or all-day date adds no hours. "Last held" and "Next" are the nearest dates that aren't canceled.
 
 **A day.** It has each date of each series that touches it exactly once, starting on the row for its time. Timed events that overlap share a row, events that share a row get different lanes, and those lanes have no column in common. The chosen event's lane is always in view.
 - Scrolling up and down, and drawing the blocks, are only tested.
 
-**A period.** Of the series that the search finds, each date that touches the period and matches by its own details is listed exactly once, at the time that browsing gives it, in order of start. Nothing else is listed. The total counts those dates and the part of each that's within the period, and a canceled or all-day date adds no hours. The groups by title or by place add up to the period's dates and hours. Wherever a period is cut, a date's time in the two parts adds up to its time in the whole, given that times are in whole seconds. No typed period is taken that exceeds 3,660 days, and a step in days leaves no gap and keeps the length.
+**A period.** Of the series that the search finds, each date that touches the period and matches by its own details is listed exactly once, at the time that browsing gives it, in order of start. Nothing else is listed. The total counts those dates and the part of each that's within the period, and a canceled or all-day date adds no hours. The groups by title or by place add up to the period's hours, and to its count of dates that aren't canceled. Wherever a period is cut, a date's time in the two parts adds up to its time in the whole, given that times are in whole seconds. No typed period is taken that exceeds 3,660 days, and a step in days leaves no gap and keeps the length.
 - Only tested: what matches a search, that the search finds each series that has a matching date, the order by title, reading a period and finding its midnights, steps in months, which group a date goes under, the totals by guest, the order of groups, and that one day's total is the Day screen's.
 
-**Rounding.** All of the above holds with `--round` too, with each date's time rounded as follows. A date that's held and isn't all-day is worth the least multiple of those minutes that covers it. A day or a period counts a whole number of those units of it, and never more than it's worth. The one in which it starts counts its time there, rounded up, and one in which it has no time counts nothing.
+**Rounding.** With `--round 30`, a date that isn't canceled or all-day is worth its length rounded up to whole half hours, and likewise for other minutes. Totals add up those rounded times, and the rules above hold for them. If a date runs over the edge of a day or a period, each half hour counts whole on the side where it begins. So the parts add up to what the date is worth, and the later part may count nothing.
 - Only tested: reading the option, that each screen and each group by guest is given it, the notice, and that the rows and blocks are in the same order and places as without it.
 
-**Problems.** If a file adds no problem to the list, then each event that was found in it is read, with a rule, an end and a RECURRENCE-ID if it gives them, and as many deleted and added dates as it gives. A problem that's found while the files are read stays on the list.
-- Splitting a file into lines and events, reading each value rightly and noticing other damage are only tested. Those tests damage a sample in every place, and account for each line of drawn files. That an event is reported if it then loses to a different one with its UID is only tested too. So are the reports of a range that can't be followed and of a deletion at the wrong time.
+**Problems.** If a file adds no problem to the list, then each event that was found in it is read, with a rule, an end and a RECURRENCE-ID if it gives them, and as many deleted and added dates as it gives. A problem that's found while the files are read stays on the list. That doesn't mean that each event is shown, since one that's read can still lose to another with its UID.
+- Splitting a file into lines and events, reading each value rightly and noticing other damage are only tested. Those tests damage a sample in every place, and account for each line of drawn files. The reports of a range that can't be followed, of a deletion at the wrong time and of an event that loses are only tested too. An event that loses to one in another file is never reported, and one that loses to a newer one usually isn't.
 
 ## What else is only tested
 - Time zones, the search, the wording of rules, telling events with no UID apart, and what the screens do with the proved dates and totals.
