@@ -1,7 +1,8 @@
 // An all-day series is on the same days for everyone, though apps may write those as times in UTC.
 import time { Date }
 import zone
-import ./helpers { archive_of, browse, calendar, zone_named }
+import ./archive { Archive }
+import ./helpers { archive_of, browse, calendar, november_total, shown_dates, zone_named }
 
 // The days of the month on which it takes place, for a user in this zone.
 fn days_held(event: Str, zone_name: Str) -> List<Int> {
@@ -42,5 +43,49 @@ test "its days are the same anywhere if it names its zone, and within twelve hou
         expect days_held("DTSTART:20270105 {repeats}", user) == [5, 7, 8]
       }
     }
+  }
+}
+
+const mark = "X-MICROSOFT-CDO-ALLDAYEVENT:TRUE"
+const audit = "UID:1 SUMMARY:Audit DTSTART:20261101T230000Z DTEND:20261102T230000Z"
+
+fn loaded(events: [Str], zone_name: Str = "Europe/Berlin") -> Archive {
+  archive = archive_of(calendar(events), zone_name)
+  expect archive.problems == []
+  archive
+}
+
+test "Outlook's all-day event is all-day though it's written in UTC" {
+  archive = loaded(["{audit} {mark}"])
+  expect shown_dates(archive) == ["2 Nov all day"] and november_total(archive) == "1 date, 0 h"
+}
+
+test "its rule and its deletions go by its days" {
+  event = "{audit} {mark} RRULE:FREQ=WEEKLY;COUNT=3 EXDATE:20261108T230000Z"
+  archive = loaded([event], each("Europe/Berlin", "America/New_York"))
+  expect shown_dates(archive) == ["2 Nov all day", "9 Nov all day canceled", "16 Nov all day"]
+  expect november_total(archive) == "2 dates, 0 h (+1 canceled)"
+}
+
+test "it's on one day when the clocks change" {
+  (times, shown) = each(
+    ("DTSTART:20260328T230000Z DTEND:20260329T220000Z", "29 Mar all day"),
+    ("DTSTART:20261024T220000Z DTEND:20261025T230000Z", "25 Oct all day"),
+  )
+  expect shown_dates(loaded(["{times} {mark}"])) == [shown]
+}
+
+test "it keeps its hours if it has no mark, or is shorter than 23 hours" {
+  expect november_total(loaded([audit])) == "1 date, 24 h"
+  short = loaded(["DTSTART:20261102T080000Z DTEND:20261102T090000Z {mark}"])
+  expect shown_dates(short) == ["2 Nov 09:00–10:00"] and november_total(short) == "1 date, 1 h"
+  expect november_total(loaded(["DTSTART:20261101T230000Z DURATION:PT22H59M {mark}"]))
+    == "1 date, 22 h 59 min"
+}
+
+test "one that starts at midnight in UTC is on that day for everyone" {
+  event = "DTSTART:20261102T000000Z DTEND:20261103T000000Z {mark}"
+  for user in places {
+    expect shown_dates(loaded([event], user)) == ["2 Nov all day"]
   }
 }

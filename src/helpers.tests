@@ -11,6 +11,7 @@ import ./schedule { Limit, Schedule }
 import ./series { Exception, Length, Plan, Series }
 import ./totals { Rounding }
 import ./wall { WallTime }
+import ./words
 
 pub fn day_of(date: Str) -> DayNumber { (Date.parse(date) else panic("not a date")).day_number() }
 
@@ -134,4 +135,20 @@ pub fn archive_of_files(files: [Text]) -> Archive {
   var loader = Loader.new(Zone.new_utc())
   for contents in files { loader.add_file("test.ics", contents) }
   loader.finish(today())
+}
+
+// Such as "3 dates, 3 h (+1 canceled)".
+pub fn november_total(archive: Archive) -> Text {
+  words.total_hours(dates_in_period(archive, "", "2026-11").totals, "date", "dates")
+}
+
+// A line for each date of the first series, as the user sees it.
+pub fn shown_dates(archive: Archive) -> List<Text> {
+  series = archive.entries[0].series
+  browse(series).map(position => {
+    found = series.occurrence(position)
+    status = if words.status(found, archive.zone) is some(text) { " {text}" } else { "" }
+    day = archive.zone.format("%-d %b", found.span.start)
+    "{day} {words.times(found.span, archive.zone)}{status}"
+  })
 }
