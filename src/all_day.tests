@@ -2,7 +2,9 @@
 import time { Date }
 import zone
 import ./archive { Archive }
-import ./helpers { archive_of, browse, calendar, november_total, shown_dates, zone_named }
+import ./helpers {
+  archive_of, browse, calendar, dates_in_period, november_total, shown_dates, zone_named,
+}
 
 // The days of the month on which it takes place, for a user in this zone.
 fn days_held(event: Str, zone_name: Str) -> List<Int> {
@@ -88,4 +90,82 @@ test "one that starts at midnight in UTC is on that day for everyone" {
   for user in places {
     expect shown_dates(loaded([event], user)) == ["2 Nov all day"]
   }
+}
+
+// The second and the third of these weeks have a change of the clocks in Europe.
+table Season | first: Str {
+  winter     | "2026-11-02"
+  spring     | "2026-03-22"
+  autumn     | "2026-10-11"
+}
+
+// Each is less than twelve hours from the other, all year.
+const neighbors: [(Str, Str); 6] = [
+  ("Europe/Berlin", "Europe/Berlin"),
+  ("Europe/Berlin", "America/New_York"),
+  ("America/New_York", "Europe/Berlin"),
+  ("Asia/Kathmandu", "Europe/London"),
+  ("Pacific/Auckland", "Asia/Tokyo"),
+  ("Europe/Berlin", "Asia/Tokyo"),
+]
+
+type Pair = Int where 0 <= it < 6
+type Days = Int where 1 <= it <= 3
+type Omission = nothing | end | mark
+type Fate = kept | deleted | canceled | edited | moved(Days, Omission) | moved_with_later(Days)
+
+// Four weekly dates, and one that's added after them.
+data Outing { season: Season, pair: Pair, days: Days, fates: [Fate; 4] }
+
+// What follows a property's name, for the start of one of the author's days.
+fn Outing.day(self, offset: Int, is_in_utc: Bool) -> Text {
+  date = Date.parse(@season.first)?.plus_days(offset) else panic("not a date")
+  if not is_in_utc { return zone.format("%Y%m%d", date.start_of_day()) }
+  zone.format("%Y%m%dT%H%M%SZ", zone_named(neighbors[@pair].0).start_of_day(date))
+}
+
+fn Outing.times(self, offset: Int, is_in_utc: Bool, omission: Omission = :nothing) -> Text {
+  end = if omission is :end { "" } else { "DTEND:{@day(offset + @days, is_in_utc)}" }
+  "DTSTART:{@day(offset, is_in_utc)} {end} {if omission is :mark { "" } else { mark }}"
+}
+
+fn Outing.events(self, is_in_utc: Bool) -> List<Text> {
+  var whole = "UID:1 {@times(0, is_in_utc)} RRULE:FREQ=WEEKLY;UNTIL={@day(21, is_in_utc)}"
+  whole.add(" RDATE:{@day(30, is_in_utc)}/{@day(31, is_in_utc)}")
+  var changes = List<Text>()
+  for week, fate in @fates {
+    day = @day(7 * week, is_in_utc)
+    match fate {
+      :kept => {}
+      :deleted => whole.add(" EXDATE:{day}")
+      :canceled => changes.push("UID:1 RECURRENCE-ID:{day} STATUS:CANCELLED")
+      :edited => changes.push("UID:1 RECURRENCE-ID:{day} LOCATION:Attic")
+      :moved(days, omission) =>
+        changes.push("UID:1 RECURRENCE-ID:{day} {@times(7 * week + days, is_in_utc, omission)}")
+      :moved_with_later(days) => changes.push(
+        "UID:1 RECURRENCE-ID;RANGE=THISANDFUTURE:{day} {@times(7 * week + days, is_in_utc)}"
+      )
+    }
+  }
+
+  [whole] + changes
+}
+
+test "an all-day series adds no hours, and has the same days whether it's written in UTC or not" (
+  outing: Outing,
+  has_series: Bool,
+) {
+  [in_dates, in_utc] = [false, true].map(is_in_utc => {
+    var events = outing.events(is_in_utc)
+
+    // Someone who's invited to just a few dates has the added one, and the changes.
+    if not has_series {
+      events[0] = "UID:1 RECURRENCE-ID:{outing.day(30, is_in_utc)} {outing.times(30, is_in_utc)}"
+    }
+
+    archive_of(calendar(events.map(event => event[..])), neighbors[outing.pair].1)
+  }) else panic("there are two")
+
+  expect shown_dates(in_utc) == shown_dates(in_dates) and in_utc.problems == in_dates.problems
+  expect dates_in_period(in_utc, "", "2026").totals.seconds == 0
 }
