@@ -29,6 +29,8 @@ Dates
 - Canceling "this and all later dates" cancels each date that was first planned for then or later, wherever it was moved to. The later dates are held again if another file has the series with a higher SEQUENCE, or if a move replaces the cancellation (see Ranges).
 - An event's start is always its first date, and counts toward COUNT, even if its rule wouldn't fall on it. A month that's skipped doesn't count.
 - A series keeps its local time in its own zone when the clocks change. A series with no zone, and an all-day event, are in the user's zone. Any other time with no zone is in its series' zone.
+- An event with Outlook's all-day mark (X-MICROSOFT-CDO-ALLDAYEVENT) is all-day if its start is written as 00:00, and is then on the days as written.
+- It's also all-day if it starts at another time in UTC and lasts 23 hours or more. It then runs from the user's midnight that's nearest its start to the one nearest its end, and for at least a day. Of two that are as near, it's the later. Its rule, deletions and changes go by those days, and a change that doesn't say whether it's all-day has its series' mark.
 - If an all-day series writes a day as a time in UTC, that's read in the zone that its start names. If it names none, it's read as the user's nearest midnight, which is a day out if its author was over twelve hours away.
 - A deletion has to give the date's exact start, or only its day, which cancels every date that was planned or added for that day. A move or an edit may also give another time on that day, and then means the day's planned date, or else its first added one. One that matches no date is shown as an extra date.
 - A deletion that matches no date cancels nothing. It's reported, and marks its series, if an uncanceled date was planned or added for its day or now starts on it, on the series' clock. Otherwise it's silent.

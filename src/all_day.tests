@@ -169,3 +169,32 @@ test "an all-day series adds no hours, and has the same days whether it's writte
   expect shown_dates(in_utc) == shown_dates(in_dates) and in_utc.problems == in_dates.problems
   expect dates_in_period(in_utc, "", "2026").totals.seconds == 0
 }
+
+test "it starts at the nearest midnight, even on a day of 23 or 25 hours, and lasts at least a day" {
+  (start, length, shown) = each(
+    ("20260329T100000Z", "P1D", "29 Mar all day, to Mon 30 Mar"),
+    ("20261025T104500Z", "P1D", "26 Oct all day"),
+    ("20261102T110000Z", "P1D", "3 Nov all day"),
+    ("20261102T113000Z", "PT23H", "3 Nov all day"),
+  )
+  expect shown_dates(loaded(["DTSTART:{start} DURATION:{length} {mark}"])) == [shown]
+}
+
+test "a change is timed if it says so, or if it or its series is short" {
+  change = "UID:1 RECURRENCE-ID:20261101T230000Z DTSTART:20261103T080000Z"
+  (series, rest, total) = each(
+    ("{audit} {mark}", "DURATION:PT2H", "1 date, 2 h"),
+    ("{audit} {mark}", "DURATION:P1D {mark.replace("TRUE", "FALSE")}", "1 date, 24 h"),
+    ("UID:1 DTSTART:20261101T230000Z DURATION:PT1H", mark, "1 date, 1 h"),
+    (audit, mark, "1 date, 0 h"),
+  )
+  expect november_total(loaded([series, "{change} {rest}"])) == total
+}
+
+test "an all-day event in UTC loads at either end of the calendar" {
+  start = each("00000101T000100Z", "00000101T230000Z", "99991230T230000Z", "99991231T230000Z")
+  event = "DTSTART:{start} DURATION:P{each(1, 3_652_425)}D {mark}"
+  for user in places {
+    expect browse(loaded([event], user).entries[0].series).size == 1
+  }
+}

@@ -6,6 +6,7 @@ import ./history
 import ./ics { Block, Document, Problem }
 import ./matching { missed_deletions }
 import ./notices
+import ./outlook
 import ./query { Query, parts_of, search_text }
 import ./series { Series }
 import ./wall { utc_midnight }
@@ -139,7 +140,7 @@ pub fn Loader.finish(take self, now: Moment) -> Archive {
 
   var entries = List<Entry>(), problems = take @problems
   for _, group in @groups {
-    sources = notices.apply(group.sources)
+    sources = outlook.apply(notices.apply(group.sources), @zone)
     if sources.is_empty() {
       message = "This cancels an event that isn't in these files, so it's ignored."
       problems.append(group.sources.map(notice => problem_in(notice, message)))

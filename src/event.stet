@@ -41,6 +41,8 @@ pub data Event {
   start: Time? = none,
   // The zone whose midnights an all-day event was written in, if it names one.
   home_zone: Frozen<Zone>? = none,
+  // Whether Outlook marked it as all-day, if it says.
+  has_all_day_mark: Bool? = none,
   length: Length? = none,
   title: Text? = none,
   place: Text? = none,
@@ -151,6 +153,7 @@ fn Reader.event(edit self, block: Block, method: Method) -> Event {
     line: block.line,
     method,
     revision: @revision(block),
+    has_all_day_mark: block.find("X-MICROSOFT-CDO-ALLDAYEVENT").map(it => it.keyword() == "TRUE"),
     title: block.find("SUMMARY")?.text(),
     place: block.find("LOCATION")?.text(),
     is_canceled: method is :cancel
@@ -163,10 +166,8 @@ fn Reader.event(edit self, block: Block, method: Method) -> Event {
     fail no_start()
   }
 
-  // Outlook may write an all-day event as one that starts at midnight.
-  if block.find("X-MICROSOFT-CDO-ALLDAYEVENT")?.keyword() == "TRUE"
-      and event.start is some(start)
-      and start.wall.second == 0 {
+  // Outlook may write an all-day event as one that starts at 00:00. See outlook for the others.
+  if event.has_all_day_mark == true and event.start is some(start) and start.wall.second == 0 {
     if start.basis is :named(_) { event.home_zone = start.zone }
     event.start = Time { ..start, basis: :date, zone: @zones.local }
   }

@@ -139,5 +139,10 @@ fn day_meant(time: Time, near: Zone) -> Int {
   day_begun_at(time.moment(), near)
 }
 
-// The day that begins at this midnight, in some zone within twelve hours of `near`.
-pub fn day_begun_at(midnight: Moment, near: Zone) -> Int { WallTime.at(midnight + 12h, near).day }
+// The day that begins at this midnight, in some zone within twelve hours of `near`. It's the one
+// whose start there is nearest, or the later of two.
+pub fn day_begun_at(midnight: Moment, near: Zone) -> Int {
+  day = WallTime.at(midnight, near).day
+  (start, end) = (WallTime { day }.moment_in(near), WallTime { day: day + 1 }.moment_in(near))
+  if midnight - start < end - midnight { day } else { day + 1 }
+}
