@@ -131,8 +131,8 @@ pub fn message(method: Str, events: [Str]) -> Text {
   calendar(events).replace("BEGIN:VCALENDAR", "BEGIN:VCALENDAR\r\nMETHOD:{method}")
 }
 
-pub fn archive_of_files(files: [Text]) -> Archive {
-  var loader = Loader.new(Zone.new_utc())
+pub fn archive_of_files(files: [Text], zone: Str = "UTC") -> Archive {
+  var loader = Loader.new(zone_named(zone))
   for contents in files { loader.add_file("test.ics", contents) }
   loader.finish(today())
 }
