@@ -1,6 +1,8 @@
 // Loads cancellation notices with exports and invitations, in each order of the files.
 import ./archive { Archive }
-import ./helpers { archive_of_files, berlin, calendar, message, november_total, shown_dates }
+import ./helpers {
+  archive_of_files, berlin, calendar, listing, message, november_total, shown_dates,
+}
 
 fn in_either_order(one: Text, other: Text) -> Archive {
   archive = archive_of_files(each([one, other], [other, one]), "Europe/Berlin")
@@ -36,4 +38,106 @@ test "a notice that's just as new as its series leaves it its details" {
   notice = "UID:s SEQUENCE:1 DTSTART{berlin("1102T0900")}"
   archive = in_either_order(message("CANCEL", [notice]), calendar([budget(1)]))
   expect shown_dates(archive) == ["2 Nov 09:00–10:00 canceled"] and archive.search("budget") == [0]
+}
+
+type Rank = Int where 1 <= it <= 2
+data Age { sequence: Rank, stamp: Rank? }
+
+fn Age.text(self) -> Text {
+  "UID:1 SEQUENCE:{@sequence} {if @stamp is some(day) { "DTSTAMP:2026100{day}T000000Z" } else { "" }}"
+}
+
+fn Age.is_older_than(self, other: Age) -> Bool {
+  match (@stamp, other.stamp) {
+    (some(mine), some(theirs)) => (@sequence, mine) < (other.sequence, theirs)
+    else => @sequence < other.sequence
+  }
+}
+
+// The series is on the first two of these days.
+type Day = Int where 1 <= it <= 3
+const series_start = "DTSTART:20261101T100000Z"
+const series_rule = "RRULE:FREQ=DAILY;COUNT=2"
+
+table Form   | lines: Text {
+  bare       | ""
+  with_start | "{series_start}"
+  in_full    | "{series_start} {series_rule}"
+}
+
+type Mail =
+  | export
+  | notice(Form)
+  | invitation(Day)
+  | date_notice(Day)
+  | later_notice(Day)
+  | export_and_later_notice(Day, Age)
+
+fn Mail.file(self, age: Age) -> Text {
+  match self {
+    :export => calendar(["{age.text()} {series_start} {series_rule}"])
+    :notice(form) => message("CANCEL", ["{age.text()} {form.lines}"])
+    :invitation(day) => {
+      start = "2026110{day}T100000Z"
+      message("REQUEST", ["{age.text()} RECURRENCE-ID:{start} DTSTART:{start}"])
+    }
+    :date_notice(day) => message("CANCEL", ["{age.text()} RECURRENCE-ID:2026110{day}T100000Z"])
+    :later_notice(day) =>
+      message("CANCEL", ["{age.text()} RECURRENCE-ID;RANGE=THISANDFUTURE:2026110{day}T100000Z"])
+    :export_and_later_notice(day, own) =>
+      "{Mail.export.file(age)}\r\n{Mail.later_notice(day).file(own)}"
+  }
+}
+
+fn every_order(files: [Text]) -> List<List<Text>> {
+  if files.is_empty() { return [[]] }
+  every_order(files[1..])
+    .flat_map(rest => List.filled_by(files.size, at => rest[..at] + [files[0]] + rest[at..]))
+}
+
+// The dates that are listed in any order of the files.
+fn all_listed(sent: [(Mail, Age)]) -> Set<Text> {
+  Set.of(
+    every_order(sent.map(((mail, age)) => mail.file(age)))
+      .flat_map(files => archive_of_files(files).entries.flat_map(entry => listing(entry.series)))
+  )
+}
+
+fn expect_no_order_to_matter(sent: [(Mail, Age)]) {
+  listed = all_listed(sent)
+  expect listed.keys().filter(date => listed.has("{date} canceled")) == []
+}
+
+type Sent = List<(Mail, Age)> where it.size <= 4
+
+test "no date is held in one order of the files and canceled in another" (sent: Sent) {
+  expect_no_order_to_matter(sent)
+}
+
+test "nor is one where the order picks among copies or invitations that are just as new" {
+  (undated, early, late) =
+    (Age { sequence: 2, stamp: none }, Age { sequence: 2, stamp: 1 }, Age { sequence: 2, stamp: 2 })
+  older = Age { sequence: 1, stamp: 1 }
+  cases: List<List<(Mail, Age)>> = [
+    [(:export, undated), (:export, late), (:notice(:bare), early)],
+    [(:invitation(1), undated), (:invitation(1), late), (:notice(:bare), early)],
+    [(:export, undated), (:export, late), (:invitation(3), undated), (:date_notice(3), early)],
+    [(:export, late), (:export_and_later_notice(1, older), late)],
+  ]
+  expect_no_order_to_matter(cases[each(0..4)])
+}
+
+type Exports = List<Age> where 1 <= it.size <= 2
+type Notices = List<(Form, Age)> where it.size <= 2
+
+test "a series is canceled just if some notice isn't older than any copy of it" (
+  exports: Exports,
+  notices: Notices,
+) {
+  listed = all_listed(
+    exports.map(age => (Mail.export, age)) + notices.map(((form, age)) => (Mail.notice(form), age))
+  )
+  is_canceled = notices.any(((_, age)) => not exports.any(it => age.is_older_than(it)))
+  status = if is_canceled { " canceled" } else { "" }
+  expect listed.keys() == ["11-01 10:00{status}", "11-02 10:00{status}"]
 }
