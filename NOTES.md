@@ -13,6 +13,8 @@
 7. Each matching date in a period is listed exactly once, and a moved one at its new time.
 8. However a period is cut into shorter ones, their hours add up to its own, and so do its groups by title or by place. With nothing typed, one day's total is the Day screen's.
 9. Rounding changes only hours, and the order of groups that follows from them. Every date, time and count stays as it is.
+10. An all-day event adds no hours.
+11. The order in which the files are named never decides whether a notice cancels a meeting.
 
 ## Other rules
 Searching
@@ -23,7 +25,7 @@ Searching
 
 Dates
 - A date counts as held from the moment that it starts. "Last held", "Next" and the hours follow the clock, once a minute.
-- A series' total hours are its hours so far and, if it ends, its hours still to come. A day's are the hours that fall within it, and overlapping events each count in full. All-day events add no hours.
+- A series' total hours are its hours so far and, if it ends, its hours still to come. A day's are the hours that fall within it, and overlapping events each count in full.
 - From 56 columns up, a series shows its last and next dates and both totals whole. The totals go below the dates if they don't fit beside them.
 - Canceled dates stay in the list and on their day, and say so. A date that was deleted (EXDATE) is shown as canceled, even if it was also moved, and the move is newer. Canceling a series cancels all of its dates.
 - Canceling "this and all later dates" cancels each date that was first planned for then or later, wherever it was moved to. The later dates are held again if another file has the series with a higher SEQUENCE, or if a move replaces the cancellation (see Ranges).
@@ -72,7 +74,8 @@ Files
 - Two events with no UID are one event if they differ only in when they were exported (DTSTAMP).
 - A move or a cancellation that a later export lacks still applies, since the files can't settle whether it was undone.
 - If a copy or a change loses to one in the same file that's just as new but differs, it's reported. So is a copy of any age, if only one of the two repeats.
-- A cancellation notice (METHOD:CANCEL) cancels its series unless it's older, even if it gives no start or rule. Replies, proposals and other messages (REPLY, COUNTER, DECLINECOUNTER, REFRESH and ADD) are reported and change nothing.
+- A cancellation notice (METHOD:CANCEL) cancels its series unless it's older than some copy of it, even if it gives no start or rule. If it's just as new, the series keeps its own dates and details. A notice of one date likewise cancels it unless another change to that date is newer.
+- Replies, proposals and other messages (REPLY, COUNTER, DECLINECOUNTER, REFRESH and ADD) are reported and change nothing.
 - A file that's missing or isn't a calendar stops the program with exit code 1. Other damage is listed as a problem, and the rest is loaded. An event with no readable start, or that's cut short, is left out. A change or a notice needs no start, but then its DTEND or RRULE is reported and ignored.
 - A rule that can't be followed exactly (hourly or finer, several times a day, BYWEEKNO or BYYEARDAY) is reported, and its repeats aren't shown. EXRULE and a second RRULE are reported and ignored.
 - If an event gives two different starts, ends, titles or the like, the first is used and the second is reported. A rule that gives a part two values can't be followed.

@@ -483,7 +483,10 @@ fn newest_changes(series: Series, sources: [Source], main: Source?) -> Map<WallT
 
     replaced = source.event.replaces else continue
     original = changed_date(series, replaced)
+
+    // A notice comes after the other changes, and counts against any extra date that they've kept.
     if not series.has_original(original)
+        and not (source.event.method is :cancel and changes.has(original))
         and main is some(whole)
         and is_left_over(source, whole, sources) {
       continue
