@@ -1,6 +1,6 @@
 // Builds one series from all of the events that share an identity: copies of it from several
 // exports, and changes to its dates.
-part assemble_ranges, proofs/assemble
+part assemble_ranges, assemble_stand_in, proofs/assemble
 
 import time { DayNumber }
 import zone { Zone }
@@ -320,28 +320,6 @@ fn cancel_ranges(
         moves.get(first) is some(move) and source.event.revision.is_before(move.revision)
       if not is_replaced { series.cancel_from(first) }
     }
-  }
-}
-
-// The one date that the newest change replaces, in place of a series that's missing. A change that
-// cancels or has no start may say little else, so it's used only if there's no other.
-fn stand_in(sources: [Source]) -> Event {
-  full = sources.filter(source => source.event.start is not none and not source.event.is_canceled)
-  changes = if full.is_empty() { sources } else { full[..] }
-  var newest = Newest { index: 0, revision: changes[0].event.revision }
-  for index, source in changes {
-    newest = newest.or_later(Newest { index, revision: source.event.revision })
-  }
-
-  change = changes[newest.index].event
-  start = change.replaces else panic("only a change has no series")
-  Event {
-    ..change,
-    start,
-    recurrence: none,
-    canceled_dates: [],
-    added_dates: [],
-    is_canceled: false,
   }
 }
 

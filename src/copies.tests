@@ -99,6 +99,7 @@ test "two changes that are taken for the same date are reported" {
   expect problem_lines([
     "UID:1 RECURRENCE-ID:20270112T100000Z DTSTART:20270114T100000Z",
     "UID:1 RECURRENCE-ID:20270112T150000Z DTSTART:20270115T100000Z",
+    budget,
   ]) == [2]
 }
 

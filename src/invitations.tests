@@ -20,7 +20,7 @@ test "two invitations on one day are two dates" {
   var screen = Screen.new(calendar([morning(), afternoon]), zone: "Europe/Berlin")
   expect november_total(screen.app.archive) == "2 dates, 2 h" and screen.app.archive.problems == []
   screen.press("\r\r")
-  expect screen.shows("09:00 [ Morning") and screen.shows("15:00 [ Afternoon")
+  expect screen.shows("09:00 ┌ Morning") and screen.shows("15:00 ┌ Afternoon")
 }
 
 test "two that name the same moment are one date, and the newest wins" {

@@ -1,0 +1,59 @@
+// Makes up for a series that's missing, as in the calendar of someone who was invited to just a few
+// of its dates.
+part of assemble
+
+// An event with the details of the newest change, and a date for each moment that a change names.
+fn stand_in(changes: [Source]) -> Event {
+  // The date that's planned gives the others their clock, so the order of the files mustn't pick
+  // it. If it were a whole day, the other moments on that day couldn't be told apart.
+  by_date = changes.sorted_by(source => (named_by(source).wall, named_by(source).moment()))
+  timed = by_date.filter(is_timed)
+  planned = fullest(if timed.is_empty() { by_date } else { timed })
+  moments = named_moments(by_date)
+  Event {
+    ..fullest(changes).event,
+    start: on_clear_clock(named_by(planned), moments),
+    length: planned.event.length,
+    recurrence: none,
+    canceled_dates: [],
+    added_dates: moments.map(start => AddedDate { start }),
+    is_canceled: false,
+  }
+}
+
+fn named_by(change: Source) -> Time {
+  change.event.replaces else panic("only a change has no series")
+}
+
+fn is_timed(change: Source) -> Bool {
+  named_by(change).basis is not :date
+    and change.event.start is some(start)
+    and start.basis is not :date
+}
+
+fn named_moments(sources: [Source]) -> List<Time> {
+  sources.filter_map(source => source.event.replaces).filter(time => time.basis is not :date)
+}
+
+// The newest change. One that cancels or has no start may say little else, so it's used only if
+// there's no other.
+fn fullest(sources: [Source]) -> Source {
+  full = sources.filter(source => source.event.start is not none and not source.event.is_canceled)
+  changes = if full.is_empty() { sources } else { full[..] }
+  var newest = Newest { index: 0, revision: changes[0].event.revision }
+  for index, source in changes {
+    newest = newest.or_later(Newest { index, revision: source.event.revision })
+  }
+
+  changes[newest.index]
+}
+
+// In the hour that it repeats, the start's clock may show two of the moments alike. The second of
+// those was written for a clock that doesn't, so it's used instead.
+fn on_clear_clock(start: Time, moments: [Time]) -> Time {
+  if start.basis is :date { return start }
+  moments.first_where(time => {
+    first_showing = WallTime.at(time.moment(), start.zone).moment_in(start.zone)
+    first_showing != time.moment() and moments.any(other => other.moment() == first_showing)
+  }) else start
+}
