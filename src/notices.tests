@@ -3,6 +3,7 @@ import ./archive { Archive }
 import ./helpers {
   archive_of_files, berlin, calendar, listing, message, november_total, shown_dates,
 }
+import ./screens { Screen }
 
 fn in_either_order(one: Text, other: Text) -> Archive {
   archive = archive_of_files(each([one, other], [other, one]), "Europe/Berlin")
@@ -38,6 +39,47 @@ test "a notice that's just as new as its series leaves it its details" {
   notice = "UID:s SEQUENCE:1 DTSTART{berlin("1102T0900")}"
   archive = in_either_order(message("CANCEL", [notice]), calendar([budget(1)]))
   expect shown_dates(archive) == ["2 Nov 09:00–10:00 canceled"] and archive.search("budget") == [0]
+}
+
+fn taken_off(age: Str, rule: Str = "") -> Text {
+  times = "DTSTART{berlin("1102T0900")} DURATION:PT1H {rule}"
+  message("CANCEL", ["UID:a SUMMARY:Budget {age} STATUS:CANCELLED {times}"])
+}
+
+fn invited_to(date: Str) -> Text {
+  times = "RECURRENCE-ID{date} DTSTART{date} DURATION:PT1H"
+  message("REQUEST", ["UID:a SUMMARY:Budget SEQUENCE:2 DTSTAMP:20261005T000000Z {times}"])
+}
+
+const before_invitation = "SEQUENCE:1 DTSTAMP:20261001T000000Z"
+
+test "an invitation to one date is held if it's newer than the notice" {
+  (rule, canceled) = each(("", 1), (weekly, 3))
+  archive = in_either_order(taken_off(before_invitation, rule), invited_to(berlin("1109T0900")))
+  expect shown_dates(archive)[..2] == ["2 Nov 09:00–10:00 canceled", "9 Nov 09:00–10:00"]
+  expect november_total(archive) == "1 date, 1 h (+{canceled} canceled)"
+  var screen = Screen.showing(archive)
+  screen.press("\r")
+  expect screen.shows("Last held Mon 9 Nov 2026 09:00")
+}
+
+test "a series isn't called canceled while it has such a date" {
+  date = ";TZID=Europe/Berlin:20270111T090000"
+  var screen = Screen.showing(in_either_order(taken_off(before_invitation), invited_to(date)))
+  expect screen.selection() == "Budget – Mon 11 Jan 2027 09:00"
+  screen.press("\r")
+  expect screen.rows()[0] == "Budget"
+}
+
+test "an invitation that's older than the notice is listed as canceled" {
+  notice = taken_off("SEQUENCE:3 DTSTAMP:20261009T000000Z")
+  archive = in_either_order(notice, invited_to(berlin("1109T0900")))
+  expect shown_dates(archive) == ["2 Nov 09:00–10:00 canceled", "9 Nov 09:00–10:00 canceled"]
+  expect november_total(archive) == "0 dates, 0 h (+2 canceled)"
+  var screen = Screen.showing(archive)
+  expect screen.selection() == "Budget – canceled"
+  screen.press("\r")
+  expect screen.rows()[0] == "Budget (canceled)"
 }
 
 type Rank = Int where 1 <= it <= 2

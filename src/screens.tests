@@ -2,6 +2,7 @@
 import extra/term_ui as ui
 import extra/tui { Frame }
 import ./app { App }
+import ./archive { Archive }
 import ./helpers { archive_of, today }
 import ./totals { Rounding }
 import ./view
@@ -25,11 +26,15 @@ pub fn Screen.new(
   zone: Str = "UTC",
   rounding: Rounding = :exact,
 ) -> Screen {
-  var screen = Screen {
-    app: App.new(archive_of(calendar, zone), today(), rounding),
-    session: ui.Session.new(size),
-  }
+  Screen.showing(archive_of(calendar, zone), size, rounding)
+}
 
+pub fn Screen.showing(
+  take archive: Archive,
+  size: (Int, Int) = (80, 24),
+  rounding: Rounding = :exact,
+) -> Screen {
+  var screen = Screen { app: App.new(archive, today(), rounding), session: ui.Session.new(size) }
   _ = screen.frame()
   screen
 }
