@@ -101,10 +101,11 @@ type Day = Int where 1 <= it <= 3
 const series_start = "DTSTART:20261101T100000Z"
 const series_rule = "RRULE:FREQ=DAILY;COUNT=2"
 
-table Form   | lines: Text {
-  bare       | ""
-  with_start | "{series_start}"
-  in_full    | "{series_start} {series_rule}"
+table Form      | lines: Text {
+  bare          | ""
+  with_start    | "{series_start}"
+  in_full       | "{series_start} {series_rule}"
+  with_deletion | "{series_start} {series_rule} EXDATE:20261102T100000Z"
 }
 
 type Mail =
@@ -182,4 +183,39 @@ test "a series is canceled just if some notice isn't older than any copy of it" 
   is_canceled = notices.any(((_, age)) => not exports.any(it => age.is_older_than(it)))
   status = if is_canceled { " canceled" } else { "" }
   expect listed.keys() == ["11-01 10:00{status}", "11-02 10:00{status}"]
+}
+
+data Invitation { day: Day, is_late: Bool, age: Age }
+
+fn Invitation.start(self) -> Text { "11-0{@day} {if @is_late { 15 } else { 10 }}:00" }
+
+fn Invitation.file(self) -> Text {
+  start = "2026110{@day}T{if @is_late { 15 } else { 10 }}0000Z"
+  message("REQUEST", ["{@age.text()} RECURRENCE-ID:{start} DTSTART:{start}"])
+}
+
+type Invitations = List<Invitation> where 1 <= it.size <= 3
+
+test "with only notices, each invitation is listed, and held just if it's newer than they are" (
+  first: (Form, Age),
+  others: Notices,
+  invitations: Invitations,
+  are_notices_last: Bool,
+) {
+  notices = [first] + others
+  var files =
+    notices.map(((form, age)) => Mail.notice(form).file(age)) + invitations.map(it => it.file())
+  if are_notices_last { files.reverse() }
+  archive = archive_of_files(files)
+  listed = listing(archive.entries[0].series)
+  held = invitations
+    .filter(it => notices.all(((_, age)) => age.is_older_than(it.age)))
+    .map(it => it.start())
+  expect Set.of(listed.filter(date => not date.ends_with("canceled"))) == Set.of(held)
+  expect invitations.all(it => listed.count(date => date.starts_with(it.start())) == 1)
+  expect archive.problems == []
+
+  // With the series itself, none is held.
+  files.push(calendar(["UID:1 {series_start} {series_rule}"]))
+  expect listing(archive_of_files(files).entries[0].series).all(date => date.ends_with("canceled"))
 }
