@@ -27,7 +27,7 @@ Dates
 - A date counts as held from the moment that it starts. "Last held", "Next" and the hours follow the clock, once a minute.
 - A series' total hours are its hours so far and, if it ends, its hours still to come. A day's are the hours that fall within it, and overlapping events each count in full.
 - From 56 columns up, a series shows its last and next dates and both totals whole. The totals go below the dates if they don't fit beside them.
-- Canceled dates stay in the list and on their day, and say so. A date that was deleted (EXDATE) is shown as canceled, even if it was also moved, and the move is newer. Canceling a series cancels all of its dates.
+- Canceled dates stay in the list and on their day, and say so. A date that was deleted (EXDATE) is shown as canceled, even if it was also moved, and the move is newer. If the series itself is loaded, canceling it cancels all of its dates.
 - Canceling "this and all later dates" cancels each date that was first planned for then or later, wherever it was moved to. The later dates are held again if another file has the series with a higher SEQUENCE, or if a move replaces the cancellation (see Ranges).
 - An event's start is always its first date, and counts toward COUNT, even if its rule wouldn't fall on it. A month that's skipped doesn't count.
 - A series keeps its local time in its own zone when the clocks change. A series with no zone, and an all-day event, are in the user's zone. Any other time with no zone is in its series' zone.
@@ -76,6 +76,7 @@ Files
 - A move or a cancellation that a later export lacks still applies, since the files can't settle whether it was undone.
 - If a copy or a change loses to one in the same file that's just as new but differs, it's reported. So is a copy of any age, if only one of the two repeats.
 - A cancellation notice (METHOD:CANCEL) cancels its series unless it's older than some copy of it, even if it gives no start or rule. If it's just as new, the series keeps its own dates and details. A notice of one date likewise cancels it unless another change to that date is newer.
+- Where notices are all there is of a series, each invitation to one date is listed, and is held just if it's newer than all of them. The dates that a notice gives are canceled, and a range counts as an invitation to its first date alone. The series is called canceled only if a notice gives its start and none of its dates is held.
 - Replies, proposals and other messages (REPLY, COUNTER, DECLINECOUNTER, REFRESH and ADD) are reported and change nothing.
 - A file that's missing or isn't a calendar stops the program with exit code 1. Other damage is listed as a problem, and the rest is loaded. An event with no readable start, or that's cut short, is left out. A change or a notice needs no start, but then its DTEND or RRULE is reported and ignored.
 - A rule that can't be followed exactly (hourly or finer, several times a day, BYWEEKNO or BYYEARDAY) is reported, and its repeats aren't shown. EXRULE and a second RRULE are reported and ignored.

@@ -122,9 +122,14 @@ pub fn assemble(sources: [Source]) -> Series {
   // from the same date. It has no range that a source doesn't give.
   claim are_ranges_of(result.plan.ranges.in_order, result.plan, sources, newest_copy(sources))
 
-  // **Canceled.** A deleted date is canceled, wherever it was moved to.
+  // **Canceled.** If the series itself is loaded, canceling it cancels every date, and a deleted
+  // date is canceled wherever it was moved to.
   claim if newest_copy(sources) is some(whole) {
     result.plan.is_canceled == whole.event.is_canceled
+  }
+
+  claim if has_series(sources) and newest_copy(sources) is some(whole) {
+    (not whole.event.is_canceled or every original: WallTime { result.is_canceled(original) })
       and every deletion in whole.event.canceled_dates {
         every original: WallTime {
           if deletes(deletion, result, original) { result.is_canceled(original) }
@@ -175,8 +180,12 @@ pub fn overruled_changes(sources: [Source], main: Source?) -> List<(Size, Size)>
   pairs
 }
 
+pub fn has_series(sources: [Source]) -> Bool { sources.any(source => source.event.is_series()) }
+
 fn base_event(sources: [Source], main: Source?) -> Event {
-  if main is some(whole) { whole.event } else { stand_in(sources) }
+  whole = main else return stand_in(sources)
+  if not has_series(sources) { return notice_as_stand_in(whole.event, sources) }
+  Event { ..whole.event, is_stand_in: false }
 }
 
 spec fn is_planned_by(schedule: Schedule, event: Event) -> Bool {
@@ -350,6 +359,7 @@ fn plan_of(event: Event) -> Plan {
     details: Frozen.of(details_of(event, Details {})),
     is_all_day,
     is_canceled: event.is_canceled,
+    is_stand_in: event.is_stand_in,
   }
 }
 
@@ -465,6 +475,7 @@ fn newest_changes(series: Series, sources: [Source], main: Source?) -> Map<WallT
     // A notice comes after the other changes, and counts against any extra date that they've kept.
     if not series.has_original(original)
         and not (source.event.method is :cancel and changes.has(original))
+        and not series.plan.is_stand_in
         and main is some(whole)
         and is_left_over(source, whole, sources) {
       continue

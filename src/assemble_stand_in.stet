@@ -18,6 +18,19 @@ fn stand_in(changes: [Source]) -> Event {
     canceled_dates: [],
     added_dates: moments.map(start => AddedDate { start }),
     is_canceled: false,
+    is_stand_in: true,
+  }
+}
+
+// A notice that's all there is of its series, with a date for each moment that a change names. Its
+// deletions could only cancel invitations that are newer. A range still has to match a date.
+fn notice_as_stand_in(notice: Event, sources: [Source]) -> Event {
+  moments = named_moments(sources.filter(source => not source.event.changes_later))
+  Event {
+    ..notice,
+    canceled_dates: [],
+    added_dates: notice.added_dates + moments.map(start => AddedDate { start }),
+    is_stand_in: true,
   }
 }
 

@@ -89,7 +89,7 @@ fn cell_text(app: App, entry: Entry, field: Field, is_wide: Bool) -> Text {
     :title => return "{marker(entry)} {words.title(plan.details)}"
     :place => return plan.details.place
     :last_held => history.last_held(entry.series, app.now)
-    :next if plan.is_canceled => return "canceled"
+    :next if entry.series.is_wholly_canceled() => return "canceled"
     :next => history.next_due(entry.series, app.now)
   }
 

@@ -33,8 +33,10 @@ pub data Plan {
   details: Frozen<Details>,
   ranges: Ranges = Ranges.new([]),
   is_all_day: Bool = false,
-  // The whole series is canceled, and its exceptions with it.
+  // The whole series is canceled, and its exceptions with it unless this is a stand-in.
   is_canceled: Bool = false,
+  // The series itself wasn't loaded, so this comes from a notice or from its changes.
+  is_stand_in: Bool = false,
 }
 
 pub fn Plan.start_on(self, day: Int) -> WallTime { WallTime { day, second: @second } }
@@ -139,13 +141,30 @@ pub spec fn Series.details_at(self, original: WallTime) -> Frozen<Details> {
 }
 
 pub spec fn Series.is_canceled(self, original: WallTime) -> Bool {
-  @is_called_off(original)
-    or (@exceptions.get(original) is some(exception) and exception.is_canceled)
+  exception = @exceptions.get(original) else return @is_called_off(original)
+  @cancels(original, exception)
+}
+
+fn Series.cancels(self, original: WallTime, exception: Exception) -> Bool {
+  exception.is_canceled or @has_ended(original) or (@plan.is_canceled and not @plan.is_stand_in)
+}
+
+// Whether the series is canceled, and has no date that's held all the same.
+pub fn Series.is_wholly_canceled(self) -> Bool {
+  claim if result {
+    every original: WallTime { @is_canceled(original) }
+  }
+
+  @plan.is_canceled and @exceptions.all((original, exception) => @cancels(original, exception))
 }
 
 // Whether the series itself is canceled by this date.
 fn Series.is_called_off(self, original: WallTime) -> Bool {
-  @plan.is_canceled or (@canceled_from is some(first) and first <= original)
+  @plan.is_canceled or @has_ended(original)
+}
+
+fn Series.has_ended(self, original: WallTime) -> Bool {
+  @canceled_from is some(first) and first <= original
 }
 
 // **Moved once.** No occurrence is listed at two times.
@@ -182,7 +201,11 @@ pub fn Series.set_exception(edit self, original: WallTime, take exception: Excep
 // Adds a date with the plan's details, unless the series has it already.
 pub fn Series.add_date(edit self, start: WallTime, span: Span) {
   if @has_original(start) { return }
-  @set_exception(start, Exception { span, details: @plan.details_at(start) })
+  @set_exception(start, Exception {
+    span,
+    details: @plan.details_at(start),
+    is_canceled: @plan.is_canceled,
+  })
 }
 
 // Cancels the occurrence that was first planned for this time, wherever it's been moved to.
@@ -211,7 +234,7 @@ pub fn Series.cancel_from(edit self, first: WallTime) {
     @is_canceled(original) == ((old self).is_canceled(original) or first <= original)
   }
 
-  if not @is_called_off(first) { @canceled_from = first }
+  if not @has_ended(first) { @canceled_from = first }
 }
 
 pub fn Series.has_original(self, start: WallTime) -> Bool {
@@ -270,7 +293,7 @@ pub fn Series.occurrence(self, position: Position) -> Occurrence {
     position,
     span: exception.span,
     details: exception.details,
-    is_canceled: @is_called_off(position.original) or exception.is_canceled,
+    is_canceled: @cancels(position.original, exception),
     moved_from: if is_in_place { none } else { planned },
   }
 }
@@ -296,7 +319,7 @@ pub fn Series.after(self, from: Position, among: Among = :all_dates) -> Position
       }
     }
 
-    if among is :uncanceled and (exception.is_canceled or @is_called_off(original)) { continue }
+    if among is :uncanceled and @cancels(original, exception) { continue }
     position = Position { start: exception.span.start, original }
     if position > from and not (nearest is some(best) and best < position) { nearest = position }
   }
@@ -319,7 +342,7 @@ pub fn Series.before(self, from: Position, among: Among = :all_dates) -> Positio
       }
     }
 
-    if among is :uncanceled and (exception.is_canceled or @is_called_off(original)) { continue }
+    if among is :uncanceled and @cancels(original, exception) { continue }
     position = Position { start: exception.span.start, original }
     if position < from and not (nearest is some(best) and best > position) { nearest = position }
   }

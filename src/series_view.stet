@@ -55,7 +55,7 @@ pub fn show(edit app: App, take shown: SeriesPage) {
 fn heading(series: Series) {
   details = series.plan.details
   ui.label(
-    "{words.title(details)}{if series.plan.is_canceled { " (canceled)" } else { "" }}",
+    "{words.title(details)}{if series.is_wholly_canceled() { " (canceled)" } else { "" }}",
     style: styles.heading,
   )
   ui.text(rule_words.describe(series.plan))
