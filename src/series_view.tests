@@ -1,6 +1,6 @@
 import zone
 import ./helpers { calendar, office, utc }
-import ./screens { Screen, down, end, escape, home, left, page_down, right, up }
+import ./screens { Screen, down, end, escape, home, left, opened_in_berlin, page_down, right, up }
 
 fn opened(query: Str, size: (Int, Int) = (80, 24)) -> Screen {
   var screen = Screen.new(office, size)
@@ -67,6 +67,37 @@ test "the keys that jump" {
     screen.press(key)
     expect screen.selection().contains(date)
   }
+}
+
+// The date that's selected after Home, and then after each key.
+fn jumps(start: Str, rule: Str, keys: [Str]) -> List<Text> {
+  var screen =
+    opened_in_berlin(["DTSTART;TZID=Europe/Berlin:{start}T090000 DURATION:PT1H RRULE:FREQ={rule}"])
+  screen.press(home)
+  keys.map(key => {
+    screen.press(key)
+    zone.format("%-d %b %Y", (screen.app.series_page else panic("it's closed")).selected.start)
+  })
+}
+
+test "← and → miss no year of a meeting on the fourth Thursday in November" {
+  expect jumps("20251127", "YEARLY;BYMONTH=11;BYDAY=4TH", [right, right, right, left, left, left])
+    == ["26 Nov 2026", "25 Nov 2027", "23 Nov 2028", "25 Nov 2027", "26 Nov 2026", "27 Nov 2025"]
+}
+
+test "→ goes to the date that's nearest to a year later" {
+  expect jumps("20260105", "MONTHLY;BYDAY=1MO", [right, right]) == ["4 Jan 2027", "3 Jan 2028"]
+  expect jumps("20261102", "WEEKLY", [right]) == ["1 Nov 2027"]
+  expect jumps("20261102", "YEARLY;INTERVAL=3", [right]) == ["2 Nov 2029"]
+  expect jumps("20261102", "WEEKLY;COUNT=4", [right, right]) == ["23 Nov 2026", "23 Nov 2026"]
+}
+
+test "a year is one of the calendar, and a tie goes to the shorter jump" {
+  expect jumps("20270601", "DAILY", [right, left]) == ["1 Jun 2028", "1 Jun 2027"]
+  expect jumps("20280229", "DAILY", [right]) == ["28 Feb 2029"]
+  expect jumps("20260601", "DAILY;INTERVAL=2", [right, down, left])
+    == ["31 May 2027", "2 Jun 2027", "3 Jun 2026"]
+  expect jumps("99990101", "DAILY", [right, left]) == ["31 Dec 9999", "1 Jan 9999"]
 }
 
 test "events of more than a day say when they end" {
