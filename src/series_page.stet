@@ -2,10 +2,12 @@
 // there, so it can go on for as long as the series does.
 part proofs/series_page
 
+import zone { Zone }
 import ./history { Hours }
 import ./occurrence { Position }
 import ./series { Series }
 import ./totals { Rounding }
+import ./wall { WallTime }
 
 pub data SeriesPage {
   // An index of the archive's entries.
@@ -116,17 +118,58 @@ pub fn SeriesPage.jump_to(edit self, position: Position) {
   @row = none
 }
 
+// The same day and time on this clock, in the next year or the last. 29 February gives the 28th.
+fn a_year_from(start: Moment, zone: Zone, is_forward: Bool) -> Moment {
+  wall = WallTime.at(start, zone)
+  years = if is_forward { 1 } else { -1 }
+
+  // Any day will do that's outside the calendar too.
+  day = wall.date()?.plus_months(12 * years)?.day_number() else wall.day + 366 * years
+  WallTime { ..wall, day }.moment_in(zone)
+}
+
+fn is_past(position: Position, from: Position, is_forward: Bool) -> Bool {
+  if is_forward { position > from } else { position < from }
+}
+
+spec fn distance(one: Moment, other: Moment) -> Int { (one.micros() - other.micros()).abs() }
+
+// Whether `to` is the nearest to `aim` of the dates past `from`, and the shorter jump in a tie.
+// With no date that way, it's `from`.
+spec fn is_jump(
+  series: Series,
+  from: Position,
+  to: Position,
+  aim: Moment,
+  is_forward: Bool,
+) -> Bool {
+  if is_at_end(series, from, is_forward) { return to == from }
+  series.lists(to) and is_past(to, from, is_forward) and every other: Position {
+    if series.lists(other) and is_past(other, from, is_forward) {
+      distance(to.start, aim) < distance(other.start, aim)
+        or (distance(to.start, aim) == distance(other.start, aim)
+          and distance(to.start, from.start) <= distance(other.start, from.start))
+    }
+  }
+}
+
 // Half a day short, so that a change of the clocks can't make a jump pass the same date next year.
 const nearly_a_year = 365 * 24h - 12h
 
 pub fn SeriesPage.jump_year_on(edit self, series: Series) {
   claim series.lists(@selected)
+  claim if a_year_from(old @selected.start, series.plan.zone, true) returns aim {
+    is_jump(series, old @selected, @selected, aim, true)
+  }
 
   @jump_to(series.after(Position.ahead_of(@selected.start + nearly_a_year)) else series.last())
 }
 
 pub fn SeriesPage.jump_year_back(edit self, series: Series) {
   claim series.lists(@selected)
+  claim if a_year_from(old @selected.start, series.plan.zone, false) returns aim {
+    is_jump(series, old @selected, @selected, aim, false)
+  }
 
   @jump_to(series.before(Position.behind(@selected.start - nearly_a_year)) else series.first())
 }
