@@ -26,6 +26,7 @@ Searching
 Dates
 - A date counts as held from the moment that it starts. "Last held", "Next" and the hours follow the clock, once a minute.
 - A series' total hours are its hours so far and, if it ends, its hours still to come. A day's are the hours that fall within it, and overlapping events each count in full.
+- Of a series' dates after the chosen one, → goes to the one that starts nearest to a year later, and ← does the same backward. That's the same day and time on the series' own clock, or 28 February for the 29th. A tie goes to the shorter jump, and with no date that way, nothing moves.
 - From 56 columns up, a series shows its last and next dates and both totals whole. The totals go below the dates if they don't fit beside them.
 - Canceled dates stay in the list and on their day, and say so. A date that was deleted (EXDATE) is shown as canceled, even if it was also moved, and the move is newer. If the series itself is loaded, canceling it cancels all of its dates.
 - Canceling "this and all later dates" cancels each date that was first planned for then or later, wherever it was moved to. The later dates are held again if another file has the series with a higher SEQUENCE, or if a move replaces the cancellation (see Ranges).

@@ -15,7 +15,7 @@ If rooms are charged by the half hour, run `tmp/main --round 30 examples/office.
 |-|-|
 | Search | Type to narrow by title, place or guest. ↑ ↓ choose, and Enter opens the series. Ctrl+R lists the matching dates of a period. Esc clears the search, and then quits. |
 | Dates | ↑ ↓, Page Up/Down, Home and End move, and Enter opens the day. `p` asks for a period of up to 3,660 days: `2026`, `2026-Q4`, `2026-11`, `2026-11-17`, or two of these joined by `..`, so `2026..2026-03` is January to March. ← → step by its length. `g` goes through the totals by title, place and guest, where Enter lists a group's dates. |
-| Series | ↑ ↓ and Page Up/Down move through its dates, and ← → jump a year. Home is the first date, End the last if there is one, and `t` today. Enter opens the day. |
+| Series | ↑ ↓ and Page Up/Down move through its dates, and ← → go to the date that's nearest to a year away. Home is the first date, End the last if there is one, and `t` today. Enter opens the day. |
 | Day | ↑ ↓ choose an event, and ← → change the day. Enter opens that event's series. |
 
 Outside the search, Esc goes back and `q` quits. If part of a file couldn't be read, Tab lists what and why. Times are shown in your computer's time zone, or the one in `TZ`.
@@ -31,8 +31,8 @@ The Dates screen keeps all of a period's dates in memory, and takes about a seco
 ## What's proved
 These rules start from the events as they were read. Reading them rightly, such as whether one is all-day or canceled, is only tested, and so are time zones. The rules don't promise that the program never stops with an error. [REVIEWS.md](REVIEWS.md) lists the bugs that were found in the parts that aren't proved.
 
-**Browsing.** The rows of a series are its dates in order, with none repeated or left out between them, and they fill the screen unless the whole series fits. ↑ and ↓ go to the very next date, and a page key passes over no date unseen. That holds where moved dates pass unmoved ones too. A series with no end has every later day that its rule falls on, through the year 9999.
-- How far a page or a year jumps is only tested.
+**Browsing.** The rows of a series are its dates in order, with none repeated or left out between them, and they fill the screen unless the whole series fits. ↑ and ↓ go to the very next date, and a page key passes over no date unseen. Of the dates in their direction, ← and → go to the one that's nearest to a year away, or make the shorter jump in a tie, and stay put if there's none. All that holds where moved dates pass unmoved ones too. A series with no end has every later day that its rule falls on, through the year 9999.
+- How far a page jumps, and working out the time that's a year away, are only tested.
 
 **The 31st.** After its first date, a monthly series with no BYDAY falls only on its day of the month, whether it names that day (BYMONTHDAY=31) or leaves it to its start, and however it ends. Unless it has BYSETPOS, it falls in each of its months that has the day. A COUNT or an UNTIL stops a rule's days no sooner and no later than it says.
 - Which days the other rules fall on is only tested, partly against Python's dateutil. So are the last day of an UNTIL that isn't in UTC, and that a series gets its event's COUNT and UNTIL.

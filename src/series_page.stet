@@ -153,25 +153,23 @@ spec fn is_jump(
   }
 }
 
-// Half a day short, so that a change of the clocks can't make a jump pass the same date next year.
-const nearly_a_year = 365 * 24h - 12h
-
-pub fn SeriesPage.jump_year_on(edit self, series: Series) {
-  claim series.lists(@selected)
-  claim if a_year_from(old @selected.start, series.plan.zone, true) returns aim {
-    is_jump(series, old @selected, @selected, aim, true)
+pub fn SeriesPage.jump_year(edit self, series: Series, is_forward: Bool) {
+  claim if a_year_from(old @selected.start, series.plan.zone, is_forward) returns aim {
+    is_jump(series, old @selected, @selected, aim, is_forward)
   }
 
-  @jump_to(series.after(Position.ahead_of(@selected.start + nearly_a_year)) else series.last())
+  next = neighbor(series, @selected, is_forward) else return
+  aim = a_year_from(@selected.start, series.plan.zone, is_forward)
+
+  // The nearest is the last date that falls short of the aim, or the one after that.
+  short = neighbor(series, Position.ahead_of(aim), not is_forward) else next
+  if not is_past(short, @selected, is_forward) { return @jump_to(next) }
+  long = neighbor(series, short, is_forward) else short
+  @jump_to(if (long.start - aim).abs() < (short.start - aim).abs() { long } else { short })
 }
 
-pub fn SeriesPage.jump_year_back(edit self, series: Series) {
-  claim series.lists(@selected)
-  claim if a_year_from(old @selected.start, series.plan.zone, false) returns aim {
-    is_jump(series, old @selected, @selected, aim, false)
-  }
-
-  @jump_to(series.before(Position.behind(@selected.start - nearly_a_year)) else series.first())
+fn neighbor(series: Series, position: Position, is_forward: Bool) -> Position? {
+  if is_forward { series.after(position) } else { series.before(position) }
 }
 
 // The dates that are passed in so many steps from `start`, nearest first.

@@ -122,8 +122,8 @@ fn handle_keys(edit page: SeriesPage, series: Series, now: Moment, rows: Size) {
   if ui.is_pressed(:down) { page.step(series, 1, rows) }
   if ui.is_pressed(:page_up) { page.step(series, -rows, rows) }
   if ui.is_pressed(:page_down) { page.step(series, rows, rows) }
-  if ui.is_pressed(:left) { page.jump_year_back(series) }
-  if ui.is_pressed(:right) { page.jump_year_on(series) }
+  if ui.is_pressed(:left) { page.jump_year(series, is_forward: false) }
+  if ui.is_pressed(:right) { page.jump_year(series, is_forward: true) }
   if ui.is_pressed(:home) { page.jump_to(series.first()) }
   if series.plan.schedule.limit is not :endless and ui.is_pressed(:end) {
     page.jump_to(series.last())

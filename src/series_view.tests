@@ -57,7 +57,7 @@ test "the keys that jump" {
   for (key, date) in [
     (home, "Tue 13 Oct 2026"),
     (up, "Tue 13 Oct 2026"),
-    (right, "Tue 9 Nov 2027"),
+    (right, "Tue 12 Oct 2027"),
     (right, "Tue 14 Dec 2027"),
     (left, "Tue 8 Dec 2026"),
     ("t", "Tue 12 Jan 2027"),
