@@ -1,6 +1,7 @@
 import zone
-import ./helpers { calendar, office, utc }
+import ./helpers { berlin, calendar, office, utc }
 import ./screens { Screen, down, escape, left, right, up }
+import ./totals { Rounding }
 
 // The day of the next budget meeting.
 fn busy_day(size: (Int, Int) = (80, 24)) -> Screen {
@@ -34,6 +35,21 @@ test "a canceled event says so, and isn't in the total" {
   screen.press(left.repeat(7))
   expect screen.rows()[0] == "Tuesday 5 January 2027 1 event, 15 min (+1 canceled)"
   expect screen.shows("Canceled: Budget meeting")
+}
+
+test "a day's date and total are whole at 56 columns, with or without rounding" {
+  (rounding, hours) = each((Rounding.exact, "10 h 25 min"), (Rounding.up_to(30), "10 h 30 min"))
+  file = calendar([
+    "UID:1 DTSTART{berlin("0930T0700")} DTEND{berlin("0930T1700")}",
+    "UID:2 DTSTART{berlin("0930T0800")} DTEND{berlin("0930T0825")}",
+    "UID:3 DTSTART{berlin("0930T0900")} DTEND{berlin("0930T1000")} STATUS:CANCELLED",
+  ])
+  var screen = Screen.new(file, (56, 24), "Europe/Berlin", rounding)
+  for keys in ["\r\r", "{right}{left}"] {
+    screen.press(keys)
+    expect screen.rows()[..2] == ["Wednesday 30 September 2026", "2 events, {hours} (+1 canceled)"]
+    expect screen.shows("rounded up to 30 minutes per date") == (rounding is not :exact)
+  }
 }
 
 test "an empty day has nothing to select or open" {
