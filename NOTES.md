@@ -41,6 +41,7 @@ Dates
 - In the hour that the clocks repeat, a series has only one date for each time on the clock.
 - A moved or edited date keeps the series' title, place, guests and length wherever it gives none, and its planned time if it gives no start. If the series itself is missing, its newest change that has a start and isn't canceled stands in for it.
 - Without their series, changes that name different moments are different dates, even on one day, and even if one is midnight. Those that name the same moment are one date, and the newest wins. One that names only a day means one date on that day, whatever the order of the files.
+- From 56 columns up, a day's date and total are whole. The total goes below the date if it doesn't fit beside it.
 - A day has rows from 08:00 to 18:00, and beyond those wherever it has events.
 
 The Dates screen
@@ -57,7 +58,7 @@ The Dates screen
 Rounding (`--round`, with 1 to 120 minutes)
 - In every total, each date's time is rounded up to a multiple of those minutes, even if it's only a second over. A canceled or all-day date, or one with no length, still adds nothing. Groups are ordered by their rounded hours.
 - A date is charged in units of those minutes, from its start. If it runs over the edge of a day or a period, each unit counts whole where it begins, in place of the time that falls within.
-- Each screen with a total says that it's rounded, and to how many minutes, even with `--round 1`. From 56 columns up, that notice is whole, and so is a rounded total. A day's goes below its date if it doesn't fit beside it.
+- Each screen with a total says that it's rounded, and to how many minutes, even with `--round 1`. From 56 columns up, that notice is whole, and so is a rounded total.
 
 Ranges (a move or an edit of "this and all later dates", RANGE=THISANDFUTURE)
 - The series stays one series. Each date that was first planned or added for then or later shifts as far as the first did, on the series' own clock. It takes the length, title, place and guests that the range gives, and says where it moved from, if it moved.

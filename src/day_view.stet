@@ -38,13 +38,12 @@ pub fn show(edit app: App, page: DayPage) {
 
 const heading_gap = 3
 
-// Rounding can lengthen the total, which mustn't cut off the date or a count. So a rounded total
-// goes below the date if it doesn't fit beside it.
+// The total goes below the date if it doesn't fit beside it, so that neither is cut off.
 fn heading(agenda: Agenda) {
   date = zone.format("%A %-d %B %Y", agenda.date.start_of_day())
   total = words.total_hours(agenda.totals, "event", "events")
   ui.with_size(height: :fit, (columns, _) => {
-    is_beside = agenda.totals.rounding is :exact or date.size + heading_gap + total.size <= columns
+    is_beside = date.size + heading_gap + total.size <= columns
     ui.row(gap: heading_gap, () => {
       ui.label(date, style: styles.heading)
       if is_beside { ui.label(total) }
