@@ -86,3 +86,9 @@ test "a value for --round that's missing or isn't allowed stops it, and the opti
   Env.arguments = "office.ics --round {value}".words().map(word => Text(word))
   expect main() == 2 and Log.lines.any(line => line.contains("--round"))
 }
+
+test "--round is named if its minutes are forgotten" {
+  run_as_written()
+  Env.arguments = ["--round", "office.ics"]
+  expect main() == 2 and Log.lines.any(line => line.contains("--round"))
+}
