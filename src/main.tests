@@ -92,3 +92,16 @@ test "--round is named if its minutes are forgotten" {
   Env.arguments = ["--round", "office.ics"]
   expect main() == 2 and Log.lines.any(line => line.contains("--round"))
 }
+
+test "wherever the files are, bad minutes are blamed on --round, and otherwise a missing file is" {
+  run_as_written()
+  (before, after) = (each("", "office.ics"), each("", "office.ics"))
+  option = each("--round 30", "--round 0", "--round=half", "--round office.ics", "--round", "")
+  is_good = option is "--round 30" | ""
+  if is_good and (before, after) != ("", "") { return }
+
+  Env.arguments = "{before} {option} {after}".words().map(word => Text(word))
+  expect main() == 2 and Log.lines.size == 1
+  expect Log.lines[0].contains("--round") == not is_good
+  expect Log.lines[0].contains("a file is needed") == is_good
+}
