@@ -15,11 +15,13 @@ import ./view
 
 // Searches iCalendar (.ics) files, and opens each repeating event into its real dates.
 data Options {
-  files: Files,
   round: Minutes?,  // in totals, round each date up to a multiple of MINUTES
+  files: Files,     // the calendars, of which there has to be at least one
 }
 
-type Files = List<cli.File> where it.size > 0
+// With its own message, this is checked in its field's turn, and not before all the values. So a
+// file that was taken for the minutes is blamed on --round.
+type Files = List<cli.File> where it.size > 0, "a file is needed"
 
 Options is cli.Cli { files as "FILE", round as "--round MINUTES" }
 
