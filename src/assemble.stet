@@ -183,6 +183,10 @@ pub fn overruled_changes(sources: [Source], main: Source?) -> List<(Size, Size)>
 pub fn has_series(sources: [Source]) -> Bool { sources.any(source => source.event.is_series()) }
 
 fn base_event(sources: [Source], main: Source?) -> Event {
+  claim every added in result.added_dates {
+    (main is some(kept) and not kept.event.added_dates.is_empty()) or is_named(added.start, sources)
+  }
+
   whole = main else return stand_in(sources)
   if not has_series(sources) { return notice_as_stand_in(whole.event, sources) }
   Event { ..whole.event, is_stand_in: false }
@@ -204,7 +208,7 @@ fn unchanged_series(event: Event) -> Series {
   claim result.plan.ranges.in_order.is_empty()
   claim every original: WallTime {
     if result.has_exception(original) {
-      not event.added_dates.is_empty() and not result.plan.has(original)
+      adds_to(result.plan, event.added_dates) and not result.plan.has(original)
     }
   }
 
@@ -215,7 +219,7 @@ fn with_added_dates(take plan: Plan, added_dates: [AddedDate]) -> Series {
   claim identical(result.plan, old plan)
   claim every original: WallTime {
     if result.has_exception(original) {
-      not added_dates.is_empty() and not result.plan.has(original)
+      adds_to(result.plan, added_dates) and not result.plan.has(original)
     }
   }
 

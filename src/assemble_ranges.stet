@@ -166,7 +166,7 @@ fn ranged_series(base: Event, sources: [Source], main: Source?) -> Series {
   claim is_planned_by(result.plan.schedule, base) and result.plan.is_canceled == base.is_canceled
   claim every original: WallTime {
     if result.has_exception(original) {
-      not base.added_dates.is_empty() and not result.plan.has(original)
+      adds_to(result.plan, base.added_dates) and not result.plan.has(original)
     }
   }
 

@@ -4,6 +4,8 @@ part of assemble
 
 // An event with the details of the newest change, and a date for each moment that a change names.
 fn stand_in(changes: [Source]) -> Event {
+  claim every added in result.added_dates { is_named(added.start, changes) }
+
   // The date that's planned gives the others their clock, so the order of the files mustn't pick
   // it. If it were a whole day, the other moments on that day couldn't be told apart.
   by_date = changes.sorted_by(source => (named_by(source).wall, named_by(source).moment()))
@@ -45,6 +47,8 @@ fn is_timed(change: Source) -> Bool {
 }
 
 fn named_moments(sources: [Source]) -> List<Time> {
+  claim every time in result { is_named(time, sources) }
+
   sources.filter_map(source => source.event.replaces).filter(time => time.basis is not :date)
 }
 

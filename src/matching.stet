@@ -119,6 +119,10 @@ fn means_day(series: Series, time: Time) -> Bool {
 
 // Puts a time on the series' own clock, whichever clock it was written for.
 pub fn original_start(plan: Plan, time: Time) -> WallTime {
+  claim every original: WallTime {
+    if points_to(time, plan, original) { result == original }
+  }
+
   if time.basis is :date { return plan.start_on(time.wall.day) }
   if plan.is_all_day {
     return plan.start_on(day_meant(time, plan.home_zone else plan.zone))

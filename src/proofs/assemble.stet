@@ -116,3 +116,16 @@ spec fn is_only_canceled_more(series: Series, before: Series) -> Bool {
       and (series.is_canceled(original) or not before.is_canceled(original))
   }
 }
+
+// Whether one of these dates may be more than the plan has.
+spec fn adds_to(plan: Plan, added_dates: [AddedDate]) -> Bool {
+  any added in added_dates {
+    every original: WallTime { not points_to(added.start, plan, original) }
+  }
+}
+
+spec fn is_named(time: Time, sources: [Source]) -> Bool {
+  any source in sources {
+    source.event.replaces is some(named) and identical(named, time)
+  }
+}
