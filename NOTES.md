@@ -1,7 +1,7 @@
 # Notes
 
 ## Open questions
-- With `--round`, which day pays for a meeting that runs over midnight? Rounding each day's part would charge 23:50–00:10 as two half hours by day but one by month, which breaks rule 8. So today it's rounded once, and each half hour counts on the day that it begins: 30 min on the first day, and nothing on the second.
+- Should a newer invitation to one date outlast a cancellation of "this and all later dates" when the series is missing? Today it outlasts only a notice of the whole series, and a cancellation of all later dates still cancels it.
 
 ## Rules that must always hold
 1. A meeting that was moved appears once, at its new time, whether it moved alone or with all the later ones.
@@ -57,7 +57,7 @@ The Dates screen
 
 Rounding (`--round`, with 1 to 120 minutes)
 - In every total, each date's time is rounded up to a multiple of those minutes, even if it's only a second over. A canceled or all-day date, or one with no length, still adds nothing. Groups are ordered by their rounded hours.
-- A date is charged in units of those minutes, from its start. If it runs over the edge of a day or a period, each unit counts whole where it begins, in place of the time that falls within.
+- A date is charged in units of those minutes, from its start. One that runs over midnight is rounded once, and each unit counts whole on the day that it begins, and so in that day's period. With `--round 30`, 23:50–00:10 is 30 min on the first day, and nothing on the second.
 - Each screen with a total says that it's rounded, and to how many minutes, even with `--round 1`. From 56 columns up, that notice is whole, and so is a rounded total.
 
 Ranges (a move or an edit of "this and all later dates", RANGE=THISANDFUTURE)
@@ -65,7 +65,8 @@ Ranges (a move or an edit of "this and all later dates", RANGE=THISANDFUTURE)
 - COUNT, UNTIL, deletions and other changes go by the times first planned. A date's own change applies on top of its range, and keeps the range's time, length and details wherever it gives none.
 - A range from a later date replaces it from there on, so neither shifts nor details add up. Of two from the same date, the newest wins.
 - A range replaces an older change to its first date. One that's just as new or newer goes on top of the range, as do those of later dates at any age.
-- A move of all later dates that's followed replaces a cancellation of all later dates if it's newer and from the same date. Otherwise those dates stay canceled, and are shown at their new times. Any range that gives a start counts as a move, even to the time first planned. One that gives none, such as only a new place, replaces no cancellation.
+- A move of all later dates that's followed replaces a cancellation of all later dates if it's newer and from the same date. Otherwise those dates stay canceled, and are shown at their new times. Any range that gives a start counts as a move, even to the time first planned.
+- An edit of all later dates that gives no start, such as only a new place, leaves a cancellation of all later dates in force. It does replace an older cancellation of its first date alone, though not a deletion (EXDATE).
 - The rule's words give the rule as first planned, and the planned date from which each range changed it. Of more than four ranges, they give the number, the first and the last.
 - A range lapses for the later dates if another file has the series with a higher SEQUENCE.
 - One that matches no date, has no series, or switches between timed and all-day is reported, and is taken as a change to one date.
@@ -73,7 +74,9 @@ Ranges (a move or an edit of "this and all later dates", RANGE=THISANDFUTURE)
 
 Files
 - The format is iCalendar (.ics), which is what calendar apps export. A property with an unknown name is ignored, and rule 6 doesn't cover it.
-- Events with the same UID are one series, in whichever files they are. The newest copy wins, by SEQUENCE, then by when it was modified, then by when it was exported, and then by coming later. One that doesn't say when it was modified ties with any time. A change from an earlier export is dropped if the series no longer has its date. If the stamps don't tell, it's from an earlier one if its SEQUENCE is lower or its file has a replaced copy of the series.
+- Events with the same UID are one series, in whichever files they are. The newest copy wins, by SEQUENCE, then by when it was modified, then by when it was exported, and then by coming later. One that doesn't say when it was modified ties with any time.
+- A change from an earlier export is dropped if the series no longer has its date. If the stamps don't tell, it's from an earlier one if its SEQUENCE is lower or its file has a replaced copy of the series.
+- But a cancellation of all later dates from an old export still applies, even if the series no longer has the date that it names. It ends only as "Dates" says, by a higher SEQUENCE or a newer move.
 - Two events with no UID are one event if they differ only in when they were exported (DTSTAMP).
 - A move or a cancellation that a later export lacks still applies, since the files can't settle whether it was undone.
 - If a copy or a change loses to one in the same file that's just as new but differs, it's reported. So is a copy of any age, if only one of the two repeats.

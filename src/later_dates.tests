@@ -162,6 +162,23 @@ test "dates stay canceled if the move is from a later date, is older, isn't foll
   expect screen.shows("So far 2 dates, 2 h (+4 canceled)")
 }
 
+test "an edit of all later dates replaces an older cancellation of its first date alone" {
+  var screen = opened_in_berlin([
+    monday_budget(),
+    "{change_of("0316T1000")} SEQUENCE:1 STATUS:CANCELLED",
+    "{range_from("0316T1000")} SEQUENCE:2 LOCATION:Room-2",
+  ])
+  expect screen.shows("So far 6 dates, 6 h") and not screen.shows("canceled")
+}
+
+test "an old export's cancellation of all later dates applies though the series lacks its date" {
+  stamp = "DTSTAMP:20260201T000000Z"
+  earlier = calendar(["{monday_budget()} {stamp}", "{canceled_from("0330T1000", 0)} {stamp}"])
+  on_tuesdays = "{monday_budget().replace("0302", "0303")} DTSTAMP:20260220T000000Z"
+  expect dates_in([earlier, calendar([on_tuesdays])])[3..]
+    == ["03-24 09:00", "03-31 08:00 canceled", "04-07 08:00 canceled"]
+}
+
 test "a deleted date stays canceled when a move brings back the others" {
   var screen = opened_in_berlin([
     "{monday_budget()} EXDATE{berlin(each("0316T1000", "0330T1000"))}",
