@@ -20,7 +20,7 @@ If rooms are charged by the half hour, run `tmp/main --round 30 examples/office.
 
 Outside the search, Esc goes back and `q` quits. If part of a file couldn't be read, Tab lists what and why. Times are shown in your computer's time zone, or the one in `TZ`.
 
-It follows daily, weekly, monthly and yearly rules, moves and cancellations of one date or of "this and all later dates", and the time zones that a file names or defines. [NOTES.md](NOTES.md) has the finer rules, and what it can't follow. These limits come with no warning:
+It follows daily, weekly, monthly and yearly rules, moves and cancellations of one date or of "this and all later dates", cancellation notices in any order of the files, Outlook's all-day events, and the time zones that a file names or defines. [NOTES.md](NOTES.md) has the finer rules, and what it can't follow. These limits come with no warning:
 - A move or a cancellation in one export still applies if a later export lacks it, since the files can't settle whether it was undone. But a deleted date (EXDATE) stays deleted only if the newest copy of its series has the deletion. To see only the newest export's version, load that file alone.
 - Events with the same ID (UID) in different files are taken for copies of one meeting, and only the newest is shown.
 - A property with an unknown name is ignored. So a misspelled EXDATE leaves its date held.
@@ -29,7 +29,7 @@ It follows daily, weekly, monthly and yearly rules, moves and cancellations of o
 The Dates screen keeps all of a period's dates in memory, and takes about a second and 200 MB for each million.
 
 ## What's proved
-These rules start from the events as they were read. Reading them rightly, such as whether one is all-day or canceled, is only tested, and so are time zones. The rules don't promise that the program never stops with an error. [REVIEWS.md](REVIEWS.md) lists the bugs that were found in the parts that aren't proved.
+These rules start from the events as they were read. Reading them rightly, such as whether one is all-day or canceled, is only tested, and so are time zones. The rules don't promise that the program never stops with an error. [REVIEWS.md](REVIEWS.md) lists the bugs that were found in the parts that aren't proved, and which are still open.
 
 **Browsing.** The rows of a series are its dates in order, with none repeated or left out between them, and they fill the screen unless the whole series fits. ↑ and ↓ go to the very next date, and a page key passes over no date unseen. Of the dates in their direction, ← and → go to the one that's nearest to a year away, or make the shorter jump in a tie, and stay put if there's none. All that holds where moved dates pass unmoved ones too. A series with no end has every later day that its rule falls on, through the year 9999.
 - How far a page jumps, and working out the time that's a year away, are only tested.
@@ -40,9 +40,9 @@ These rules start from the events as they were read. Reading them rightly, such 
 **Moves and deletions.** No date is listed twice. The rest is proved where a change or a deletion names one of the rule's dates by its day, or by its exact start in any zone.
 - The newest change to a date puts it at its new time. If that change gives no time, the date stays where the rule and any range (see below) put it.
 - If a series has only such changes, and no added dates (RDATE), it gains no date. Dates with no change stay where they were.
-- A deletion in the newest copy of a series cancels its date, wherever that was moved to. Deletions in older copies aren't used.
+- If the series itself is loaded, and not just notices or changes, a deletion in its newest copy cancels its date, wherever that was moved to. If that copy is canceled, so is every date. Deletions in older copies aren't used.
 - A cancellation of "this and all later dates" cancels the later ones too, unless another file has the series with a higher SEQUENCE, or there's a newer move of all later dates that may be from the same date.
-- Only tested: the looser ways to name a date, which are another time on its day, midnight for a day, a time for an all-day series, a moment at which two dates start, and an added date (but for deleting its day). So are a moved date's length, that nothing else gets canceled, just when a newer change brings canceled dates back, gathering events into series by their UID, reading which is newer, and notices that cancel a whole series.
+- Only tested: the looser ways to name a date, which are another time on its day, midnight for a day, a time for an all-day series, a moment at which two dates start, and an added date (but for deleting its day). So are a moved date's length, that nothing else gets canceled, just when a newer change brings canceled dates back, gathering events into series by their UID, reading which is newer, which notices apply, and the dates of a series that's missing.
 
 **Ranges.** A range is a move or an edit of "this and all later dates". Nothing else is taken for one.
 - Of the ranges that name the same date of the rule, by its day or its exact start, the newest is followed.
@@ -68,6 +68,8 @@ These rules start from the events as they were read. Reading them rightly, such 
 ## What else is only tested
 - Time zones, the search, the wording of rules, telling events with no UID apart, and what the screens do with the proved dates and totals.
 - src/exports.tests writes drawn moves and deletions in five ways, around changes of the clocks, and checks the dates, hours, days and screen that come of them. src/range_stories.tests checks the dates, hours, days and periods of drawn ranges.
+- src/notices.tests loads drawn exports, invitations and cancellation notices in every order, and checks that the order never decides what's canceled. src/invitations.tests checks that each of a missing series' drawn invitations is listed once.
+- src/all_day.tests checks that a drawn all-day series has the same days, and no hours, whether it's written in dates or as Outlook does in UTC.
 - src/totals.tests checks each kind of rounded total against a list of the units that drawn meetings are charged.
 - test/run.stet types into the built program with 100,000 events loaded, and checks that a year of them, with over 250,000 dates, opens within two seconds.
 

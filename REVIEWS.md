@@ -1,5 +1,7 @@
 # Reviews
 
+Of the bugs below, these are still open: 5 and 6 of the first review, and 4 to 7 of the second. The first review's 2, 3 and 4 are mended, as are its cut-off Day heading and the second review's 1 and 3. The owner has settled the first review's 1, its question about midnight and the second review's 2 as the program works, and NOTES.md has those rules.
+
 ## 7 January 2027, at d5c11d4
 
 I read the code and its claims, and typed into the built program on a terminal.
