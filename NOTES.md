@@ -40,7 +40,7 @@ Dates
 - An added date (RDATE) that the rule already has is a duplicate, so its own length doesn't count.
 - In the hour that the clocks repeat, a series has only one date for each time on the clock.
 - A moved or edited date keeps the series' title, place, guests and length wherever it gives none, and its planned time if it gives no start. If the series itself is missing, its newest change that has a start and isn't canceled stands in for it.
-- Without their series, changes that name different moments are different dates, even on one day, and even if one is midnight. Those that name the same moment are one date, and the newest wins. One that names only a day means one date on that day, whatever the order of the files.
+- Without their series, changes that name different moments are different dates, even on one day, and even if one is midnight. Those that name the same moment are one date, and the newest wins. One that names only a day means one date on that day, whatever the order of the files. But if a notice or the changes show that the series is all-day, each names a day.
 - From 56 columns up, a day's date and total are whole. The total goes below the date if it doesn't fit beside it.
 - A day has rows from 08:00 to 18:00, and beyond those wherever it has events.
 
