@@ -1,8 +1,5 @@
 # Notes
 
-## Open questions
-- Should a newer invitation to one date outlast a cancellation of "this and all later dates" when the series is missing? Today it outlasts only a notice of the whole series, and a cancellation of all later dates still cancels it.
-
 ## Rules that must always hold
 1. A meeting that was moved appears once, at its new time, whether it moved alone or with all the later ones.
 2. A canceled meeting never counts toward total hours, and is never given as the last or the next one.
@@ -81,7 +78,7 @@ Files
 - A move or a cancellation that a later export lacks still applies, since the files can't settle whether it was undone.
 - If a copy or a change loses to one in the same file that's just as new but differs, it's reported. So is a copy of any age, if only one of the two repeats.
 - A cancellation notice (METHOD:CANCEL) cancels its series unless it's older than some copy of it, even if it gives no start or rule. If it's just as new, the series keeps its own dates and details. A notice of one date likewise cancels it unless another change to that date is newer.
-- Where notices are all there is of a series, each invitation to one date is listed, and is held just if it's newer than all of them. The dates that a notice gives are canceled, and a range counts as an invitation to its first date alone. The series is called canceled only if a notice gives its start and none of its dates is held.
+- Where notices are all there is of a series, each invitation to one date is listed, and is held just if it's newer than all of them. But a cancellation of all later dates cancels even a newer invitation. The dates that a notice gives are canceled, and a range counts as an invitation to its first date alone. The series is called canceled only if a notice gives its start and none of its dates is held.
 - Replies, proposals and other messages (REPLY, COUNTER, DECLINECOUNTER, REFRESH and ADD) are reported and change nothing.
 - A file that's missing or isn't a calendar stops the program with exit code 1. Other damage is listed as a problem, and the rest is loaded. An event with no readable start, or that's cut short, is left out. A change or a notice needs no start, but then its DTEND or RRULE is reported and ignored.
 - A rule that can't be followed exactly (hourly or finer, several times a day, BYWEEKNO or BYYEARDAY) is reported, and its repeats aren't shown. EXRULE and a second RRULE are reported and ignored.
