@@ -2,7 +2,7 @@ import zone { Offset, Zone }
 import ./archive { Loader }
 import ./helpers { archive_of, calendar, office, utc }
 
-fn agenda_of(contents: [u8], date: Str, zone: Str = "UTC") -> Agenda {
+fn agenda_of(contents: Str, date: Str, zone: Str = "UTC") -> Agenda {
   Agenda.new(archive_of(contents, zone), Date.parse(date) else panic("not a date"), :exact)
 }
 

@@ -1,4 +1,6 @@
-import ./helpers { archive_of, autumn, calendar, listing, office, today }
+import ./helpers {
+  archive_of, autumn, calendar, dates_in, listing, office, problems_in, problems_of, today,
+}
 
 fn titles(archive: Archive, query: Str = "") -> List<Text> {
   archive.search(query).map(index => archive.entries[index].series.plan.details.title)
@@ -50,7 +52,7 @@ test "loading an export twice doubles nothing, even without UIDs" {
 test "a cancellation notice cancels its event" {
   notice = calendar(["UID:1 DTSTART:20270101T090000Z"])
     .replace("BEGIN:VEVENT", "METHOD:CANCEL\nBEGIN:VEVENT")
-  expect listing(archive_of(notice).entries[0].series) == ["01-01 09:00 canceled"]
+  expect dates_in([notice]) == ["01-01 09:00 canceled"]
 }
 
 test "a series is marked if a change to it was left out" {
@@ -60,14 +62,13 @@ test "a series is marked if a change to it was left out" {
     "UID:1 RECURRENCE-ID:?",
   ]))
   expect archive.entries.map(entry => entry.has_problems) == [true, false]
-  expect archive.problems.map(found => found.problem.line) == [10]
+  expect problems_of(archive) == [`10: "?" isn't a date or a time, so the event is left out.`]
 }
 
 test "two events with one UID are reported" {
   archive = archive_of(calendar(["UID:1 DTSTART:20270101", "UID:1 DTSTART:20270102"]))
-  expect archive.problems.map(found => found.problem) == [
-    Problem { line: 2, message: "The event at line 6 has the same UID, so this one is left out." },
-  ]
+  expect problems_of(archive)
+    == ["2: The event at line 6 has the same UID, so this one is left out."]
 }
 
 test "a file that's cut short keeps its whole events" {
@@ -88,29 +89,25 @@ test "an event can't end before it starts, even where the clocks skip more than 
   expect span.start == span.end
 }
 
-fn messages(contents: Str) -> List<Text> {
-  archive_of(contents).problems.map(found => "{found.problem.line}: {found.problem.message}")
-}
-
 test "a start outside an event is reported, unless it's a to-do's or the like" {
   plain = calendar(["DTSTART:20270101"])
-  expect messages(plain.replace("VEVENT", "VEVNT"))
+  expect problems_in(plain.replace("VEVENT", "VEVNT"))
     == ["3: This start is in VEVNT and not in an event, so it's ignored."]
-  expect messages(plain.replace("BEGIN:VEVENT", "X:").replace("END:VEVENT", "X:"))
+  expect problems_in(plain.replace("BEGIN:VEVENT", "X:").replace("END:VEVENT", "X:"))
     == ["3: This start is in VCALENDAR and not in an event, so it's ignored."]
-  expect messages(plain.replace("VEVENT", each("VTODO", "VJOURNAL", "VFREEBUSY"))) == []
+  expect problems_in(plain.replace("VEVENT", each("VTODO", "VJOURNAL", "VFREEBUSY"))) == []
 }
 
 test "a method that isn't known is reported, since it might have meant canceled" {
   notice = calendar(["DTSTART:20270101"]).replace("BEGIN:VEVENT", "METHOD:CANCL\nBEGIN:VEVENT")
-  expect messages(notice) == [`2: "CANCL" isn't a method, so it's ignored.`]
-  expect messages(notice.replace("CANCL", each("PUBLISH", "request"))) == []
+  expect problems_in(notice) == [`2: "CANCL" isn't a method, so it's ignored.`]
+  expect problems_in(notice.replace("CANCL", each("PUBLISH", "request"))) == []
 }
 
 test "events that differ only in their zone aren't taken for one without a word" {
   starts = ["DTSTART;TZID=Asia/Tokyo:20270101T090000", "DTSTART;TZID=Europe/Oslo:20270101T090000"]
   expect archive_of(calendar(starts)).entries.size == 2
-  expect messages(calendar(["UID:1 {starts[0]}", "UID:1 {starts[1]}"]))
+  expect problems_in(calendar(["UID:1 {starts[0]}", "UID:1 {starts[1]}"]))
     == ["2: The event at line 6 has the same UID, so this one is left out."]
 }
 
@@ -121,10 +118,10 @@ test "a change's own repeats are reported, unless they're copied from its series
   expected: List<Text> = [
     "2: This changes one date, so its own repeats, deletions and added dates are ignored.",
   ]
-  expect messages(calendar([change, whole])) == expected
-    and messages(calendar([change])) == expected
-  expect listing(archive_of(calendar([change])).entries[0].series) == ["01-02 00:00 moved"]
-  expect messages(calendar([change, "{whole} {own}"])) == []
+  expect problems_in(calendar([change, whole])) == expected
+    and problems_in(calendar([change])) == expected
+  expect dates_in([calendar([change])]) == ["01-02 00:00 moved"]
+  expect problems_in(calendar([change, "{whole} {own}"])) == []
 }
 
 // A calendar with a zone of its own, and a meeting at 10:00 there.

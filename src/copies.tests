@@ -1,11 +1,9 @@
 // Loads several copies of one event, as successive exports of a calendar have.
 import time { Date }
 import ./agenda { Agenda }
-import ./helpers { archive_of_files, berlin, calendar, listing }
+import ./helpers { archive_of_files, berlin, calendar, dates_in, problems_in }
 
 const budget = "UID:1 SUMMARY:Budget DTSTART:20270105T100000Z RRULE:FREQ=WEEKLY;COUNT=3"
-
-fn dates_in(files: [Text]) -> List<Text> { listing(archive_of_files(files).entries[0].series) }
 
 test "the later export wins, even if deleting a date didn't count as modifying the series" {
   unmodified = "{budget} LAST-MODIFIED:20261101T000000Z"
@@ -87,20 +85,17 @@ test "a change that matches no date is dropped only if something shows that it's
   expect dates_in([first, calendar(["{budget} {ages[1]}"])]).size == if is_older { 3 } else { 4 }
 }
 
-fn problem_lines(events: [Str]) -> List<Int> {
-  archive_of_files([calendar(events)]).problems.map(found => found.problem.line)
-}
-
 test "a change that has lost its RECURRENCE-ID doesn't replace its series without a word" {
-  expect problem_lines([budget, "UID:1 SEQUENCE:1 DTSTART:20270114T100000Z"]) == [2]
+  expect problems_in(calendar([budget, "UID:1 SEQUENCE:1 DTSTART:20270114T100000Z"]))
+    == ["2: The event at line 8 has the same UID, so this one is left out."]
 }
 
 test "two changes that are taken for the same date are reported" {
-  expect problem_lines([
+  expect problems_in(calendar([
     "UID:1 RECURRENCE-ID:20270112T100000Z DTSTART:20270114T100000Z",
     "UID:1 RECURRENCE-ID:20270112T150000Z DTSTART:20270115T100000Z",
     budget,
-  ]) == [2]
+  ])) == ["2: The event at line 7 changes the same date, so this one is left out."]
 }
 
 test "of two events in a file that are just as new, one is left out silently only if they agree" {
@@ -113,8 +108,8 @@ test "of two events in a file that are just as new, one is left out silently onl
   for one in details {
     for other in details {
       events = [one, other].map(detail => "{id} DTSTART:20270106T100000Z {detail}")
-      problems = archive_of_files([calendar([events[0], events[1]])]).problems
-      is_reported = problems.any(found => found.problem.message.ends_with("this one is left out."))
+      problems = problems_in(calendar([events[0], events[1]]))
+      is_reported = problems.any(problem => problem.ends_with("this one is left out."))
       expect (one, other, is_reported) == (one, other, one != other)
     }
   }

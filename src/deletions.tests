@@ -1,6 +1,6 @@
 // Loads deletions (EXDATE) that match no date.
 import zone
-import ./helpers { archive_of, berlin, calendar, listing, monday_budget, utc }
+import ./helpers { archive_of, berlin, calendar, monday_budget, problems_of, utc, utc_dates }
 import ./screens { escape, opened_in_berlin }
 
 test "a deletion at the wrong time is reported, and cancels nothing" {
@@ -54,19 +54,20 @@ test "a deletion that matches nothing is reported just if its day had or has a d
   ]))
 
   held = dates.filter(((planned, _)) => not deletions.any(it => it.matches(planned)))
-  var expected = List<Int>()
+  var expected = List<Text>()
   for at, deletion in deletions {
     day = deletion.slot / 2
     if not dates.any(((planned, _)) => deletion.matches(planned))
         and held.any(((planned, now)) => planned / 2 == day or now / 2 == day) {
-      expected.push(3 + at)
+      expected.push(
+        "{3 + at}: The deletion on {10 + day} Jan 2027 matches no date, so it cancels nothing."
+      )
     }
   }
 
-  expect archive.problems.map(found => found.problem.line) == expected
+  expect problems_of(archive) == expected
   expect archive.entries[0].has_problems == not expected.is_empty()
-  expect listing(archive.entries[0].series).count(date => not date.ends_with("canceled"))
-    == held.size
+  expect utc_dates(archive).count(date => not date.ends_with("canceled")) == held.size
 }
 
 test "a date that became all-day starts on its own day, wherever the user is" {

@@ -1,5 +1,6 @@
 import ./helpers {
-  archive_of, berlin, calendar, listing, monday_budget, utc, wall_time, zone_named,
+  archive_of, berlin, calendar, monday_budget, problem_text, problems_of, utc, utc_dates, wall_time,
+  zone_named,
 }
 import ./ics
 import ./screens { Screen, opened_in_berlin }
@@ -9,7 +10,7 @@ fn read_lines(lines: [Str]) -> (Event?, List<Text>) {
   document = ics.parse("BEGIN:VEVENT\n{lines.join("\n")}\nEND:VEVENT")
   var reader = Reader.new(zone_named("Europe/Berlin"))
   (event, problems) = reader.read_event(document.blocks[0])
-  (event, problems.map(problem => "{problem.line}: {problem.message}"))
+  (event, problems.map(problem_text))
 }
 
 fn event_of(lines: [Str]) -> Event {
@@ -130,8 +131,7 @@ test "an end with no zone is in its start's zone, and not the user's" {
 test "any other range than this and all later dates is reported, and cancels one date" {
   id = "RECURRENCE-ID;RANGE={each("THISANDPRIOR", "THISANDFUTUR", "")}{berlin("0316T1000")}"
   archive = archive_of(calendar([monday_budget(), "UID:1 {id} STATUS:CANCELLED"]))
-  expect listing(archive.entries[0].series).filter(date => date.ends_with("canceled"))
-    == ["03-16 09:00 canceled"]
-  expect archive.problems.map(found => found.problem.message)
-    == ["This program can't change a range of dates, so only its first is changed."]
+  expect utc_dates(archive).filter(date => date.ends_with("canceled")) == ["03-16 09:00 canceled"]
+  expect problems_of(archive)
+    == ["12: This program can't change a range of dates, so only its first is changed."]
 }

@@ -4,6 +4,7 @@ import tzdata
 import zone { Zone }
 import ./archive { Archive, Loader }
 import ./date_list { DateList }
+import ./ics { Problem }
 import ./occurrence { Details, Position, Span }
 import ./period { Period }
 import ./repeat { Frequency, Rule }
@@ -56,7 +57,7 @@ pub fn listing(series: Series) -> List<Text> {
   })
 }
 
-pub const office: [u8] = embed "../examples/office.ics"
+pub const office: Str = embed "../examples/office.ics"
 
 // What follows a property's name, for a time in 2026 in Berlin such as "0302T1000".
 pub fn berlin(start: Str) -> Text { ";TZID=Europe/Berlin:2026{start}00" }
@@ -111,12 +112,6 @@ pub fn calendar(events: [Str]) -> Text {
   "BEGIN:VCALENDAR {blocks}END:VCALENDAR".replace(" ", "\r\n").replace("~", " ")
 }
 
-pub fn archive_of(contents: [u8], zone: Str = "UTC") -> Archive {
-  var loader = Loader.new(zone_named(zone))
-  loader.add_file("test.ics", contents)
-  loader.finish(today())
-}
-
 pub fn dates_in_period(
   archive: Archive,
   typed: Str,
@@ -136,6 +131,24 @@ pub fn archive_of_files(files: [Text], zone: Str = "UTC") -> Archive {
   for contents in files { loader.add_file("test.ics", contents) }
   loader.finish(today())
 }
+
+pub fn archive_of(contents: Str, zone: Str = "UTC") -> Archive {
+  archive_of_files([contents], zone)
+}
+
+// A line for each date of the first series, with its start in UTC.
+pub fn utc_dates(archive: Archive) -> List<Text> { listing(archive.entries[0].series) }
+
+pub fn dates_in(files: [Text]) -> List<Text> { utc_dates(archive_of_files(files)) }
+
+// Such as "3: It has no start, so the event is left out.", where 3 is the line.
+pub fn problem_text(problem: Problem) -> Text { "{problem.line}: {problem.message}" }
+
+pub fn problems_of(archive: Archive) -> List<Text> {
+  archive.problems.map(found => problem_text(found.problem))
+}
+
+pub fn problems_in(contents: Str) -> List<Text> { problems_of(archive_of(contents)) }
 
 // Such as "3 dates, 3 h (+1 canceled)".
 pub fn november_total(archive: Archive) -> Text {

@@ -1,5 +1,5 @@
 // Loads changes of "this and all later dates", which are called ranges here.
-import ./helpers { archive_of, archive_of_files, berlin, calendar, listing, monday_budget }
+import ./helpers { archive_of, berlin, calendar, dates_in, monday_budget, problems_of }
 import ./screens { Screen, down, home, left, opened_in_berlin, up }
 
 fn range_from(first: Str) -> Text { "UID:1 RECURRENCE-ID;RANGE=THISANDFUTURE{berlin(first)}" }
@@ -78,13 +78,11 @@ test "a series that's moved from the 31st to the 30th still skips the shorter mo
     == ["Sat 31 Jan", "Mon 30 Mar", "Sat 30 May", "last Thu 30 Jul"]
 }
 
-// These list the dates in UTC, an hour or two behind Berlin.
-fn dates_in(files: [Text]) -> List<Text> { listing(archive_of_files(files).entries[0].series) }
-
-fn messages(file: Str) -> List<Text> {
+// The problems in a file of one series, which has to be marked just if there are any.
+fn reported(file: Str) -> List<Text> {
   archive = archive_of(file)
   expect archive.entries[0].has_problems == not archive.problems.is_empty()
-  archive.problems.map(found => "{found.problem.line}: {found.problem.message}")
+  problems_of(archive)
 }
 
 test "a range that only edits gives the later dates its details, and doesn't say that they moved" {
@@ -115,13 +113,13 @@ test "a range replaces an older range or change from its own first date" {
   older = "{each(range_from("0316T1000"), change_of("0316T1000"))} DTSTART{berlin("0318T1000")}"
   file = calendar([monday_budget(), "{to_tuesdays()} SEQUENCE:1", older])
   expect dates_in([file])[2..4] == ["03-17 13:00 moved", "03-24 13:00 moved"]
-    and messages(file) == []
+    and reported(file) == []
 }
 
 test "of two ranges from one date that are just as new, the one that's left out is reported" {
   file = calendar([range("0316T1000", "0318T1000"), to_tuesdays(), monday_budget()])
   expect dates_in([file])[2..4] == ["03-17 13:00 moved", "03-24 13:00 moved"]
-  expect messages(file)
+  expect reported(file)
     == ["2: The event at line 7 changes the same date, so this one is left out."]
 }
 
@@ -220,8 +218,8 @@ fn refused(reason: Str) -> List<Text> {
 test "a range that matches no date is reported, and is one extra date" {
   file = calendar([range("0317T1000", "0318T1400"), monday_budget()])
   expect dates_in([file])[2..5] == ["03-16 09:00", "03-18 13:00 moved", "03-23 09:00"]
-  expect messages(file) == refused("that matches no date")
-  expect messages(calendar([to_tuesdays()])) == refused("that matches no date")
+  expect reported(file) == refused("that matches no date")
+  expect reported(calendar([to_tuesdays()])) == refused("that matches no date")
 }
 
 const all_day = "UID:1 DTSTART:20260323 RRULE:FREQ=WEEKLY;COUNT=2"
@@ -232,7 +230,7 @@ test "a range that switches between timed and all-day is reported, and changes o
   expect dates_in([to_all_day])[3..5] == ["03-24 00:00 moved", "03-30 08:00"]
   to_timed = calendar(["{from_23_march} DTSTART:20260324T100000Z", all_day])
   expect dates_in([to_timed]) == ["03-24 10:00 moved", "03-30 00:00"]
-  expect messages(each(to_all_day, to_timed)) == refused("between timed and all-day")
+  expect reported(each(to_all_day, to_timed)) == refused("between timed and all-day")
 }
 
 test "an all-day series moves by whole days, though the clocks change" {
@@ -260,6 +258,6 @@ test "a range moves no date off the end of the calendar" {
   var screen = Screen.new(file)
   screen.press("\r{down}{down}\r")
   expect screen.shows("Friday 31 December 9999")
-  expect messages(calendar(["{id} DTSTART:99991231T230000Z", whole]))
+  expect reported(calendar(["{id} DTSTART:99991231T230000Z", whole]))
     == refused("to outside the years 0 to 9999")
 }

@@ -7,7 +7,7 @@ import ./helpers { office, short_meetings }
 
 fn disk_with_calendar() -> FakeDisk {
   var disk = FakeDisk.new()
-  disk.files["office.ics"] = copy office
+  disk.files["office.ics"] = copy office.bytes
   disk
 }
 

@@ -1,5 +1,7 @@
 // Loads an export together with the messages that were mailed about its meetings.
-import ./helpers { archive_of_files, calendar, listing, message, utc }
+import ./helpers {
+  archive_of_files, calendar, dates_in, message, problems_in, problems_of, utc, utc_dates,
+}
 import ./history
 
 const budget = "UID:1 SUMMARY:Budget SEQUENCE:1 DTSTART:20270105T100000Z RRULE:FREQ=WEEKLY;COUNT=3"
@@ -7,9 +9,9 @@ const budget = "UID:1 SUMMARY:Budget SEQUENCE:1 DTSTART:20270105T100000Z RRULE:F
 test "a time that a guest only proposed doesn't move the meeting" {
   proposal = message("COUNTER", ["UID:1 RECURRENCE-ID:20270112T100000Z DTSTART:20270114T100000Z"])
   archive = archive_of_files([calendar([budget]), proposal])
-  expect listing(archive.entries[0].series) == ["01-05 10:00", "01-12 10:00", "01-19 10:00"]
-  expect archive.problems.map(found => found.problem.message)
-    == ["This program doesn't follow COUNTER messages, so the event is left out."]
+  expect utc_dates(archive) == ["01-05 10:00", "01-12 10:00", "01-19 10:00"]
+  expect problems_of(archive)
+    == ["3: This program doesn't follow COUNTER messages, so the event is left out."]
 }
 
 type Sequence = Int where 0 <= it <= 2
@@ -24,7 +26,7 @@ test "a message that isn't an invitation or a cancellation is reported, and chan
       var files = [calendar([budget]), message(method, [event])]
       if is_first { files.reverse() }
       archive = archive_of_files(files)
-      expect listing(archive.entries[0].series) == ["01-05 10:00", "01-12 10:00", "01-19 10:00"]
+      expect utc_dates(archive) == ["01-05 10:00", "01-12 10:00", "01-19 10:00"]
       expect archive.problems.size == 1
     }
   }
@@ -34,8 +36,7 @@ test "canceling this and all later dates cancels the later ones too" {
   notice =
     message("CANCEL", ["UID:1 SEQUENCE:2 RECURRENCE-ID;RANGE=THISANDFUTURE:20270112T100000Z"])
   archive = archive_of_files([calendar([budget]), notice])
-  expect listing(archive.entries[0].series)
-    == ["01-05 10:00", "01-12 10:00 canceled", "01-19 10:00 canceled"]
+  expect utc_dates(archive) == ["01-05 10:00", "01-12 10:00 canceled", "01-19 10:00 canceled"]
   expect archive.problems == []
 }
 
@@ -74,7 +75,7 @@ test "no date that was planned from a canceled range's start on is held, due or 
 test "a notice cancels each date of its series, though it doesn't repeat the rule or the start" {
   notice = message("CANCEL", ["UID:1 SEQUENCE:2{each("", " DTSTART:20270105T100000Z")}"])
   archive = archive_of_files([calendar([budget]), notice])
-  expect listing(archive.entries[0].series)
+  expect utc_dates(archive)
     == ["01-05 10:00 canceled", "01-12 10:00 canceled", "01-19 10:00 canceled"]
   expect archive.problems == [] and archive.search("budget") == [0]
 }
@@ -84,12 +85,12 @@ test "however short a notice is, it cancels every date unless it's older, and lo
   is_first: Bool,
 ) {
   export = calendar([budget, "UID:1 RECURRENCE-ID:20270112T100000Z DTSTART:20270114T100000Z"])
-  dates = listing(archive_of_files([export]).entries[0].series)
+  dates = dates_in([export])
   for detail in ["", "STATUS:CANCELLED", "SUMMARY:Off", "DTSTART:20270105T100000Z DURATION:PT1H"] {
     var files = [export, message("CANCEL", ["UID:1 SEQUENCE:{sequence} {detail}"])]
     if is_first { files.reverse() }
     archive = archive_of_files(files)
-    expect listing(archive.entries[0].series)
+    expect utc_dates(archive)
       == dates.map(date => if sequence == 0 { date } else { "{date} canceled" })
     expect archive.problems == []
   }
@@ -98,15 +99,14 @@ test "however short a notice is, it cancels every date unless it's older, and lo
 test "a notice with no series cancels its single dates, or else is reported" {
   notice = message("CANCEL", ["UID:1 SEQUENCE:1"])
   invitation = calendar(["UID:1 RECURRENCE-ID:20270112T100000Z DTSTART:20270112T100000Z"])
-  expect listing(archive_of_files([invitation, notice]).entries[0].series)
-    == ["01-12 10:00 canceled"]
-  expect archive_of_files([notice]).problems.map(found => found.problem.message)
-    == ["This cancels an event that isn't in these files, so it's ignored."]
+  expect dates_in([invitation, notice]) == ["01-12 10:00 canceled"]
+  expect problems_in(notice)
+    == ["3: This cancels an event that isn't in these files, so it's ignored."]
 }
 
 test "in an export, a canceled event with no start isn't taken for a notice" {
   archive = archive_of_files([calendar([budget, "UID:1 SEQUENCE:2 STATUS:CANCELLED"])])
-  expect listing(archive.entries[0].series) == ["01-05 10:00", "01-12 10:00", "01-19 10:00"]
+  expect utc_dates(archive) == ["01-05 10:00", "01-12 10:00", "01-19 10:00"]
   expect archive.problems.size == 1
 }
 
@@ -119,6 +119,6 @@ test "a date without its series is canceled by any notice of it, and keeps its t
   ]
   if each(false, true) { files.reverse() }
   archive = archive_of_files(files)
-  expect listing(archive.entries[0].series) == ["01-12 15:00 canceled"]
+  expect utc_dates(archive) == ["01-12 15:00 canceled"]
   expect archive.search("budget") == [0]
 }

@@ -1,7 +1,8 @@
 // Loads cancellation notices with exports and invitations, in each order of the files.
 import ./archive { Archive }
 import ./helpers {
-  archive_of_files, berlin, calendar, listing, message, november_total, shown_dates,
+  archive_of_files, berlin, calendar, dates_in, listing, message, november_total, shown_dates,
+  utc_dates,
 }
 import ./screens { Screen }
 
@@ -207,7 +208,7 @@ test "with only notices, each invitation is listed, and held just if it's newer 
     notices.map(((form, age)) => Mail.notice(form).file(age)) + invitations.map(it => it.file())
   if are_notices_last { files.reverse() }
   archive = archive_of_files(files)
-  listed = listing(archive.entries[0].series)
+  listed = utc_dates(archive)
   held = invitations
     .filter(it => notices.all(((_, age)) => age.is_older_than(it.age)))
     .map(it => it.start())
@@ -217,5 +218,5 @@ test "with only notices, each invitation is listed, and held just if it's newer 
 
   // With the series itself, none is held.
   files.push(calendar(["UID:1 {series_start} {series_rule}"]))
-  expect listing(archive_of_files(files).entries[0].series).all(date => date.ends_with("canceled"))
+  expect dates_in(files).all(date => date.ends_with("canceled"))
 }

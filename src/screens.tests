@@ -21,7 +21,7 @@ pub const escape = "\x1b"
 pub data Screen { app: App, session: ui.Session }
 
 pub fn Screen.new(
-  calendar: [u8],
+  calendar: Str,
   size: (Int, Int) = (80, 24),
   zone: Str = "UTC",
   rounding: Rounding = :exact,

@@ -22,7 +22,7 @@ test "any keys work on a screen of any size" (
   is_east: Bool,
   rounding: Rounding,
 ) {
-  contents = if is_odd { calendar(odd_events).into_bytes() } else { copy office }
+  contents = if is_odd { calendar(odd_events) } else { office }
   var screen = Screen.new(
     contents,
     (columns, rows),
