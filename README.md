@@ -67,7 +67,7 @@ These rules start from the events as they were read. Reading them rightly, such 
 
 ## What else is only tested
 - Time zones, the search, the wording of rules, telling events with no UID apart, and what the screens do with the proved dates and totals.
-- src/exports.tests writes drawn moves and deletions in five ways, around changes of the clocks, and checks the dates, hours, days and screen that come of them. src/range_stories.tests checks the dates, hours, days and periods of drawn ranges.
+- src/exports.tests writes drawn moves and deletions in five ways, around changes of the clocks, and checks the dates, hours, days and screen that come of them. src/ranges_drawn.tests checks the dates, hours, days and periods of drawn ranges.
 - src/notices.tests loads drawn exports, invitations and cancellation notices in every order, and checks that the order never decides what's canceled. src/invitations.tests checks that each of a missing series' drawn invitations is listed once.
 - src/all_day.tests checks that a drawn all-day series has the same days, and no hours, whether it's written in dates or as Outlook does in UTC.
 - src/totals.tests checks each kind of rounded total against a list of the units that drawn meetings are charged.

@@ -49,12 +49,6 @@ test "loading an export twice doubles nothing, even without UIDs" {
   expect archive.entries.size == 9 and archive.problems == []
 }
 
-test "a cancellation notice cancels its event" {
-  notice = calendar(["UID:1 DTSTART:20270101T090000Z"])
-    .replace("BEGIN:VEVENT", "METHOD:CANCEL\nBEGIN:VEVENT")
-  expect dates_in([notice]) == ["01-01 09:00 canceled"]
-}
-
 test "a series is marked if a change to it was left out" {
   archive = archive_of(calendar([
     "UID:1 DTSTART:20270102",

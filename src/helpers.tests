@@ -68,6 +68,19 @@ pub fn monday_budget() -> Text {
     + "DTSTART{berlin("0302T1000")} DTEND{berlin("0302T1100")}"
 }
 
+// Changes to `monday_budget`. A range is one of "this and all later dates".
+pub fn range_from(first: Str) -> Text { "UID:1 RECURRENCE-ID;RANGE=THISANDFUTURE{berlin(first)}" }
+pub fn range_to(first: Str, to: Str) -> Text { "{range_from(first)} DTSTART{berlin(to)}" }
+pub fn change_of(date: Str) -> Text { "UID:1 RECURRENCE-ID{berlin(date)}" }
+
+pub fn to_tuesdays() -> Text {
+  "{range_to("0316T1000", "0317T1400")} DTEND{berlin("0317T1530")} LOCATION:Room-2"
+}
+
+// Three Tuesdays from 5 January 2027, in UTC.
+pub const january_budget =
+  "UID:1 SUMMARY:Budget SEQUENCE:1 DTSTART:20270105T100000Z RRULE:FREQ=WEEKLY;COUNT=3"
+
 // The time at which the tests look at their calendars.
 pub fn today() -> Moment { utc("2027-01-06 12:00") }
 

@@ -1,8 +1,8 @@
 // Loads cancellation notices with exports and invitations, in each order of the files.
 import ./archive { Archive }
 import ./helpers {
-  archive_of_files, berlin, calendar, dates_in, listing, message, november_total, shown_dates,
-  utc_dates,
+  archive_of_files, berlin, calendar, dates_in, january_budget, listing, message, november_total,
+  problems_in, shown_dates, utc_dates,
 }
 import ./screens { Screen }
 
@@ -40,6 +40,66 @@ test "a notice that's just as new as its series leaves it its details" {
   notice = "UID:s SEQUENCE:1 DTSTART{berlin("1102T0900")}"
   archive = in_either_order(message("CANCEL", [notice]), calendar([budget(1)]))
   expect shown_dates(archive) == ["2 Nov 09:00–10:00 canceled"] and archive.search("budget") == [0]
+}
+
+test "a cancellation notice cancels its event" {
+  notice = calendar(["UID:1 DTSTART:20270101T090000Z"])
+    .replace("BEGIN:VEVENT", "METHOD:CANCEL\nBEGIN:VEVENT")
+  expect dates_in([notice]) == ["01-01 09:00 canceled"]
+}
+
+test "a notice cancels each date of its series, though it doesn't repeat the rule or the start" {
+  notice = message("CANCEL", ["UID:1 SEQUENCE:2{each("", " DTSTART:20270105T100000Z")}"])
+  archive = archive_of_files([calendar([january_budget]), notice])
+  expect utc_dates(archive)
+    == ["01-05 10:00 canceled", "01-12 10:00 canceled", "01-19 10:00 canceled"]
+  expect archive.problems == [] and archive.search("budget") == [0]
+}
+
+type Sequence = Int where 0 <= it <= 2
+
+test "however short a notice is, it cancels every date unless it's older, and loses none" (
+  sequence: Sequence,
+  is_first: Bool,
+) {
+  export =
+    calendar([january_budget, "UID:1 RECURRENCE-ID:20270112T100000Z DTSTART:20270114T100000Z"])
+  dates = dates_in([export])
+  for detail in ["", "STATUS:CANCELLED", "SUMMARY:Off", "DTSTART:20270105T100000Z DURATION:PT1H"] {
+    var files = [export, message("CANCEL", ["UID:1 SEQUENCE:{sequence} {detail}"])]
+    if is_first { files.reverse() }
+    archive = archive_of_files(files)
+    expect utc_dates(archive)
+      == dates.map(date => if sequence == 0 { date } else { "{date} canceled" })
+    expect archive.problems == []
+  }
+}
+
+test "a notice with no series cancels its single dates, or else is reported" {
+  notice = message("CANCEL", ["UID:1 SEQUENCE:1"])
+  invitation = calendar(["UID:1 RECURRENCE-ID:20270112T100000Z DTSTART:20270112T100000Z"])
+  expect dates_in([invitation, notice]) == ["01-12 10:00 canceled"]
+  expect problems_in(notice)
+    == ["3: This cancels an event that isn't in these files, so it's ignored."]
+}
+
+test "in an export, a canceled event with no start isn't taken for a notice" {
+  archive = archive_of_files([calendar([january_budget, "UID:1 SEQUENCE:2 STATUS:CANCELLED"])])
+  expect utc_dates(archive) == ["01-05 10:00", "01-12 10:00", "01-19 10:00"]
+  expect archive.problems.size == 1
+}
+
+test "a date without its series is canceled by any notice of it, and keeps its title" {
+  id = each(":20270112T150000Z", ";VALUE=DATE:20270112")
+  start = each("", "DTSTART:20270112T150000Z")
+  var files = [
+    calendar(["UID:1 SUMMARY:Budget RECURRENCE-ID:20270112T150000Z DTSTART:20270112T150000Z"]),
+    message("CANCEL", ["UID:1 SEQUENCE:1 RECURRENCE-ID{id} {start}"]),
+  ]
+  if each(false, true) { files.reverse() }
+  archive = archive_of_files(files)
+  expect utc_dates(archive) == ["01-12 15:00 canceled"]
+  expect archive.search("budget") == [0]
 }
 
 fn taken_off(age: Str, rule: Str = "") -> Text {
