@@ -121,28 +121,33 @@ test "each event of a day is on the screen or counted as out of view, and can be
   expect chosen.size == crowd.size
 }
 
-type WideEnough = Int where 56 <= it <= 80
+type WideEnough = Int where 56 <= it <= 110
 type DayOfYear = Int where 0 <= it < 365
 type Count = Int where 0 <= it <= 12
 type Length = Int where 0 <= it <= 900
 
-test "from 56 columns up, any day's date and total are whole" (
-  columns: WideEnough,
-  day: DayOfYear,
-  held: Count,
-  canceled: Count,
-  minutes: Length,
-  rounding: Rounding,
-) {
-  start = utc("2026-01-01 08:00") + 24h * day
-  events = List.filled_by(1 + held + canceled, at => {
-    times = "DTSTART:{zone.format("%Y%m%dT%H%M%S", start)} DURATION:PT{minutes}M"
-    "UID:{at} {times} {if at > held { "STATUS:CANCELLED" } else { "" }}"
-  })
+data Day { of_year: DayOfYear, held: Count, canceled: Count, minutes: Length, rounding: Rounding }
 
-  var screen = Screen.new(calendar(events.map(it => it[..])), (columns, 24), rounding: rounding)
-  screen.press("\r\r")
-  totals = screen.app.day_page?.agenda.totals else panic("no day is open")
-  expect screen.shows(zone.format("%A %-d %B %Y", start))
-  expect screen.shows(words.total_hours(totals, "event", "events"))
+// No date is longer than Wednesday 30 September.
+const longest_date = Day { of_year: 272, held: 0, canceled: 1, minutes: 60, rounding: :up_to(45) }
+
+test "from 56 columns up, any day's date and total are whole" (columns: WideEnough, drawn: Day) {
+  for day in [drawn, longest_date] {
+    start = utc("2026-01-01 08:00") + 24h * day.of_year
+    events = List.filled_by(1 + day.held + day.canceled, at => {
+      times = "DTSTART:{zone.format("%Y%m%dT%H%M%S", start)} DURATION:PT{day.minutes}M"
+      "UID:{at} {times} {if at > day.held { "STATUS:CANCELLED" } else { "" }}"
+    })
+
+    var screen =
+      Screen.new(calendar(events.map(it => it[..])), (columns, 24), rounding: day.rounding)
+    screen.press("\r\r")
+    totals = screen.app.day_page?.agenda.totals else panic("no day is open")
+    expect screen.shows(zone.format("%A %-d %B %Y", start))
+    expect screen.shows(words.total_hours(totals, "event", "events"))
+    if day == longest_date {
+      expect screen.shows("Wednesday 30 September 2026") and screen.shows("45 minutes per date")
+      expect screen.shows("1 event, 1 h 30 min (+1 canceled)")
+    }
+  }
 }

@@ -1,4 +1,4 @@
-import ./helpers { calendar, short_meetings, utc }
+import ./helpers { short_meetings, utc }
 import ./screens { Screen, ctrl_r, down, escape, home, left, right }
 import ./totals { Minutes }
 
@@ -107,13 +107,4 @@ test "each screen with a total has the whole notice from 56 columns up, just if 
     expect rounded.shows("rounded up to {minutes.with_noun("minute", "minutes")} per date ─")
     expect not exact.shows("round")
   }
-}
-
-test "a day's date and its rounded total are whole from 56 columns up" (columns: Columns) {
-  hour = "DTSTART:20260930T100000 DURATION:PT1H"
-  file = calendar(["UID:1 {hour}", "UID:2 {hour} STATUS:CANCELLED"])
-  var screen = Screen.new(file, (columns, 24), rounding: :up_to(45))
-  screen.press("\r\r")
-  expect screen.shows("Wednesday 30 September 2026") and screen.shows("45 minutes per date")
-  expect screen.shows("1 event, 1 h 30 min (+1 canceled)")
 }
