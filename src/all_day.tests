@@ -3,7 +3,8 @@ import time { Date }
 import zone
 import ./archive { Archive }
 import ./helpers {
-  archive_of, browse, calendar, dates_in_period, november_total, shown_dates, zone_named,
+  archive_of, browse, calendar, dates_in_period, in_either_order, message, november_total,
+  shown_dates, zone_named,
 }
 
 // The days of the month on which it takes place, for a user in this zone.
@@ -66,6 +67,19 @@ test "its rule and its deletions go by its days" {
   event = "{audit} {mark} RRULE:FREQ=WEEKLY;COUNT=3 EXDATE:20261108T230000Z"
   archive = loaded([event], each("Europe/Berlin", "America/New_York"))
   expect shown_dates(archive) == ["2 Nov all day", "9 Nov all day canceled", "16 Nov all day"]
+  expect november_total(archive) == "2 dates, 0 h (+1 canceled)"
+}
+
+test "its added dates go by its days, and so does a notice of one date" {
+  repeats = "RRULE:FREQ=WEEKLY;COUNT=2 RDATE;VALUE=PERIOD:20261117T230000Z/20261119T230000Z"
+  event = "{audit} {mark} {repeats}"
+  added = "18 Nov all day, to Thu 19 Nov"
+  expect shown_dates(loaded([event])) == ["2 Nov all day", "9 Nov all day", added]
+  expect november_total(loaded([event])) == "3 dates, 0 h"
+
+  notice = message("CANCEL", ["UID:1 RECURRENCE-ID:20261108T230000Z"])
+  archive = in_either_order(calendar([event]), notice)
+  expect shown_dates(archive) == ["2 Nov all day", "9 Nov all day canceled", added]
   expect november_total(archive) == "2 dates, 0 h (+1 canceled)"
 }
 

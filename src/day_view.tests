@@ -1,6 +1,6 @@
 import zone
 import ./helpers { berlin, calendar, office, utc }
-import ./screens { Screen, down, escape, left, right, up }
+import ./screens { Screen, down, escape, left, opened_in_berlin, right, up }
 import ./totals { Rounding }
 
 // The day of the next budget meeting.
@@ -35,6 +35,18 @@ test "a canceled event says so, and isn't in the total" {
   screen.press(left.repeat(7))
   expect screen.rows()[0] == "Tuesday 5 January 2027 1 event, 15 min (+1 canceled)"
   expect screen.shows("Canceled: Budget meeting")
+}
+
+test "of events that start together, longer ones are to the left, and canceled ones come last" {
+  start = "DTSTART{berlin("1102T0900")}"
+  var screen = opened_in_berlin([
+    "SUMMARY:Alpha {start} DTEND{berlin("1102T1200")} STATUS:CANCELLED",
+    "SUMMARY:Beta {start} DTEND{berlin("1102T1000")}",
+    "SUMMARY:Gamma {start} DTEND{berlin("1102T1100")}",
+  ])
+  screen.press("\r")
+  expect screen.rows()[0] == "Monday 2 November 2026 2 events, 3 h (+1 canceled)"
+  expect screen.shows("09:00 ┌ Gamma ┌ Beta ┌ Canceled: Alpha")
 }
 
 test "a day's date and total are whole at 56 columns, with or without rounding" {

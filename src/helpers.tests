@@ -77,6 +77,11 @@ pub fn to_tuesdays() -> Text {
   "{range_to("0316T1000", "0317T1400")} DTEND{berlin("0317T1530")} LOCATION:Room-2"
 }
 
+// Four Mondays from 2 November 2026, unless other repeats are given.
+pub fn november_budget(repeats: Str = "RRULE:FREQ=WEEKLY;COUNT=4") -> Text {
+  "UID:s SUMMARY:Budget LOCATION:Room~4 DTSTART{berlin("1102T0900")} DTEND{berlin("1102T1000")} {repeats}"
+}
+
 // Three Tuesdays from 5 January 2027, in UTC.
 pub const january_budget =
   "UID:1 SUMMARY:Budget SEQUENCE:1 DTSTART:20270105T100000Z RRULE:FREQ=WEEKLY;COUNT=3"
@@ -147,6 +152,13 @@ pub fn archive_of_files(files: [Text], zone: Str = "UTC") -> Archive {
 
 pub fn archive_of(contents: Str, zone: Str = "UTC") -> Archive {
   archive_of_files([contents], zone)
+}
+
+// Two files that have no problem, for a user in Berlin. The test runs once for each order.
+pub fn in_either_order(one: Text, other: Text) -> Archive {
+  archive = archive_of_files(each([one, other], [other, one]), "Europe/Berlin")
+  expect archive.problems == []
+  archive
 }
 
 // A line for each date of the first series, with its start in UTC.

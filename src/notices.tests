@@ -1,22 +1,14 @@
 // Loads cancellation notices with exports and invitations, in each order of the files.
-import ./archive { Archive }
 import ./helpers {
-  archive_of_files, berlin, calendar, dates_in, january_budget, listing, message, november_total,
-  problems_in, shown_dates, utc_dates,
+  archive_of_files, berlin, calendar, dates_in, in_either_order, january_budget, listing, message,
+  november_budget, november_total, problems_in, shown_dates, utc_dates,
 }
-import ./screens { Screen }
-
-fn in_either_order(one: Text, other: Text) -> Archive {
-  archive = archive_of_files(each([one, other], [other, one]), "Europe/Berlin")
-  expect archive.problems == []
-  archive
-}
+import ./screens { Screen, ctrl_r }
 
 const weekly = "RRULE:FREQ=WEEKLY;COUNT=4"
 
 fn budget(sequence: Int) -> Text {
-  "UID:s SUMMARY:Budget LOCATION:Room~4 DTSTART{berlin("1102T0900")} DTEND{berlin("1102T1000")} "
-    + "SEQUENCE:{sequence} DTSTAMP:20261001T000000Z"
+  "{november_budget(repeats: "")} SEQUENCE:{sequence} DTSTAMP:20261001T000000Z"
 }
 
 test "a notice cancels its series unless it's older, whichever file is named first" {
@@ -54,6 +46,17 @@ test "a notice cancels each date of its series, though it doesn't repeat the rul
   expect utc_dates(archive)
     == ["01-05 10:00 canceled", "01-12 10:00 canceled", "01-19 10:00 canceled"]
   expect archive.problems == [] and archive.search("budget") == [0]
+}
+
+test "a notice that gives only a start leaves a series its added dates and its details" {
+  export = calendar([november_budget(repeats: "RDATE{berlin("1110T1400")}")])
+  notice = message("CANCEL", ["UID:s SEQUENCE:1 DTSTART{berlin("1102T0900")}"])
+  var screen = Screen.showing(in_either_order(export, notice))
+  screen.press("{ctrl_r}p2026-11\r")
+  expect screen.dates() == [
+    "Mon 2 Nov 2026 09:00–10:00 Budget · Room 4 · canceled",
+    "Tue 10 Nov 2026 14:00–15:00 Budget · Room 4 · canceled",
+  ]
 }
 
 type Sequence = Int where 0 <= it <= 2

@@ -1,7 +1,8 @@
 // Loads cancellations of "this and all later dates", and the ranges that may replace one.
 import ./helpers {
-  archive_of_files, berlin, calendar, change_of, dates_in, january_budget, message, monday_budget,
-  range_from, range_to, to_tuesdays, utc, utc_dates,
+  archive_of_files, berlin, calendar, change_of, dates_in, dates_in_period, in_either_order,
+  january_budget, message, monday_budget, november_budget, november_total, range_from, range_to,
+  shown_dates, to_tuesdays, utc, utc_dates,
 }
 import ./history
 import ./screens { opened_in_berlin }
@@ -98,6 +99,28 @@ test "an old export's cancellation of all later dates applies though the series 
   on_tuesdays = "{monday_budget().replace("0302", "0303")} DTSTAMP:20260220T000000Z"
   expect dates_in([earlier, calendar([on_tuesdays])])[3..]
     == ["03-24 09:00", "03-31 08:00 canceled", "04-07 08:00 canceled"]
+}
+
+test "a cancellation of all later dates lapses for the later ones if the series is issued again" {
+  change = "UID:s RECURRENCE-ID;RANGE=THISANDFUTURE{berlin("1116T0900")} STATUS:CANCELLED"
+  earlier = each(calendar([november_budget(), change]), message("CANCEL", [change]))
+  (sequence, last, total) = each(
+    (1, "23 Nov 09:00–10:00", "3 dates, 3 h (+1 canceled)"),
+    (0, "23 Nov 09:00–10:00 canceled", "2 dates, 2 h (+2 canceled)"),
+  )
+  archive = in_either_order(earlier, calendar(["{november_budget()} SEQUENCE:{sequence}"]))
+  expect shown_dates(archive)[2..] == ["16 Nov 09:00–10:00 canceled", last]
+  expect november_total(archive) == total
+}
+
+test "with no series, a cancellation of all later dates cancels even a newer invitation" {
+  notice = "UID:s SEQUENCE:1 RECURRENCE-ID;RANGE=THISANDFUTURE{berlin("1109T0900")}"
+  date = berlin("1116T0900")
+  invitation = "UID:s SUMMARY:Budget SEQUENCE:2 DURATION:PT1H RECURRENCE-ID{date} DTSTART{date}"
+  archive = in_either_order(message("CANCEL", [notice]), message("REQUEST", [invitation]))
+  expect shown_dates(archive) == ["9 Nov 09:00–10:00 canceled", "16 Nov 09:00–10:00 canceled"]
+  expect dates_in_period(archive, "budget", "2026-11").items.size == 2
+  expect november_total(archive) == "0 dates, 0 h (+2 canceled)"
 }
 
 test "a deleted date stays canceled when a move brings back the others" {

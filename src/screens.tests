@@ -58,7 +58,7 @@ pub fn Screen.press(edit self, keys: Str) {
 // The rows, with single spaces between their words.
 pub fn Screen.rows(edit self) -> List<Text> { @frame().text().lines().map(line => squeezed(line)) }
 
-// The rows between the two lines of a series' screen.
+// The rows between the two lines of a series' screen, or of the Dates screen.
 pub fn Screen.dates(edit self) -> List<Text> {
   @rows().split_where(row => row.starts_with("─")).list()[1].filter(row => not row.is_empty())
 }

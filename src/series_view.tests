@@ -1,5 +1,5 @@
 import zone
-import ./helpers { calendar, office, utc }
+import ./helpers { berlin, calendar, november_budget, office, utc }
 import ./screens { Screen, down, end, escape, home, left, opened_in_berlin, page_down, right, up }
 
 fn opened(query: Str, size: (Int, Int) = (80, 24)) -> Screen {
@@ -26,6 +26,14 @@ test "a series shows its rule, its hours and what became of each date" {
     "next Tue 12 Jan 2027 10:00–11:30",
     "Tue 19 Jan 2027 10:00–11:30",
   ]
+}
+
+test "a guest with no name is shown by address, and only an added date is called extra" {
+  guests = "ATTENDEE:mailto:bo@example.com ATTENDEE;CN=Ann~Lee:mailto:ann@example.com"
+  var screen = opened_in_berlin(["{november_budget()} RDATE{berlin("1110T1400")} {guests}"])
+  expect screen.rows()[2] == "Room 4, with bo@example.com, Ann Lee"
+  expect screen.dates().filter(row => row.contains("extra date"))
+    == ["Tue 10 Nov 2026 14:00–15:00 extra date"]
 }
 
 test "the 31st skips shorter months" {
