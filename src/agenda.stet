@@ -60,8 +60,8 @@ pub fn Agenda.new(archive: Archive, date: Date, rounding: Rounding) -> Agenda {
   }
 
   midnight = WallTime { day: date.day_number() }
-  day = period(midnight, midnight.plus_days(1), archive.zone)
-  office_hours = period(
+  day = Span.on_clock(midnight, midnight.plus_days(1), archive.zone)
+  office_hours = Span.on_clock(
     WallTime { ..midnight, second: office_opens },
     WallTime { ..midnight, second: office_closes },
     archive.zone,
@@ -90,12 +90,6 @@ pub fn Agenda.new(archive: Archive, date: Date, rounding: Rounding) -> Agenda {
 
   prove items.map(item => (item.entry, item.occurrence)) == found
   Agenda { date, rows, items, totals }
-}
-
-// It's empty if the clocks skip so far that they put `to` first.
-fn period(from: WallTime, to: WallTime, zone: Zone) -> Span {
-  start = from.moment_in(zone)
-  Span { start, end: max(start, to.moment_in(zone)) }
 }
 
 // Whether `found` has each of the entries' occurrences in the period exactly once, with its entry's

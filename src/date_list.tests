@@ -7,7 +7,7 @@ fn in_autumn(typed: Str, period: Str) -> DateList {
   dates_in_period(archive_of(autumn(), "Europe/Berlin"), typed, period)
 }
 
-fn DateList.total(self) -> Text { words.total_hours(@totals, "date", "dates") }
+fn DateList.total(self) -> Text { words.total_of_dates(@totals) }
 fn DateList.titles(self) -> List<Text> { @items.map(item => item.occurrence.details.title) }
 
 fn DateList.days(self) -> List<Text> {

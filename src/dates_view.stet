@@ -51,13 +51,14 @@ pub fn show(edit app: App, take shown: DatesPage) {
 }
 
 fn heading(page: DatesPage, query: Str) {
-  field("Search", if query.is_blank() { "(everything)" } else { query })
-  field("Period", period_text(page.period))
-  total("Total", page.dates.totals)
+  heading_row("Search", if query.is_blank() { "(everything)" } else { query })
+  heading_row("Period", period_text(page.period))
+  total_row("Total", page.dates.totals)
   list = page.group_list else return
-  group = page.open_group else return field("Groups", "by {list.grouping.label.lower_ascii()}")
-  field(list.grouping.label, group.name.text)
-  total("", group.dates.totals)
+  group =
+    page.open_group else return heading_row("Groups", "by {list.grouping.label.lower_ascii()}")
+  heading_row(list.grouping.label, group.name.text)
+  total_row("", group.dates.totals)
 }
 
 // It takes the footer's place, and all of the keys that edit text.
@@ -79,7 +80,7 @@ fn period_prompt(edit page: DatesPage, app: App) {
 const name_columns = 8
 const scroll_bar_columns = 1
 
-fn field(name: Str, text: Str) {
+fn heading_row(name: Str, text: Str) {
   ui.row(() => {
     ui.label(name, style: styles.muted, width: :fixed(name_columns))
     ui.label(text, style: styles.heading, width: :fill)
@@ -87,14 +88,12 @@ fn field(name: Str, text: Str) {
 }
 
 // It wraps, since a total that's cut off would mislead.
-fn total(name: Str, totals: Totals) {
+fn total_row(name: Str, totals: Totals) {
   ui.row(() => {
     ui.label(name, style: styles.muted, width: :fixed(name_columns))
-    ui.text(totals_text(totals), style: styles.heading, width: :fill)
+    ui.text(words.total_of_dates(totals), style: styles.heading, width: :fill)
   })
 }
-
-fn totals_text(totals: Totals) -> Text { words.total_hours(totals, "date", "dates") }
 
 fn period_text(period: Period) -> Text {
   days = [period.first, period.last].map(date => zone.format("%-d %B %Y", date.start_of_day()))
@@ -139,7 +138,7 @@ fn group_rows(edit page: DatesPage, columns: Int) {
   edit list = page.group_list else return
   groups = list.groups
   list.selected = ui.list("groups", groups.size, list.selected, takes_focus: false, at => {
-    (name, totals) = (groups[at].name.text, totals_text(groups[at].totals))
+    (name, totals) = (groups[at].name.text, words.total_of_dates(groups[at].totals))
     name_room = columns - totals.size - 2
     ui.column(() => {
       if unicode.display_width(name) <= name_room {

@@ -41,7 +41,7 @@ const heading_gap = 3
 // The total goes below the date if it doesn't fit beside it, so that neither is cut off.
 fn heading(agenda: Agenda) {
   date = zone.format("%A %-d %B %Y", agenda.date.start_of_day())
-  total = words.total_hours(agenda.totals, "event", "events")
+  total = words.total_of_events(agenda.totals)
   ui.with_size(height: :fit, (columns, _) => {
     is_beside = date.size + heading_gap + total.size <= columns
     ui.row(gap: heading_gap, () => {

@@ -156,7 +156,7 @@ test "from 56 columns up, any day's date and total are whole" (columns: WideEnou
     screen.press("\r\r")
     totals = screen.app.day_page?.agenda.totals else panic("no day is open")
     expect screen.shows(zone.format("%A %-d %B %Y", start))
-    expect screen.shows(words.total_hours(totals, "event", "events"))
+    expect screen.shows(words.total_of_events(totals))
     if day == longest_date {
       expect screen.shows("Wednesday 30 September 2026") and screen.shows("45 minutes per date")
       expect screen.shows("1 event, 1 h 30 min (+1 canceled)")

@@ -3,8 +3,7 @@ import ./words
 
 fn totals_by(contents: Str, grouping: Grouping) -> List<Text> {
   dates = dates_in_period(archive_of(contents, "Europe/Berlin"), "", "2026-Q4")
-  groups_of(dates, grouping)
-    .map(it => "{it.name.text}: {words.total_hours(it.totals, "date", "dates")}")
+  groups_of(dates, grouping).map(it => "{it.name.text}: {words.total_of_dates(it.totals)}")
 }
 
 test "a quarter by title, by place and by guest" {

@@ -177,7 +177,7 @@ pub fn problems_in(contents: Str) -> List<Text> { problems_of(archive_of(content
 
 // Such as "3 dates, 3 h (+1 canceled)".
 pub fn november_total(archive: Archive) -> Text {
-  words.total_hours(dates_in_period(archive, "", "2026-11").totals, "date", "dates")
+  words.total_of_dates(dates_in_period(archive, "", "2026-11").totals)
 }
 
 // A line for each date of the first series, as the user sees it.

@@ -1,4 +1,5 @@
 // One date of an event, as it really was or will be.
+import zone { Zone }
 import ./wall { WallTime }
 
 // Either part may be empty.
@@ -9,6 +10,13 @@ pub data Details { title: Text = "", place: Text = "", guests: List<Guest> = [] 
 // `end` is just after the event. An all-day event runs from midnight to midnight in the user's
 // zone.
 pub data Span { start: Moment, end: Moment, is_all_day: Bool = false } where start <= end
+
+// From one time on a zone's clock to another. It's empty if the clocks skip so far that they put
+// `to` first.
+pub fn Span.on_clock(from: WallTime, to: WallTime, zone: Zone) -> Span {
+  start = from.moment_in(zone)
+  Span { start, end: max(start, to.moment_in(zone)) }
+}
 
 // `to` is just after the period. An event with no length is in the period that it starts in.
 pub fn Span.overlaps(self, from: Moment, to: Moment) -> Bool {

@@ -98,6 +98,9 @@ pub fn Period.step(self, is_forward: Bool) -> Period? {
 
 // From its first midnight to its last, in the user's zone. It's empty if the clocks skip all of it.
 pub fn Period.span(self, local: Zone) -> Span {
-  start = WallTime { day: @first.day_number() }.moment_in(local)
-  Span { start, end: max(start, WallTime { day: @last.day_number() + 1 }.moment_in(local)) }
+  Span.on_clock(
+    WallTime { day: @first.day_number() },
+    WallTime { day: @last.day_number() + 1 },
+    local,
+  )
 }

@@ -185,7 +185,7 @@ fn walk(series: Series, start: Position, steps: Int) -> List<Position> {
   while passed.size < steps.abs() {
     invariant is_walk(series, start, passed, steps > 0) and position == (passed.last() else start)
 
-    position = (if steps > 0 { series.after(position) } else { series.before(position) }) else break
+    position = neighbor(series, position, steps > 0) else break
     passed.push(position)
   }
 

@@ -11,7 +11,6 @@ import ./rule_words
 import ./series { Series }
 import ./series_page { SeriesPage, nearest }
 import ./styles
-import ./totals { Totals }
 import ./totals_view
 import ./words
 
@@ -75,31 +74,31 @@ fn summary(last: Occurrence?, next: Occurrence?, hours: Hours, local: Zone) {
     ("Next", words.start_if_any(next, local)),
   ]
   totals = [
-    ("So far", totals_text(hours.so_far)),
-    ("To come", if hours.to_come is some(later) { totals_text(later) } else { "no end" }),
+    ("So far", words.total_of_dates(hours.so_far)),
+    ("To come", if hours.to_come is some(later) { words.total_of_dates(later) } else { "no end" }),
   ]
   ui.with_size(height: :fit, (columns, _) => {
     room = columns - name_columns - date_columns - total_name_columns
     fits_beside = totals.all(((_, text)) => text.char_count() <= room)
     for at, (name, text) in dates {
       ui.row(() => {
-        field(name, name_columns, text, :fixed(date_columns))
-        if fits_beside { field(totals[at].0, total_name_columns, totals[at].1, :fill) }
+        summary_cell(name, name_columns, text, :fixed(date_columns))
+        if fits_beside {
+          summary_cell(totals[at].0, total_name_columns, totals[at].1, :fill)
+        }
       })
     }
 
     if not fits_beside {
-      for (name, text) in totals { ui.row(() => field(name, name_columns, text, :fill)) }
+      for (name, text) in totals { ui.row(() => summary_cell(name, name_columns, text, :fill)) }
     }
   })
 }
 
-fn field(name: Str, name_width: Size, text: Str, width: ui.Length) {
+fn summary_cell(name: Str, name_width: Size, text: Str, width: ui.Length) {
   ui.label(name, style: styles.muted, width: :fixed(name_width))
   ui.text(text, width: width)
 }
-
-fn totals_text(totals: Totals) -> Text { words.total_hours(totals, "date", "dates") }
 
 // The date and time, and then whatever sets this date apart from the usual ones.
 fn row_text(app: App, series: Series, found: Occurrence) -> Text {

@@ -154,8 +154,8 @@ test "from 56 columns up, the last and next dates and both totals are whole" (
   for whole in [
     "Last held Wed 6 Jan 2027 09:00",
     "Next Thu 7 Jan 2027 09:00",
-    "So far {totals_text(hours.so_far)}",
-    "To come {totals_text(hours.to_come else panic("it ends"))}",
+    "So far {words.total_of_dates(hours.so_far)}",
+    "To come {words.total_of_dates(hours.to_come else panic("it ends"))}",
   ] {
     expect text.contains(whole)
   }

@@ -8,7 +8,7 @@ import ./words
 
 fn total_of(contents: Str, period: Str, rounding: Rounding) -> Text {
   dates = dates_in_period(archive_of(contents, "Europe/Berlin"), "", period, rounding)
-  words.total_hours(dates.totals, "date", "dates")
+  words.total_of_dates(dates.totals)
 }
 
 test "each date is rounded up before it's added" {

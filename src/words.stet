@@ -57,7 +57,11 @@ pub fn status(occurrence: Occurrence, local: Zone) -> Text? {
 }
 
 // Such as "7 dates, 10 h 30 min (+2 canceled)".
-pub fn total_hours(sum: Totals, one: Str, several: Str) -> Text {
+pub fn total_of_dates(sum: Totals) -> Text { total(sum, "date", "dates") }
+
+pub fn total_of_events(sum: Totals) -> Text { total(sum, "event", "events") }
+
+fn total(sum: Totals, one: Str, several: Str) -> Text {
   noun = if sum.count == 1 { one } else { several }
   var text = "{sum.count.with_commas()} {noun}, {hours_and_minutes(sum.seconds)}"
   if sum.canceled > 0 { text.add(" (+{sum.canceled.with_commas()} canceled)") }
