@@ -9,10 +9,10 @@ import ./totals { Rounding, Totals, seconds_within }
 import ./wall { WallTime }
 
 // `entry` is an index of the archive's entries.
-pub data Item { entry: Size, occurrence: Occurrence, extent: Extent, slot: Slot }
+pub data PlacedEvent { entry: Size, occurrence: Occurrence, extent: Extent, slot: Slot }
 
 // The items are in the order of their rows.
-pub data Agenda { date: Date, rows: List<Row>, items: List<Item>, totals: Totals }
+pub data Agenda { date: Date, rows: List<Row>, items: List<PlacedEvent>, totals: Totals }
 
 // These hours have rows even if they're empty. The others do if an event comes that early or late.
 const office_opens = 8 * 3600
@@ -71,7 +71,7 @@ pub fn Agenda.new(archive: Archive, date: Date, rounding: Rounding) -> Agenda {
   (rows, extents) = rows_and_extents(found.map(((_, it)) => it.span), day, office_hours)
   slots = arrange(extents)
   prove day.start == from and day.end == to
-  var items = List<Item>(), totals = Totals.new(rounding)
+  var items = List<PlacedEvent>(), totals = Totals.new(rounding)
   for at, (entry, occurrence) in found {
     invariant items.size == at and totals.rounding == rounding
     invariant totals.seconds
@@ -85,7 +85,7 @@ pub fn Agenda.new(archive: Archive, date: Date, rounding: Rounding) -> Agenda {
     spec before = totals.seconds
     totals.add(occurrence, day.start, day.end)
     prove totals.seconds == before + seconds_within(occurrence, from, to, rounding)
-    items.push(Item { entry, occurrence, extent: extents[at], slot: slots[at] })
+    items.push(PlacedEvent { entry, occurrence, extent: extents[at], slot: slots[at] })
   }
 
   prove items.map(item => (item.entry, item.occurrence)) == found

@@ -36,14 +36,14 @@ pub fn Archive.search(self, typed: Str) -> List<Size> {
 }
 
 // The events that have one identity.
-data Group { sources: List<Source> = [], has_problems: Bool = false }
+data Gathered { sources: List<Source> = [], has_problems: Bool = false }
 
 // Collects the files, since a series may be spread over several.
 pub type Loader {
   zone: Frozen<Zone>,
   reader: Reader,
   file_names: List<Text> = [],
-  groups: Map<Text, Group> = Map(),
+  groups: Map<Text, Gathered> = Map(),
   problems: List<FileProblem> = [],
 }
 
@@ -53,7 +53,7 @@ pub fn Loader.new(zone: Zone) -> Loader {
   Loader { zone: Frozen.of(zone), reader: Reader.new(copy zone) }
 }
 
-spec fn has_event(groups: Map<Text, Group>, file: Int, block: Block) -> Bool {
+spec fn has_event(groups: Map<Text, Gathered>, file: Int, block: Block) -> Bool {
   any _, group in groups {
     any source in group.sources { source.file == file and is_read_in_full(source.event, block) }
   }
@@ -128,7 +128,7 @@ fn Loader.add_event(edit self, file: Size, block: Block, method: Method) {
 
   (found, problems) = @reader.read_event(block, method)
   for problem in problems { @problems.push(FileProblem { file, problem }) }
-  edit group = @groups.get_or_insert(identity(block), Group {})
+  edit group = @groups.get_or_insert(identity(block), Gathered {})
   if block.is_damaged or not problems.is_empty() { group.has_problems = true }
   event = found else return
   group.sources.push(Source { file, event })

@@ -67,15 +67,15 @@ spec fn are_ranges_of(ranges: [Range], plan: Plan, sources: [Source], main: Sour
     }
 }
 
-table Refusal   | words: Str {
-  no_date       | "that matches no date"
-  switches_kind | "between timed and all-day"
-  off_calendar  | "to outside the years 0 to 9999"
+table RangeRefusal | words: Str {
+  no_date          | "that matches no date"
+  switches_kind    | "between timed and all-day"
+  off_calendar     | "to outside the years 0 to 9999"
 }
 
 // Why a range can't be followed. `series` has only the dates that were planned or added, and is a
 // stand-in if there's no `main`.
-fn refusal(change: Event, first: WallTime, series: Series, main: Source?) -> Refusal? {
+fn refusal(change: Event, first: WallTime, series: Series, main: Source?) -> RangeRefusal? {
   if main is none or not series.has_original(first) { return :no_date }
   if switches_kind(change, series.plan) { return :switches_kind }
   if new_start(try change.start, series, first).date() is none { :off_calendar } else { none }

@@ -7,10 +7,10 @@ import ./series { Series }
 import ./totals { Rounding, Totals, seconds_within }
 
 // `entry` is an index of the archive's entries.
-pub data Item { entry: Size, occurrence: Occurrence, names: Frozen<Names> }
+pub data ListedDate { entry: Size, occurrence: Occurrence, names: Frozen<Names> }
 
 // The items are in order of start and then title. Only their hours within `period` count.
-pub data DateList { period: Span, items: List<Item>, totals: Totals }
+pub data DateList { period: Span, items: List<ListedDate>, totals: Totals }
 
 pub fn DateList.new(archive: Archive, typed: Str, period: Span, rounding: Rounding) -> DateList {
   // **Each matching date once,** where browsing its series has it, and nothing else.
@@ -27,7 +27,7 @@ pub fn DateList.new(archive: Archive, typed: Str, period: Span, rounding: Roundi
   claim result.period == period and are_totals_of(result.totals, result.items, period, rounding)
 
   query = Query.new(typed)
-  var items = List<Item>()
+  var items = List<ListedDate>()
   for index, entry in archive.entries {
     invariant is_all_of(items, archive.entries[..index], query, period)
 
@@ -44,13 +44,13 @@ spec fn is_wanted(series: Series, position: Position, query: Query, period: Span
     and matches(series.details_at(position.original), query)
 }
 
-spec fn is_date_of(item: Item, series: Series, query: Query, period: Span) -> Bool {
+spec fn is_date_of(item: ListedDate, series: Series, query: Query, period: Span) -> Bool {
   series.has_between(item.occurrence, period.start, period.end)
     and matches(series.details_at(item.occurrence.position.original), query)
 }
 
 // Only the series that the search finds have to be looked at.
-spec fn is_all_of(items: [Item], entries: [Entry], query: Query, period: Span) -> Bool {
+spec fn is_all_of(items: [ListedDate], entries: [Entry], query: Query, period: Span) -> Bool {
   (every item in items {
     item.entry < entries.size and is_date_of(item, entries[item.entry].series, query, period)
   })
@@ -64,7 +64,7 @@ spec fn is_all_of(items: [Item], entries: [Entry], query: Query, period: Span) -
     }
 }
 
-fn items_of(entry: Size, series: Series, query: Query, period: Span) -> List<Item> {
+fn items_of(entry: Size, series: Series, query: Query, period: Span) -> List<ListedDate> {
   claim every item in result {
     item.entry == entry and is_date_of(item, series, query, period)
   }
@@ -78,7 +78,7 @@ fn items_of(entry: Size, series: Series, query: Query, period: Span) -> List<Ite
 
   // A series' dates mostly have the same details, so those are only looked at when they change.
   var seen: (Frozen<Details>, Frozen<Names>?)? = none
-  var items = List<Item>(), dates = series.between(period.start, period.end)
+  var items = List<ListedDate>(), dates = series.between(period.start, period.end)
   while dates.next() is some(occurrence) {
     invariant if seen is some((details, names)) { (names is not none) == matches(details, query) }
     invariant every item in items {
@@ -98,7 +98,7 @@ fn items_of(entry: Size, series: Series, query: Query, period: Span) -> List<Ite
       seen = (occurrence.details, names_if_matching(occurrence.details, query))
     }
 
-    if seen is some((_, some(names))) { items.push(Item { entry, occurrence, names }) }
+    if seen is some((_, some(names))) { items.push(ListedDate { entry, occurrence, names }) }
   }
 
   items
@@ -112,7 +112,12 @@ fn names_if_matching(details: Details, query: Query) -> Frozen<Names>? {
   if matches(details, query) { Frozen.of(Names.of(details)) } else { none }
 }
 
-pub spec fn are_totals_of(totals: Totals, items: [Item], period: Span, rounding: Rounding) -> Bool {
+pub spec fn are_totals_of(
+  totals: Totals,
+  items: [ListedDate],
+  period: Span,
+  rounding: Rounding,
+) -> Bool {
   totals.rounding == rounding
     and totals.count == items.count(item => not item.occurrence.is_canceled)
     and totals.canceled == items.count(item => item.occurrence.is_canceled)
@@ -120,7 +125,7 @@ pub spec fn are_totals_of(totals: Totals, items: [Item], period: Span, rounding:
       == items.sum(item => seconds_within(item.occurrence, period.start, period.end, rounding))
 }
 
-pub fn DateList.of(take items: List<Item>, period: Span, rounding: Rounding) -> DateList {
+pub fn DateList.of(take items: List<ListedDate>, period: Span, rounding: Rounding) -> DateList {
   claim identical(result.items, old items) and result.period == period
   claim are_totals_of(result.totals, result.items, period, rounding)
 

@@ -1,13 +1,13 @@
 // Where the user is in the matching dates of a period, or in their groups.
 import ./archive { Archive }
-import ./date_list { DateList, Item }
+import ./date_list { DateList, ListedDate }
 import ./groups { Group, Grouping, dates_under, groups_of }
 import ./names { Name }
-import ./period { Period, Refusal }
+import ./period { Period, PeriodRefusal }
 import ./totals { Rounding }
 
 // A period that's being typed, and why it was last refused.
-pub data Prompt { typed: Text = "", refusal: Refusal? = none }
+pub data Prompt { typed: Text = "", refusal: PeriodRefusal? = none }
 
 // `selected` is an index of the groups, or 0 if there are none.
 pub data GroupList { grouping: Grouping, groups: Frozen<List<Group>>, selected: Size = 0 }
@@ -39,7 +39,7 @@ pub fn DatesPage.shows_groups(self) -> Bool { @group_list is not none and @open_
 
 pub fn DatesPage.listed(self) -> Frozen<DateList> { @open_group?.dates else @dates }
 
-pub fn DatesPage.selected_date(self) -> Item? { @listed().items.get(@selected) }
+pub fn DatesPage.selected_date(self) -> ListedDate? { @listed().items.get(@selected) }
 
 pub fn DatesPage.step(edit self, archive: Archive, query: Str, is_forward: Bool) {
   period = @period.step(is_forward) else return

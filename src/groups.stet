@@ -1,5 +1,5 @@
 // A period's dates, totaled by title, by place or by guest.
-import ./date_list { DateList, Item, are_totals_of }
+import ./date_list { DateList, ListedDate, are_totals_of }
 import ./names { Name }
 import ./totals { Totals, seconds_within }
 
@@ -47,7 +47,7 @@ pub fn groups_of(dates: DateList, grouping: Grouping) -> List<Group> {
   groups
 }
 
-fn count_under(edit by_key: Map<Text, Group>, name: Name, item: Item, dates: DateList) {
+fn count_under(edit by_key: Map<Text, Group>, name: Name, item: ListedDate, dates: DateList) {
   edit group = by_key.get_or_insert_by(name.key, () => Group {
     name,
     totals: Totals.new(dates.totals.rounding),
@@ -56,7 +56,7 @@ fn count_under(edit by_key: Map<Text, Group>, name: Name, item: Item, dates: Dat
   group.totals.add(item.occurrence, dates.period.start, dates.period.end)
 }
 
-fn is_under(item: Item, grouping: Grouping, key: Str) -> Bool {
+fn is_under(item: ListedDate, grouping: Grouping, key: Str) -> Bool {
   match grouping {
     :title => item.names.title.key == key
     :place => item.names.place.key == key

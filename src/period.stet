@@ -10,11 +10,11 @@ pub data Period { first: Date, last: Date, steps_by_months: Bool } where first <
 
 const max_days = 3660
 
-pub table Refusal | reason: Str {
-  unreadable      | "That can't be read as a period."
-  nonexistent     | "That quarter, month or day doesn't exist."
-  backwards       | "That runs backwards."
-  too_long        | "That's more than 3,660 days."
+pub table PeriodRefusal | reason: Str {
+  unreadable            | "That can't be read as a period."
+  nonexistent           | "That quarter, month or day doesn't exist."
+  backwards             | "That runs backwards."
+  too_long              | "That's more than 3,660 days."
 }
 
 pub fn Period.month_of(date: Date) -> Period {
@@ -31,14 +31,14 @@ pub fn Period.parse(typed: Str) -> Period {
 
   (before, after) = typed.cut_text("..")
   (one, other) = (parse_one(before), parse_one(after else before))
-  if other.last < one.first { fail Refusal.backwards }
+  if other.last < one.first { fail PeriodRefusal.backwards }
   period = Period {
     first: one.first,
     last: other.last,
     steps_by_months: one.steps_by_months and other.steps_by_months,
   }
 
-  if period.day_count() > max_days { fail Refusal.too_long }
+  if period.day_count() > max_days { fail PeriodRefusal.too_long }
   period
 }
 
@@ -55,21 +55,21 @@ fn parse_one(typed: Str) -> Period {
       months(year, number(part, 2), number(part, 2))
     }
     [month, day] => {
-      date = Date.of(year, number(month, 2), number(day, 2)) else fail Refusal.nonexistent
+      date = Date.of(year, number(month, 2), number(day, 2)) else fail PeriodRefusal.nonexistent
       Period { first: date, last: date, steps_by_months: false }
     }
-    else => fail Refusal.unreadable
+    else => fail PeriodRefusal.unreadable
   }
 }
 
 fn number(digits: Str, size: Int) -> Int {
-  if digits.size != size { fail Refusal.unreadable }
-  digits.parse_digits(10) else fail Refusal.unreadable
+  if digits.size != size { fail PeriodRefusal.unreadable }
+  digits.parse_digits(10) else fail PeriodRefusal.unreadable
 }
 
 fn months(year: Int, first_month: Int, last_month: Int) -> Period {
-  first = Date.of(year, first_month, 1) else fail Refusal.nonexistent
-  last = Date.of(year, last_month, 1) else fail Refusal.nonexistent
+  first = Date.of(year, first_month, 1) else fail PeriodRefusal.nonexistent
+  last = Date.of(year, last_month, 1) else fail PeriodRefusal.nonexistent
   Period { first, last: last.year_month().last_day(), steps_by_months: true }
 }
 

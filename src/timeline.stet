@@ -1,7 +1,7 @@
 // Draws a day's rows, with each event as a block in its lane.
 import zone { Zone }
 import extra/tui { Frame, Style }
-import ./agenda { Agenda, Item }
+import ./agenda { Agenda, PlacedEvent }
 import ./rows { Row }
 import ./styles
 import ./words
@@ -92,12 +92,12 @@ table edge(is_first: Bool, is_last: Bool) -> Str {
   false | true  => "└"
 }
 
-fn block_lines(item: Item, local: Zone) -> List<Text> {
+fn block_lines(item: PlacedEvent, local: Zone) -> List<Text> {
   found = item.occurrence
   mark = if found.is_canceled { "Canceled: " } else { "" }
   ["{mark}{words.title(found.details)}", words.times(found.span, local), found.details.place]
 }
 
-fn block_style(item: Item, is_selected: Bool) -> Style {
+fn block_style(item: PlacedEvent, is_selected: Bool) -> Style {
   Style { ..styles.of(item.occurrence), reverse: is_selected }
 }
