@@ -1,6 +1,6 @@
 import zone { Offset, Zone }
-import ./archive { Loader }
 import ./helpers { archive_of, calendar, office, utc }
+import ./loader { Loader }
 
 fn agenda_of(contents: Str, date: Str, zone: Str = "UTC") -> Agenda {
   Agenda.new(archive_of(contents, zone), Date.parse(date) else panic("not a date"), :exact)

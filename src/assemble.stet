@@ -5,7 +5,6 @@ part assemble_ranges, assemble_stand_in, proofs/assemble
 import time { DayNumber }
 import zone { Zone }
 import ./event { AddedDate, Event, Revision, Time }
-import ./ics { Problem }
 import ./matching {
   changed_date, day_begun_at, deleted_dates, deletes, moment_for, original_start, points_to,
 }
@@ -162,7 +161,7 @@ pub fn assemble(sources: [Source]) -> Series {
 // The index of each change that `assemble` passes over, with that of the one that it uses instead.
 pub fn overruled_changes(sources: [Source], main: Source?) -> List<(Size, Size)> {
   if sources.count(source => source.event.replaces is not none) < 2 { return [] }
-  series = unchanged_series(base_event(sources, main))
+  series = as_first_planned(sources, main)
   changes = newest_changes(series, sources, main)
   ranges = newest_ranges(series, sources, main)
   var pairs = List<(Size, Size)>()
@@ -178,6 +177,11 @@ pub fn overruled_changes(sources: [Source], main: Source?) -> List<(Size, Size)>
   }
 
   pairs
+}
+
+// The series with its planned and added dates, before any change to them.
+pub fn as_first_planned(sources: [Source], main: Source?) -> Series {
+  unchanged_series(base_event(sources, main))
 }
 
 pub fn has_series(sources: [Source]) -> Bool { sources.any(source => source.event.is_series()) }

@@ -67,15 +67,16 @@ spec fn are_ranges_of(ranges: [Range], plan: Plan, sources: [Source], main: Sour
     }
 }
 
-table RangeRefusal | words: Str {
-  no_date          | "that matches no date"
-  switches_kind    | "between timed and all-day"
-  off_calendar     | "to outside the years 0 to 9999"
-}
+pub type RangeRefusal = no_date | switches_kind | off_calendar
 
 // Why a range can't be followed. `series` has only the dates that were planned or added, and is a
 // stand-in if there's no `main`.
-fn refusal(change: Event, first: WallTime, series: Series, main: Source?) -> RangeRefusal? {
+pub fn range_refusal(
+  change: Event,
+  first: WallTime,
+  series: Series,
+  main: Source?,
+) -> RangeRefusal? {
   if main is none or not series.has_original(first) { return :no_date }
   if switches_kind(change, series.plan) { return :switches_kind }
   if new_start(try change.start, series, first).date() is none { :off_calendar } else { none }
@@ -83,20 +84,6 @@ fn refusal(change: Event, first: WallTime, series: Series, main: Source?) -> Ran
 
 fn switches_kind(change: Event, plan: Plan) -> Bool {
   change.start is some(start) and (start.basis is :date) != plan.is_all_day
-}
-
-// The ranges that can't be followed, each with its file.
-pub fn refused_ranges(sources: [Source], main: Source?) -> List<(Size, Problem)> {
-  if not sources.any(source => source.event.changes_later) { return [] }
-  series = unchanged_series(base_event(sources, main))
-  sources.filter_map(source => {
-    if not source.event.changes_later { return none }
-    replaced = try source.event.replaces
-    reason = try refusal(source.event, changed_date(series, replaced), series, main)
-    message =
-      "This program can't change a range of dates {reason.words}, so no later one is changed."
-    (source.file, Problem { line: replaced.line, message })
-  })
 }
 
 // The original start of a range's first date, if the range is followed.
@@ -108,7 +95,7 @@ fn followed_from(change: Source, series: Series, main: Source?) -> WallTime? {
 
   if not change.event.changes_later or has_lapsed(change, main) { return none }
   first = changed_date(series, try change.event.replaces)
-  if refusal(change.event, first, series, main) is none { first } else { none }
+  if range_refusal(change.event, first, series, main) is none { first } else { none }
 }
 
 // The newest range from each date, by the date's original start.

@@ -2,9 +2,10 @@
 import time { Date, DayNumber }
 import tzdata
 import zone { Zone }
-import ./archive { Archive, Loader }
+import ./archive { Archive }
 import ./date_list { DateList }
 import ./ics { Problem }
+import ./loader { Loader }
 import ./occurrence { Details, Position, Span }
 import ./period { Period }
 import ./repeat { Frequency, Rule }

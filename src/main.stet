@@ -9,7 +9,8 @@ import terminal
 import zone
 import extra/term_ui as ui
 import ./app { App }
-import ./archive { Archive, Loader }
+import ./archive { Archive }
+import ./loader { Loader }
 import ./totals { Minutes, Rounding }
 import ./view
 

@@ -1,5 +1,5 @@
-import ./archive { Loader }
 import ./helpers { berlin, calendar, november_budget, office, today, zone_named }
+import ./loader { Loader }
 import ./screens { Screen, escape }
 
 test "a series that couldn't be read in full is marked, and Tab says why on any screen" {
