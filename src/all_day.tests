@@ -4,7 +4,7 @@ import zone
 import ./archive { Archive }
 import ./helpers {
   archive_of, browse, calendar, dates_in_period, in_either_order, message, november_total,
-  shown_dates, zone_named,
+  shown_dates, utc_dates, zone_named,
 }
 
 // The days of the month on which it takes place, for a user in this zone.
@@ -19,6 +19,13 @@ fn days_held(event: Str, zone_name: Str) -> List<Int> {
 test "an all-day series from Berlin keeps its last day in London" {
   event = "DTSTART;VALUE=DATE:20270105 RRULE:FREQ=DAILY;UNTIL=20270106T230000Z"
   expect days_held(event, "Europe/London") == [5, 6, 7]
+}
+
+test "an all-day series reads times in UTC as days" {
+  until = each("20270107", "20270107T235959Z", "20270107T000000Z", "20270106T230000Z")
+  date = each("20270106", "20270106T000000Z", "20270105T230000Z", "20270106T050000Z")
+  expect utc_dates(loaded(["DTSTART:20270106 RRULE:FREQ=DAILY;UNTIL={until} EXDATE:{date}"]))
+    == ["01-05 23:00 canceled", "01-06 23:00"]
 }
 
 // The first four are less than twelve hours apart.

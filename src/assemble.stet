@@ -3,17 +3,14 @@
 part assemble_ranges, assemble_stand_in, proofs/assemble
 
 import time { DayNumber }
-import zone { Zone }
+import ./all_day
 import ./event { AddedDate, Event, Revision, Time }
-import ./matching {
-  changed_date, day_begun_at, deleted_dates, deletes, moment_for, original_start, points_to,
-}
+import ./matching { changed_date, deleted_dates, deletes, moment_for, original_start, points_to }
 import ./occurrence { Details, Guest, Span }
 import ./ranges { Range, Ranges }
 import ./repeat { final_day, initial_day }
 import ./schedule { Schedule, repeats_on }
 import ./series { Exception, Length, Plan, Series, span_of }
-import ./values { Recurrence, Stamp }
 import ./wall { WallTime }
 
 // `file` is the index of the file that the event came from.
@@ -346,7 +343,7 @@ fn plan_of(event: Event) -> Plan {
   Plan {
     schedule: if event.recurrence is some(recurrence) {
       corrected = if is_all_day {
-        with_until_date(recurrence, start.zone, event.home_zone is none)
+        all_day.until_as_day(recurrence, start.zone, event.home_zone is none)
       } else {
         recurrence
       }
@@ -384,28 +381,6 @@ fn span_of_added(added: AddedDate, original: WallTime, plan: Plan) -> Span {
 
 fn default_length(is_all_day: Bool) -> Length {
   Length { days: if is_all_day { 1 } else { 0 } }
-}
-
-// Every zone's midnight is on a quarter of an hour in UTC.
-const quarter_hour_seconds = 900
-
-// An all-day series should end with a date, but some apps write that date's first second or last
-// minute in UTC. It may be UTC's own day, or the author's, whose zone has to be guessed at if the
-// event doesn't name it.
-fn with_until_date(take recurrence: Recurrence, local: Zone, may_guess: Bool) -> Recurrence {
-  var corrected = recurrence
-  if edit corrected.until is some(until) and until.basis is :utc {
-    end = until.wall.moment_in(Zone.new_utc())
-    to_midnight = (-until.wall.second).floor_mod(quarter_hour_seconds)
-    if until.wall.second is 0 | 86_399 {
-      until.basis = :date
-    } else if may_guess and to_midnight <= 60 {
-      day = day_begun_at(end + 1s * to_midnight, local) - if to_midnight == 0 { 0 } else { 1 }
-      until = Stamp { wall: WallTime { day }, basis: :date }
-    }
-  }
-
-  corrected
 }
 
 // What the event leaves out is taken from `usual`.

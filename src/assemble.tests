@@ -89,13 +89,6 @@ test "an added date can be moved" {
   ])) == ["01-06 01:00", "01-15 12:00 moved"]
 }
 
-test "an all-day series reads times in UTC as days" {
-  until = each("20270107", "20270107T235959Z", "20270107T000000Z", "20270106T230000Z")
-  date = each("20270106", "20270106T000000Z", "20270105T230000Z", "20270106T050000Z")
-  expect listing(series_of([(0, "DTSTART:20270106 RRULE:FREQ=DAILY;UNTIL={until} EXDATE:{date}")]))
-    == ["01-05 23:00 canceled", "01-06 23:00"]
-}
-
 test "a guest is listed once" {
   series = series_of([
     (0, "{weekly} ORGANIZER;CN=Ann:mailto:Ann@example.com ATTENDEE:mailto:ann@example.com"),

@@ -1,5 +1,6 @@
 // One VEVENT block, read on its own. It may be a whole event, or a change to one date of another.
 import zone { Zone }
+import ./all_day
 import ./ics { Block, Document, Problem, Property }
 import ./occurrence { Guest }
 import ./series { Length }
@@ -171,12 +172,7 @@ fn Reader.event(edit self, block: Block, method: Method) -> Event {
     fail no_start()
   }
 
-  // Outlook may write an all-day event as one that starts at 00:00. See outlook for the others.
-  if event.has_all_day_mark == true and event.start is some(start) and start.wall.second == 0 {
-    if start.basis is :named(_) { event.home_zone = start.zone }
-    event.start = Time { ..start, basis: :date, zone: @zones.local }
-  }
-
+  all_day.start_on_written_day(edit event, @zones.local)
   for at, property in block.properties {
     invariant if @problems.is_empty() { has_all_of(event, block.properties[..at]) }
 

@@ -1,12 +1,12 @@
 // Reads calendar files into an archive.
 import zone { Zone }
+import ./all_day
 import ./archive { Archive, Entry }
 import ./assemble { Source, assemble }
 import ./event { Method, Reader, identity, is_read_in_full }
 import ./history
 import ./ics { Block, Document }
 import ./notices
-import ./outlook
 import ./problems { FileProblem, lone_notice_problem, problems_in_series, problems_outside_events }
 import ./series { Series }
 
@@ -96,7 +96,7 @@ pub fn Loader.finish(take self, now: Moment) -> Archive {
 
   var entries = List<Entry>(), problems = take @problems
   for _, gathered in @by_identity {
-    sources = outlook.apply(notices.apply(gathered.sources), @zone)
+    sources = all_day.rewrite_in_days(notices.apply(gathered.sources), @zone)
     if sources.is_empty() {
       problems.append(gathered.sources.map(lone_notice_problem))
       continue

@@ -1,6 +1,7 @@
 // Finds which date of a series is meant by a move, an edit or a deletion. Apps write it in many
 // ways: on the series' own clock or another, or as just its day.
 import zone { Zone }
+import ./all_day
 import ./event { Time }
 import ./occurrence { Position }
 import ./series { Plan, Series }
@@ -125,7 +126,7 @@ pub fn original_start(plan: Plan, time: Time) -> WallTime {
 
   if time.basis is :date { return plan.start_on(time.wall.day) }
   if plan.is_all_day {
-    return plan.start_on(day_meant(time, plan.home_zone else plan.zone))
+    return plan.start_on(all_day.day_meant(time, plan.home_zone else plan.zone))
   }
 
   // Where the clocks skip the usual time, its moment shows as a later one, maybe on the next day.
@@ -136,17 +137,4 @@ pub fn original_start(plan: Plan, time: Time) -> WallTime {
 // A time with no zone is on the series' own clock.
 pub fn moment_for(plan: Plan, time: Time) -> Moment {
   if time.basis is :floating { time.wall.moment_in(plan.zone) } else { time.moment() }
-}
-
-fn day_meant(time: Time, near: Zone) -> Int {
-  if time.basis is not :utc or time.wall.second == 0 { return time.wall.day }
-  day_begun_at(time.moment(), near)
-}
-
-// The day that begins at this midnight, in some zone within twelve hours of `near`. It's the one
-// whose start there is nearest, or the later of two.
-pub fn day_begun_at(midnight: Moment, near: Zone) -> Int {
-  day = WallTime.at(midnight, near).day
-  (start, end) = (WallTime { day }.moment_in(near), WallTime { day: day + 1 }.moment_in(near))
-  if midnight - start < end - midnight { day } else { day + 1 }
 }
