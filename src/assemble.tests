@@ -1,6 +1,7 @@
 import ./event { Reader }
 import ./helpers { listing, zone_named }
 import ./ics
+import ./occurrence { Guest }
 
 // Each event is its file and its properties, which have spaces between them. The user is in Berlin.
 fn series_of(events: [(Size, Str)]) -> Series {
