@@ -6,9 +6,9 @@
 // - `until_as_day` and `day_meant`, as any all-day series is assembled, for its UNTIL, and for the
 //   dates that its deletions, added dates and changes name.
 import zone { Zone }
-import ./assemble { Source, newest_copy }
 import ./event { Event, Time }
 import ./series { Length, calendar_days }
+import ./sources { Source, Sources }
 import ./values { Recurrence, Stamp }
 import ./wall { WallTime }
 
@@ -25,35 +25,37 @@ type Spelling = days_in_utc | days_as_dates | timed(Length?)
 
 // Puts the events of one series that are all-day in UTC on the days of the user's zone, so that
 // they're like any other all-day event.
-pub fn rewrite_in_days(take sources: List<Source>, local: Frozen<Zone>) -> List<Source> {
-  if not sources.any(source => source.event.has_all_day_mark == true) { return sources }
+pub fn rewrite_in_days(take sources: Sources, local: Frozen<Zone>) -> Sources {
+  if not sources.copies.any(is_marked) and not sources.changes.any(is_marked) { return sources }
+  series = spelling_of(sources)
 
-  newest = newest_copy(sources)
-  series = spelling_of(newest, sources)
-  var rewritten = sources
+  // With no copy to say that its dates are days, the changes have to.
+  must_name_days = sources.origin is :changes and series is :days_in_utc
+  var rewritten = sources.into_list()
   for edit source in rewritten {
     edit event = source.event
-    if event.replaces is none {
-      if is_day_in_utc(event) { put_in_days(edit event, none, local) }
-      continue
-    }
-
-    rewrite_change(edit event, series, local)
-
-    // With no series to say that its dates are days, the changes have to.
-    if newest is none and series is :days_in_utc {
-      event.replaces = event.replaces.map(named => nearest_day(named, local) else named)
+    if event.replaces is some(named) {
+      if must_name_days { event.replaces = nearest_day(named, local) else named }
+      rewrite_change(edit event, series, local)
+    } else if is_day_in_utc(event) {
+      put_in_days(edit event, none, local)
     }
   }
 
-  rewritten
+  Sources.new(rewritten)
 }
 
-fn spelling_of(newest: Source?, changes: [Source]) -> Spelling {
-  series = newest?.event
-    else return if all_name_midnights(changes) { :days_in_utc } else { :timed(none) }
-  if is_day_in_utc(series) { return :days_in_utc }
-  if series.start?.basis is some(:date) { :days_as_dates } else { :timed(series.length) }
+fn is_marked(source: Source) -> Bool { source.event.has_all_day_mark == true }
+
+fn spelling_of(sources: Sources) -> Spelling {
+  newest = sources.newest_copy()
+    else return if all_name_midnights(sources.changes) { :days_in_utc } else { :timed(none) }
+  if is_day_in_utc(newest.event) { return :days_in_utc }
+  if newest.event.start?.basis is some(:date) {
+    :days_as_dates
+  } else {
+    :timed(newest.event.length)
+  }
 }
 
 // A change too needs the mark, and has to last a day. If it gives no mark, it has that of a series

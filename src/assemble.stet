@@ -10,57 +10,16 @@ part proofs/assemble
 import time { DayNumber }
 import ./all_day
 import ./details { details_of }
-import ./event { AddedDate, Event, Revision, Time }
+import ./event { AddedDate, Event, Time }
 import ./matching { changed_date, deleted_dates, deletes, moment_for, original_start, points_to }
+import ./newest { Newest, newest_of }
 import ./occurrence { Details, Span }
 import ./ranges { Range, Ranges }
 import ./repeat { final_day, initial_day }
 import ./schedule { Schedule, repeats_on }
-import ./series { Exception, Length, Plan, Series, span_of }
+import ./series { CanceledDates, Exception, Length, Plan, Series, span_of }
+import ./sources { Source, Sources }
 import ./wall { WallTime }
-
-// `file` is the index of the file that the event came from.
-pub data Source { file: Size, event: Event }
-
-// The newest of some sources, by its index. A source that doesn't say when it was modified wins by
-// coming later, so `revision` remembers the latest time that any has given.
-data Newest { index: Size, revision: Revision }
-
-fn Newest.or_later(self, later: Newest) -> Newest {
-  if later.revision.is_before(@revision) { return self }
-  is_undated = later.revision.sequence == @revision.sequence and later.revision.modified is none
-  if is_undated { Newest { ..self, index: later.index } } else { later }
-}
-
-// The newest copy of the event itself. It's none if there are only changes, as in the calendar of
-// someone who was invited to just a few dates.
-pub fn newest_copy(sources: [Source]) -> Source? {
-  claim if result is some(kept) { sources.has(kept) and kept.event.replaces is none }
-  claim every source in sources {
-    if source.event.replaces is none {
-      result is some(kept) and not kept.event.revision.is_before(source.event.revision)
-    }
-  }
-
-  var newest: Newest? = none
-  for index, source in sources {
-    invariant if newest is some(kept) {
-      kept.is_among(sources) and sources[kept.index].event.replaces is none
-    }
-
-    invariant every earlier in sources[..index] {
-      if earlier.event.replaces is none {
-        newest is some(kept) and kept.has_seen(earlier.event.revision)
-      }
-    }
-
-    if source.event.replaces is not none { continue }
-    offered = Newest { index, revision: source.event.revision }
-    newest = if newest is some(kept) { kept.or_later(offered) } else { offered }
-  }
-
-  sources[(try newest).index]
-}
 
 spec fn is_change_to(source: Source, plan: Plan, original: WallTime) -> Bool {
   source.event.replaces is some(replaced) and points_to(replaced, plan, original)
@@ -88,14 +47,14 @@ spec fn starts_as_given(span: Span, change: Event, plan: Plan, original: WallTim
   span.start == start.wall.moment_in(if is_on_plans_clock { plan.zone } else { start.zone })
 }
 
-pub fn assemble(sources: [Source]) -> Series {
+pub fn assemble(sources: Sources) -> Series {
   require not sources.is_empty()
 
   // **At its new time.** A date that a change points to follows that change, or one that's as new.
-  claim every source in sources {
+  claim every source in sources.changes {
     every original: WallTime {
       if is_change_to(source, result.plan, original) {
-        any change in sources {
+        any change in sources.changes {
           follows(result, original, change)
             and not change.event.revision.is_before(source.event.revision)
         }
@@ -104,35 +63,34 @@ pub fn assemble(sources: [Source]) -> Series {
   }
 
   // **Once.** Changes that point to dates of the plan don't make the series longer or shorter.
-  claim if every source in sources {
-    source.event.added_dates.is_empty()
-      and (source.event.replaces is none
-        or any original: WallTime { is_change_to(source, result.plan, original) })
-  } {
+  claim if (every source in sources.copies { source.event.added_dates.is_empty() })
+      and every source in sources.changes {
+        any original: WallTime { is_change_to(source, result.plan, original) }
+      } {
     every original: WallTime { result.has_original(original) == result.plan.has(original) }
   }
 
   // The plan's other dates stay where it has them.
   claim every original: WallTime {
     if result.plan.has(original)
-        and every source in sources { not may_change(source, result.plan, original) } {
+        and every source in sources.changes { not may_change(source, result.plan, original) } {
       result.span_at(original) == result.plan.span_at(original)
     }
   }
 
   // **With all the later ones.** The plan follows each range that it should, or one that's as new
   // from the same date. It has no range that a source doesn't give.
-  claim are_ranges_of(result.plan.ranges.in_order, result.plan, sources, newest_copy(sources))
+  claim are_ranges_of(result.plan.ranges.in_order, result.plan, sources)
 
   // **Canceled.** If the series itself is loaded, canceling it cancels every date, and a deleted
   // date is canceled wherever it was moved to.
-  claim if newest_copy(sources) is some(whole) {
-    result.plan.is_canceled == whole.event.is_canceled
+  claim if sources.newest_copy() is some(newest) {
+    result.plan.is_canceled() == newest.event.is_canceled
   }
 
-  claim if has_series(sources) and newest_copy(sources) is some(whole) {
-    (not whole.event.is_canceled or every original: WallTime { result.is_canceled(original) })
-      and every deletion in whole.event.canceled_dates {
+  claim if sources.origin is :series(newest) {
+    (not newest.event.is_canceled or every original: WallTime { result.is_canceled(original) })
+      and every deletion in newest.event.canceled_dates {
         every original: WallTime {
           if deletes(deletion, result, original) { result.is_canceled(original) }
         }
@@ -140,23 +98,22 @@ pub fn assemble(sources: [Source]) -> Series {
   }
 
   // So is each date from the one that a canceled range points to, unless a newer move replaces it.
-  claim every source in sources {
-    if cancels_range(source, newest_copy(sources)) {
-      is_range_canceled(result, source, sources, newest_copy(sources))
-    }
+  claim every source in sources.changes {
+    if cancels_range(source, sources) { is_range_canceled(result, source, sources) }
   }
 
   // Its plan has the days of the newest copy's rule.
-  claim if newest_copy(sources) is some(whole) { is_planned_by(result.plan.schedule, whole.event) }
+  claim if sources.newest_copy() is some(newest) {
+    is_planned_by(result.plan.schedule, newest.event)
+  }
 
-  main = newest_copy(sources)
-  base = base_event(sources, main)
-  var series = ranged_series(base, sources, main)
-  moves = newest_moves(series, sources, main)
-  apply_changes(edit series, sources, main)
+  base = base_event(sources)
+  var series = ranged_series(base, sources)
+  moves = newest_moves(series, sources)
+  apply_changes(edit series, sources)
 
   // These come last, so that a date that was moved and then deleted stays canceled.
   cancel_all(edit series, deleted_dates(series, base.canceled_dates))
-  cancel_ranges(edit series, sources, main, moves)
+  cancel_ranges(edit series, sources, moves)
   series
 }

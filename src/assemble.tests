@@ -13,7 +13,7 @@ fn series_of(events: [(Size, Str)]) -> Series {
     sources.push(Source { file, event: event else panic("it was left out") })
   }
 
-  assemble(sources)
+  assemble(Sources.new(sources))
 }
 
 // At 01:00 UTC on the 6th, 13th and 20th.

@@ -1,6 +1,16 @@
 // Applies the deletions (EXDATE), and the cancellations of "this and all later dates".
 part of assemble
 
+// A series takes its changes with it. A notice that only stands in for one doesn't, since an
+// invitation may be newer.
+fn canceled_with_series(sources: Sources) -> CanceledDates {
+  match sources.origin {
+    :series(newest) if newest.event.is_canceled => :every_date
+    :notices(newest) if newest.event.is_canceled => :planned_dates
+    else => :no_date
+  }
+}
+
 fn cancel_all(edit series: Series, dates: [WallTime]) {
   claim identical(series.plan, old series.plan)
   claim every original: WallTime { is_canceled_from(series, old series, original, dates) }
@@ -12,28 +22,16 @@ fn cancel_all(edit series: Series, dates: [WallTime]) {
   }
 }
 
-fn cancels_range(change: Source, main: Source?) -> Bool {
-  change.event.cancels_later and not has_lapsed(change, main)
+fn cancels_range(change: Source, sources: Sources) -> Bool {
+  change.event.cancels_later and not sources.has_lapsed(change)
 }
 
-// A range lapses if another file has since issued the series again, with a higher SEQUENCE.
-fn has_lapsed(change: Source, main: Source?) -> Bool {
-  main is some(whole)
-    and whole.file != change.file
-    and whole.event.revision.sequence > change.event.revision.sequence
-}
-
-spec fn is_range_canceled(
-  series: Series,
-  change: Source,
-  sources: [Source],
-  main: Source?,
-) -> Bool {
+spec fn is_range_canceled(series: Series, change: Source, sources: Sources) -> Bool {
   every first: WallTime {
     every later: WallTime {
       if is_change_to(change, series.plan, first) and first <= later {
-        series.is_canceled(later) or any move in sources {
-          may_move(move, series.plan, first, main)
+        series.is_canceled(later) or any move in sources.changes {
+          may_move(move, series.plan, first, sources)
             and change.event.revision.is_before(move.event.revision)
         }
       }
@@ -41,22 +39,17 @@ spec fn is_range_canceled(
   }
 }
 
-fn cancel_ranges(
-  edit series: Series,
-  sources: [Source],
-  main: Source?,
-  moves: Map<WallTime, Newest>,
-) {
-  proved require are_moves_of(moves, series.plan, sources, main)
+fn cancel_ranges(edit series: Series, sources: Sources, moves: Map<WallTime, Newest>) {
+  proved require are_moves_of(moves, series.plan, sources)
 
-  claim every source in sources {
-    if cancels_range(source, main) { is_range_canceled(series, source, sources, main) }
+  claim every source in sources.changes {
+    if cancels_range(source, sources) { is_range_canceled(series, source, sources) }
   }
 
   claim is_only_canceled_more(series, old series)
 
-  for source in sources {
-    if source.event.replaces is some(replaced) and cancels_range(source, main) {
+  for source in sources.changes {
+    if source.event.replaces is some(replaced) and cancels_range(source, sources) {
       first = changed_date(series, replaced)
       is_replaced =
         moves.get(first) is some(move) and source.event.revision.is_before(move.revision)

@@ -1,16 +1,16 @@
 // Applies the newest change to each date.
 part of assemble
 
-fn apply_changes(edit series: Series, sources: [Source], main: Source?) {
+fn apply_changes(edit series: Series, sources: Sources) {
   proved require every original: WallTime {
     not (series.plan.has(original) and series.has_exception(original))
   }
 
   claim identical(series.plan, old series.plan)
-  claim every source in sources {
+  claim every source in sources.changes {
     every original: WallTime {
       if is_change_to(source, series.plan, original) {
-        any change in sources {
+        any change in sources.changes {
           follows(series, original, change)
             and not change.event.revision.is_before(source.event.revision)
         }
@@ -21,31 +21,34 @@ fn apply_changes(edit series: Series, sources: [Source], main: Source?) {
   // Any other date is left as it was.
   claim every original: WallTime {
     is_alike(series, old series, original)
-      or any source in sources { may_change(source, series.plan, original) }
+      or any source in sources.changes { may_change(source, series.plan, original) }
   }
 
   spec unchanged = series
-  changes = newest_changes(series, sources, main)
+  changes = newest_changes(series, sources)
   for original, newest in changes {
     invariant identical(series.plan, unchanged.plan)
     invariant every date, kept in changes {
-      _rest.has(date) or follows(series, date, sources[kept.index])
+      _rest.has(date) or follows(series, date, sources.changes[kept.index])
     }
 
     invariant every date: WallTime {
       (changes.has(date) and not _rest.has(date)) or is_alike(series, unchanged, date)
     }
 
-    series.set_exception(original, exception_of(sources[newest.index].event, series, original))
+    series.set_exception(
+      original,
+      exception_of(sources.changes[newest.index].event, series, original),
+    )
   }
 }
 
 // The newest change to each date, by the date's original start.
-fn newest_changes(series: Series, sources: [Source], main: Source?) -> Map<WallTime, Newest> {
-  claim are_newest(result, sources, sources.size, series.plan)
+fn newest_changes(series: Series, sources: Sources) -> Map<WallTime, Newest> {
+  claim are_newest(result, sources, sources.changes.size, series.plan)
 
   var changes = Map<WallTime, Newest>()
-  for index, source in sources {
+  for index, source in sources.changes {
     invariant are_newest(changes, sources, index, series.plan)
 
     replaced = source.event.replaces else continue
@@ -54,16 +57,14 @@ fn newest_changes(series: Series, sources: [Source], main: Source?) -> Map<WallT
     // A notice comes after the other changes, and counts against any extra date that they've kept.
     if not series.has_original(original)
         and not (source.event.method is :cancel and changes.has(original))
-        and not series.plan.is_stand_in
-        and main is some(whole)
-        and is_left_over(source, whole, sources) {
+        and is_left_over(source, sources) {
       continue
     }
 
     offered = Newest { index, revision: source.event.revision }
     changes[original] = if changes.get(original) is some(kept) {
       // A date's own change goes on top of a range that's just as new, whichever comes later.
-      is_below = source.event.changes_later and not sources[kept.index].event.changes_later
+      is_below = source.event.changes_later and not sources.changes[kept.index].event.changes_later
       if is_below { offered.or_later(kept) } else { kept.or_later(offered) }
     } else {
       offered
@@ -75,16 +76,17 @@ fn newest_changes(series: Series, sources: [Source], main: Source?) -> Map<WallT
 
 // Whether a change comes from an earlier export than the series does. If the series no longer has
 // its date, it would be a meeting that never was.
-fn is_left_over(change: Source, main: Source, sources: [Source]) -> Bool {
-  if change.file == main.file { return false }
+fn is_left_over(change: Source, sources: Sources) -> Bool {
+  :series(newest) = sources.origin else return false
+  if change.file == newest.file { return false }
   if change.event.revision.modified is some(changed)
-      and main.event.revision.modified is some(exported)
+      and newest.event.revision.modified is some(exported)
       and changed != exported {
     return changed < exported
   }
 
-  change.event.revision.is_before(main.event.revision)
-    or sources.any(other => other.file == change.file and other.event.replaces is none)
+  change.event.revision.is_before(newest.event.revision)
+    or sources.copies.any(it => it.file == change.file)
 }
 
 // A change applies on top of its date's range. One that matches no date is in no range.
@@ -121,15 +123,15 @@ fn moved_span(start: Time, length: Length, plan: Plan) -> Span {
 }
 
 // The index of each change that `assemble` passes over, with that of the one that it uses instead.
-pub fn overruled_changes(sources: [Source], main: Source?) -> List<(Size, Size)> {
-  if sources.count(source => source.event.replaces is not none) < 2 { return [] }
-  series = as_first_planned(sources, main)
-  changes = newest_changes(series, sources, main)
-  ranges = newest_ranges(series, sources, main)
+pub fn overruled_changes(sources: Sources) -> List<(Size, Size)> {
+  if sources.changes.size < 2 { return [] }
+  series = as_first_planned(sources)
+  changes = newest_changes(series, sources)
+  ranges = newest_ranges(series, sources)
   var pairs = List<(Size, Size)>()
-  for index, source in sources {
+  for index, source in sources.changes {
     replaced = source.event.replaces else continue
-    winner = if followed_from(source, series, main) is some(first) {
+    winner = if followed_from(source, series, sources) is some(first) {
       ranges.get(first)
     } else {
       changes.get(changed_date(series, replaced))

@@ -2,20 +2,22 @@
 part of assemble
 
 // The series with its planned and added dates, before any change to them.
-pub fn as_first_planned(sources: [Source], main: Source?) -> Series {
-  unchanged_series(base_event(sources, main))
+pub fn as_first_planned(sources: Sources) -> Series {
+  unchanged_series(base_event(sources), canceled_with_series(sources))
 }
 
-pub fn has_series(sources: [Source]) -> Bool { sources.any(source => source.event.is_series()) }
-
-fn base_event(sources: [Source], main: Source?) -> Event {
+// The event that gives the series its rule and its usual details.
+fn base_event(sources: Sources) -> Event {
   claim every added in result.added_dates {
-    (main is some(kept) and not kept.event.added_dates.is_empty()) or is_named(added.start, sources)
+    (sources.newest_copy() is some(newest) and not newest.event.added_dates.is_empty())
+      or is_named(added.start, sources.changes)
   }
 
-  whole = main else return stand_in(sources)
-  if not has_series(sources) { return notice_as_stand_in(whole.event, sources) }
-  Event { ..whole.event, is_stand_in: false }
+  match sources.origin {
+    :series(newest) => newest.event
+    :notices(newest) => notice_as_stand_in(newest.event, sources.changes)
+    :changes => changes_as_stand_in(sources.changes)
+  }
 }
 
 spec fn is_planned_by(schedule: Schedule, event: Event) -> Bool {
@@ -29,8 +31,8 @@ spec fn is_planned_by(schedule: Schedule, event: Event) -> Bool {
   }
 }
 
-fn unchanged_series(event: Event) -> Series {
-  claim is_planned_by(result.plan.schedule, event) and result.plan.is_canceled == event.is_canceled
+fn unchanged_series(event: Event, canceled: CanceledDates) -> Series {
+  claim is_planned_by(result.plan.schedule, event) and result.plan.canceled == canceled
   claim result.plan.ranges.in_order.is_empty()
   claim every original: WallTime {
     if result.has_exception(original) {
@@ -38,7 +40,7 @@ fn unchanged_series(event: Event) -> Series {
     }
   }
 
-  with_added_dates(plan_of(event), event.added_dates)
+  with_added_dates(plan_of(event, canceled), event.added_dates)
 }
 
 fn with_added_dates(take plan: Plan, added_dates: [AddedDate]) -> Series {
@@ -59,7 +61,7 @@ fn with_added_dates(take plan: Plan, added_dates: [AddedDate]) -> Series {
   series
 }
 
-fn plan_of(event: Event) -> Plan {
+fn plan_of(event: Event, canceled: CanceledDates) -> Plan {
   start = event.start else panic("a copy of a series has a start")
   is_all_day = start.basis is :date
   Plan {
@@ -85,8 +87,7 @@ fn plan_of(event: Event) -> Plan {
     length: event.length else default_length(is_all_day),
     details: Frozen.of(details_of(event, Details {})),
     is_all_day,
-    is_canceled: event.is_canceled,
-    is_stand_in: event.is_stand_in,
+    canceled,
   }
 }
 

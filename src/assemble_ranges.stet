@@ -3,19 +3,19 @@
 part of assemble
 
 // Whether it's a range from this date that hasn't lapsed, and keeps its dates timed or all-day.
-spec fn may_follow(source: Source, plan: Plan, first: WallTime, main: Source?) -> Bool {
+spec fn may_follow(source: Source, plan: Plan, first: WallTime, sources: Sources) -> Bool {
   source.event.changes_later
     and may_change(source, plan, first)
-    and main is not none
-    and not has_lapsed(source, main)
+    and sources.origin is not :changes
+    and not sources.has_lapsed(source)
     and not switches_kind(source.event, plan)
 }
 
 // No change of zone can take a time off the calendar from this many days inside it.
 const calendar_margin = 20
 
-spec fn must_follow(source: Source, plan: Plan, first: WallTime, main: Source?) -> Bool {
-  may_follow(source, plan, first, main)
+spec fn must_follow(source: Source, plan: Plan, first: WallTime, sources: Sources) -> Bool {
+  may_follow(source, plan, first, sources)
     and is_change_to(source, plan, first)
     and if source.event.start is some(start) {
       initial_day + calendar_margin <= start.wall.day <= final_day - calendar_margin
@@ -38,29 +38,23 @@ spec fn is_given_by(range: Range, change: Event, plan: Plan) -> Bool {
 }
 
 // Whether the range is this change's, and no other that has to be followed from its date is newer.
-spec fn comes_from(
-  range: Range,
-  change: Source,
-  plan: Plan,
-  sources: [Source],
-  main: Source?,
-) -> Bool {
-  may_follow(change, plan, range.first, main)
+spec fn comes_from(range: Range, change: Source, plan: Plan, sources: Sources) -> Bool {
+  may_follow(change, plan, range.first, sources)
     and is_given_by(range, change.event, plan)
-    and every rival in sources {
-      if must_follow(rival, plan, range.first, main) {
+    and every rival in sources.changes {
+      if must_follow(rival, plan, range.first, sources) {
         not change.event.revision.is_before(rival.event.revision)
       }
     }
 }
 
-spec fn are_ranges_of(ranges: [Range], plan: Plan, sources: [Source], main: Source?) -> Bool {
+spec fn are_ranges_of(ranges: [Range], plan: Plan, sources: Sources) -> Bool {
   (every range in ranges {
-    any change in sources { comes_from(range, change, plan, sources, main) }
+    any change in sources.changes { comes_from(range, change, plan, sources) }
   })
-    and every source in sources {
+    and every source in sources.changes {
       every first: WallTime {
-        if must_follow(source, plan, first, main) {
+        if must_follow(source, plan, first, sources) {
           any range in ranges { range.first == first }
         }
       }
@@ -69,15 +63,14 @@ spec fn are_ranges_of(ranges: [Range], plan: Plan, sources: [Source], main: Sour
 
 pub type RangeRefusal = no_date | switches_kind | off_calendar
 
-// Why a range can't be followed. `series` has only the dates that were planned or added, and is a
-// stand-in if there's no `main`.
+// Why a range can't be followed. `series` has only the dates that were planned or added.
 pub fn range_refusal(
   change: Event,
   first: WallTime,
   series: Series,
-  main: Source?,
+  sources: Sources,
 ) -> RangeRefusal? {
-  if main is none or not series.has_original(first) { return :no_date }
+  if sources.origin is :changes or not series.has_original(first) { return :no_date }
   if switches_kind(change, series.plan) { return :switches_kind }
   if new_start(try change.start, series, first).date() is none { :off_calendar } else { none }
 }
@@ -87,26 +80,26 @@ fn switches_kind(change: Event, plan: Plan) -> Bool {
 }
 
 // The original start of a range's first date, if the range is followed.
-fn followed_from(change: Source, series: Series, main: Source?) -> WallTime? {
-  claim if result is some(first) { may_follow(change, series.plan, first, main) }
+fn followed_from(change: Source, series: Series, sources: Sources) -> WallTime? {
+  claim if result is some(first) { may_follow(change, series.plan, first, sources) }
   claim every first: WallTime {
-    if must_follow(change, series.plan, first, main) { result == first }
+    if must_follow(change, series.plan, first, sources) { result == first }
   }
 
-  if not change.event.changes_later or has_lapsed(change, main) { return none }
+  if not change.event.changes_later or sources.has_lapsed(change) { return none }
   first = changed_date(series, try change.event.replaces)
-  if range_refusal(change.event, first, series, main) is none { first } else { none }
+  if range_refusal(change.event, first, series, sources) is none { first } else { none }
 }
 
 // The newest range from each date, by the date's original start.
-fn newest_ranges(series: Series, sources: [Source], main: Source?) -> Map<WallTime, Newest> {
-  claim are_newest_ranges(result, sources, sources.size, series.plan, main)
+fn newest_ranges(series: Series, sources: Sources) -> Map<WallTime, Newest> {
+  claim are_newest_ranges(result, sources, sources.changes.size, series.plan)
 
   var ranges = Map<WallTime, Newest>()
-  for index, source in sources {
-    invariant are_newest_ranges(ranges, sources, index, series.plan, main)
+  for index, source in sources.changes {
+    invariant are_newest_ranges(ranges, sources, index, series.plan)
 
-    first = followed_from(source, series, main) else continue
+    first = followed_from(source, series, sources) else continue
     offered = Newest { index, revision: source.event.revision }
     ranges[first] = if ranges.get(first) is some(kept) { kept.or_later(offered) } else { offered }
   }
@@ -114,32 +107,27 @@ fn newest_ranges(series: Series, sources: [Source], main: Source?) -> Map<WallTi
   ranges
 }
 
-spec fn may_move(source: Source, plan: Plan, first: WallTime, main: Source?) -> Bool {
-  may_follow(source, plan, first, main) and source.event.start is not none
+spec fn may_move(source: Source, plan: Plan, first: WallTime, sources: Sources) -> Bool {
+  may_follow(source, plan, first, sources) and source.event.start is not none
 }
 
-spec fn are_moves_of(
-  moves: Map<WallTime, Newest>,
-  plan: Plan,
-  sources: [Source],
-  main: Source?,
-) -> Bool {
+spec fn are_moves_of(moves: Map<WallTime, Newest>, plan: Plan, sources: Sources) -> Bool {
   every first, kept in moves {
-    any move in sources {
-      may_move(move, plan, first, main) and move.event.revision == kept.revision
+    any move in sources.changes {
+      may_move(move, plan, first, sources) and move.event.revision == kept.revision
     }
   }
 }
 
 // The newest range that gives a start, by its first date's original start. `series`
 // has no changes to single dates yet, since one that matches no date would add its own.
-fn newest_moves(series: Series, sources: [Source], main: Source?) -> Map<WallTime, Newest> {
-  claim are_moves_of(result, series.plan, sources, main)
+fn newest_moves(series: Series, sources: Sources) -> Map<WallTime, Newest> {
+  claim are_moves_of(result, series.plan, sources)
 
   var moves = Map<WallTime, Newest>()
-  for index, source in sources {
+  for index, source in sources.changes {
     if source.event.start is none { continue }
-    first = followed_from(source, series, main) else continue
+    first = followed_from(source, series, sources) else continue
     offered = Newest { index, revision: source.event.revision }
     moves[first] = if moves.get(first) is some(kept) { kept.or_later(offered) } else { offered }
   }
@@ -148,29 +136,30 @@ fn newest_moves(series: Series, sources: [Source], main: Source?) -> Map<WallTim
 }
 
 // The series with its ranges, but with none of its changes to single dates.
-fn ranged_series(base: Event, sources: [Source], main: Source?) -> Series {
-  claim are_ranges_of(result.plan.ranges.in_order, result.plan, sources, main)
-  claim is_planned_by(result.plan.schedule, base) and result.plan.is_canceled == base.is_canceled
+fn ranged_series(base: Event, sources: Sources) -> Series {
+  claim are_ranges_of(result.plan.ranges.in_order, result.plan, sources)
+  claim is_planned_by(result.plan.schedule, base)
+    and result.plan.canceled == canceled_with_series(sources)
   claim every original: WallTime {
     if result.has_exception(original) {
       adds_to(result.plan, base.added_dates) and not result.plan.has(original)
     }
   }
 
-  series = unchanged_series(base)
-  ranges = ranges_of(series, sources, main)
+  series = unchanged_series(base, canceled_with_series(sources))
+  ranges = ranges_of(series, sources)
   if ranges.is_empty() { return series }
   spec before = series.plan
   plan = Plan { ..series.plan, ranges: Ranges.new(ranges) }
-  proof ranges_carry_over(ranges, before, plan, sources, main)
+  proof ranges_carry_over(ranges, before, plan, sources)
   with_added_dates(plan, base.added_dates)
 }
 
-fn ranges_of(series: Series, sources: [Source], main: Source?) -> List<Range> {
-  claim are_ranges_of(result, series.plan, sources, main)
+fn ranges_of(series: Series, sources: Sources) -> List<Range> {
+  claim are_ranges_of(result, series.plan, sources)
 
-  newest_ranges(series, sources, main)
-    .map((first, newest) => range_of(sources[newest.index].event, series, first))
+  newest_ranges(series, sources)
+    .map((first, newest) => range_of(sources.changes[newest.index].event, series, first))
 }
 
 fn range_of(change: Event, series: Series, first: WallTime) -> Range {

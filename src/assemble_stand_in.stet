@@ -3,7 +3,7 @@
 part of assemble
 
 // An event with the details of the newest change, and a date for each moment that a change names.
-fn stand_in(changes: [Source]) -> Event {
+fn changes_as_stand_in(changes: [Source]) -> Event {
   claim every added in result.added_dates { is_named(added.start, changes) }
 
   // The date that's planned gives the others their clock, so the order of the files mustn't pick
@@ -19,20 +19,17 @@ fn stand_in(changes: [Source]) -> Event {
     recurrence: none,
     canceled_dates: [],
     added_dates: moments.map(start => AddedDate { start }),
-    is_canceled: false,
-    is_stand_in: true,
   }
 }
 
 // A notice that's all there is of its series, with a date for each moment that a change names. Its
 // deletions could only cancel invitations that are newer. A range still has to match a date.
-fn notice_as_stand_in(notice: Event, sources: [Source]) -> Event {
-  moments = named_moments(sources.filter(source => not source.event.changes_later))
+fn notice_as_stand_in(notice: Event, changes: [Source]) -> Event {
+  moments = named_moments(changes.filter(source => not source.event.changes_later))
   Event {
     ..notice,
     canceled_dates: [],
     added_dates: notice.added_dates + moments.map(start => AddedDate { start }),
-    is_stand_in: true,
   }
 }
 
@@ -46,23 +43,17 @@ fn is_timed(change: Source) -> Bool {
     and start.basis is not :date
 }
 
-fn named_moments(sources: [Source]) -> List<Time> {
-  claim every time in result { is_named(time, sources) }
+fn named_moments(changes: [Source]) -> List<Time> {
+  claim every time in result { is_named(time, changes) }
 
-  sources.filter_map(source => source.event.replaces).filter(time => time.basis is not :date)
+  changes.filter_map(source => source.event.replaces).filter(time => time.basis is not :date)
 }
 
 // The newest change. One that cancels or has no start may say little else, so it's used only if
 // there's no other.
-fn fullest(sources: [Source]) -> Source {
-  full = sources.filter(source => source.event.start is not none and not source.event.is_canceled)
-  changes = if full.is_empty() { sources } else { full[..] }
-  var newest = Newest { index: 0, revision: changes[0].event.revision }
-  for index, source in changes {
-    newest = newest.or_later(Newest { index, revision: source.event.revision })
-  }
-
-  changes[newest.index]
+fn fullest(changes: [Source]) -> Source {
+  full = changes.filter(source => source.event.start is not none and not source.event.is_canceled)
+  newest_of(full) else newest_of(changes) else panic("a series with no copy has a change")
 }
 
 // In the hour that it repeats, the start's clock may show two of the moments alike. The second of

@@ -58,12 +58,7 @@ pub data Event {
   recurrence: Recurrence? = none,
   canceled_dates: List<Time> = [],
   added_dates: List<AddedDate> = [],
-  // Whether it was made up for a series that's missing.
-  is_stand_in: Bool = false,
 }
-
-// Whether it's the series itself, and not a change or a notice.
-pub fn Event.is_series(self) -> Bool { @replaces is none and @method is not :cancel }
 
 pub fn Event.repeats(self) -> Bool { @recurrence is not none or not @added_dates.is_empty() }
 

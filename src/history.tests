@@ -45,8 +45,11 @@ test "a series with no end only has hours so far" {
 }
 
 test "a canceled series was never held and isn't due" {
-  var series =
-    Series.new(Plan { ..meeting("2027-01-05 09:00", :weekly, :endless).plan, is_canceled: true })
+  var series = Series.new(Plan {
+    ..meeting("2027-01-05 09:00", :weekly, :endless).plan,
+    canceled: :every_date,
+  })
+
   move(edit series, wall_time("2027-01-05 09:00"), utc("2027-01-06 09:00"))
   expect last_and_next(series, "2027-01-15 12:00") == (none, none)
   expect hours(series, utc("2027-01-15 12:00"), :exact).so_far.parts() == (0, 2, 0s)

@@ -2,13 +2,14 @@
 import zone { Zone }
 import ./all_day
 import ./archive { Archive, Entry }
-import ./assemble { Source, assemble }
+import ./assemble { assemble }
 import ./event { Method, Reader, identity, is_read_in_full }
 import ./history
 import ./ics { Block, Document }
 import ./notices
 import ./problems { FileProblem, lone_notice_problem, problems_in_series, problems_outside_events }
 import ./series { Series }
+import ./sources { Source, Sources }
 
 // The events that have one identity.
 data Gathered { sources: List<Source> = [], has_problems: Bool = false }
@@ -96,7 +97,7 @@ pub fn Loader.finish(take self, now: Moment) -> Archive {
 
   var entries = List<Entry>(), problems = take @problems
   for _, gathered in @by_identity {
-    sources = all_day.rewrite_in_days(notices.apply(gathered.sources), @zone)
+    sources = all_day.rewrite_in_days(Sources.new(notices.apply(gathered.sources)), @zone)
     if sources.is_empty() {
       problems.append(gathered.sources.map(lone_notice_problem))
       continue

@@ -2,8 +2,8 @@
 // they cancel. A notice that a whole series is canceled may give little more than its UID (RFC
 // 5546, 3.2.5). So it marks the series that's already known, and takes its place only if it's newer
 // and isn't that short.
-import ./assemble { Source, has_series }
 import ./event { Event }
+import ./sources { Source }
 
 // The sources of one series without the short notices, and with what notices cancel marked. Of two
 // that are just as new, the one that should win comes later.
@@ -19,7 +19,7 @@ pub fn apply(take sources: List<Source>) -> List<Source> {
   cancels_copies = notices.any(notice => copies.all(it => is_as_new(notice, it)))
 
   // A series takes its changes with it, so they're marked only if it's missing.
-  against_changes = if has_series(sources) { [] } else { notices[..] }
+  against_changes = if copies.any(it => it.event.method is not :cancel) { [] } else { notices[..] }
   kept.sort_by(source => rank_in_a_tie(source, against_changes))
   for edit source in kept {
     is_copy = source.event.replaces is none

@@ -1,13 +1,12 @@
 // Finds and words the problems that no single event shows: what's outside the events, and what a
 // series leaves out once its events are put together. ics and event report what they can't read.
 import zone { Zone }
-import ./assemble {
-  RangeRefusal, Source, as_first_planned, newest_copy, overruled_changes, range_refusal,
-}
+import ./assemble { RangeRefusal, as_first_planned, overruled_changes, range_refusal }
 import ./event { Event, Method }
 import ./ics { Block, Problem }
 import ./matching { changed_date, missed_deletions }
 import ./series { Series }
+import ./sources { Source, Sources }
 import ./wall { utc_midnight }
 
 pub data FileProblem { file: Size, problem: Problem }
@@ -36,23 +35,21 @@ pub fn lone_notice_problem(notice: Source) -> FileProblem {
 }
 
 // `series` was assembled from `sources`, and `local` is the user's zone.
-pub fn problems_in_series(series: Series, sources: [Source], local: Zone) -> List<FileProblem> {
-  newest = newest_copy(sources)
-  clashes(sources, newest)
-    + repeating_changes(sources, newest)
-    + refused_ranges(sources, newest)
-    + deletion_problems(series, newest, local)
+pub fn problems_in_series(series: Series, sources: Sources, local: Zone) -> List<FileProblem> {
+  clashes(sources)
+    + repeating_changes(sources)
+    + refused_ranges(sources)
+    + deletion_problems(series, sources, local)
 }
 
 // Reports the copies and changes that lost to a different one in their own file.
-fn clashes(sources: [Source], newest: Source?) -> List<FileProblem> {
-  of_copies = sources.filter_map(source => {
-    if source.event.replaces is not none { return none }
-    clash(source, try newest, "has the same UID")
-  })
+fn clashes(sources: Sources) -> List<FileProblem> {
+  of_copies =
+    sources.copies.filter_map(it => clash(it, try sources.newest_copy(), "has the same UID"))
 
-  of_changes = overruled_changes(sources, newest)
-    .filter_map(((lost, kept)) => clash(sources[lost], sources[kept], "changes the same date"))
+  of_changes = overruled_changes(sources).filter_map(
+    ((lost, kept)) => clash(sources.changes[lost], sources.changes[kept], "changes the same date")
+  )
   of_copies + of_changes
 }
 
@@ -70,24 +67,22 @@ fn is_covered_by(lost: Event, kept: Event) -> Bool {
 }
 
 // Some apps copy a series' repeats into each change to it, which loses nothing.
-fn repeating_changes(sources: [Source], newest: Source?) -> List<FileProblem> {
-  sources
-    .filter(source => source.event.replaces is not none and has_own_dates(source.event, newest))
-    .map(source => {
-      dates = if source.event.changes_later { "a range of dates" } else { "one date" }
-      outcome = "its own repeats, deletions and added dates are ignored"
-      problem_in(source, "This changes {dates}, so {outcome}.")
-    })
+fn repeating_changes(sources: Sources) -> List<FileProblem> {
+  sources.changes.filter(source => has_own_dates(source.event, sources)).map(source => {
+    dates = if source.event.changes_later { "a range of dates" } else { "one date" }
+    outcome = "its own repeats, deletions and added dates are ignored"
+    problem_in(source, "This changes {dates}, so {outcome}.")
+  })
 }
 
-fn has_own_dates(change: Event, newest: Source?) -> Bool {
-  some(Source { event: whole, .. }) = newest
+fn has_own_dates(change: Event, sources: Sources) -> Bool {
+  newest = sources.newest_copy()
     else return change.recurrence is not none
       or not change.canceled_dates.is_empty()
       or not change.added_dates.is_empty()
 
-  (change.recurrence is not none and change.recurrence != whole.recurrence)
-    or not whole.has_listed_dates_of(change)
+  (change.recurrence is not none and change.recurrence != newest.event.recurrence)
+    or not newest.event.has_listed_dates_of(change)
 }
 
 table refusal_words(reason: RangeRefusal) -> Str {
@@ -96,25 +91,26 @@ table refusal_words(reason: RangeRefusal) -> Str {
   :off_calendar  => "to outside the years 0 to 9999"
 }
 
-fn refused_ranges(sources: [Source], newest: Source?) -> List<FileProblem> {
-  if not sources.any(source => source.event.changes_later) { return [] }
-  series = as_first_planned(sources, newest)
-  sources.filter_map(source => {
+fn refused_ranges(sources: Sources) -> List<FileProblem> {
+  if not sources.changes.any(source => source.event.changes_later) { return [] }
+  series = as_first_planned(sources)
+  sources.changes.filter_map(source => {
     if not source.event.changes_later { return none }
     replaced = try source.event.replaces
-    words =
-      refusal_words(try range_refusal(source.event, changed_date(series, replaced), series, newest))
+    words = refusal_words(
+      try range_refusal(source.event, changed_date(series, replaced), series, sources)
+    )
     message = "This program can't change a range of dates {words}, so no later one is changed."
     problem_at(source.file, replaced.line, message)
   })
 }
 
-fn deletion_problems(series: Series, newest: Source?, local: Zone) -> List<FileProblem> {
-  whole = newest else return []
-  missed_deletions(series, whole.event.canceled_dates, local).map(((deletion, day)) => {
+fn deletion_problems(series: Series, sources: Sources, local: Zone) -> List<FileProblem> {
+  newest = sources.newest_copy() else return []
+  missed_deletions(series, newest.event.canceled_dates, local).map(((deletion, day)) => {
     date = zone.format("%-d %b %Y", utc_midnight(day))
     message = "The deletion on {date} matches no date, so it cancels nothing."
-    problem_at(whole.file, deletion.line, message)
+    problem_at(newest.file, deletion.line, message)
   })
 }
 

@@ -20,6 +20,10 @@ pub data Length { days: DayCount = 0, time: Duration = 0s } where time >= 0s
 // How long it is when the clocks don't change.
 pub fn Length.usual_time(self) -> Duration { 24h * @days + @time }
 
+// The dates that are canceled because their whole series is. With `planned_dates`, each exception
+// says for itself.
+pub type CanceledDates = no_date | planned_dates | every_date
+
 // What happens on each day of the schedule, unless there's an exception.
 pub data Plan {
   schedule: Schedule,
@@ -33,11 +37,10 @@ pub data Plan {
   details: Frozen<Details>,
   ranges: Ranges = Ranges.new([]),
   is_all_day: Bool = false,
-  // The whole series is canceled, and its exceptions with it unless this is a stand-in.
-  is_canceled: Bool = false,
-  // The series itself wasn't loaded, so this comes from a notice or from its changes.
-  is_stand_in: Bool = false,
+  canceled: CanceledDates = :no_date,
 }
+
+pub fn Plan.is_canceled(self) -> Bool { @canceled is not :no_date }
 
 pub fn Plan.start_on(self, day: Int) -> WallTime { WallTime { day, second: @second } }
 
@@ -146,7 +149,7 @@ pub spec fn Series.is_canceled(self, original: WallTime) -> Bool {
 }
 
 fn Series.cancels(self, original: WallTime, exception: Exception) -> Bool {
-  exception.is_canceled or @has_ended(original) or (@plan.is_canceled and not @plan.is_stand_in)
+  exception.is_canceled or @has_ended(original) or @plan.canceled is :every_date
 }
 
 // Whether the series is canceled, and has no date that's held all the same.
@@ -155,12 +158,12 @@ pub fn Series.is_wholly_canceled(self) -> Bool {
     every original: WallTime { @is_canceled(original) }
   }
 
-  @plan.is_canceled and @exceptions.all((original, exception) => @cancels(original, exception))
+  @plan.is_canceled() and @exceptions.all((original, exception) => @cancels(original, exception))
 }
 
 // Whether the series itself is canceled by this date.
 fn Series.is_called_off(self, original: WallTime) -> Bool {
-  @plan.is_canceled or @has_ended(original)
+  @plan.is_canceled() or @has_ended(original)
 }
 
 fn Series.has_ended(self, original: WallTime) -> Bool {
@@ -204,7 +207,7 @@ pub fn Series.add_date(edit self, start: WallTime, span: Span) {
   @set_exception(start, Exception {
     span,
     details: @plan.details_at(start),
-    is_canceled: @plan.is_canceled,
+    is_canceled: @plan.is_canceled(),
   })
 }
 
@@ -389,7 +392,7 @@ fn Series.planned_before(self, from: Position, among: Among) -> Position? {
     if other < from and @is_as_planned(other, among) { result is some(found) and found >= other }
   }
 
-  if among is :uncanceled and @plan.is_canceled { return none }
+  if among is :uncanceled and @plan.is_canceled() { return none }
   latest = utc_day(from.start) + max_days_from_utc
   var nearest: Position? = none, next: Int = @plan.schedule.last
   if among is :uncanceled and @canceled_from is some(first) {

@@ -1,32 +1,12 @@
 // What the steps of `assemble` keep track of, to prove its claims.
 part of assemble
 
-// Whether its revision is that of its source, but for a time that the source leaves out.
-spec fn Newest.is_among(self, sources: [Source]) -> Bool {
-  @index < sources.size
-    and sources[@index].event.revision.sequence == @revision.sequence
-    and (sources[@index].event.revision.modified is none
-      or sources[@index].event.revision == @revision)
-}
-
-// Whether its revision is at least as late as this one.
-spec fn Newest.has_seen(self, other: Revision) -> Bool {
-  other.sequence < @revision.sequence
-    or (other.sequence == @revision.sequence
-      and if other.modified is some(theirs) { @revision.modified is some(mine) and theirs <= mine })
-}
-
 // Whether `changes` has the newest change to each date, of the sources before `end`.
-spec fn are_newest(
-  changes: Map<WallTime, Newest>,
-  sources: [Source],
-  end: Int,
-  plan: Plan,
-) -> Bool {
+spec fn are_newest(changes: Map<WallTime, Newest>, sources: Sources, end: Int, plan: Plan) -> Bool {
   (every original, kept in changes {
-    kept.is_among(sources) and may_change(sources[kept.index], plan, original)
+    kept.is_among(sources.changes) and may_change(sources.changes[kept.index], plan, original)
   })
-    and every at, source in sources {
+    and every at, source in sources.changes {
       every original: WallTime {
         if at < end and is_change_to(source, plan, original) {
           changes.get(original) is some(kept) and kept.has_seen(source.event.revision)
@@ -38,17 +18,16 @@ spec fn are_newest(
 // The same for the ranges that are followed.
 spec fn are_newest_ranges(
   ranges: Map<WallTime, Newest>,
-  sources: [Source],
+  sources: Sources,
   end: Int,
   plan: Plan,
-  main: Source?,
 ) -> Bool {
   (every first, kept in ranges {
-    kept.is_among(sources) and may_follow(sources[kept.index], plan, first, main)
+    kept.is_among(sources.changes) and may_follow(sources.changes[kept.index], plan, first, sources)
   })
-    and every at, source in sources {
+    and every at, source in sources.changes {
       every first: WallTime {
-        if at < end and must_follow(source, plan, first, main) {
+        if at < end and must_follow(source, plan, first, sources) {
           ranges.get(first) is some(kept) and kept.has_seen(source.event.revision)
         }
       }
@@ -56,33 +35,25 @@ spec fn are_newest_ranges(
 }
 
 // Giving a plan its ranges makes no change point to a date that it didn't before.
-proof fn ranges_carry_over(
-  ranges: [Range],
-  before: Plan,
-  plan: Plan,
-  sources: [Source],
-  main: Source?,
-) {
+proof fn ranges_carry_over(ranges: [Range], before: Plan, plan: Plan, sources: Sources) {
   require before.ranges.in_order.is_empty(), identical(plan, Plan { ..before, ranges: plan.ranges })
-  require are_ranges_of(ranges, before, sources, main), is_permutation(plan.ranges.in_order, ranges)
+  require are_ranges_of(ranges, before, sources), is_permutation(plan.ranges.in_order, ranges)
 
-  claim are_ranges_of(plan.ranges.in_order, plan, sources, main)
+  claim are_ranges_of(plan.ranges.in_order, plan, sources)
 
-  prove every source in sources {
+  prove every source in sources.changes {
     every first: WallTime {
       if is_change_to(source, plan, first) { is_change_to(source, before, first) }
     }
   }
 
   prove every range in ranges {
-    every change in sources {
-      if comes_from(range, change, before, sources, main) {
-        comes_from(range, change, plan, sources, main)
-      }
+    every change in sources.changes {
+      if comes_from(range, change, before, sources) { comes_from(range, change, plan, sources) }
     }
   }
 
-  prove are_ranges_of(ranges, plan, sources, main)
+  prove are_ranges_of(ranges, plan, sources)
   prove every range in plan.ranges.in_order { ranges.has(range) }
 }
 
@@ -124,8 +95,8 @@ spec fn adds_to(plan: Plan, added_dates: [AddedDate]) -> Bool {
   }
 }
 
-spec fn is_named(time: Time, sources: [Source]) -> Bool {
-  any source in sources {
+spec fn is_named(time: Time, changes: [Source]) -> Bool {
+  any source in changes {
     source.event.replaces is some(named) and identical(named, time)
   }
 }

@@ -1,0 +1,66 @@
+// All of the events that share an identity, from whichever files, and so make up one series.
+import ./event { Event }
+import ./newest { newest_of }
+
+// `file` is the index of the file that the event came from.
+pub data Source { file: Size, event: Event }
+
+// What the files have of the series itself. It's missing in the last two cases, as in the calendar
+// of someone who was invited to just a few dates. The first two hold the newest copy.
+pub type Origin =
+  | series(Source)   // It's loaded, though its newest copy may be a notice that replaced it.
+  | notices(Source)  // Every copy is a cancellation notice.
+  | changes          // There's no copy.
+
+// The copies are of the whole series, and each change names one of its dates.
+pub type Sources {
+  pub readonly copies: List<Source>,
+  pub readonly changes: List<Source>,
+  pub readonly origin: Origin,
+}
+  claim every it in @copies { it.event.replaces is none }
+  claim every it in @changes { it.event.replaces is not none }
+  claim (@origin is :series(_)) == @copies.any(it => it.event.method is not :cancel)
+  claim if @origin is :series(newest) | :notices(newest) {
+    @copies.has(newest)
+      and every it in @copies { not newest.event.revision.is_before(it.event.revision) }
+  } else {
+    @copies.is_empty()
+  }
+
+pub fn Sources.new(take found: List<Source>) -> Sources {
+  claim every source: Source {
+    (old found).has(source) == (result.copies.has(source) or result.changes.has(source))
+  }
+
+  var copies = List<Source>(), changes = List<Source>()
+  for source in take found {
+    if source.event.replaces is none { copies.push(source) } else { changes.push(source) }
+  }
+
+  Sources { origin: origin_of(copies), copies, changes }
+}
+
+fn origin_of(copies: [Source]) -> Origin {
+  newest = newest_of(copies) else return :changes
+  if copies.all(it => it.event.method is :cancel) { :notices(newest) } else { :series(newest) }
+}
+
+pub fn Sources.into_list(take self) -> List<Source> {
+  var all = take @copies
+  all.append(take @changes)
+  all
+}
+
+pub fn Sources.is_empty(self) -> Bool { @copies.is_empty() and @changes.is_empty() }
+
+pub fn Sources.newest_copy(self) -> read Source? {
+  if @origin is :series(newest) | :notices(newest) { newest } else { none }
+}
+
+// A range lapses if another file has since issued the series again, with a higher SEQUENCE.
+pub fn Sources.has_lapsed(self, range: Source) -> Bool {
+  @newest_copy() is some(newest)
+    and newest.file != range.file
+    and newest.event.revision.sequence > range.event.revision.sequence
+}
