@@ -36,7 +36,7 @@ spec fn follows(series: Series, original: WallTime, change: Source) -> Bool {
   may_change(change, series.plan, original)
     and series.has_original(original)
     and starts_as_given(series.span_at(original), change.event, series.plan, original)
-    and (series.is_canceled(original) or not change.event.is_canceled)
+    and (series.is_canceled(original) or not change.is_canceled())
 }
 
 // A change that gives no start leaves a planned date where its plan has it.
@@ -85,11 +85,11 @@ pub fn assemble(sources: Sources) -> Series {
   // **Canceled.** If the series itself is loaded, canceling it cancels every date, and a deleted
   // date is canceled wherever it was moved to.
   claim if sources.newest_copy() is some(newest) {
-    result.plan.is_canceled() == newest.event.is_canceled
+    result.plan.is_canceled() == newest.is_canceled()
   }
 
   claim if sources.origin is :series(newest) {
-    (not newest.event.is_canceled or every original: WallTime { result.is_canceled(original) })
+    (not newest.is_canceled() or every original: WallTime { result.is_canceled(original) })
       and every deletion in newest.event.canceled_dates {
         every original: WallTime {
           if deletes(deletion, result, original) { result.is_canceled(original) }

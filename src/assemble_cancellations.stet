@@ -5,8 +5,8 @@ part of assemble
 // invitation may be newer.
 fn canceled_with_series(sources: Sources) -> CanceledDates {
   match sources.origin {
-    :series(newest) if newest.event.is_canceled => :every_date
-    :notices(newest) if newest.event.is_canceled => :planned_dates
+    :series(newest) if newest.is_canceled() => :every_date
+    :notices(newest) if newest.is_canceled() => :planned_dates
     else => :no_date
   }
 }
@@ -23,7 +23,7 @@ fn cancel_all(edit series: Series, dates: [WallTime]) {
 }
 
 fn cancels_range(change: Source, sources: Sources) -> Bool {
-  change.event.cancels_later and not sources.has_lapsed(change)
+  change.event.cancels_later() and not sources.has_lapsed(change)
 }
 
 spec fn is_range_canceled(series: Series, change: Source, sources: Sources) -> Bool {

@@ -36,10 +36,7 @@ fn apply_changes(edit series: Series, sources: Sources) {
       (changes.has(date) and not _rest.has(date)) or is_alike(series, unchanged, date)
     }
 
-    series.set_exception(
-      original,
-      exception_of(sources.changes[newest.index].event, series, original),
-    )
+    series.set_exception(original, exception_of(sources.changes[newest.index], series, original))
   }
 }
 
@@ -53,25 +50,30 @@ fn newest_changes(series: Series, sources: Sources) -> Map<WallTime, Newest> {
 
     replaced = source.event.replaces else continue
     original = changed_date(series, replaced)
-
-    // A notice comes after the other changes, and counts against any extra date that they've kept.
-    if not series.has_original(original)
-        and not (source.event.method is :cancel and changes.has(original))
-        and is_left_over(source, sources) {
+    if not finds_its_date(source, original, series, changes) and is_left_over(source, sources) {
       continue
     }
 
     offered = Newest { index, revision: source.event.revision }
     changes[original] = if changes.get(original) is some(kept) {
-      // A date's own change goes on top of a range that's just as new, whichever comes later.
-      is_below = source.event.changes_later and not sources.changes[kept.index].event.changes_later
-      if is_below { offered.or_later(kept) } else { kept.or_later(offered) }
+      kept.or_later_change(offered, sources.changes)
     } else {
       offered
     }
   }
 
   changes
+}
+
+// Whether the date that a change names is there. A notice also finds an extra date that's only in
+// `earlier_changes`, which has all of those, since `sort_for_ties` puts the notices last.
+fn finds_its_date(
+  change: Source,
+  original: WallTime,
+  series: Series,
+  earlier_changes: Map<WallTime, Newest>,
+) -> Bool {
+  series.has_original(original) or (change.event.is_notice() and earlier_changes.has(original))
 }
 
 // Whether a change comes from an earlier export than the series does. If the series no longer has
@@ -90,7 +92,8 @@ fn is_left_over(change: Source, sources: Sources) -> Bool {
 }
 
 // A change applies on top of its date's range. One that matches no date is in no range.
-fn exception_of(change: Event, series: Series, original: WallTime) -> Exception {
+fn exception_of(source: Source, series: Series, original: WallTime) -> Exception {
+  change = source.event
   plan = series.plan
   (usual, length, details) = if series.has_original(original) {
     (series.span_at(original), plan.length_at(original), plan.details_at(original))
@@ -113,7 +116,7 @@ fn exception_of(change: Event, series: Series, original: WallTime) -> Exception 
   Exception {
     span,
     details: Frozen.of(details_of(change, details)),
-    is_canceled: change.is_canceled,
+    is_canceled: source.is_canceled(),
   }
 }
 

@@ -4,7 +4,7 @@ part of assemble
 
 // Whether it's a range from this date that hasn't lapsed, and keeps its dates timed or all-day.
 spec fn may_follow(source: Source, plan: Plan, first: WallTime, sources: Sources) -> Bool {
-  source.event.changes_later
+  source.event.changes_later()
     and may_change(source, plan, first)
     and sources.origin is not :changes
     and not sources.has_lapsed(source)
@@ -86,7 +86,7 @@ fn followed_from(change: Source, series: Series, sources: Sources) -> WallTime? 
     if must_follow(change, series.plan, first, sources) { result == first }
   }
 
-  if not change.event.changes_later or sources.has_lapsed(change) { return none }
+  if not change.event.changes_later() or sources.has_lapsed(change) { return none }
   first = changed_date(series, try change.event.replaces)
   if range_refusal(change.event, first, series, sources) is none { first } else { none }
 }

@@ -25,7 +25,7 @@ fn changes_as_stand_in(changes: [Source]) -> Event {
 // A notice that's all there is of its series, with a date for each moment that a change names. Its
 // deletions could only cancel invitations that are newer. A range still has to match a date.
 fn notice_as_stand_in(notice: Event, changes: [Source]) -> Event {
-  moments = named_moments(changes.filter(source => not source.event.changes_later))
+  moments = named_moments(changes.filter(source => not source.event.changes_later()))
   Event {
     ..notice,
     canceled_dates: [],
@@ -52,7 +52,7 @@ fn named_moments(changes: [Source]) -> List<Time> {
 // The newest change. One that cancels or has no start may say little else, so it's used only if
 // there's no other.
 fn fullest(changes: [Source]) -> Source {
-  full = changes.filter(source => source.event.start is not none and not source.event.is_canceled)
+  full = changes.filter(source => source.event.start is not none and not source.is_canceled())
   newest_of(full) else newest_of(changes) else panic("a series with no copy has a change")
 }
 

@@ -51,23 +51,28 @@ pub data Event {
   is_canceled: Bool = false,
   // The original start of the date that this changes.
   replaces: Time? = none,
-  // Whether it cancels every later date too.
-  cancels_later: Bool = false,
-  // Whether it moves or edits every later date too.
-  changes_later: Bool = false,
+  // Whether it applies to every later date too (RANGE=THISANDFUTURE).
+  reaches_later: Bool = false,
   recurrence: Recurrence? = none,
   canceled_dates: List<Time> = [],
   added_dates: List<AddedDate> = [],
 }
 
+pub fn Event.is_notice(self) -> Bool { @method is :cancel }
+
+pub fn Event.cancels_later(self) -> Bool { @reaches_later and @is_canceled }
+
+// Whether it moves or edits every later date too.
+pub fn Event.changes_later(self) -> Bool { @reaches_later and not @is_canceled }
+
 pub fn Event.repeats(self) -> Bool { @recurrence is not none or not @added_dates.is_empty() }
 
-// Whether the two give the same dates and details.
+// Whether the two give the same dates and details, canceled or not.
 pub fn Event.agrees_with(self, other: Event) -> Bool {
   (@start?.wall, @start?.basis) == (other.start?.wall, other.start?.basis)
     and @length?.usual_time() == other.length?.usual_time()
     and (@title, @place, @guests) == (other.title, other.place, other.guests)
-    and (@is_canceled, @recurrence) == (other.is_canceled, other.recurrence)
+    and @recurrence == other.recurrence
     and @has_listed_dates_of(other)
     and other.has_listed_dates_of(self)
 }
@@ -213,10 +218,8 @@ fn Reader.add_property(edit self, property: Property, edit event: Event) {
     "RECURRENCE-ID" => {
       event.replaces = @time(property, property.value)
       range = property.parameter("RANGE") else return
-      reaches_later = range.equals_no_case_ascii("THISANDFUTURE")
-      event.cancels_later = reaches_later and event.is_canceled
-      event.changes_later = reaches_later and not event.is_canceled
-      if not reaches_later {
+      event.reaches_later = range.equals_no_case_ascii("THISANDFUTURE")
+      if not event.reaches_later {
         @report(property, "This program can't change a range of dates", "only its first is changed")
       }
     }

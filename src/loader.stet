@@ -97,7 +97,7 @@ pub fn Loader.finish(take self, now: Moment) -> Archive {
 
   var entries = List<Entry>(), problems = take @problems
   for _, gathered in @by_identity {
-    sources = all_day.rewrite_in_days(Sources.new(notices.apply(gathered.sources)), @zone)
+    sources = all_day.rewrite_in_days(notices.apply(Sources.new(gathered.sources)), @zone)
     if sources.is_empty() {
       problems.append(gathered.sources.map(lone_notice_problem))
       continue

@@ -1,4 +1,5 @@
-// Picks the newest of several copies of a series, or of several changes to one date.
+// Picks the newest of several copies of a series, or of several changes to one date. Of two that
+// are just as new, the later one wins, and the exceptions to that are at the end of this file.
 import ./event { Revision }
 import ./sources { Source }
 
@@ -45,4 +46,33 @@ pub fn newest_of(sources: [Source]) -> Source? {
   }
 
   sources[(try newest).index]
+}
+
+// What a source does against one that's just as new, whichever comes later in the files.
+type InATie = loses | goes_by_order | wins
+
+fn in_a_tie(source: Source) -> InATie {
+  // A notice of the whole series needn't win, since it has marked the copies that it cancels.
+  if source.event.replaces is none {
+    return if source.event.is_notice() { :loses } else { :goes_by_order }
+  }
+
+  if source.event.is_notice() { return :wins }
+
+  // A change with no stamp may tie both with such a notice and with a change that's newer.
+  if source.is_canceled_by_notice { :loses } else { :goes_by_order }
+}
+
+// Puts copies or changes in the order in which `or_later` has to be given them.
+pub fn sort_for_ties(edit sources: List<Source>) {
+  claim is_permutation(sources, old sources)
+
+  if sources.size > 1 { sources.sort_by_int(source => Int(in_a_tie(source))) }
+}
+
+// Of two changes to one date, its own goes on top of a range that's just as new.
+pub fn Newest.or_later_change(self, later: Newest, changes: [Source]) -> Newest {
+  is_below =
+    changes[later.index].event.changes_later() and not changes[@index].event.changes_later()
+  if is_below { later.or_later(self) } else { @or_later(later) }
 }

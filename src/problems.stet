@@ -55,21 +55,22 @@ fn clashes(sources: Sources) -> List<FileProblem> {
 
 fn clash(lost: Source, kept: Source, reason: Str) -> FileProblem? {
   are_rivals = lost.file == kept.file and lost.event.line != kept.event.line
-  if not are_rivals or is_covered_by(lost.event, kept.event) { return none }
+  if not are_rivals or is_covered_by(lost, kept) { return none }
   problem_in(lost, "The event at line {kept.event.line} {reason}, so this one is left out.")
 }
 
 // An older copy is rightly dropped. But one that's just as new may be a different event that was
 // given the same UID. And if only one repeats, the other may have lost its RECURRENCE-ID.
-fn is_covered_by(lost: Event, kept: Event) -> Bool {
-  if lost.replaces is none and lost.repeats() != kept.repeats() { return false }
-  lost.revision.is_before(kept.revision) or lost.agrees_with(kept)
+fn is_covered_by(lost: Source, kept: Source) -> Bool {
+  if lost.event.replaces is none and lost.event.repeats() != kept.event.repeats() { return false }
+  lost.event.revision.is_before(kept.event.revision)
+    or (lost.event.agrees_with(kept.event) and lost.is_canceled() == kept.is_canceled())
 }
 
 // Some apps copy a series' repeats into each change to it, which loses nothing.
 fn repeating_changes(sources: Sources) -> List<FileProblem> {
   sources.changes.filter(source => has_own_dates(source.event, sources)).map(source => {
-    dates = if source.event.changes_later { "a range of dates" } else { "one date" }
+    dates = if source.event.changes_later() { "a range of dates" } else { "one date" }
     outcome = "its own repeats, deletions and added dates are ignored"
     problem_in(source, "This changes {dates}, so {outcome}.")
   })
@@ -92,10 +93,10 @@ table refusal_words(reason: RangeRefusal) -> Str {
 }
 
 fn refused_ranges(sources: Sources) -> List<FileProblem> {
-  if not sources.changes.any(source => source.event.changes_later) { return [] }
+  if not sources.changes.any(source => source.event.changes_later()) { return [] }
   series = as_first_planned(sources)
   sources.changes.filter_map(source => {
-    if not source.event.changes_later { return none }
+    if not source.event.changes_later() { return none }
     replaced = try source.event.replaces
     words = refusal_words(
       try range_refusal(source.event, changed_date(series, replaced), series, sources)
