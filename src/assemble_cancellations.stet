@@ -1,4 +1,11 @@
-// Applies the deletions (EXDATE), and the cancellations of "this and all later dates".
+// A date is canceled in any of four ways, which `Series.is_canceled` puts together:
+// - With its whole series, by `canceled_with_series`.
+// - By its newest change, which `apply_changes` makes its exception.
+// - By a deletion (EXDATE) in the newest copy, by `cancel_all`.
+// - By a cancellation of "this and all later dates", by `cancel_ranges`.
+//
+// The first two go by `Source.is_canceled`: the copy or the change says so itself, or notices has
+// found that a notice of the whole series cancels it.
 part of assemble
 
 // A series takes its changes with it. A notice that only stands in for one doesn't, since an

@@ -144,12 +144,12 @@ pub spec fn Series.details_at(self, original: WallTime) -> Frozen<Details> {
 }
 
 pub spec fn Series.is_canceled(self, original: WallTime) -> Bool {
-  exception = @exceptions.get(original) else return @is_called_off(original)
-  @cancels(original, exception)
+  exception = @exceptions.get(original) else return @is_planned_date_canceled(original)
+  @is_exception_canceled(original, exception)
 }
 
-fn Series.cancels(self, original: WallTime, exception: Exception) -> Bool {
-  exception.is_canceled or @has_ended(original) or @plan.canceled is :every_date
+fn Series.is_exception_canceled(self, original: WallTime, exception: Exception) -> Bool {
+  exception.is_canceled or @is_in_canceled_range(original) or @plan.canceled is :every_date
 }
 
 // Whether the series is canceled, and has no date that's held all the same.
@@ -158,15 +158,17 @@ pub fn Series.is_wholly_canceled(self) -> Bool {
     every original: WallTime { @is_canceled(original) }
   }
 
-  @plan.is_canceled() and @exceptions.all((original, exception) => @cancels(original, exception))
+  @plan.is_canceled()
+    and @exceptions.all((original, exception) => @is_exception_canceled(original, exception))
 }
 
-// Whether the series itself is canceled by this date.
-fn Series.is_called_off(self, original: WallTime) -> Bool {
-  @plan.is_canceled() or @has_ended(original)
+// For a date that has no exception.
+fn Series.is_planned_date_canceled(self, original: WallTime) -> Bool {
+  @plan.is_canceled() or @is_in_canceled_range(original)
 }
 
-fn Series.has_ended(self, original: WallTime) -> Bool {
+// Whether a cancellation of "this and all later dates" reaches it.
+fn Series.is_in_canceled_range(self, original: WallTime) -> Bool {
   @canceled_from is some(first) and first <= original
 }
 
@@ -237,7 +239,7 @@ pub fn Series.cancel_from(edit self, first: WallTime) {
     @is_canceled(original) == ((old self).is_canceled(original) or first <= original)
   }
 
-  if not @has_ended(first) { @canceled_from = first }
+  if not @is_in_canceled_range(first) { @canceled_from = first }
 }
 
 pub fn Series.has_original(self, start: WallTime) -> Bool {
@@ -283,7 +285,7 @@ pub fn Series.occurrence(self, position: Position) -> Occurrence {
       position,
       span,
       details: @plan.details_at(position.original),
-      is_canceled: @is_called_off(position.original),
+      is_canceled: @is_planned_date_canceled(position.original),
       moved_from: if span.start == planned.start { none } else { planned },
     }
   }
@@ -296,7 +298,7 @@ pub fn Series.occurrence(self, position: Position) -> Occurrence {
     position,
     span: exception.span,
     details: exception.details,
-    is_canceled: @cancels(position.original, exception),
+    is_canceled: @is_exception_canceled(position.original, exception),
     moved_from: if is_in_place { none } else { planned },
   }
 }
@@ -322,7 +324,7 @@ pub fn Series.after(self, from: Position, among: Among = :all_dates) -> Position
       }
     }
 
-    if among is :uncanceled and @cancels(original, exception) { continue }
+    if among is :uncanceled and @is_exception_canceled(original, exception) { continue }
     position = Position { start: exception.span.start, original }
     if position > from and not (nearest is some(best) and best < position) { nearest = position }
   }
@@ -345,7 +347,7 @@ pub fn Series.before(self, from: Position, among: Among = :all_dates) -> Positio
       }
     }
 
-    if among is :uncanceled and @cancels(original, exception) { continue }
+    if among is :uncanceled and @is_exception_canceled(original, exception) { continue }
     position = Position { start: exception.span.start, original }
     if position < from and not (nearest is some(best) and best > position) { nearest = position }
   }
@@ -377,7 +379,7 @@ fn Series.planned_after(self, from: Position, among: Among) -> Position? {
     latest = utc_day(nearest?.start else distant_future) + max_days_from_utc
     day = @plan.first_landing(next, earliest, latest) else break
     position = @plan.position_of(@plan.start_on(day))
-    if among is :uncanceled and @is_called_off(position.original) { break }
+    if among is :uncanceled and @is_planned_date_canceled(position.original) { break }
     is_nearer = position > from and not (nearest is some(best) and best < position)
     if is_nearer and not @exceptions.has(position.original) { nearest = position }
     next = day + 1
