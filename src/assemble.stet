@@ -109,7 +109,7 @@ pub fn assemble(sources: Sources) -> Series {
 
   base = base_event(sources)
   var series = ranged_series(base, sources)
-  moves = newest_moves(series, sources)
+  moves = newest_ranges(series, sources, :only_moves)
   apply_changes(edit series, sources)
 
   // These come last, so that a date that was moved and then deleted stays canceled.

@@ -130,7 +130,7 @@ pub fn overruled_changes(sources: Sources) -> List<(Size, Size)> {
   if sources.changes.size < 2 { return [] }
   series = as_first_planned(sources)
   changes = newest_changes(series, sources)
-  ranges = newest_ranges(series, sources)
+  ranges = newest_ranges(series, sources, :all_ranges)
   var pairs = List<(Size, Size)>()
   for index, source in sources.changes {
     replaced = source.event.replaces else continue

@@ -91,14 +91,22 @@ fn followed_from(change: Source, series: Series, sources: Sources) -> WallTime? 
   if range_refusal(change.event, first, series, sources) is none { first } else { none }
 }
 
-// The newest range from each date, by the date's original start.
-fn newest_ranges(series: Series, sources: Sources) -> Map<WallTime, Newest> {
-  claim are_newest_ranges(result, sources, sources.changes.size, series.plan)
+// A move is a range that gives a start.
+type RangeChoice = all_ranges | only_moves
+
+// The newest range from each date, by the date's original start. `series` has no changes to single
+// dates yet, since one that matches no date would add its own.
+fn newest_ranges(series: Series, sources: Sources, choice: RangeChoice) -> Map<WallTime, Newest> {
+  claim choice is :only_moves
+    or are_newest_ranges(result, sources, sources.changes.size, series.plan)
+  claim choice is :all_ranges or are_moves_of(result, series.plan, sources)
 
   var ranges = Map<WallTime, Newest>()
   for index, source in sources.changes {
-    invariant are_newest_ranges(ranges, sources, index, series.plan)
+    invariant choice is :only_moves or are_newest_ranges(ranges, sources, index, series.plan)
+    invariant choice is :all_ranges or are_moves_of(ranges, series.plan, sources)
 
+    if choice is :only_moves and source.event.start is none { continue }
     first = followed_from(source, series, sources) else continue
     offered = Newest { index, revision: source.event.revision }
     ranges[first] = if ranges.get(first) is some(kept) { kept.or_later(offered) } else { offered }
@@ -117,22 +125,6 @@ spec fn are_moves_of(moves: Map<WallTime, Newest>, plan: Plan, sources: Sources)
       may_move(move, plan, first, sources) and move.event.revision == kept.revision
     }
   }
-}
-
-// The newest range that gives a start, by its first date's original start. `series`
-// has no changes to single dates yet, since one that matches no date would add its own.
-fn newest_moves(series: Series, sources: Sources) -> Map<WallTime, Newest> {
-  claim are_moves_of(result, series.plan, sources)
-
-  var moves = Map<WallTime, Newest>()
-  for index, source in sources.changes {
-    if source.event.start is none { continue }
-    first = followed_from(source, series, sources) else continue
-    offered = Newest { index, revision: source.event.revision }
-    moves[first] = if moves.get(first) is some(kept) { kept.or_later(offered) } else { offered }
-  }
-
-  moves
 }
 
 // The series with its ranges, but with none of its changes to single dates.
@@ -158,7 +150,7 @@ fn ranged_series(base: Event, sources: Sources) -> Series {
 fn ranges_of(series: Series, sources: Sources) -> List<Range> {
   claim are_ranges_of(result, series.plan, sources)
 
-  newest_ranges(series, sources)
+  newest_ranges(series, sources, :all_ranges)
     .map((first, newest) => range_of(sources.changes[newest.index].event, series, first))
 }
 
