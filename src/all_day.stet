@@ -96,10 +96,13 @@ fn all_name_midnights(changes: [Source]) -> Bool {
 // `usual` is its length if it gives none. It's left as it is unless it starts in UTC.
 fn put_in_days(edit event: Event, usual: Length?, local: Frozen<Zone>) {
   start = event.start else return
-  event.start = nearest_day(start, local) else return
-  event.length = (event.length else usual).map(it => in_days(start, it, local))
+  first = nearest_day(start, local) else return
+  event.length = (event.length else usual).map(it => in_days(start, first.wall.day, it, local))
+  event.start = first
   for edit added in event.added_dates {
-    added.length = added.length.map(it => in_days(added.start, it, local))
+    added.length = added.length.map(
+      it => in_days(added.start, day_begun_at(added.start.moment(), local), it, local)
+    )
   }
 }
 
@@ -111,9 +114,8 @@ fn nearest_day(time: Time, local: Frozen<Zone>) -> Time? {
 }
 
 // It has one day even if the same midnight is nearest to both of its ends.
-fn in_days(start: Time, length: Length, local: Zone) -> Length {
-  from = start.moment()
-  days = day_begun_at(from + length.usual_time(), local) - day_begun_at(from, local)
+fn in_days(start: Time, first_day: Int, length: Length, local: Zone) -> Length {
+  days = day_begun_at(start.moment() + length.usual_time(), local) - first_day
   Length { days: days.clamp(1, calendar_days) }
 }
 

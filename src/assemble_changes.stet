@@ -125,7 +125,8 @@ fn moved_span(start: Time, length: Length, plan: Plan) -> Span {
   span_of(start.wall, zone, length, start.basis is :date)
 }
 
-// The index of each change that `assemble` passes over, with that of the one that it uses instead.
+// The index in `changes` of each one that `assemble` passes over, with that of the one that it uses
+// instead.
 pub fn overruled_changes(sources: Sources) -> List<(Size, Size)> {
   if sources.changes.size < 2 { return [] }
   series = as_first_planned(sources)

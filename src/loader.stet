@@ -96,13 +96,14 @@ pub fn Loader.finish(take self, now: Moment) -> Archive {
   claim every found in old @problems { result.problems.has(found) }
 
   var entries = List<Entry>(), problems = take @problems
-  for _, gathered in @by_identity {
-    sources = all_day.rewrite_in_days(notices.apply(Sources.new(gathered.sources)), @zone)
-    if sources.is_empty() {
-      problems.append(gathered.sources.map(lone_notice_problem))
+  for _, gathered in take @by_identity {
+    loaded = Sources.new(take gathered.sources)
+    if notices.are_alone(loaded) {
+      problems.append(loaded.copies.map(lone_notice_problem))
       continue
     }
 
+    sources = all_day.rewrite_in_days(notices.apply(loaded), @zone)
     series = assemble(sources)
     ignored = problems_in_series(series, sources, @zone)
     entries.push(Entry.new(series, gathered.has_problems or not ignored.is_empty()))

@@ -67,7 +67,8 @@ fn in_a_tie(source: Source) -> InATie {
 pub fn sort_for_ties(edit sources: List<Source>) {
   claim is_permutation(sources, old sources)
 
-  if sources.size > 1 { sources.sort_by_int(source => Int(in_a_tie(source))) }
+  if sources.all(source => in_a_tie(source) is :goes_by_order) { return }
+  sources.sort_by(source => Int(in_a_tie(source)))
 }
 
 // Of two changes to one date, its own goes on top of a range that's just as new.

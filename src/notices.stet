@@ -4,11 +4,17 @@
 // isn't that short.
 import ./sources { Source, Sources }
 
+// Whether there's nothing but short notices, which make no series.
+pub fn are_alone(sources: Sources) -> Bool {
+  series_repeats = any_repeats(sources.copies)
+  sources.changes.is_empty() and sources.copies.all(it => is_short_notice(it, series_repeats))
+}
+
 // Drops the short notices, and sets `is_canceled_by_notice` on the other sources.
 pub fn apply(take sources: Sources) -> Sources {
   notices = sources.copies.filter(it => it.event.is_notice())
   if notices.is_empty() { return sources }
-  series_repeats = sources.copies.any(it => it.event.repeats())
+  series_repeats = any_repeats(sources.copies)
 
   // A copy with no stamp ties with any other, so a notice has to be as new as all of them.
   cancels_copies = notices.any(notice => {
@@ -29,6 +35,8 @@ pub fn apply(take sources: Sources) -> Sources {
 
   Sources.new(kept)
 }
+
+fn any_repeats(copies: [Source]) -> Bool { copies.any(it => it.event.repeats()) }
 
 fn is_short_notice(source: Source, series_repeats: Bool) -> Bool {
   event = source.event
