@@ -20,16 +20,51 @@ If rooms are charged by the half hour, run `tmp/main --round 30 examples/office.
 
 Outside the search, Esc goes back and `q` quits. If part of a file couldn't be read, Tab lists what and why. Times are shown in your computer's time zone, or the one in `TZ`.
 
-It follows daily, weekly, monthly and yearly rules, moves and cancellations of one date or of "this and all later dates", cancellation notices in any order of the files, Outlook's all-day events, and the time zones that a file names or defines. [NOTES.md](NOTES.md) has the finer rules, and what it can't follow. These limits come with no warning:
-- A move or a cancellation in one export still applies if a later export lacks it, since the files can't settle whether it was undone. But a deleted date (EXDATE) stays deleted only if the newest copy of its series has the deletion. To see only the newest export's version, load that file alone.
-- Events with the same ID (UID) in different files are taken for copies of one meeting, and only the newest is shown.
-- A property with an unknown name is ignored. So a misspelled EXDATE leaves its date held.
-- In the totals by guest, a guest is known by name, or by address if there's none. So two people with one name are one group, and someone who's named on some dates and has only an address on others is two.
+It follows daily, weekly, monthly and yearly rules, moves and cancellations of one date or of "this and all later dates", cancellation notices in any order of the files, Outlook's all-day events, and the time zones that a file names or defines. [NOTES.md](NOTES.md) has the finer rules, and what it can't follow.
 
-The Dates screen keeps all of a period's dates in memory, and takes about a second and 200 MB for each million.
+## Limits
+The program gives no warning of any of these. It never changes a file, so where the remedy is to correct one, do that in your calendar app or in a text editor.
+
+### What can change a bill
+When you search and group:
+- `"room 4"` also finds Room 4.1 and Room 4-2. Press `g` twice for the totals by place, which keep them apart.
+- Groups ignore case and accents, so Sal A and Sal Å are one room, but an extra space inside a name makes a second group. Two guests with one name are one group, someone who has only an address on some dates is two, and a guest who declined still counts. Press Enter on a group to check its dates.
+- With `--round 30`, a meeting from 23:50 to 00:10 is charged wholly to its first day, and the second shows "1 event, 0 h". Choose a period with both days to see all of it.
+
+When you load several exports:
+- Old and new exports together may give the answer of neither. A meeting, a move or a cancellation that's only in the old one still counts, but a date that only the old one deletes (EXDATE) is held again. To see the newest export's version, load it alone.
+- Different meetings with the same ID (UID) in different files are taken for one, and only the newest is shown. Load such files one at a time.
+- If one room's export deletes a date that went to another room, loading both rooms shows it as canceled. Load each room's export by itself.
+
+When you load cancellation notices:
+- Canceling a series also cancels the dates that were already held. A notice that only takes one guest off a meeting cancels it for everyone. Leave such notices out.
+- If the series isn't loaded, and two equally new notices give it different starts, the order of the files picks which date a notice with only a day cancels. Load the series' export too, or only one of the two notices.
+
+When a date was changed:
+- A changed date that gives no place is charged to its series' room, even if it has no room. One that names only its organizer loses the other guests. Give the change its own place and all of its guests.
+- An edit with no start, such as a new room from some date on, can undo an earlier move, with its length and its room. And a move of all later dates stops where an older one from a later date begins. Check the series' dates, and correct the change to give the time, length and place that you want.
+
+When a file is oddly written:
+- A meeting that's canceled only in its title is charged. Search for `cancel` to find those, and give them `STATUS:CANCELLED`.
+- A property with an unknown name is ignored, so a misspelled EXDATE leaves its date held. Check the series after you edit a file by hand.
+- A series that ends (UNTIL) before it starts is still charged for its first date. Cancel it or remove it.
+- A day that's written with a time, as in `DTSTART;VALUE=DATE:20261102T000000`, isn't all-day, and adds 24 hours. Remove the `T000000` from its start and its end.
+
+### Known bugs
+- A change or an added date whose start has no time zone, but whose end has one, can get the wrong length and so the wrong hours. Give both the same zone.
+- A deletion or a `STATUS:CANCELLED` that's just outside its event, or inside its alarm, is ignored, so the date is charged. Move that line into the event.
+- A guest with neither a name (CN) nor an e-mail address is left out of the search and the totals. Give the guest either one.
+- A newer cancellation notice that gives the meeting's start, and its rule if it repeats, wipes out any title, place and length that it doesn't give. The canceled dates are then listed under "(no title)", where you can find them with nothing typed.
+- An edited all-day date that gives a length but no start spills into the next day when the clocks go forward. It adds no hours, and giving the edit its start mends it.
+- The Dates screen cuts off a title or a place that's longer than a row. Widen the terminal to read it.
+
+### Speed
+- Very large COUNTs slow the start, so that 200 weekly series with `COUNT=999999` take about half a minute. Replace such a COUNT with an UNTIL, or remove it.
+- Each different definition of a time zone adds about an eighth of a second to the start. Load fewer such files at once, or use standard names such as Europe/Berlin.
+- The Dates screen takes about a second and 200 MB for each million dates. Narrow the search or the period if that's too much.
 
 ## What's proved
-These rules start from the events as they were read. Reading them rightly, such as whether one is all-day or canceled, is only tested, and so are time zones. The rules don't promise that the program never stops with an error. [REVIEWS.md](REVIEWS.md) lists the bugs that were found in the parts that aren't proved, and which are still open.
+These rules start from the events as they were read. Reading them rightly, such as whether one is all-day or canceled, is only tested, and so are time zones. The rules don't promise that the program never stops with an error.
 
 **Browsing.** The rows of a series are its dates in order, with none repeated or left out between them, and they fill the screen unless the whole series fits. ↑ and ↓ go to the very next date, and a page key passes over no date unseen. Of the dates in their direction, ← and → go to the one that's nearest to a year away, or make the shorter jump in a tie, and stay put if there's none. All that holds where moved dates pass unmoved ones too. A series with no end has every later day that its rule falls on, through the year 9999.
 - How far a page jumps, and working out the time that's a year away, are only tested.
