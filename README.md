@@ -1,15 +1,25 @@
 # Calendar Archive Browser
 
-A full-screen terminal program that searches exported calendars (.ics files), and opens each repeating event into its real dates, including those that were moved or canceled. It only reads the files.
+This program searches exported calendars (.ics files), and opens each repeating event into its real dates, including those that were moved or canceled. It tells an office manager when a meeting was last held, when it's next due, and how many hours a room was booked. It runs in a terminal, and it only reads the files.
+
+## An example
+To learn how many hours Room 4 was booked in the last quarter of 2026, build the program and open the example in Berlin's time zone:
 
     stet build
-    tmp/main examples/office.ics
+    TZ=Europe/Berlin tmp/main examples/office.ics
 
-Name as many files as you like. In the example, type `budget` to see when that meeting was last held and when it's next due. Enter lists its dates, and Enter again shows that whole day.
+Type `"room 4"` with its quotes, and press Ctrl+R. Then press `p`, type `2026-Q4` and press Enter. The screen begins with the answer, and goes on to list all eight dates:
 
-To learn how many hours Room 4 was booked last quarter, type `"room 4"`, press Ctrl+R, then `p`, and give the quarter, such as `2026-Q4`. Words in double quotes have to come together, in order and whole, so that doesn't find Room 14.
+    Search  "room 4"
+    Period  1 October 2026 to 31 December 2026
+    Total   7 dates, 10 h 30 min (+1 canceled)
 
-If rooms are charged by the half hour, run `tmp/main --round 30 examples/office.ics`. It takes a whole number of minutes from 1 to 120. Each date's time is then rounded up to a multiple of that before it's added to any total, and each screen with a total says so. Rows and a day's blocks keep their real times. A meeting that runs over midnight is rounded once, and each half hour counts on the day that it begins, so the days still add up to the month. Without the option, totals are exact.
+The canceled date adds no hours, and a date that moved to the Boardroom isn't listed. Press `q` to quit.
+
+## Using it
+Name as many files as you like. Times are shown in your computer's time zone, or the one in `TZ`.
+
+The program opens on the search. Type `budget` there to see when that meeting was last held and when it's next due. Enter lists its dates, and Enter again shows that whole day. Words in double quotes have to come together, in order and whole, so `"room 4"` doesn't find Room 14.
 
 | Screen | Keys |
 |-|-|
@@ -18,9 +28,36 @@ If rooms are charged by the half hour, run `tmp/main --round 30 examples/office.
 | Series | ↑ ↓ and Page Up/Down move through its dates, and ← → go to the date that's nearest to a year away. Home is the first date, End the last if there is one, and `t` today. Enter opens the day. |
 | Day | ↑ ↓ choose an event, and ← → change the day. Enter opens that event's series. |
 
-Outside the search, Esc goes back and `q` quits. If part of a file couldn't be read, Tab lists what and why. Times are shown in your computer's time zone, or the one in `TZ`.
+Outside the search, Esc goes back and `q` quits. If part of a file couldn't be read, Tab lists what and why.
 
-It follows daily, weekly, monthly and yearly rules, moves and cancellations of one date or of "this and all later dates", cancellation notices in any order of the files, Outlook's all-day events, and the time zones that a file names or defines. [NOTES.md](NOTES.md) has the finer rules, and what it can't follow.
+If rooms are charged by the half hour, add `--round 30` to the command. It takes a whole number of minutes from 1 to 120. Each date's time is then rounded up to a multiple of that before it's added to any total, and each screen with a total says so. A meeting that runs over midnight is rounded once, and each half hour counts on the day that it begins, so the days still add up to the month. Without the option, totals are exact.
+
+The program follows daily, weekly, monthly and yearly rules, moves and cancellations of one date or of "this and all later dates", cancellation notices, Outlook's all-day events, and the time zones that a file names or defines. [NOTES.md](NOTES.md) has the finer rules, and says what it can't follow.
+
+## What's proved
+`stet prove` checks these promises for every possible input. Apart from the last, they start from the events as they were read.
+- **Browsing** lists a series' dates in order, and never repeats or skips one. A series with no end goes on through the year 9999.
+- **A monthly meeting on the 31st** never slides to another day after its first date.
+- **A moved date** is listed once, at the time of its newest change. A move of "this and all later dates" that the program follows also shifts the later ones that have no change of their own.
+- **A deleted date** stays canceled wherever it was moved to, and canceling a series cancels all of its dates. Both go by the series' newest copy, and need the series itself to be loaded.
+- **Totals** count each date once, and a canceled or all-day date adds no hours. "Last held" and "Next" are the nearest dates that aren't canceled.
+- **A day** has each date that touches it, and timed events that overlap are placed side by side.
+- **A period** lists each matching date of the series that the search finds, once and in order. Its totals by title or by place add up to its own, and cutting it in two loses and adds no time.
+- **Rounding** charges a date for the fewest whole units that cover it, even if it runs over midnight.
+- **If a file has no reported problem,** each event that was found in it was read, with its rule, its end, and all of its deleted and added dates.
+
+The promises about moves and deletions cover those that clearly name one of the rule's dates, by its day or its exact start.
+
+## What's only tested
+`stet test --scripts` tries these on examples, and many of them on generated calendars too.
+- Reading the files is only tested. That includes time zones, whether an event is all-day or canceled, which events belong together and which of them is newer.
+- So are the days that other rules fall on, and that a series ends where its file says.
+- So are the looser ways to name a date, added dates, the length and details of a moved date, and how far later dates shift if their move is written in another zone.
+- So are which notices and changes of all later dates apply, the dates of a series that's missing, and that nothing else gets canceled.
+- So are what matches a search, reading a period, which group a date goes under, the totals by guest, the wording of rules and problems, and what the screens draw.
+- One test loads 100,000 events, and checks that a year of them opens within two seconds.
+
+It isn't proved that the program never stops with an error.
 
 ## Limits
 The program gives no warning of any of these. It never changes a file, so where the remedy is to correct one, do that in your calendar app or in a text editor.
@@ -62,50 +99,3 @@ When a file is oddly written:
 - Very large COUNTs slow the start, so that 200 weekly series with `COUNT=999999` take about half a minute. Replace such a COUNT with an UNTIL, or remove it.
 - Each different definition of a time zone adds about an eighth of a second to the start. Load fewer such files at once, or use standard names such as Europe/Berlin.
 - The Dates screen takes about a second and 200 MB for each million dates. Narrow the search or the period if that's too much.
-
-## What's proved
-These rules start from the events as they were read. Reading them rightly, such as whether one is all-day or canceled, is only tested, and so are time zones. The rules don't promise that the program never stops with an error.
-
-**Browsing.** The rows of a series are its dates in order, with none repeated or left out between them, and they fill the screen unless the whole series fits. ↑ and ↓ go to the very next date, and a page key passes over no date unseen. Of the dates in their direction, ← and → go to the one that's nearest to a year away, or make the shorter jump in a tie, and stay put if there's none. All that holds where moved dates pass unmoved ones too. A series with no end has every later day that its rule falls on, through the year 9999.
-- How far a page jumps, and working out the time that's a year away, are only tested.
-
-**The 31st.** After its first date, a monthly series with no BYDAY falls only on its day of the month, whether it names that day (BYMONTHDAY=31) or leaves it to its start, and however it ends. Unless it has BYSETPOS, it falls in each of its months that has the day. A COUNT or an UNTIL stops a rule's days no sooner and no later than it says.
-- Which days the other rules fall on is only tested, partly against Python's dateutil. So are the last day of an UNTIL that isn't in UTC, and that a series gets its event's COUNT and UNTIL.
-
-**Moves and deletions.** No date is listed twice. The rest is proved where a change or a deletion names one of the rule's dates by its day, or by its exact start in any zone.
-- The newest change to a date puts it at its new time. If that change gives no time, the date stays where the rule and any range (see below) put it.
-- If a series has only such changes, and no added dates (RDATE), it gains no date. Dates with no change stay where they were.
-- If the series itself is loaded, and not just notices or changes, a deletion in its newest copy cancels its date, wherever that was moved to. If that copy is canceled, so is every date. Deletions in older copies aren't used.
-- A cancellation of "this and all later dates" cancels the later ones too, unless another file has the series with a higher SEQUENCE, or there's a newer move of all later dates that may be from the same date.
-- Only tested: the looser ways to name a date, which are another time on its day, midnight for a day, a time for an all-day series, a moment at which two dates start, and an added date (but for deleting its day). So are a moved date's length, that nothing else gets canceled, just when a newer change brings canceled dates back, gathering events into series by their UID, reading which is newer, which notices apply, and the dates of a series that's missing.
-
-**Ranges.** A range is a move or an edit of "this and all later dates". Nothing else is taken for one.
-- Of the ranges that name the same date of the rule, by its day or its exact start, the newest is followed.
-- A range isn't followed if it has no series, if it switches between timed and all-day, or if it has lapsed, which means that another file has the series with a higher SEQUENCE. Nothing is promised of one that moves its date to within 20 days of the ends of the years 0 to 9999.
-- Each of the rule's dates that has no change or deletion of its own is listed once, shifted by the latest range that has begun by then, unless that takes it out of those years.
-- If the range gives its start in the series' own zone, each date shifts as far on the clock as the first did. If it gives no start, none shifts.
-- Only tested: reading RANGE, telling whether a range has lapsed or switches, the shift to a start in another zone, where added and deleted dates land, the length and details that each date takes, and its "moved from".
-
-**Hours.** A series' totals count each date that browsing lists exactly once, at its whole length, as so far or to come. One with no end has only its hours so far. A day's totals count the part of each event that's within it. A canceled or all-day date adds no hours. "Last held" and "Next" are the nearest dates that aren't canceled.
-
-**A day.** It has each date of each series that touches it exactly once, starting on the row for its time. Timed events that overlap share a row, events that share a row get different lanes, and those lanes have no column in common. The chosen event's lane is always in view.
-- Scrolling up and down, and drawing the blocks, are only tested.
-
-**A period.** Of the series that the search finds, each date that touches the period and matches by its own details is listed exactly once, at the time that browsing gives it, in order of start. Nothing else is listed. The total counts those dates and the part of each that's within the period, and a canceled or all-day date adds no hours. The groups by title or by place add up to the period's hours, and to its count of dates that aren't canceled. Wherever a period is cut, a date's time in the two parts adds up to its time in the whole, given that times are in whole seconds. No typed period is taken that exceeds 3,660 days, and a step in days leaves no gap and keeps the length.
-- Only tested: what matches a search, that the search finds each series that has a matching date, the order by title, reading a period and finding its midnights, steps in months, which group a date goes under, the totals by guest, the order of groups, and that one day's total is the Day screen's.
-
-**Rounding.** With `--round 30`, a date that isn't canceled or all-day is worth its length rounded up to whole half hours, and likewise for other minutes. Totals add up those rounded times, and the rules above hold for them. If a date runs over the edge of a day or a period, each half hour counts whole on the side where it begins. So the parts add up to what the date is worth, and the later part may count nothing.
-- Only tested: reading the option, that each screen and each group by guest is given it, the notice, and that the rows and blocks are in the same order and places as without it.
-
-**Problems.** If a file adds no problem to the list, then each event that was found in it is read, with a rule, an end and a RECURRENCE-ID if it gives them, and as many deleted and added dates as it gives. A problem that's found while the files are read stays on the list. That doesn't mean that each event is shown, since one that's read can still lose to another with its UID.
-- Splitting a file into lines and events, reading each value rightly and noticing other damage are only tested. Those tests damage a sample in every place, and account for each line of drawn files. The reports of a range that can't be followed, of a deletion at the wrong time and of an event that loses are only tested too. An event that loses to one in another file is never reported, and one that loses to a newer one usually isn't.
-
-## What else is only tested
-- Time zones, the search, the wording of rules, telling events with no UID apart, and what the screens do with the proved dates and totals.
-- src/exports.tests writes drawn moves and deletions in five ways, around changes of the clocks, and checks the dates, hours, days and screen that come of them. src/ranges_drawn.tests checks the dates, hours, days and periods of drawn ranges.
-- src/notices.tests loads drawn exports, invitations and cancellation notices in every order, and checks that the order never decides what's canceled. src/invitations.tests checks that each of a missing series' drawn invitations is listed once.
-- src/all_day.tests checks that a drawn all-day series has the same days, and no hours, whether it's written in dates or as Outlook does in UTC.
-- src/totals.tests checks each kind of rounded total against a list of the units that drawn meetings are charged.
-- test/run.stet types into the built program with 100,000 events loaded, and checks that a year of them, with over 250,000 dates, opens within two seconds.
-
-The program isn't proved free of panics. Some indexes and ranges, such as that an event doesn't end before it starts, are checked at run time.

@@ -1,4 +1,4 @@
-import ./helpers { autumn, berlin, calendar, utc }
+import ./helpers { autumn, berlin, calendar, office, utc }
 import ./screens { Screen, ctrl_r, down, end, escape, home, left, page_down, page_up, right, up }
 
 // The search, for a user in Berlin in November 2026.
@@ -33,6 +33,17 @@ test "Ctrl+R lists this month's matching dates below their total" {
     "Tue 24 Nov 2026 10:00–11:00 Budget · Room 4 · canceled",
     "Mon 30 Nov 2026 14:00–15:30 Budget · Boardroom · moved from Tue 1 Dec 2026 10:00",
   ]
+}
+
+test "the example in README.md gives the answer that it shows" {
+  var screen = Screen.new(office, zone: "Europe/Berlin")
+  screen.press("\"room 4\"{ctrl_r}p2026-Q4\r")
+  expect screen.rows()[..3] == [
+    `Search "room 4"`,
+    "Period 1 October 2026 to 31 December 2026",
+    "Total 7 dates, 10 h 30 min (+1 canceled)",
+  ]
+  expect screen.listed().size == 8 and not screen.shows("Boardroom")
 }
 
 test "the current month is the user's" {
