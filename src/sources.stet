@@ -10,7 +10,11 @@ pub data Source {
   is_canceled_by_notice: Bool = false,
 }
 
-pub fn Source.is_canceled(self) -> Bool { @event.is_canceled or @is_canceled_by_notice }
+pub fn Source.is_canceled(self) -> Bool {
+  claim if @event.is_canceled { result }
+
+  @event.is_canceled or @is_canceled_by_notice
+}
 
 // What the files have of the series itself. It's missing in the last two cases, as in the calendar
 // of someone who was invited to just a few dates. The first two hold the newest copy.
@@ -65,6 +69,11 @@ pub fn Sources.into_list(take self) -> List<Source> {
 pub fn Sources.is_empty(self) -> Bool { @copies.is_empty() and @changes.is_empty() }
 
 pub fn Sources.newest_copy(self) -> read Source? {
+  claim if result is some(newest) { @copies.has(newest) }
+  claim every it in @copies {
+    result is some(newest) and not newest.event.revision.is_before(it.event.revision)
+  }
+
   if @origin is :series(newest) | :notices(newest) { newest } else { none }
 }
 
