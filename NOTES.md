@@ -68,7 +68,7 @@ A range is a move or an edit of "this and all later dates" (RANGE=THISANDFUTURE)
 - Events with the same UID are one series, in whichever files they are. Two with no UID are one event if they differ only in when they were exported (DTSTAMP).
 - The newest copy or change wins, by SEQUENCE, then by when it was modified, then by when it was exported, and then by coming later. One that doesn't say when it was modified ties with any time.
 - If a copy or a change loses to one in the same file that's just as new but differs, it's reported. So is a copy of any age, if only one of the two repeats.
-- A change from an earlier export is dropped if the series no longer has its date. If the stamps don't tell, it's from an earlier one if its SEQUENCE is lower or its file has a replaced copy of the series.
+- A change from an earlier export is dropped if the series no longer has its date. If the stamps don't tell, it's from an earlier one if its SEQUENCE is lower or its file has a replaced copy of the series. But if only the order of equally new copies would drop it, it still outlasts an older notice of its date (rule 11).
 - A cancellation notice (METHOD:CANCEL) cancels its series unless it's older than some copy of it, even if it gives no start or rule. If it's just as new, the series keeps its own dates and details. (See Known bugs for a newer one.) A notice of one date likewise cancels it unless another change to that date is newer.
 
 ### A series that's missing

@@ -10,7 +10,7 @@ part proofs/assemble
 import time { DayNumber }
 import ./all_day
 import ./details { details_of }
-import ./event { AddedDate, Event, Time }
+import ./event { AddedDate, Event, Revision, Time }
 import ./matching { changed_date, deleted_dates, deletes, moment_for, original_start, points_to }
 import ./newest { Newest, newest_of }
 import ./occurrence { Details, Span }

@@ -58,9 +58,20 @@ fn cancel_ranges(edit series: Series, sources: Sources, moves: Map<WallTime, New
   for source in sources.changes {
     if source.event.replaces is some(replaced) and cancels_range(source, sources) {
       first = changed_date(series, replaced)
-      is_replaced =
-        moves.get(first) is some(move) and source.event.revision.is_before(move.revision)
-      if not is_replaced { series.cancel_from(first) }
+      if not is_replaced(source, first, moves) { series.cancel_from(first) }
     }
   }
+}
+
+fn is_replaced(cancellation: Source, first: WallTime, moves: Map<WallTime, Newest>) -> Bool {
+  moves.get(first) is some(move) and cancellation.event.revision.is_before(move.revision)
+}
+
+// Whether `cancel_ranges` will cancel this date. `series` has no changes to single dates yet.
+fn is_reached_by_cancellation(original: WallTime, series: Series, sources: Sources) -> Bool {
+  moves = newest_ranges(series, sources, :only_moves)
+  sources.changes.any(source => {
+    first = changed_date(series, source.event.replaces else return false)
+    cancels_range(source, sources) and first <= original and not is_replaced(source, first, moves)
+  })
 }

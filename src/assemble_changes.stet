@@ -62,7 +62,53 @@ fn newest_changes(series: Series, sources: Sources) -> Map<WallTime, Newest> {
     }
   }
 
+  overrule_older_notices(edit changes, series, sources)
   changes
+}
+
+// The order of the files picks among copies that are just as new, and so may decide whether a
+// change is left over. That mustn't let an older notice cancel its extra date. So a change that any
+// of those copies would keep still counts against a notice.
+fn overrule_older_notices(edit changes: Map<WallTime, Newest>, series: Series, sources: Sources) {
+  proved require are_newest(changes, sources, sources.changes.size, series.plan)
+
+  claim are_newest(changes, sources, sources.changes.size, series.plan)
+
+  if sources.copies.size < 2 or series.plan.is_canceled() { return }
+  notices = notices_on_extra_dates(changes, series, sources)
+  if notices.is_empty() { return }
+  for index, source in sources.changes {
+    invariant are_newest(changes, sources, sources.changes.size, series.plan)
+
+    original = changed_date(series, source.event.replaces else continue)
+    rivals = notices.get(original) else continue
+    revision = source.event.revision
+    if source.is_canceled() or not rivals.all(it => it.is_before(revision)) { continue }
+    is_held_in_some_order = sources.possible_newest_copies()
+      .any(it => not it.is_canceled() and not is_from_before(source, it, sources))
+    if is_held_in_some_order and not is_reached_by_cancellation(original, series, sources) {
+      changes[original] = changes[original].or_later(Newest { index, revision })
+    }
+  }
+}
+
+// For each extra date that a notice cancels, the revisions of all of the notices that name it.
+fn notices_on_extra_dates(
+  changes: Map<WallTime, Newest>,
+  series: Series,
+  sources: Sources,
+) -> Map<WallTime, List<Revision>> {
+  var notices = Map<WallTime, List<Revision>>()
+  for source in sources.changes {
+    if not source.event.is_notice() { continue }
+    original = changed_date(series, source.event.replaces else continue)
+    kept = changes.get(original) else continue
+    if sources.changes[kept.index].event.is_notice() and not series.has_original(original) {
+      notices.get_or_insert(original, []).push(source.event.revision)
+    }
+  }
+
+  notices
 }
 
 // Whether the date that a change names is there. A notice also finds an extra date that's only in
@@ -79,7 +125,11 @@ fn finds_its_date(
 // Whether a change comes from an earlier export than the series does. If the series no longer has
 // its date, it would be a meeting that never was.
 fn is_left_over(change: Source, sources: Sources) -> Bool {
-  :series(newest) = sources.origin else return false
+  sources.origin is :series(newest) and is_from_before(change, newest, sources)
+}
+
+// `newest` is the copy that's taken for the newest.
+fn is_from_before(change: Source, newest: Source, sources: Sources) -> Bool {
   if change.file == newest.file { return false }
   if change.event.revision.modified is some(changed)
       and newest.event.revision.modified is some(exported)

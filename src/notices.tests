@@ -230,8 +230,30 @@ test "nor is one where the order picks among copies or invitations that are just
     [(:invitation(1), undated), (:invitation(1), late), (:notice(:bare), early)],
     [(:export, undated), (:export, late), (:invitation(3), undated), (:date_notice(3), early)],
     [(:export, late), (:export_and_later_notice(1, older), late)],
+    [
+      (:export, undated),
+      (:export_and_later_notice(3, Age { sequence: 1, stamp: 2 }), late),
+      (:invitation(3), early),
+      (:date_notice(3), early),
+    ],
   ]
-  expect_no_order_to_matter(cases[each(0..4)])
+  expect_no_order_to_matter(cases[each(0..5)])
+}
+
+test "an invitation outlasts an older notice, though only one of two tied exports is older than it" {
+  (undated, late) = (Age { sequence: 1, stamp: none }, Age { sequence: 1, stamp: 2 })
+  invitation = (Mail.invitation(3), Age { sequence: 2, stamp: 1 })
+  cases: List<List<(Mail, Age)>> = [
+    [(:date_notice(3), undated), (:export, late), invitation, (:export, undated)],
+    [
+      (:export_and_later_notice(3, late), Age { sequence: 2, stamp: 2 }),
+      invitation,
+      (:export, Age { sequence: 2, stamp: none }),
+    ],
+  ]
+  for files in every_order(cases[each(0..2)].map(((mail, age)) => mail.file(age))) {
+    expect dates_in(files) == ["11-01 10:00", "11-02 10:00", "11-03 10:00"]
+  }
 }
 
 type Exports = List<Age> where 1 <= it.size <= 2

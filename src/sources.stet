@@ -77,6 +77,19 @@ pub fn Sources.newest_copy(self) -> read Source? {
   if @origin is :series(newest) | :notices(newest) { newest } else { none }
 }
 
+// Each file's copy that would be the newest if that file were named last. A notice loses every tie.
+pub fn Sources.possible_newest_copies(self) -> List<Source> {
+  var by_file = Map<Size, Source>()
+  for source in @copies {
+    if @newest_copy()?.event.is_notice() == source.event.is_notice()
+        and not @copies.any(it => source.event.revision.is_before(it.event.revision)) {
+      by_file[source.file] = source
+    }
+  }
+
+  by_file.values()
+}
+
 // A range, or a cancellation of all later dates, lapses if another file has since issued the series
 // again.
 pub fn Sources.has_lapsed(self, change: Source) -> Bool {
